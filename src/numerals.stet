@@ -1,0 +1,130 @@
+// Digits as a person reads them: an amount such as -0012.50, or a date such as 1987-10-19.
+
+import ./decimal { Sign }
+
+// Why a text doesn't fit its field.
+pub table Unfit | message: Str {
+  not_a_number  | "isn't a number"
+  too_large     | "has too many digits before the point"
+  too_precise   | "has too many digits after the point"
+  wrong_sign    | "has a sign that the field can't hold"
+  not_a_date    | "isn't a real date in the field's format"
+  too_long      | "is too long"
+  not_ebcdic    | "has a character that isn't printable in EBCDIC"
+  needs_hex     | "has to be given as hex"
+}
+
+// Writes every digit, including leading zeros. The last `places` of them follow the point.
+pub fn add_amount(edit out: Text, sign: Sign, digits: [u8], places: Int) {
+  require 0 <= places <= digits.size
+
+  out.add(sign.symbol)
+  if places == digits.size { out.push('0') }
+  for i, digit in digits {
+    if i == digits.size - places { out.push('.') }
+    out.push('0' + digit)
+  }
+}
+
+// Fills `digits` with the amount. Zeros at either end may be added or dropped, but nothing is ever
+// rounded or cut off.
+pub fn parse_amount(text: [u8], places: Int, edit digits: [u8]) -> Sign {
+  require 0 <= places <= digits.size
+
+  sign = leading_sign(text)
+  (whole, after_point) = text[sign.symbol.size..].cut('.')
+  if not is_numeral(whole) or (after_point is some(part) and not is_numeral(part)) {
+    fail Unfit.not_a_number
+  }
+
+  before = whole.trim_start_chars("0")
+  after = (after_point else []).trim_end_chars("0")
+  point = digits.size - places
+  if before.size > point { fail Unfit.too_large }
+  if after.size > places { fail Unfit.too_precise }
+
+  digits.fill(0)
+  for i, char in before { digits[point - before.size + i] = char - '0' }
+  for i, char in after { digits[point + i] = char - '0' }
+  sign
+}
+
+fn is_numeral(text: [u8]) -> Bool { not text.is_empty() and text.all(char => char.is_digit()) }
+
+table leading_sign(text: [u8]) -> Sign {
+  ['+', ..] => :plus
+  ['-', ..] => :minus
+  else      => :absent
+}
+
+// A pattern without a month has the day of the year.
+pub table DatePattern | letters: Str {
+  yyyymmdd            | "YYYYMMDD"
+  yymmdd              | "YYMMDD"
+  ddmmyyyy            | "DDMMYYYY"
+  ddmmyy              | "DDMMYY"
+  mmddyyyy            | "MMDDYYYY"
+  mmddyy              | "MMDDYY"
+  yyyyddd             | "YYYYDDD"
+  yyddd               | "YYDDD"
+}
+
+// All zeros counts as a date, since that's how these files say "none yet".
+pub fn DatePattern.is_date(self, sign: Sign, digits: [u8]) -> Bool {
+  require digits.size == @letters.size
+
+  if sign is :minus { return false }
+  var year = 0, month = 0, day = 0
+  for i, letter in @letters.bytes {
+    match letter {
+      'Y' => year = year * 10 + digits[i]
+      'M' => month = month * 10 + digits[i]
+      else => day = day * 10 + digits[i]
+    }
+  }
+
+  if year == 0 and month == 0 and day == 0 { return true }
+
+  // A year of two digits has no century, so 00 is taken as a leap year, as 2000 was.
+  leap_day = Int(year % 4 == 0 and (year % 100 != 0 or year % 400 == 0))
+  last_day = if not @letters.has('M') {
+    365 + leap_day
+  } else {
+    match month {
+      1 | 3 | 5 | 7 | 8 | 10 | 12 => 31
+      4 | 6 | 9 | 11 => 30
+      2 => 28 + leap_day
+      else => return false
+    }
+  }
+
+  1 <= day <= last_day
+}
+
+fn DatePattern.has_dash_before(self, i: Int) -> Bool { i > 0 and @letters[i] != @letters[i - 1] }
+
+pub fn DatePattern.add_date(self, edit out: Text, sign: Sign, digits: [u8]) {
+  require digits.size == @letters.size
+
+  out.add(sign.symbol)
+  for i, digit in digits {
+    if @has_dash_before(i) { out.push('-') }
+    out.push('0' + digit)
+  }
+}
+
+pub fn DatePattern.parse_date(self, text: [u8], edit digits: [u8]) -> Sign {
+  require digits.size == @letters.size
+
+  sign = leading_sign(text)
+  var rest = text[sign.symbol.size..]
+  for i in 0..digits.size {
+    if @has_dash_before(i) { rest = rest.strip_prefix("-") else fail Unfit.not_a_date }
+    if rest is not ['0'..='9', ..] { fail Unfit.not_a_date }
+    digits[i] = rest[0] - '0'
+    rest = rest[1..]
+  }
+
+  if not rest.is_empty() or not @is_date(sign, digits) { fail Unfit.not_a_date }
+  sign
+}
