@@ -11,7 +11,8 @@ pub table Unfit | message: Str {
   not_a_date    | "isn't a real date in the field's format"
   too_long      | "is too long"
   not_ebcdic    | "has a character that isn't printable in EBCDIC"
-  needs_hex     | "has to be given as hex"
+  wrong_type    | "has the wrong type of JSON value"
+  bad_hex       | "doesn't have two hex digits for each of its bytes"
 }
 
 // Writes every digit, including leading zeros. The last `places` of them follow the point.

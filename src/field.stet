@@ -1,0 +1,165 @@
+// What one elementary field's bytes mean, and how its value is written in JSON.
+//
+// A value is a string, so that no reader of JSON rounds an amount. Text that was never filled in
+// (LOW-VALUES) is null, and bytes that can't be read are {"hex": "…"}.
+
+import codec
+import json
+import ./decimal { Format, Sign, max_digits }
+import ./ebcdic
+import ./numerals { DatePattern, Unfit }
+
+pub type Kind =
+  | text
+  | decimal(format: Format, places: Int)
+  | date(format: Format, pattern: DatePattern)
+  | binary(Binary)
+  | opaque  // a float or a pointer
+  | filler
+
+// A big-endian integer. Every bit pattern is valid, even one that has more digits than declared.
+pub data Binary { digits: BinaryDigits, places: Int, is_signed: Bool } where 0 <= places <= digits
+pub type BinaryDigits = Int where 1 <= it <= 18
+
+// The number of digits in the largest 64-bit value.
+const widest_binary = 20
+
+pub fn Binary.size(self) -> Int {
+  if @digits <= 4 { 2 } else if @digits <= 9 { 4 } else { 8 }
+}
+
+pub fn Kind.is_valid(self, bytes: [u8]) -> Bool {
+  match self {
+    :text => ebcdic.is_text(bytes) or is_low_values(bytes)
+    :decimal(format, _) => format.is_valid(bytes)
+    :date(format, pattern) => {
+      var digits = [u8(0); max_digits]
+      sign = format.decode(bytes, edit digits[..format.digits]) else return false
+      pattern.is_date(sign, digits[..format.digits])
+    }
+    :binary(_) | :opaque | :filler => true
+  }
+}
+
+fn is_low_values(bytes: [u8]) -> Bool { bytes.all(byte => byte == 0) }
+
+// Appends the field's value, and returns whether it's valid.
+pub fn Kind.add_json(self, edit out: Text, bytes: [u8]) -> Bool {
+  var digits = [u8(0); max_digits]
+  match self {
+    :text | :filler if ebcdic.is_text(bytes) => add_text(edit out, bytes)
+    :text | :filler if is_low_values(bytes) => out.add("null")
+    :decimal(format, places)
+        if format.decode(bytes, edit digits[..format.digits]) is some(sign) => {
+      out.push('"')
+      numerals.add_amount(edit out, sign, digits[..format.digits], places)
+      out.push('"')
+    }
+    :date(format, pattern)
+        if format.decode(bytes, edit digits[..format.digits]) is some(sign)
+          and pattern.is_date(sign, digits[..format.digits]) => {
+      out.push('"')
+      pattern.add_date(edit out, sign, digits[..format.digits])
+      out.push('"')
+    }
+    :binary(binary) => binary.add_json(edit out, bytes)
+    else => {
+      out.add(`{"hex":"`)
+      codec.add_hex(edit out, bytes)
+      out.add(`"}`)
+      return self is :opaque | :filler
+    }
+  }
+
+  true
+}
+
+fn add_text(edit out: Text, bytes: [u8]) {
+  out.push('"')
+  for byte in ebcdic.without_padding(bytes) {
+    char = ebcdic.to_char(byte)
+    if char is '"' | '\\' { out.push('\\') }
+    out.push_char(char)
+  }
+
+  out.push('"')
+}
+
+fn Binary.add_json(self, edit out: Text, bytes: [u8]) {
+  is_negative = @is_signed and bytes[0] >= 0x80
+  var word = if is_negative { ~u64(0) } else { u64(0) }
+  for byte in bytes { word = (word <<% 8) | u64(byte) }
+
+  var magnitude = if is_negative { u64(0) -% word } else { word }
+  var digits = [u8(0); widest_binary], first = widest_binary
+  while magnitude > 0 or first > widest_binary - @digits {
+    first -= 1
+    digits[first] = u8(magnitude % 10)
+    magnitude /= 10
+  }
+
+  sign: Sign = if is_negative { :minus } else if @is_signed { :plus } else { :absent }
+  out.push('"')
+  numerals.add_amount(edit out, sign, digits[first..], @places)
+  out.push('"')
+}
+
+// The reverse of `add_json`. It also takes an amount as a JSON number, exactly as it's written.
+pub fn Kind.encode(self, value: json.Node, edit bytes: [u8]) {
+  match value.value() {
+    :text(text) => @encode_text(text, edit bytes)
+    :number(text) if self is :decimal(_, _) | :binary(_) => @encode_text(text, edit bytes)
+    :null if self is :text | :filler => bytes.fill(0)
+    :object(members) if members.count() == 1 => encode_hex(value.at("hex"), edit bytes)
+    else => fail Unfit.wrong_type
+  }
+}
+
+pub fn encode_hex(value: json.Node, edit bytes: [u8]) {
+  hex = value.as_text() else fail Unfit.wrong_type
+  given = codec.from_hex(hex) else fail Unfit.bad_hex
+  if given.size != bytes.size { fail Unfit.bad_hex }
+  bytes.copy_from(given)
+}
+
+fn Kind.encode_text(self, text: Str, edit bytes: [u8]) {
+  var digits = [u8(0); max_digits]
+  match self {
+    :text | :filler => {
+      encoded = ebcdic.encode(text) else fail Unfit.not_ebcdic
+      if encoded.size > bytes.size { fail Unfit.too_long }
+      bytes[..encoded.size].copy_from(encoded)
+      bytes[encoded.size..].fill(ebcdic.space)
+    }
+    :decimal(format, places) => {
+      sign = numerals.parse_amount(text, places, edit digits[..format.digits])
+      encode_decimal(format, sign, digits[..format.digits], edit bytes)
+    }
+    :date(format, pattern) => {
+      sign = pattern.parse_date(text, edit digits[..format.digits])
+      encode_decimal(format, sign, digits[..format.digits], edit bytes)
+    }
+    :binary(binary) => binary.encode(text, edit bytes)
+    :opaque => fail Unfit.wrong_type
+  }
+}
+
+fn encode_decimal(format: Format, sign: Sign, digits: [u8], edit bytes: [u8]) {
+  if not format.allows(sign) { fail Unfit.wrong_sign }
+  format.encode(sign, digits, edit bytes)
+}
+
+fn Binary.encode(self, text: Str, edit bytes: [u8]) {
+  var digits = [u8(0); widest_binary]
+  sign = numerals.parse_amount(text, @places, edit digits)
+  if not @is_signed and sign is not :absent { fail Unfit.wrong_sign }
+
+  var value = i128(0)
+  for digit in digits { value = value * 10 + i128(digit) }
+  if sign is :minus { value = -value }
+  limit = i128(1) << (8 * bytes.size - Int(@is_signed))
+  if not (-limit <= value < limit) { fail Unfit.too_large }
+
+  word = u64.wrap(value).be_bytes()
+  bytes.copy_from(word[8 - bytes.size..])
+}

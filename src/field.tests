@@ -1,0 +1,80 @@
+const money = Kind.decimal(Format { storage: :packed, digits: 5, is_signed: true }, 2)
+const day = Kind.date(Format { storage: :packed, digits: 5, is_signed: true }, :yyddd)
+const count = Kind.decimal(Format { storage: :zoned, digits: 2, is_signed: false }, 0)
+const halfword = Kind.binary(Binary { digits: 4, places: 1, is_signed: true })
+const doubleword = Kind.binary(Binary { digits: 18, places: 0, is_signed: true })
+const unsigned_doubleword = Kind.binary(Binary { digits: 18, places: 18, is_signed: false })
+
+fn encoded(kind: Kind, size: Size, value: Str) -> List<u8> {
+  var bytes = List.filled(size, u8(0xAA))
+  doc = json.parse(value)
+  kind.encode(doc.root(), edit bytes)
+  bytes
+}
+
+// Returns the value of the bytes, once it has checked that they can be restored from it.
+fn exported(kind: Kind, bytes: [u8]) -> Text {
+  var value = ""
+  expect kind.add_json(edit value, bytes) == kind.is_valid(bytes)
+  expect encoded(kind, bytes.size, value) == bytes
+  value
+}
+
+fn exported_hex(kind: Kind, hex: Str) -> Text {
+  exported(kind, codec.from_hex(hex) else panic("a test has bad hex"))
+}
+
+test "each kind of value, worked by hand" {
+  expect exported_hex(:text, "40C17FE04040") == `" A\"\\"`
+  expect exported_hex(:text, "0000") == "null"
+  expect exported_hex(money, "01250D") == `"-012.50"`
+  expect exported_hex(money, "00000D") == `"-000.00"`
+  expect exported_hex(money, "01250F") == `"012.50"`
+  expect exported_hex(day, "87292C") == `"+87-292"`
+  expect exported_hex(halfword, "FFFE") == `"-000.2"`
+  expect exported_hex(halfword, "7FFF") == `"+3276.7"`
+  expect exported_hex(doubleword, "8000000000000000") == `"-9223372036854775808"`
+  expect exported_hex(unsigned_doubleword, "FFFFFFFFFFFFFFFF") == `"18.446744073709551615"`
+  expect exported_hex(:opaque, "41100000") == `{"hex":"41100000"}`
+}
+
+test "an amount of 38 digits keeps them all" {
+  kind = Kind.decimal(Format { storage: :packed, digits: 38, is_signed: true }, 2)
+  expect exported_hex(kind, "0" + "1234567890".repeat(3) + "12345678D")
+    == `"-123456789012345678901234567890123456.78"`
+}
+
+test "an invalid value is kept as hex" {
+  (kind, hex) = each((Kind.text, "c10040"), (money, "404040"), (day, "87366c"), (day, "87001d"))
+  expect exported_hex(kind, hex) == `{"hex":"` + hex + `"}`
+}
+
+test "a value that doesn't fit is refused" {
+  expect encoded(money, 3, "1.5") == [0x00, 0x15, 0x0F]
+  expect encoded(money, 3, "1.505") fails Unfit.too_precise
+  expect encoded(count, 2, each(`"-1"`, `"+1"`)) fails Unfit.wrong_sign
+  expect encoded(unsigned_doubleword, 8, `"-1"`) fails Unfit.wrong_sign
+  expect encoded(halfword, 2, each("3276.8", "-3276.9")) fails Unfit.too_large
+  expect encoded(:text, 2, `"abc"`) fails Unfit.too_long
+  expect encoded(:text, 2, `"€"`) fails Unfit.not_ebcdic
+  expect encoded(:text, 2, each("1", "[]", `{"hx":"4040"}`)) fails Unfit.wrong_type
+  expect encoded(money, 3, "null") fails Unfit.wrong_type
+  expect encoded(:text, 2, each(`{"hex":"40"}`, `{"hex":"40zz"}`)) fails Unfit.bad_hex
+}
+
+test "any bytes are restored" (bytes: [u8; 8]) {
+  for (kind, size) in [(Kind.text, 2), (Kind.filler, 2), (money, 3), (day, 3), (halfword, 2)] {
+    _ = exported(kind, bytes[..size])
+  }
+
+  _ = exported(doubleword, bytes)
+  _ = exported(unsigned_doubleword, bytes)
+}
+
+test "any valid decimal is restored" (format: Format, sign: Sign, seed: [u8; 38], point: u8) {
+  if not format.allows(sign) { return }
+  var bytes = List.filled(format.size(), u8(0))
+  format.encode(sign, seed[..format.digits].map(n => n % 10), edit bytes)
+  value = exported(:decimal(format, Int(point) % (format.digits + 1)), bytes)
+  expect value.starts_with(`"`)
+}
