@@ -1,0 +1,59 @@
+// COBOL's PICTURE strings, such as X(30) or S9(7)V99.
+
+// The size of the largest item that COBOL for z/OS has traditionally allowed.
+pub const max_size = 16_777_215
+
+pub type ByteCount = Int where 1 <= it <= max_size
+
+// An edited picture, such as ZZ9.99CR, describes text.
+pub type Picture = text(size: ByteCount) | number(digits: ByteCount, places: Int, is_signed: Bool)
+
+// Returns none for a malformed picture, and for the symbols P, N, G and E.
+pub fn parse(picture: Str) -> Picture? {
+  runs = try runs_of(picture.bytes)
+  size = try ByteCount.of(runs.sum(run => if run.symbol is 'S' | 'V' { 0 } else { run.count }))
+  if count_of(runs, 'V') > 1 { return none }
+  if not runs.all(run => run.symbol is '9' | 'S' | 'V') {
+    return if count_of(runs, 'S') == 0 { :text(size) } else { none }
+  }
+
+  is_signed = runs[0].symbol == 'S'
+  if count_of(runs, 'S') != Int(is_signed) { return none }
+  point = runs.find_where(run => run.symbol == 'V') else runs.size
+  :number(size, count_of(runs[point..], '9'), is_signed)
+}
+
+data Run { symbol: u8, count: ByteCount }
+
+const symbols = ascii_set("9SVXAZB0/,.+-*$CRD")
+
+fn count_of(runs: [Run], symbol: u8) -> Int {
+  runs.sum(run => if run.symbol == symbol { run.count } else { 0 })
+}
+
+fn runs_of(picture: [u8]) -> List<Run>? {
+  var runs = List<Run>(), rest = picture
+  while rest.first() is some(symbol) {
+    if not symbols.has(symbol) { return none }
+    rest = rest[1..]
+    var count: ByteCount = 1
+    if rest.strip_prefix("(") is some(inside) {
+      (digits, after) = inside.cut(')')
+      count = try ByteCount.of(try digits.parse_digits(10))
+      rest = try after
+    }
+
+    runs.push(Run { symbol, count })
+  }
+
+  runs
+}
+
+expect parse("X(30)") == :text(30)
+expect parse("XX9A") == :text(4)
+expect parse("$ZZ,ZZ9.99CR") == :text(12)
+expect parse("S9(7)V99") == :number(9, 2, true)
+expect parse("V9(03)") == :number(3, 3, false)
+
+expect parse(each("", "S", "9S", "SX", "9V9V9", "9PP", "X(0)", "X(3", "(3)", "X(16777215)X"))
+  is none

@@ -1,0 +1,83 @@
+// Splits COBOL source into sentences of words.
+//
+// A file is in card format if every line looks like a card: six columns that are blank or hold a
+// sequence number, and then an indicator. Only columns 8 to 72 of a card count. Any other file is
+// in free format.
+
+import ./mistake { Mistake }
+
+const indicator_column = 6
+const last_column = 72
+const blanks = ascii_set(" \t\r")
+const quotes = ascii_set("'\"")
+const word_ends = ascii_set(" \t\r'\"")
+
+// The text is in capitals. No literal affects a layout, so each is just `literal`.
+pub data Word { text: Text, line: Int }
+pub const literal = "'…'"
+
+pub fn sentences(source: [u8]) -> List<List<Word>> {
+  lines = (source.strip_prefix([0xEF, 0xBB, 0xBF]) else source).lines()
+  is_cards = lines.all(line => looks_like_card(line))
+  var sentences = List<List<Word>>(), sentence = List<Word>()
+  for index, line in lines {
+    code = if is_cards { card_code(line, index + 1) } else { line }
+    if is_remark(code.trim()) { continue }
+    for text in words(code) {
+      word = text.trim_end_chars(ascii_set(".,;"))
+      if not word.is_empty() { sentence.push(Word { text: word, line: index + 1 }) }
+      if text.ends_with(".") and not sentence.is_empty() {
+        sentences.push(replace(edit sentence, []))
+      }
+    }
+  }
+
+  if sentence.last() is some(word) {
+    fail Mistake { line: word.line, message: "the last entry doesn't end with a period" }
+  }
+
+  sentences
+}
+
+fn looks_like_card(line: [u8]) -> Bool {
+  sequence = line.first_items(indicator_column)
+  indicator = line.get(indicator_column) else ' '
+  is_numbered = sequence.size == indicator_column and sequence.find_in(blanks) is none
+  indicator is '*' | '/'
+    or (indicator is ' ' | '-' | 'D' and (is_numbered or sequence.all(byte => byte == ' ')))
+}
+
+fn card_code(card: [u8], line: Int) -> [u8] {
+  indicator = card.get(indicator_column) else return []
+  if indicator is '*' | '/' | 'D' { return [] }
+  code = card.first_items(last_column)[indicator_column + 1..]
+  if indicator == '-' and code.trim().find_in(quotes) != 0 {
+    fail Mistake { line, message: "only a literal can be continued on the next line" }
+  }
+
+  code
+}
+
+// Whether the line is a comment, or only controls the compiler's listing.
+fn is_remark(code: [u8]) -> Bool {
+  code.starts_with("*") or code.trim_end_chars(".") is "EJECT" | "SKIP1" | "SKIP2" | "SKIP3"
+}
+
+// A word keeps any punctuation that follows it.
+fn words(code: [u8]) -> List<Text> {
+  var words = List<Text>(), rest = code.trim()
+  while not rest.is_empty() and not rest.starts_with("*>") {
+    end = rest.find_in_or_end(word_ends)
+    if end < rest.size and quotes.has(rest[end]) {
+      // This takes in a prefix, as in X'00'. A literal that's continued has no closing quote.
+      words.push(literal)
+      (_, after) = rest[end + 1..].cut(rest[end])
+      rest = (after else []).trim_start()
+    } else {
+      words.push(rest[..end].upper_ascii().utf8_lossy())
+      rest = rest[end..].trim_start()
+    }
+  }
+
+  words
+}

@@ -1,0 +1,30 @@
+fn joined(lines: [Str]) -> Text {
+  sentences(lines.join("\n")).map(sentence => sentence.map(word => word.text).join(" ")).join(" | ")
+}
+
+test "cards lose their sequence numbers, comments and last columns" {
+  expect joined([
+    "000100 01  REC.".pad_end(72) + "ACCT0001",
+    "000200* IT'S A COMMENT.",
+    "",
+    "       SKIP1",
+    "CHG017     05 A PIC 9(3).99,",
+    "              VALUE ZERO.\r",
+  ]) == "01 REC | 05 A PIC 9(3).99 VALUE ZERO"
+}
+
+test "in free format, a level number isn't taken for a sequence number" {
+  expect joined(["    05 a pic x. *> note", "* note", "    05 b pic x ."])
+    == "05 A PIC X | 05 B PIC X"
+}
+
+test "nothing inside a literal counts" {
+  expect joined([`05 A VALUE 'IT''S. *> "'. 05 B VALUE X"00".`])
+    == "05 A VALUE '…' '…' | 05 B VALUE '…'"
+  expect joined(["       05 A VALUE 'AB. ", "      -    'CD'."]) == "05 A VALUE '…' '…'"
+}
+
+test "source that may have lost something is refused" {
+  expect joined(["01 A.", "05 B PIC X"]) fails Mistake { line: 2, .. }
+  expect joined(["       05 A PIC X(1", "      -    0)."]) fails Mistake { line: 2, .. }
+}
