@@ -1,0 +1,177 @@
+// Parses a copybook's data description entries, such as `05 FEE PIC S9(3)V99 COMP-3.`
+
+import ./mistake { Mistake }
+import ./numerals { DatePattern }
+import ./picture { ByteCount, Picture }
+import ./source { Word }
+
+pub type Usage = display | packed | binary | opaque(size: ByteCount)
+pub data SignClause { is_leading: Bool, is_separate: Bool }
+
+pub data Entry {
+  line: Int,
+  level: Int,
+  name: Text = filler,
+  redefines: Text? = none,
+  picture: Picture? = none,
+  usage: Usage? = none,
+  sign: SignClause? = none,
+  occurs: ByteCount? = none,
+  date: DatePattern? = none,
+  is_blank_when_zero: Bool = false,
+}
+
+pub const filler = "FILLER"
+
+// Leaves out the entries that take no storage, which are those at levels 66 and 88.
+pub fn parse(text: [u8]) -> List<Entry> {
+  var entries = List<Entry>()
+  for words in source.sentences(text) {
+    var sentence = Sentence { words }
+    level = sentence.next("a level number").parse_digits(10)
+    match level {
+      some(66 | 88) => if words.any(word => clause_of(word.text) is some(:picture)) {
+        fail sentence.mistake("this entry doesn't end with a period")
+      }
+      some(number) if 1 <= number <= 49 => entries.push(sentence.parse_entry(number))
+      else => fail sentence.mistake("expected a level from 01 to 49, but found {words[0].text}")
+    }
+  }
+
+  entries
+}
+
+type Clause = redefines | picture | usage | sign | occurs | date | blank | value | justified | sync
+
+table clause_of(word: Str) -> Clause? {
+  "REDEFINES"                       => :redefines
+  "PIC" or "PICTURE"                => :picture
+  "USAGE"                           => :usage
+  "SIGN" or "LEADING" or "TRAILING" => :sign
+  "OCCURS"                          => :occurs
+  "DATE"                            => :date
+  "BLANK"                           => :blank
+  "VALUE" or "VALUES"               => :value
+  "JUST" or "JUSTIFIED"             => :justified
+  "SYNC" or "SYNCHRONIZED"          => :sync
+  else                              => usage_of(word).map(_ => Clause.usage)
+}
+
+fn usage_of(word: Str) -> Usage? {
+  match word.replace("COMPUTATIONAL", "COMP") {
+    "DISPLAY" => :display
+    "COMP-3" | "PACKED-DECIMAL" => :packed
+    "COMP" | "COMP-4" | "COMP-5" | "BINARY" => :binary
+    "COMP-1" | "INDEX" | "POINTER" => :opaque(4)
+    "COMP-2" => :opaque(8)
+    else => none
+  }
+}
+
+const name_characters = ascii_set("ABCDEFGHIJKLMNOPQRSTUVWXYZ0123456789-_")
+
+fn is_name(word: Str) -> Bool {
+  clause_of(word) is none
+    and word.skip(0, name_characters) == word.size
+    and word.bytes.any(byte => byte.is_letter())
+}
+
+type Sentence { words: [Word], done: Size = 0 }
+
+// Blames the word that was read last.
+fn Sentence.mistake(self, message: Str) -> Mistake {
+  Mistake { line: @words[@done - 1].line, message }
+}
+
+fn Sentence.next(edit self, expected: Str) -> Text {
+  word = @words.get(@done) else fail @mistake("expected {expected}, but the entry ends")
+  @done += 1
+  word.text
+}
+
+fn Sentence.eat_if(edit self, is_wanted: fn(Str) -> Bool) -> Bool {
+  is_found = @words.get(@done) is some(word) and is_wanted(word.text)
+  if is_found { @done += 1 }
+  is_found
+}
+
+fn Sentence.eat(edit self, keyword: Str) -> Bool { @eat_if(word => word == keyword) }
+
+// Passes over any of these optional words, in order.
+fn Sentence.skip(edit self, keywords: [Str]) {
+  for keyword in keywords { _ = @eat(keyword) }
+}
+
+fn Sentence.parse_entry(edit self, level: Int) -> Entry {
+  var entry = Entry { line: @words[0].line, level }, seen = List<Clause>()
+  if @eat_if(word => is_name(word)) { entry.name = @words[1].text }
+  while @done < @words.size {
+    word = @next("a clause")
+    clause = clause_of(word) else fail @mistake("{word} isn't a clause that can be read")
+    if seen.has(clause) { fail @mistake("{word} repeats an earlier clause") }
+    seen.push(clause)
+    @parse_clause(clause, word, edit entry)
+  }
+
+  entry
+}
+
+fn Sentence.parse_clause(edit self, clause: Clause, first_word: Str, edit entry: Entry) {
+  match clause {
+    :redefines => entry.redefines = @next("a name")
+    :picture => {
+      @skip(["IS"])
+      word = @next("a picture")
+      entry.picture = picture.parse(word) else fail @mistake("can't read the picture {word}")
+    }
+    :usage => {
+      @skip(["IS"])
+      word = if first_word == "USAGE" { @next("a usage") } else { "{first_word}" }
+      entry.usage = usage_of(word) else fail @mistake("can't read the usage {word}")
+    }
+    :sign => entry.sign = @parse_sign(first_word)
+    :occurs => entry.occurs = @parse_occurs()
+    :date => {
+      @skip(["FORMAT", "IS"])
+      entry.date = DatePattern.from_name(@next("a date's format").lower_ascii()) else {
+        known = DatePattern.all.map(pattern => pattern.letters).join(", ")
+        fail @mistake("a date's format is one of {known}")
+      }
+    }
+    :blank => {
+      @skip(["WHEN", "ZERO", "ZEROS", "ZEROES"])
+      entry.is_blank_when_zero = true
+    }
+    :value => {
+      @skip(["IS", "ARE", "ALL"])
+      _ = @next("a value")
+      while @eat(source.literal) {}
+    }
+    :justified => @skip(["RIGHT"])
+    :sync => fail @mistake("{first_word} can't be read: remove it, and add any slack as FILLER")
+  }
+}
+
+fn Sentence.parse_sign(edit self, first_word: Str) -> SignClause {
+  @skip(["IS"])
+  side = if first_word == "SIGN" { @next("LEADING or TRAILING") } else { "{first_word}" }
+  if side is not "LEADING" | "TRAILING" { fail @mistake("expected LEADING or TRAILING") }
+  is_separate = @eat("SEPARATE")
+  @skip(["CHARACTER"])
+  SignClause { is_leading: side == "LEADING", is_separate }
+}
+
+fn Sentence.parse_occurs(edit self) -> ByteCount {
+  count = @next("a count").parse_digits(10)
+  @skip(["TIMES"])
+  if @eat("TO") or @eat("DEPENDING") {
+    fail @mistake("OCCURS DEPENDING ON can't be read, since records have a fixed length")
+  }
+
+  // Keys and indexes take no storage.
+  while @eat_if(word => word is "ASCENDING" | "DESCENDING" | "INDEXED") {
+    while @eat_if(word => is_name(word)) {}
+  }
+
+  ByteCount.of(count else 0) else fail @mistake("expected a count from 1 to {picture.max_size}")
+}
