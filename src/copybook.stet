@@ -21,6 +21,8 @@ pub data Entry {
   is_blank_when_zero: Bool = false,
 }
 
+pub fn Entry.mistake(self, message: Str) -> Mistake { Mistake { line: @line, message } }
+
 pub const filler = "FILLER"
 
 // Leaves out the entries that take no storage, which are those at levels 66 and 88.

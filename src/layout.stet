@@ -1,0 +1,232 @@
+// Works out where each field of a record is, and which declarations share their bytes.
+
+import ./copybook { Entry, SignClause, Usage }
+import ./decimal { DigitCount, Format, Storage }
+import ./field { Binary, BinaryDigits, Kind }
+import ./mistake { Mistake }
+import ./picture { ByteCount, max_size }
+
+pub data Layout { record_size: ByteCount, items: List<Item> }
+
+// The offset is that of the first occurrence, and the size is that of one. A walk through a record
+// carries a `shift`, which is how far the current occurrence is from the first.
+pub data Item {
+  name: Text,  // unique in its group
+  path: Text,  // unique in the record
+  offset: Size,
+  size: ByteCount,
+  occurs: ByteCount?,
+  body: Body,
+}
+
+pub type Body = field(Kind) | group(List<Item>) | overlay(Overlay)
+
+// Bytes with several declared meanings. An overlay has the name of its first reading. Ids count
+// from 0 in the order of the copybook.
+pub data Overlay { id: Size, readings: List<Reading> }
+
+// The items are the declaration, and then a filler if that's shorter than the overlay.
+pub data Reading { name: Text, items: List<Item> }
+
+pub fn Item.count(self) -> Int { @occurs else 1 }
+
+pub fn Item.end(self) -> Int { @offset + @size * @count() }
+
+pub fn Item.bytes(self, record: [u8], shift: Int) -> [u8] {
+  record[@offset + shift..@offset + shift + @size]
+}
+
+pub fn parse(text: [u8]) -> Layout {
+  entries = copybook.parse(text)
+  if entries.is_empty() { fail Mistake { line: 1, message: "there are no fields" } }
+  if entries[0].level != 1 and entries.first_where(entry => entry.level == 1) is some(entry) {
+    fail entry.mistake("level 01 comes after fields that belong to no record")
+  }
+
+  var done = 0, overlay_count: Size = 0
+  roots = nest(entries, edit done, 0)
+
+  // The name of the only record would add nothing to each path.
+  items = if roots is [root] and root.entry.occurs is none and root.is_plain_group() {
+    place_all(root.children, 0, Context {}.inside(root.entry, ""), edit overlay_count)
+  } else {
+    place_all(roots, 0, Context {}, edit overlay_count)
+  }
+
+  Layout { record_size: items[items.size - 1].end(), items }
+}
+
+data Node { entry: Entry, children: List<Node> }
+
+fn Node.is_plain_group(self) -> Bool {
+  not @children.is_empty() and @entry.picture is none and @entry.date is none
+}
+
+// Takes the entries that come next and have a level above `parent_level`.
+fn nest(entries: [Entry], edit done: Int, parent_level: Int) -> List<Node> {
+  var nodes = List<Node>()
+  while entries.get(done) is some(entry) and entry.level > parent_level {
+    done += 1
+    nodes.push(Node { entry, children: nest(entries, edit done, entry.level) })
+  }
+
+  nodes
+}
+
+// What an entry inherits from the groups around it.
+data Context { prefix: Text = "", usage: Usage = :display, sign: SignClause? = none }
+
+fn Context.inside(self, entry: Entry, prefix: Str) -> Context {
+  Context { prefix, usage: entry.usage else @usage, sign: entry.sign else @sign }
+}
+
+fn place_all(nodes: [Node], start: Size, context: Context, edit overlay_count: Size) -> List<Item> {
+  names = unique_names(nodes)
+  var items = List<Item>(), offset = start, first = 0
+  while first < nodes.size {
+    end = first + count_sharing_bytes(nodes[first..])
+    item = if end == first + 1 {
+      place(nodes[first], names[first], offset, context, edit overlay_count)
+    } else {
+      place_overlay(nodes[first..end], names[first..end], offset, context, edit overlay_count)
+    }
+
+    offset = item.end()
+    items.push(item)
+    first = end
+  }
+
+  items
+}
+
+// A name that's repeated becomes FILLER~2, FILLER~3 and so on.
+fn unique_names(nodes: [Node]) -> List<Text> {
+  var uses = Map<Text, Int>(), names = List<Text>()
+  for node in nodes {
+    edit count = uses.get_or_insert(node.entry.name, 0)
+    count += 1
+    names.push(if count == 1 { node.entry.name } else { "{node.entry.name}~{count}" })
+  }
+
+  names
+}
+
+// Counts the first node and those that redefine it. Records at level 01 do so without saying it.
+fn count_sharing_bytes(nodes: [Node]) -> Int {
+  for count, node in nodes {
+    if node.entry.redefines is some(target) {
+      if not nodes[..count].any(earlier => earlier.entry.name == target) {
+        fail node.entry.mistake("{target} has to come just before this, in the same group")
+      }
+    } else if count > 0 and node.entry.level != 1 {
+      return count
+    }
+  }
+
+  nodes.size
+}
+
+fn place_overlay(
+  nodes: [Node],
+  names: [Text],
+  offset: Size,
+  context: Context,
+  edit overlay_count: Size,
+) -> Item {
+  id = overlay_count
+  overlay_count += 1
+  var declared = List<Item>(), end = offset
+  for i, node in nodes {
+    item = place(node, names[i], offset, context, edit overlay_count)
+    end = max(end, item.end())
+    declared.push(item)
+  }
+
+  overlay = Overlay { id, readings: declared.map(item => padded_reading(item, end)) }
+  Item { ..declared[0], size: end - offset, occurs: none, body: :overlay(overlay) }
+}
+
+fn padded_reading(item: Item, end: Int) -> Reading {
+  var items: List<Item> = [item]
+  if item.end() < end {
+    items.push(Item {
+      name: "{item.name}~REST",
+      path: "{item.path}~REST",
+      offset: item.end(),
+      size: end - item.end(),
+      occurs: none,
+      body: :field(:filler),
+    })
+  }
+
+  Reading { name: item.name, items }
+}
+
+fn place(node: Node, name: Str, offset: Size, outer: Context, edit overlay_count: Size) -> Item {
+  entry = node.entry
+  path = outer.prefix + name
+  context = outer.inside(entry, "{path}.")
+  (size, body) = if node.children.is_empty() {
+    (field_size, kind) = describe_field(entry, context)
+    (field_size, Body.field(if entry.name == copybook.filler { :filler } else { kind }))
+  } else {
+    if not node.is_plain_group() {
+      fail entry.mistake("a group can't have a PIC or a DATE FORMAT")
+    }
+
+    items = place_all(node.children, offset, context, edit overlay_count)
+    (items[items.size - 1].end() - offset, Body.group(items))
+  }
+
+  total = size * (entry.occurs else 1)
+  if offset + total > max_size { fail entry.mistake("the record is over {max_size} bytes") }
+  if body is :field(:filler) {
+    return Item { name, path, offset, size: total, occurs: none, body }
+  }
+
+  Item { name, path, offset, size, occurs: entry.occurs, body }
+}
+
+// Returns the size and the kind of an elementary item.
+fn describe_field(entry: Entry, context: Context) -> (Int, Kind) {
+  (size, kind) = match (entry.picture, context.usage) {
+    (none, :opaque(bytes)) => (Int(bytes), Kind.opaque)
+    (none, _) => fail entry.mistake("{entry.name} needs a PIC")
+    (some(:text(bytes)), :display) => (Int(bytes), Kind.text)
+    (some(:number(digits, _, false)), :display) if entry.is_blank_when_zero =>
+      (Int(digits), Kind.text)
+    (some(:number(digits, places, is_signed)), :binary) => {
+      count = BinaryDigits.of(digits) else fail entry.mistake("a binary has at most 18 digits")
+      binary = Binary { digits: count, places, is_signed }
+      (binary.size(), Kind.binary(binary))
+    }
+    (some(:number(digits, places, is_signed)), :display | :packed) => {
+      count = DigitCount.of(digits) else fail entry.mistake("a number has at most 38 digits")
+      format = Format { storage: storage_of(context, is_signed), digits: count, is_signed }
+      (format.size(), Kind.decimal(format, places))
+    }
+    else => fail entry.mistake("the PIC of {entry.name} doesn't suit its usage")
+  }
+
+  pattern = entry.date else return (size, kind)
+  digits = pattern.letters.size
+  match kind {
+    :decimal(format, 0) if format.digits == digits => (size, :date(format, pattern))
+    :text if size == digits =>
+      (size, :date(Format { storage: :zoned, digits, is_signed: false }, pattern))
+    else => fail entry.mistake("{pattern.letters} needs {digits} characters or decimal digits")
+  }
+}
+
+fn storage_of(context: Context, is_signed: Bool) -> Storage {
+  if context.usage is :packed { return :packed }
+  match context.sign {
+    some(sign) if is_signed and sign.is_separate => if sign.is_leading {
+      :separate_leading
+    } else {
+      :separate_trailing
+    }
+    some(sign) if is_signed and sign.is_leading => :zoned_leading
+    else => :zoned
+  }
+}
