@@ -1,0 +1,57 @@
+// Decides which reading of an overlay a record gets.
+
+import ./layout { Item, Overlay, Reading }
+
+// Each number is a position among the overlay's readings.
+pub type Choice =
+  | by_rule(Int)
+  | only_valid(Int)
+  | conflict(Int)  // The rule names this reading, but it's invalid.
+  | ambiguous
+  | unreadable
+
+pub fn Choice.chosen(self) -> Int? {
+  match self {
+    :by_rule(index) | :only_valid(index) => index
+    :conflict(_) | :ambiguous | :unreadable => none
+  }
+}
+
+// `rule` is the reading that the selection table gives for this record, if it gives one.
+pub fn choose(overlay: Overlay, record: [u8], shift: Int, rule: Int?) -> Choice {
+  if rule is some(index) {
+    is_usable = is_valid(overlay.readings[index], record, shift)
+    return if is_usable { :by_rule(index) } else { :conflict(index) }
+  }
+
+  var choice = Choice.unreadable
+  for index, reading in overlay.readings {
+    if not is_valid(reading, record, shift) { continue }
+    if choice is :only_valid(_) { return :ambiguous }
+    choice = :only_valid(index)
+  }
+
+  choice
+}
+
+// A reading is valid if each of its fields is, and each overlay inside it has a valid reading.
+pub fn is_valid(reading: Reading, record: [u8], shift: Int) -> Bool {
+  are_valid(reading.items, record, shift)
+}
+
+fn are_valid(items: [Item], record: [u8], outer_shift: Int) -> Bool {
+  for item in items {
+    for occurrence in 0..item.count() {
+      shift = outer_shift + occurrence * item.size
+      is_fine = match item.body {
+        :field(kind) => kind.is_valid(item.bytes(record, shift))
+        :group(inner) => are_valid(inner, record, shift)
+        :overlay(overlay) => overlay.readings.any(each => are_valid(each.items, record, shift))
+      }
+
+      if not is_fine { return false }
+    }
+  }
+
+  true
+}
