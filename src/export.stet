@@ -1,0 +1,139 @@
+// Writes each record as a line of JSON, and each doubtful case as another.
+//
+// A chosen reading is written under its own name. An overlay that's in doubt is written as hex,
+// under its name and a question mark. A filler is left out if it's blank.
+
+import codec
+import ./choice { Choice }
+import ./ebcdic
+import ./layout { Item, Layout, Overlay }
+
+pub data Tally {
+  records: Int = 0,
+  by_rule: Int = 0,
+  only_valid: Int = 0,
+  ambiguous: Int = 0,
+  conflicts: Int = 0,
+  unreadable: Int = 0,
+  invalid_fields: Int = 0,
+}
+
+pub fn Tally.doubts(self) -> Int { @ambiguous + @conflicts + @unreadable + @invalid_fields }
+
+pub fn Tally.summary(self) -> Text {
+  "records: {@records}\n"
+    + "readings chosen: {@by_rule} by a rule, {@only_valid} as the only valid one\n"
+    + "doubtful cases: {@ambiguous} ambiguous, {@conflicts} against a rule, "
+    + "{@unreadable} with no valid reading, {@invalid_fields} with an invalid field"
+}
+
+// The caller writes out `lines` and `doubts`, and clears them, as often as it likes.
+pub data Exporter {
+  lists_doubts: Bool,
+  lines: Text = "",
+  doubts: Text = "",
+  tally: Tally = Tally {},
+}
+
+pub fn doubt_key(overlay: Item) -> Text { "{overlay.name}?" }
+
+pub fn Exporter.add_record(edit self, layout: Layout, record: [u8]) {
+  require record.size == layout.record_size
+
+  @tally.records += 1
+  @add_object(layout.items, record, 0)
+  @lines.push('\n')
+}
+
+fn Exporter.add_object(edit self, items: [Item], record: [u8], shift: Int) {
+  @lines.push('{')
+  @add_members(items, record, shift)
+  @lines.push('}')
+}
+
+fn Exporter.add_members(edit self, items: [Item], record: [u8], shift: Int) {
+  for item in items {
+    if item.body is :overlay(overlay) {
+      @add_overlay(item, overlay, record, shift)
+    } else if not is_blank_filler(item, record, shift) {
+      @add_key(item.name)
+      if item.occurs is not none { @lines.push('[') }
+      for occurrence in 0..item.count() {
+        if occurrence > 0 { @lines.push(',') }
+        @add_value(item, record, shift + occurrence * item.size)
+      }
+
+      if item.occurs is not none { @lines.push(']') }
+    }
+  }
+}
+
+fn is_blank_filler(item: Item, record: [u8], shift: Int) -> Bool {
+  item.body is :field(:filler) and item.bytes(record, shift).all(byte => byte == ebcdic.space)
+}
+
+// No name has a character that JSON escapes.
+fn Exporter.add_key(edit self, name: Str) {
+  if not @lines.ends_with("\{") { @lines.push(',') }
+  @lines.add("\"{name}\":")
+}
+
+fn Exporter.add_value(edit self, item: Item, record: [u8], shift: Int) {
+  match item.body {
+    :field(kind) => if not kind.add_json(edit @lines, item.bytes(record, shift)) {
+      @tally.invalid_fields += 1
+      if @lists_doubts { @add_doubt(item, record, shift, "invalid", "") }
+    }
+    :group(items) => @add_object(items, record, shift)
+    :overlay(_) => panic("an overlay is written as members of its group")
+  }
+}
+
+fn Exporter.add_overlay(edit self, item: Item, overlay: Overlay, record: [u8], shift: Int) {
+  decision = choice.choose(overlay, record, shift, none)
+  @tally.count(decision)
+  if decision.chosen() is some(index) {
+    return @add_members(overlay.readings[index].items, record, shift)
+  }
+
+  doubt = doubt_name(decision)
+  @add_key(doubt_key(item))
+  @lines.add("\{\"doubt\":\"{doubt}\",\"hex\":\"{codec.hex(item.bytes(record, shift))}\"}")
+  if @lists_doubts {
+    @add_doubt(item, record, shift, doubt, ",\"valid\":{valid_readings(overlay, record, shift)}")
+  }
+}
+
+fn Tally.count(edit self, decision: Choice) {
+  match decision {
+    :by_rule(_) => @by_rule += 1
+    :only_valid(_) => @only_valid += 1
+    :conflict(_) => @conflicts += 1
+    :ambiguous => @ambiguous += 1
+    :unreadable => @unreadable += 1
+  }
+}
+
+table doubt_name(decision: Choice) -> Str {
+  :conflict(_)                  => "conflict"
+  :ambiguous                    => "ambiguous"
+  :unreadable                   => "unreadable"
+  :by_rule(_) or :only_valid(_) => panic("a reading was chosen")
+}
+
+// Returns an object with what each valid reading says, for a person to choose from.
+fn valid_readings(overlay: Overlay, record: [u8], shift: Int) -> Text {
+  var scratch = Exporter { lists_doubts: false, lines: "\{" }
+  for reading in overlay.readings {
+    if choice.is_valid(reading, record, shift) { scratch.add_members(reading.items, record, shift) }
+  }
+
+  scratch.lines + "}"
+}
+
+// `details` are further members, each after a comma.
+fn Exporter.add_doubt(edit self, item: Item, record: [u8], shift: Int, doubt: Str, details: Str) {
+  @doubts.add("\{\"record\":{@tally.records},\"offset\":{item.offset + shift},")
+  @doubts.add("\"item\":\"{item.path}\",\"doubt\":\"{doubt}\"{details},")
+  @doubts.add("\"hex\":\"{codec.hex(item.bytes(record, shift))}\"}\n")
+}

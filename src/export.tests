@@ -1,0 +1,43 @@
+fn exported(copybook: Str, hex: Str) -> Exporter {
+  var exporter = Exporter { lists_doubts: true }
+  record = codec.from_hex(hex.replace(" ", "")) else panic("a test has bad hex")
+  exporter.add_record(layout.parse(copybook), record)
+  exporter
+}
+
+const three_ways = "05 L PIC XXX. 05 D REDEFINES L PIC 99. 05 P REDEFINES L PIC S99V9 COMP-3."
+
+test "groups, tables and fillers" {
+  copybook = "01 R. 05 PIC X. 05 G OCCURS 2. 10 A PIC 9 OCCURS 2. 10 PIC X. 05 B PIC X."
+  expect exported(copybook, "40 F1F2 40 F3F4 5C C1").lines
+    == `{"G":[{"A":["1","2"]},{"A":["3","4"],"FILLER":"*"}],"B":"A"}` + "\n"
+}
+
+test "the only valid reading is written, with the bytes that it leaves over" {
+  result = exported(three_ways, "012D 07")
+  expect result.lines == `{"P":"-01.2","P~REST":{"hex":"07"}}` + "\n"
+  expect result.doubts == "" and result.tally == Tally { records: 1, only_valid: 1 }
+}
+
+test "an ambiguous record is listed with each valid reading" {
+  result = exported(three_ways, "F1F2 40")
+  expect result.lines == `{"L?":{"doubt":"ambiguous","hex":"f1f240"}}` + "\n"
+  expect result.doubts
+    == `{"record":1,"offset":0,"item":"L","doubt":"ambiguous","valid":{"L":"12","D":"12"},`
+      + `"hex":"f1f240"}`
+      + "\n"
+  expect result.tally == Tally { records: 1, ambiguous: 1 }
+}
+
+test "a record with no valid reading is kept as hex" {
+  result = exported(three_ways, "0123 40")
+  expect result.lines == `{"L?":{"doubt":"unreadable","hex":"012340"}}` + "\n"
+  expect result.tally == Tally { records: 1, unreadable: 1 }
+}
+
+test "an invalid field outside any overlay is listed at its own offset" {
+  result = exported("01 R. 05 G. 10 N PIC 9 OCCURS 2.", "F1 40")
+  expect result.lines == `{"G":{"N":["1",{"hex":"40"}]}}` + "\n"
+  expect result.doubts == `{"record":1,"offset":1,"item":"G.N","doubt":"invalid","hex":"40"}` + "\n"
+  expect result.tally.doubts() == 1
+}
