@@ -3,19 +3,28 @@
 import cli
 import io
 import system
+import ./export { Exporter }
 import ./layout { Layout }
 import ./listing
 import ./mistake { Mistake }
 
+const exit_doubtful: u8 = 1
 const exit_failed: u8 = 2
 
 // Decodes fixed-length EBCDIC records whose bytes have several declared meanings.
 data Options { command: Command }
 
 type Command =
-  | layout(copybook: cli.File)  // show where each field is
+  | layout(copybook: cli.File)                             // show where each field is
+  | export(copybook: cli.File, records: cli.File, Export)  // write the records as JSON lines
+
+data Export {
+  out: cli.File?,     // save the records here, and don't print them
+  doubts: cli.File?,  // save the list of doubtful cases here
+}
 
 Options is cli.Cli { command as "COMMAND" }
+Export is cli.Cli { out as "-o --out FILE", doubts as "--doubts FILE" }
 
 // Ends the run with a message for the user.
 data Stop { message: Text }
@@ -29,9 +38,73 @@ fn read_layout(copybook: cli.File) -> Layout {
   layout.parse(text) catch mistake { fail stop_at("{copybook}", mistake) }
 }
 
+fn each_record<E>(records: cli.File, size: Int, handle: fn([u8]) fails E) {
+  var reader = io.reader(records.path())
+
+  // A pipe's size is only known at its end.
+  if reader.size() is some(total) and total % size != 0 { fail uneven(records, total % size, size) }
+  while reader.fill(size) >= size {
+    handle(reader.buffered()[..size])
+    reader.skip(size)
+  }
+
+  if not reader.buffered().is_empty() { fail uneven(records, reader.buffered().size, size) }
+}
+
+fn uneven(records: cli.File, left_over: Int, size: Int) -> Stop {
+  Stop {
+    message: "{records}: {left_over.with_noun("byte is", "bytes are")} left after the last whole "
+      + "record of {size}, so it's cut short or the copybook doesn't match",
+  }
+}
+
+fn refuse_overwriting(output: cli.File?, others: [cli.File?]) {
+  written = output else return
+  for other in others {
+    if other is some(file)
+        and ("{file}" == "{written}" or io.is_same_file(file.path(), written.path())) {
+      fail Stop { message: "writing {written} would overwrite {file}" }
+    }
+  }
+}
+
+// Like `io.save_or_print`, but drops the bytes if there's no file.
+fn save_if_named<E>(file: cli.File?, fill: fn(fn([u8]) fails io.Error) fails E | io.Error) {
+  if file is some(named) {
+    io.save_or_print(named.path(), fill)
+  } else {
+    fill(_ => {})
+  }
+}
+
+fn run_export(copybook: cli.File, records: cli.File, options: Export) -> u8 {
+  refuse_overwriting(options.out, [copybook, records, options.doubts])
+  refuse_overwriting(options.doubts, [copybook, records])
+  described = read_layout(copybook)
+  var exporter = Exporter { lists_doubts: options.doubts is not none }
+  io.save_or_print(options.out?.path(), add_line => {
+    save_if_named(options.doubts, add_doubts => {
+      each_record(records, described.record_size, record => {
+        exporter.add_record(described, record)
+        add_line(exporter.lines)
+        add_doubts(exporter.doubts)
+        exporter.lines.clear()
+        exporter.doubts.clear()
+      })
+    })
+
+    // Two spellings of a new file's name can't be recognized until it exists.
+    refuse_overwriting(options.out, [options.doubts])
+  })
+
+  io.print_error(exporter.tally.summary())
+  if exporter.tally.doubts() > 0 { exit_doubtful } else { 0 }
+}
+
 fn run(command: Command) -> u8 {
   match command {
     :layout(copybook) => io.write_stdout(listing.describe(read_layout(copybook)))
+    :export(copybook, records, options) => return run_export(copybook, records, options)
   }
 
   0

@@ -1,10 +1,12 @@
 // These tests run the real main on a simulated machine.
-import server/scenarios { CommandResult, run_command, write_file }
+import server/scenarios { CommandResult, read_file, read_file_bytes, run_command, write_file }
 
 const accounts_copybook: [u8] = embed "../examples/accounts.cpy"
+const accounts: [u8] = embed "../examples/accounts.dat"
 
 fn with_tool(scene: fn()) {
-  scenarios.run(main, autostart: false, files: [("accounts.cpy", accounts_copybook)], scene)
+  files = [("accounts.cpy", accounts_copybook), ("accounts.dat", accounts)]
+  scenarios.run(main, autostart: false, files: files, scene)
 }
 
 fn failure(message: Str) -> CommandResult {
@@ -25,5 +27,56 @@ test "a missing or wrong copybook is named" with scenarios {
     write_file("bad.cpy", "01 R.\n05 A PIC Q.")
     expect run_command("layout bad.cpy") == failure("bad.cpy:2: can't read the picture Q")
     expect run_command("layout lost.cpy") == failure("lost.cpy: no such file or folder")
+  })
+}
+
+test "without a table, every date is ambiguous" with scenarios {
+  with_tool(() => {
+    result = run_command("export accounts.cpy accounts.dat --doubts doubts")
+    expect result.exit_code == 1 and result.stdout.lines().size == 200
+    expect not result.stdout.contains("MATURITY")
+    expect result.stderr.lines() == [
+      "records: 200",
+      "readings chosen: 0 by a rule, 138 as the only valid one",
+      "doubtful cases: 62 ambiguous, 0 against a rule, 0 with no valid reading, 1 with an invalid field",
+    ]
+
+    expect read_file("doubts")?.lines().size == 63
+  })
+}
+
+test "an export with no doubts exits with 0" with scenarios {
+  with_tool(() => {
+    write_file("one.cpy", "01 A PIC X.")
+    write_file("one.dat", [0xC1])
+    write_file("empty.dat", "")
+    expect run_command("export one.cpy one.dat -o out").exit_code == 0
+    expect read_file("out") == `{"A":"A"}` + "\n"
+    expect run_command("export one.cpy empty.dat -o out").exit_code == 0
+    expect read_file("out") == ""
+  })
+}
+
+test "a file that isn't a whole number of records is refused" with scenarios {
+  with_tool(() => {
+    write_file("short.dat", accounts[..100])
+    write_file("out", "old")
+    expect run_command("export accounts.cpy short.dat -o out") == failure(
+      "short.dat: 4 bytes are left after the last whole record of 48, so it's cut short or the "
+        + "copybook doesn't match"
+    )
+
+    expect read_file("out") == "old"
+  })
+}
+
+test "an output never replaces an input or the other output" with scenarios {
+  options =
+    each("-o ./accounts.dat", "--doubts accounts.cpy", "-o x --doubts x", "-o x --doubts ./x")
+  with_tool(() => {
+    result = run_command("export accounts.cpy accounts.dat {options}")
+    expect result.exit_code == 2 and result.stderr.contains("would overwrite")
+    expect read_file_bytes("accounts.dat") == accounts
+    expect read_file_bytes("accounts.cpy") == accounts_copybook
   })
 }
