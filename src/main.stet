@@ -3,6 +3,7 @@
 import cli
 import io
 import system
+import ./encode
 import ./export { Exporter }
 import ./layout { Layout }
 import ./listing
@@ -17,14 +18,20 @@ data Options { command: Command }
 type Command =
   | layout(copybook: cli.File)                             // show where each field is
   | export(copybook: cli.File, records: cli.File, Export)  // write the records as JSON lines
+  | encode(copybook: cli.File, export: cli.File, Encode)   // turn an export back into records
 
 data Export {
   out: cli.File?,     // save the records here, and don't print them
   doubts: cli.File?,  // save the list of doubtful cases here
 }
 
+data Encode {
+  out: cli.File?,  // save the records here, and don't print them
+}
+
 Options is cli.Cli { command as "COMMAND" }
 Export is cli.Cli { out as "-o --out FILE", doubts as "--doubts FILE" }
+Encode is cli.Cli { out as "-o --out FILE" }
 
 // Ends the run with a message for the user.
 data Stop { message: Text }
@@ -101,10 +108,28 @@ fn run_export(copybook: cli.File, records: cli.File, options: Export) -> u8 {
   if exporter.tally.doubts() > 0 { exit_doubtful } else { 0 }
 }
 
+fn run_encode(copybook: cli.File, exported: cli.File, options: Encode) {
+  refuse_overwriting(options.out, [copybook, exported])
+  described = read_layout(copybook)
+  var record = List.filled(described.record_size, u8(0)), line_number = 0
+  io.save_or_print(options.out?.path(), add_record => {
+    io.reader(exported.path()).each_line(line => {
+      line_number += 1
+      if line.trim().is_empty() { return }
+      encode.encode_record(described, line, edit record) catch refusal {
+        fail stop_at("{exported}", Mistake { line: line_number, message: refusal.message })
+      }
+
+      add_record(record)
+    })
+  })
+}
+
 fn run(command: Command) -> u8 {
   match command {
     :layout(copybook) => io.write_stdout(listing.describe(read_layout(copybook)))
     :export(copybook, records, options) => return run_export(copybook, records, options)
+    :encode(copybook, exported, options) => run_encode(copybook, exported, options)
   }
 
   0

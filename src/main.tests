@@ -80,3 +80,23 @@ test "an output never replaces an input or the other output" with scenarios {
     expect read_file_bytes("accounts.cpy") == accounts_copybook
   })
 }
+
+test "encoding an export restores the file, doubtful records and all" with scenarios {
+  with_tool(() => {
+    expect run_command("export accounts.cpy accounts.dat -o lines").exit_code == 1
+    expect run_command("encode accounts.cpy lines -o again") == CommandResult {}
+    expect read_file_bytes("again") == accounts
+  })
+}
+
+test "encode names the line that it refuses, and saves nothing" with scenarios {
+  with_tool(() => {
+    write_file("one.cpy", "01 A PIC 9V9.")
+    write_file("lines", [`{"A":"1.2"}`, "", `{"A":"1.25"}`].join("\n"))
+    expect run_command("encode one.cpy lines -o out")
+      == failure("lines:3: A has too many digits after the point")
+    expect read_file("out") is none
+    expect run_command("encode one.cpy lines -o lines")
+      == failure("writing lines would overwrite lines")
+  })
+}

@@ -1,0 +1,105 @@
+// Turns a line of an export back into a record's bytes.
+
+import json
+import ./ebcdic
+import ./export
+import ./field
+import ./layout { Item, Layout, Overlay, Reading }
+
+// Why a line can't be encoded.
+pub data Refusal { message: Text }
+
+// A member is removed once it's used, so any that's left at the end is unknown.
+type Members = Map<Str, json.Node>
+
+// Sets every byte of `record`.
+pub fn encode_record(layout: Layout, line: [u8], edit record: [u8]) fails Refusal {
+  require record.size == layout.record_size
+
+  // Each of COBOL's 49 levels can be both a list and an object.
+  doc = json.parse_with(line, json.Options { max_depth: 128 }) catch e {
+    fail Refusal { message: "{e}" }
+  }
+
+  encode_object("the record", layout.items, doc.root(), 0, edit record)
+}
+
+fn encode_object(path: Str, items: [Item], value: json.Node, shift: Int, edit record: [u8]) {
+  var members = Map<Str, json.Node>()
+  for member in value.as_object() else fail Refusal { message: "{path} has to be an object" } {
+    members[member.name] = member.value
+  }
+
+  encode_members(items, edit members, shift, edit record)
+  if members.keys().first() is some(name) {
+    fail Refusal { message: "{json.quote(name)} doesn't belong in {path}" }
+  }
+}
+
+fn encode_members(items: [Item], edit members: Members, shift: Int, edit record: [u8]) {
+  for item in items {
+    if item.body is :overlay(overlay) {
+      encode_overlay(item, overlay, edit members, shift, edit record)
+    } else if members.swap_remove(item.name) is some(value) {
+      encode_occurrences(item, value, shift, edit record)
+    } else if item.body is :field(:filler) {
+      record[item.offset + shift..item.end() + shift].fill(ebcdic.space)
+    } else {
+      fail Refusal { message: "{item.path} is missing" }
+    }
+  }
+}
+
+fn encode_occurrences(item: Item, value: json.Node, shift: Int, edit record: [u8]) {
+  count = item.occurs else return encode_value(item, value, shift, edit record)
+  values = value.as_list()?.list() else []
+  if values.size != count {
+    fail Refusal { message: "{item.path} has to be a list of {count}" }
+  }
+
+  for occurrence, each in values {
+    encode_value(item, each, shift + occurrence * item.size, edit record)
+  }
+}
+
+fn encode_value(item: Item, value: json.Node, shift: Int, edit record: [u8]) {
+  start = item.offset + shift
+  match item.body {
+    :field(kind) => kind.encode(value, edit record[start..start + item.size]) catch unfit {
+      fail Refusal { message: "{item.path} {unfit.message}" }
+    }
+    :group(items) => encode_object(item.path, items, value, shift, edit record)
+    :overlay(_) => panic("an overlay is read from the members of its group")
+  }
+}
+
+fn encode_overlay(
+  item: Item,
+  overlay: Overlay,
+  edit members: Members,
+  shift: Int,
+  edit record: [u8],
+) {
+  doubt = members.swap_remove(export.doubt_key(item))
+  given = overlay.readings.count(reading => is_given(reading, members))
+  if given + Int(doubt is not none) > 1 {
+    fail Refusal { message: "{item.path} has more than one reading" }
+  }
+
+  if doubt is some(value) {
+    start = item.offset + shift
+    field.encode_hex(value.at("hex"), edit record[start..start + item.size]) catch unfit {
+      fail Refusal { message: "{item.path} {unfit.message}" }
+    }
+  } else {
+    // A blank filler is left out, so a reading that's only a filler may have no members at all.
+    reading = overlay.readings.first_where(each => is_given(each, members))
+      else overlay.readings.first_where(each => each.items[0].body is :field(:filler))
+      else fail Refusal { message: "{item.path} is missing, and so are its other readings" }
+    encode_members(reading.items, edit members, shift, edit record)
+  }
+}
+
+fn is_given(reading: Reading, members: Members) -> Bool {
+  reading.items.any(item => members.has(item.name))
+}

@@ -1,0 +1,89 @@
+import random
+import ./export { Exporter }
+
+fn encoded(described: Layout, line: Str) -> List<u8> {
+  var record = List.filled(described.record_size, u8(0xAA))
+  encode_record(described, line, edit record)
+  record
+}
+
+test "a line that's incomplete or says too much is refused" {
+  described = layout.parse("05 A PIC X OCCURS 2. 05 L PIC XX. 05 D REDEFINES L PIC 9.")
+  expect encoded(described, `{"D":1,"A":["a",""]}`) == [0x81, 0x40, 0xF1, 0x40]
+  (line, message) = each(
+    (`[]`, "the record has to be an object"),
+    (`{"D":1}`, "A is missing"),
+    (`{"A":["a"],"D":1}`, "A has to be a list of 2"),
+    (`{"A":["",""]}`, "L is missing, and so are its other readings"),
+    (`{"A":["",""],"D":1,"L":""}`, "L has more than one reading"),
+    (`{"A":["",""],"D":1,"L?":{"hex":"4040"}}`, "L has more than one reading"),
+    (`{"A":["",""],"L?":{"hex":"40"}}`, "L doesn't have two hex digits for each of its bytes"),
+    (`{"A":["",""],"D":1,"Z":1}`, `"Z" doesn't belong in the record`),
+  )
+
+  expect encoded(described, line) fails Refusal { message }
+  expect encoded(described, `{"A":["",""],"D":1,"D":2}`) fails Refusal { .. }
+}
+
+const clauses: List<Text> = [
+  "PIC X",
+  "PIC XX",
+  "PIC 9",
+  "PIC S9V9",
+  "PIC S9 LEADING",
+  "PIC SV9 TRAILING SEPARATE",
+  "PIC S9 COMP-3",
+  "PIC 99 COMP-3",
+  "PIC S9(4) COMP",
+  "PIC 9(5) COMP-3 DATE FORMAT YYDDD",
+  "COMP-1",
+]
+
+// Names repeat on purpose, and any entry may be a filler, a table or a redefinition.
+fn random_entries(edit rng: random.Rng, level: Int) -> Text {
+  var text = "", previous: Str? = none
+  for _ in 0..=rng.below(4) {
+    name = ["A", "B", "FILLER"][rng.below(3)]
+    text.add("{level} {name}")
+    if previous is some(target) and rng.below(2) == 0 { text.add(" REDEFINES {target}") }
+    if rng.below(4) == 0 { text.add(" OCCURS {1 + rng.below(3)}") }
+    if level < 5 and rng.below(3) == 0 {
+      text.add(".\n{random_entries(edit rng, level + 1)}")
+    } else {
+      text.add(" {clauses[rng.below(clauses.size)]}.\n")
+    }
+
+    previous = name
+  }
+
+  text
+}
+
+// These make valid fields of each kind often enough.
+const likely_bytes: [u8; 10] = [0x00, 0x01, 0x1C, 0x1D, 0x1F, 0x40, 0x40, 0x60, 0xD1, 0xF1]
+
+test "any record of any layout is restored" (seed: u64) {
+  var rng = random.new(seed)
+  described = layout.parse(random_entries(edit rng, 2))
+  for _ in 0..10 {
+    var record = List<u8>(), exporter = Exporter { lists_doubts: true }
+    while record.size < described.record_size {
+      byte = if rng.below(8) == 0 { u8(rng.below(256)) } else { likely_bytes[rng.below(10)] }
+      record.grow_by(1 + rng.below(3), byte)
+    }
+
+    record.truncate(described.record_size)
+    exporter.add_record(described, record)
+    expect encoded(described, exporter.lines) == record
+    expect exporter.doubts.lines().size == exporter.tally.doubts()
+    for doubt in exporter.doubts.lines() { _ = json.parse(doubt) }
+  }
+}
+
+test "the deepest layout is restored" {
+  groups = List.filled_by(48, i => "{i + 1} G OCCURS 1.").join("\n")
+  described = layout.parse("{groups}\n49 A PIC 9 OCCURS 1.")
+  var exporter = Exporter { lists_doubts: false }
+  exporter.add_record(described, [0x40])
+  expect encoded(described, exporter.lines) == [0x40]
+}
