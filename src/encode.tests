@@ -1,5 +1,7 @@
 import random
 import ./export { Exporter }
+import ./selection { Table }
+import ./sites
 
 fn encoded(described: Layout, line: Str) -> List<u8> {
   var record = List.filled(described.record_size, u8(0xAA))
@@ -62,11 +64,18 @@ fn random_entries(edit rng: random.Rng, level: Int) -> Text {
 // These make valid fields of each kind often enough.
 const likely_bytes: [u8; 10] = [0x00, 0x01, 0x1C, 0x1D, 0x1F, 0x40, 0x40, 0x60, 0xD1, 0xF1]
 
-test "any record of any layout is restored" (seed: u64) {
+test "any record of any layout is restored, whatever the rules" (seed: u64) {
   var rng = random.new(seed)
   described = layout.parse(random_entries(edit rng, 2))
+  var table = Table {}
+  for id, site in sites.of(described) {
+    if rng.below(2) == 0 {
+      table.by_overlay[id] = :always(rng.below(site.readings.size))
+    }
+  }
+
   for _ in 0..10 {
-    var record = List<u8>(), exporter = Exporter { lists_doubts: true }
+    var record = List<u8>(), exporter = Exporter { table, lists_doubts: true }
     while record.size < described.record_size {
       byte = if rng.below(8) == 0 { u8(rng.below(256)) } else { likely_bytes[rng.below(10)] }
       record.grow_by(1 + rng.below(3), byte)
@@ -83,7 +92,8 @@ test "any record of any layout is restored" (seed: u64) {
 test "the deepest layout is restored" {
   groups = List.filled_by(48, i => "{i + 1} G OCCURS 1.").join("\n")
   described = layout.parse("{groups}\n49 A PIC 9 OCCURS 1.")
-  var exporter = Exporter { lists_doubts: false }
+  table = Table {}
+  var exporter = Exporter { table, lists_doubts: false }
   exporter.add_record(described, [0x40])
   expect encoded(described, exporter.lines) == [0x40]
 }

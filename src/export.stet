@@ -7,6 +7,7 @@ import codec
 import ./choice { Choice }
 import ./ebcdic
 import ./layout { Item, Layout, Overlay }
+import ./selection { Table }
 
 pub data Tally {
   records: Int = 0,
@@ -29,6 +30,7 @@ pub fn Tally.summary(self) -> Text {
 
 // The caller writes out `lines` and `doubts`, and clears them, as often as it likes.
 pub data Exporter {
+  table: read Table,
   lists_doubts: Bool,
   lines: Text = "",
   doubts: Text = "",
@@ -90,7 +92,7 @@ fn Exporter.add_value(edit self, item: Item, record: [u8], shift: Int) {
 }
 
 fn Exporter.add_overlay(edit self, item: Item, overlay: Overlay, record: [u8], shift: Int) {
-  decision = choice.choose(overlay, record, shift, none)
+  decision = choice.choose(overlay, record, shift, @table.rule(overlay.id, record, shift))
   @tally.count(decision)
   if decision.chosen() is some(index) {
     return @add_members(overlay.readings[index].items, record, shift)
@@ -100,7 +102,10 @@ fn Exporter.add_overlay(edit self, item: Item, overlay: Overlay, record: [u8], s
   @add_key(doubt_key(item))
   @lines.add("\{\"doubt\":\"{doubt}\",\"hex\":\"{codec.hex(item.bytes(record, shift))}\"}")
   if @lists_doubts {
-    @add_doubt(item, record, shift, doubt, ",\"valid\":{valid_readings(overlay, record, shift)}")
+    var details = ""
+    if decision is :conflict(index) { details.add(",\"rule\":\"{overlay.readings[index].name}\"") }
+    details.add(",\"valid\":{@valid_readings(overlay, record, shift)}")
+    @add_doubt(item, record, shift, doubt, details)
   }
 }
 
@@ -122,8 +127,8 @@ table doubt_name(decision: Choice) -> Str {
 }
 
 // Returns an object with what each valid reading says, for a person to choose from.
-fn valid_readings(overlay: Overlay, record: [u8], shift: Int) -> Text {
-  var scratch = Exporter { lists_doubts: false, lines: "\{" }
+fn Exporter.valid_readings(self, overlay: Overlay, record: [u8], shift: Int) -> Text {
+  var scratch = Exporter { table: @table, lists_doubts: false, lines: "\{" }
   for reading in overlay.readings {
     if choice.is_valid(reading, record, shift) { scratch.add_members(reading.items, record, shift) }
   }

@@ -1,8 +1,14 @@
-fn exported(copybook: Str, hex: Str) -> Exporter {
-  var exporter = Exporter { lists_doubts: true }
+import ./sites
+
+data Exported { lines: Text, doubts: Text, tally: Tally }
+
+fn exported(copybook: Str, hex: Str, rules: Str = "") -> Exported {
+  described = layout.parse(copybook)
+  table = selection.parse(rules, sites.of(described))
+  var exporter = Exporter { table, lists_doubts: true }
   record = codec.from_hex(hex.replace(" ", "")) else panic("a test has bad hex")
-  exporter.add_record(layout.parse(copybook), record)
-  exporter
+  exporter.add_record(described, record)
+  Exported { lines: exporter.lines, doubts: exporter.doubts, tally: exporter.tally }
 }
 
 const three_ways = "05 L PIC XXX. 05 D REDEFINES L PIC 99. 05 P REDEFINES L PIC S99V9 COMP-3."
@@ -40,4 +46,20 @@ test "an invalid field outside any overlay is listed at its own offset" {
   expect result.lines == `{"G":{"N":["1",{"hex":"40"}]}}` + "\n"
   expect result.doubts == `{"record":1,"offset":1,"item":"G.N","doubt":"invalid","hex":"40"}` + "\n"
   expect result.tally.doubts() == 1
+}
+
+test "each entry of a table follows its own code" {
+  copybook = "02 T OCCURS 3. 05 K PIC X. 05 L PIC X. 05 D REDEFINES L PIC 9."
+  result = exported(copybook, "C1F1 C2F2 C3F3", "overlay T.L by T.K\n'A' L\n'B' D")
+  expect result.lines
+    == `{"T":[{"K":"A","L":"1"},{"K":"B","D":"2"},{"K":"C","L?":{"doubt":"ambiguous","hex":"f3"}}]}`
+      + "\n"
+  expect result.tally == Tally { records: 1, by_rule: 2, ambiguous: 1 }
+}
+
+test "a rule for an invalid reading is a conflict, though another reading is valid" {
+  result = exported(three_ways, "F1C1 40", "overlay L always D")
+  expect result.lines == `{"L?":{"doubt":"conflict","hex":"f1c140"}}` + "\n"
+  expect result.doubts.contains(`"doubt":"conflict","rule":"D","valid":{"L":"1A"},`)
+  expect result.tally == Tally { records: 1, conflicts: 1 }
 }

@@ -8,6 +8,8 @@ import ./export { Exporter }
 import ./layout { Layout }
 import ./listing
 import ./mistake { Mistake }
+import ./selection { Table }
+import ./sites
 
 const exit_doubtful: u8 = 1
 const exit_failed: u8 = 2
@@ -21,6 +23,7 @@ type Command =
   | encode(copybook: cli.File, export: cli.File, Encode)   // turn an export back into records
 
 data Export {
+  table: cli.File?,   // choose readings by this selection table
   out: cli.File?,     // save the records here, and don't print them
   doubts: cli.File?,  // save the list of doubtful cases here
 }
@@ -30,7 +33,11 @@ data Encode {
 }
 
 Options is cli.Cli { command as "COMMAND" }
-Export is cli.Cli { out as "-o --out FILE", doubts as "--doubts FILE" }
+
+Export is cli.Cli {
+  table as "-t --table FILE", out as "-o --out FILE", doubts as "--doubts FILE"
+}
+
 Encode is cli.Cli { out as "-o --out FILE" }
 
 // Ends the run with a message for the user.
@@ -43,6 +50,11 @@ fn stop_at(file: Str, mistake: Mistake) -> Stop {
 fn read_layout(copybook: cli.File) -> Layout {
   text = io.read(copybook.path())
   layout.parse(text) catch mistake { fail stop_at("{copybook}", mistake) }
+}
+
+fn read_table(file: cli.File, described: Layout) -> Table {
+  text = io.read_text(file.path())
+  selection.parse(text, sites.of(described)) catch mistake { fail stop_at("{file}", mistake) }
 }
 
 fn each_record<E>(records: cli.File, size: Int, handle: fn([u8]) fails E) {
@@ -85,10 +97,11 @@ fn save_if_named<E>(file: cli.File?, fill: fn(fn([u8]) fails io.Error) fails E |
 }
 
 fn run_export(copybook: cli.File, records: cli.File, options: Export) -> u8 {
-  refuse_overwriting(options.out, [copybook, records, options.doubts])
-  refuse_overwriting(options.doubts, [copybook, records])
+  refuse_overwriting(options.out, [copybook, records, options.table, options.doubts])
+  refuse_overwriting(options.doubts, [copybook, records, options.table])
   described = read_layout(copybook)
-  var exporter = Exporter { lists_doubts: options.doubts is not none }
+  table = if options.table is some(file) { read_table(file, described) } else { Table {} }
+  var exporter = Exporter { table, lists_doubts: options.doubts is not none }
   io.save_or_print(options.out?.path(), add_line => {
     save_if_named(options.doubts, add_doubts => {
       each_record(records, described.record_size, record => {

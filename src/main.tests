@@ -100,3 +100,16 @@ test "encode names the line that it refuses, and saves nothing" with scenarios {
       == failure("writing lines would overwrite lines")
   })
 }
+
+test "export follows a table, and names a wrong line in one" with scenarios {
+  with_tool(() => {
+    write_file("rules", "overlay MAIL-ADDRESS by FLAG-2\n'4' MATURITY")
+    result = run_command("export accounts.cpy accounts.dat -t rules")
+    expect result.stdout.count(`"DUE-DATE"`) == 61
+    expect result.stderr.contains("1 ambiguous, 1 against a rule")
+
+    write_file("rules", "overlay MAIL-ADDRESS by FLAG-2\n'44' MATURITY")
+    expect run_command("export accounts.cpy accounts.dat -t rules")
+      == failure("rules:2: expected a code of 1 byte")
+  })
+}
