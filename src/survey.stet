@@ -1,0 +1,93 @@
+// Counts how often each reading is valid, both overall and for each value of each code field.
+
+import ./choice
+import ./layout { Item, Layout, Overlay }
+import ./selection { Table }
+import ./sites { Code, CodeField, Site }
+
+// A field with more values than this is data and not a code. Dropping it bounds the memory.
+pub const max_codes = 1024
+
+// A record with no valid reading says nothing about which is right, so it isn't counted here.
+pub data Counts { records: Size, valid: List<Size> }
+
+fn Counts.new(readings: Int) -> Counts { Counts { records: 0, valid: List.filled(readings, 0) } }
+
+fn Counts.add(edit self, valid_readings: [Int]) {
+  @records += 1
+  for reading in valid_readings { @valid[reading] += 1 }
+}
+
+pub data FieldCounts { field: CodeField, by_code: Map<Code, Counts> }
+
+// What's been seen of one overlay. In a table, each entry counts as a record.
+pub data Evidence { totals: Counts, ambiguous: Int, unreadable: Int, fields: List<FieldCounts> }
+
+fn Evidence.new(site: Site) -> Evidence {
+  Evidence {
+    totals: Counts.new(site.readings.size),
+    ambiguous: 0,
+    unreadable: 0,
+    fields: site.code_fields.map(field => FieldCounts { field, by_code: Map() }),
+  }
+}
+
+fn Evidence.add(edit self, valid_readings: [Int], record: [u8], shift: Int) {
+  if valid_readings.is_empty() {
+    @unreadable += 1
+    return
+  }
+
+  @totals.add(valid_readings)
+  @ambiguous += Int(valid_readings.size > 1)
+  readings = @totals.valid.size
+  var has_too_many = false
+  for edit each in @fields {
+    code = each.field.code(record, shift)
+    each.by_code.get_or_insert_by(code, () => Counts.new(readings)).add(valid_readings)
+    if each.by_code.size > max_codes { has_too_many = true }
+  }
+
+  if has_too_many { @fields.retain(each => each.by_code.size <= max_codes) }
+}
+
+// `evidence` is indexed by an overlay's id.
+pub type Survey { pub readonly evidence: List<Evidence>, valid_readings: List<Int> }
+
+pub fn Survey.new(all_sites: [Site]) -> Survey {
+  Survey { evidence: all_sites.map(site => Evidence.new(site)), valid_readings: [] }
+}
+
+// Counts the overlays that are inside `depth` others. One only exists in records that get the
+// reading which it's part of, so a file takes a pass for each depth, and `table` has the rules
+// from the earlier passes.
+pub fn Survey.add_record(edit self, layout: Layout, table: Table, depth: Int, record: [u8]) {
+  @add_items(layout.items, table, depth, record, 0)
+}
+
+fn Survey.add_items(edit self, items: [Item], table: Table, depth: Int, record: [u8], shift: Int) {
+  for item in items {
+    match item.body {
+      :field(_) => {}
+      :group(inner) => for occurrence in 0..item.count() {
+        @add_items(inner, table, depth, record, shift + occurrence * item.size)
+      }
+      :overlay(overlay) if depth == 0 => @add_overlay(overlay, record, shift)
+      :overlay(overlay) => {
+        rule = table.rule(overlay.id, record, shift)
+        if choice.choose(overlay, record, shift, rule).chosen() is some(index) {
+          @add_items(overlay.readings[index].items, table, depth - 1, record, shift)
+        }
+      }
+    }
+  }
+}
+
+fn Survey.add_overlay(edit self, overlay: Overlay, record: [u8], shift: Int) {
+  @valid_readings.clear()
+  for index, reading in overlay.readings {
+    if choice.is_valid(reading, record, shift) { @valid_readings.push(index) }
+  }
+
+  @evidence[overlay.id].add(@valid_readings, record, shift)
+}

@@ -1,0 +1,37 @@
+import ./ebcdic
+
+fn surveyed(copybook: Str, records: [Text], rules: Str = "", depth: Int = 0) -> List<Evidence> {
+  described = layout.parse(copybook)
+  all_sites = sites.of(described)
+  table = selection.parse(rules, all_sites)
+  var survey = Survey.new(all_sites)
+  for text in records {
+    survey.add_record(described, table, depth, ebcdic.encode(text) else panic("not EBCDIC"))
+  }
+
+  survey.evidence
+}
+
+test "valid readings are counted for each code" {
+  copybook = "05 K PIC X. 05 S PIC S9. 05 U REDEFINES S PIC 9."
+  [evidence] = surveyed(copybook, ["AJ", "A1", "B2", "B."]) else panic("expected one overlay")
+  expect evidence.totals == Counts { records: 3, valid: [3, 2] }
+  expect evidence.ambiguous == 2 and evidence.unreadable == 1
+  expect evidence.fields[0].by_code.values()
+    == [Counts { records: 2, valid: [2, 1] }, Counts { records: 1, valid: [1, 1] }]
+}
+
+test "a field with too many values is dropped" {
+  copybook = "05 SERIAL PIC 9(4). 05 K PIC X. 05 L PIC X. 05 D REDEFINES L PIC 9."
+  records = List.filled_by(max_codes + 1, i => "{i.zero_pad(4)}KL")
+  expect surveyed(copybook, records[1..])[0].fields.size == 2
+  expect surveyed(copybook, records)[0].fields.map(each => each.field.path) == ["K"]
+}
+
+test "an inner overlay is counted only where its reading is chosen" {
+  copybook = "02 K PIC X. 02 A PIC XX. 02 B REDEFINES A. 03 T OCCURS 2. "
+    + "05 L PIC X. 05 D REDEFINES L PIC 9."
+  evidence = surveyed(copybook, ["A11", "B1X", "C11"], "overlay A by K\n'A' A\n'B' B", 1)
+  expect evidence[0].totals.records == 0
+  expect evidence[1].totals == Counts { records: 2, valid: [2, 1] }
+}
