@@ -1,0 +1,96 @@
+// Works out from a survey which field selects an overlay's reading, and what each code means.
+
+import ./survey { Counts, Evidence, FieldCounts }
+
+// The fewest records that a code needs before anything is concluded from it.
+pub type MinRecords = Int where it >= 1
+
+// Old files have damaged records, and bytes can be valid by chance, so both of these tolerate one
+// record in ten.
+fn fits(code: Counts, reading: Int) -> Bool {
+  code.records - code.valid[reading] <= code.records / 10
+}
+
+fn rules_out(code: Counts, reading: Int) -> Bool { code.valid[reading] <= code.records / 10 }
+
+// `field` is a position among the evidence's fields. A miss is a wrong guess at whether a reading
+// is valid in a record, and `blind_misses` is how many there are without the field.
+pub data Predictor { field: Int, misses: Int, blind_misses: Int }
+
+// Returns the fields that predict the valid readings, best first.
+pub fn predictors(evidence: Evidence, min_records: MinRecords) -> List<Predictor> {
+  var found = List<Predictor>()
+  for field, counts in evidence.fields {
+    var predictor = Predictor { field, misses: 0, blind_misses: 0 }, predicts_any = false
+    for reading, valid in evidence.totals.valid {
+      blind = min(valid, evidence.totals.records - valid)
+      misses = count_misses(counts, evidence.totals, reading, min_records)
+      predictor.misses += misses
+      predictor.blind_misses += blind
+      if blind > 0 and misses <= blind / 4 { predicts_any = true }
+    }
+
+    if predicts_any { found.push(predictor) }
+  }
+
+  // Each code costs a miss, so that a field can't win just by having more values.
+  found.sort_by(each => each.misses + evidence.fields[each.field].by_code.size)
+  found
+}
+
+// The guess for a code is whatever is commonest among its records. A rare code gets the guess for
+// the whole file, or a serial number would predict everything.
+fn count_misses(field: FieldCounts, totals: Counts, reading: Int, min_records: Int) -> Int {
+  var misses = 0
+  for _, counts in field.by_code {
+    basis = if counts.records >= min_records { counts } else { totals }
+    guesses_valid = basis.valid[reading] >= basis.records - basis.valid[reading]
+    valid = counts.valid[reading]
+    misses += if guesses_valid { counts.records - valid } else { valid }
+  }
+
+  misses
+}
+
+pub type Verdict =
+  | reading(Int)
+  | too_few
+  | mixed  // The code's records seem to be of more than one kind.
+  | tied   // Several readings fit, and the file doesn't tell them apart.
+
+// Decides what one code means. `common` has the counts of each code that has enough records.
+pub fn verdict(code: Counts, common: [Counts], min_records: MinRecords) -> Verdict {
+  if code.records < min_records { return :too_few }
+  var fitting = 0
+  for reading in 0..code.valid.size {
+    if not fits(code, reading) { continue }
+    fitting += 1
+    if beats_every_rival(reading, code, common) { return :reading(reading) }
+  }
+
+  if fitting > 1 { :tied } else { :mixed }
+}
+
+fn beats_every_rival(reading: Int, code: Counts, common: [Counts]) -> Bool {
+  for rival in 0..code.valid.size {
+    if rival == reading or rules_out(code, rival) { continue }
+
+    // A stricter rival that's valid in a good part of the records may be the truth about those.
+    if implies(rival, reading, common) { return false }
+    if fits(code, rival) and not is_stricter(reading, rival, common) { return false }
+  }
+
+  true
+}
+
+// A date is also valid as text, so a code for dates fits both. The date wins if other codes show
+// that text doesn't pass as a date by chance.
+fn is_stricter(reading: Int, rival: Int, common: [Counts]) -> Bool {
+  implies(reading, rival, common)
+    and common.any(code => fits(code, rival) and rules_out(code, reading))
+}
+
+// Whether each code that fits the first reading also fits the second.
+fn implies(first: Int, second: Int, common: [Counts]) -> Bool {
+  common.all(code => not fits(code, first) or fits(code, second))
+}
