@@ -5,9 +5,11 @@ import io
 import system
 import ./encode
 import ./export { Exporter }
+import ./inference { MinRecords }
 import ./layout { Layout }
 import ./listing
 import ./mistake { Mistake }
+import ./proposal
 import ./selection { Table }
 import ./sites
 
@@ -18,9 +20,15 @@ const exit_failed: u8 = 2
 data Options { command: Command }
 
 type Command =
-  | layout(copybook: cli.File)                             // show where each field is
-  | export(copybook: cli.File, records: cli.File, Export)  // write the records as JSON lines
-  | encode(copybook: cli.File, export: cli.File, Encode)   // turn an export back into records
+  | layout(copybook: cli.File)                               // show where each field is
+  | analyze(copybook: cli.File, records: cli.File, Analyze)  // propose a selection table
+  | export(copybook: cli.File, records: cli.File, Export)    // write the records as JSON lines
+  | encode(copybook: cli.File, export: cli.File, Encode)     // turn an export back into records
+
+data Analyze {
+  out: cli.File?,               // save the table here, and don't print it
+  min_records: MinRecords = 5,  // give a code a rule only if it's in N records
+}
 
 data Export {
   table: cli.File?,   // choose readings by this selection table
@@ -33,6 +41,8 @@ data Encode {
 }
 
 Options is cli.Cli { command as "COMMAND" }
+
+Analyze is cli.Cli { out as "-o --out FILE" }
 
 Export is cli.Cli {
   table as "-t --table FILE", out as "-o --out FILE", doubts as "--doubts FILE"
@@ -96,6 +106,22 @@ fn save_if_named<E>(file: cli.File?, fill: fn(fn([u8]) fails io.Error) fails E |
   }
 }
 
+fn run_analyze(copybook: cli.File, records: cli.File, options: Analyze) {
+  refuse_overwriting(options.out, [copybook, records])
+  described = read_layout(copybook)
+  if proposal.passes(described) > 1
+      and io.stat(records.path()) is some(stat)
+      and stat.kind != :file {
+    fail Stop { message: "{records} has to be a regular file, since nested overlays read it again" }
+  }
+
+  text = proposal.propose(described, options.min_records, visit => {
+    each_record(records, described.record_size, visit)
+  })
+
+  io.save_or_print(options.out?.path(), add => add(text))
+}
+
 fn run_export(copybook: cli.File, records: cli.File, options: Export) -> u8 {
   refuse_overwriting(options.out, [copybook, records, options.table, options.doubts])
   refuse_overwriting(options.doubts, [copybook, records, options.table])
@@ -141,6 +167,7 @@ fn run_encode(copybook: cli.File, exported: cli.File, options: Encode) {
 fn run(command: Command) -> u8 {
   match command {
     :layout(copybook) => io.write_stdout(listing.describe(read_layout(copybook)))
+    :analyze(copybook, records, options) => run_analyze(copybook, records, options)
     :export(copybook, records, options) => return run_export(copybook, records, options)
     :encode(copybook, exported, options) => run_encode(copybook, exported, options)
   }

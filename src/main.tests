@@ -113,3 +113,29 @@ test "export follows a table, and names a wrong line in one" with scenarios {
       == failure("rules:2: expected a code of 1 byte")
   })
 }
+
+test "analyze finds the lost code, and its table leaves only the real doubts" with scenarios {
+  with_tool(() => {
+    expect run_command("analyze accounts.cpy accounts.dat -o rules") == CommandResult {}
+    expect read_file("rules")?.lines() == [
+      "# MAIL-ADDRESS: 28 bytes at offset 18, seen 200 times",
+      "#    143  valid as MAIL-ADDRESS",
+      "#     62  valid as MATURITY",
+      "#     57  valid as PAYMENT",
+      "#     62  with several valid readings",
+      "#      0  with none",
+      "# Fields that predict the valid reading, best first:",
+      "#    FLAG-2  has 5 codes, and cuts wrong guesses from 176 to 2",
+      "overlay MAIL-ADDRESS by FLAG-2",
+      "  '1'  MAIL-ADDRESS  # 53 records: 53 MAIL-ADDRESS",
+      "  '2'  MAIL-ADDRESS  # 27 records: 27 MAIL-ADDRESS",
+      "  '4'  MATURITY      # 62 records: 62 MAIL-ADDRESS, 61 MATURITY",
+      "  '7'  PAYMENT       # 57 records: 57 PAYMENT",
+      "  '9'  ?             # 1 record: 1 MAIL-ADDRESS, 1 MATURITY; a rule needs 5",
+    ]
+
+    expect run_command("export accounts.cpy accounts.dat -t rules --doubts doubts").exit_code == 1
+    expect read_file("doubts")?.lines().map(line => line.cut(',').0)
+      == [`{"record":57`, `{"record":101`, `{"record":160`]
+  })
+}

@@ -1,0 +1,121 @@
+// Proposes a selection table for a file, with the evidence for each line in its comments.
+
+import unicode
+import ./inference { MinRecords, Predictor, Verdict }
+import ./layout { Layout }
+import ./selection { Selector, Table }
+import ./sites { Code, Site }
+import ./survey { Counts, Evidence, Survey }
+
+const max_predictors_shown = 5
+
+// How many times `propose` reads the records.
+pub fn passes(layout: Layout) -> Int { 1 + (sites.of(layout).map(site => site.depth).max() else 0) }
+
+pub fn propose<E>(
+  layout: Layout,
+  min_records: MinRecords,
+  each_record: fn(fn([u8])) fails E,
+) -> Text {
+  all_sites = sites.of(layout)
+  var table = Table {}, counted = Survey.new(all_sites)
+  var sections: List<Text> = List.filled(all_sites.size, "")
+  for depth in 0..passes(layout) {
+    each_record(record => counted.add_record(layout, table, depth, record))
+    for id, site in all_sites {
+      if site.depth != depth { continue }
+      evidence = counted.evidence[id]
+      finding = find(evidence, min_records)
+      if finding.selector(evidence) is some(selector) { table.by_overlay[id] = selector }
+      sections[id] = describe_evidence(site, evidence) + finding.describe(site, evidence)
+    }
+  }
+
+  if sections.is_empty() { return "# The copybook has no overlays.\n" }
+  sections.join("\n")
+}
+
+// The rows are for the best predictor's codes.
+data Finding { predictors: List<Predictor>, rows: List<Row>, min_records: Int }
+data Row { code: Code, counts: Counts, verdict: Verdict }
+
+fn find(evidence: Evidence, min_records: MinRecords) -> Finding {
+  predictors = inference.predictors(evidence, min_records)
+  best = predictors.first() else return Finding { predictors, rows: [], min_records }
+  by_code = evidence.fields[best.field].by_code
+  common = by_code.values().filter(counts => counts.records >= min_records)
+  var rows = List<Row>()
+  for code, counts in by_code {
+    rows.push(Row { code, counts, verdict: inference.verdict(counts, common, min_records) })
+  }
+
+  rows.sort_by(row => row.code)
+  Finding { predictors, rows, min_records }
+}
+
+fn Row.reading(self) -> Int? {
+  if @verdict is :reading(index) { index } else { none }
+}
+
+fn Finding.selector(self, evidence: Evidence) -> Selector? {
+  best = try @predictors.first()
+  :by_code(evidence.fields[best.field].field, Map.of(@rows, row => (row.code, row.reading())))
+}
+
+fn describe_evidence(site: Site, evidence: Evidence) -> Text {
+  var rows = List<List<Text>>()
+  for reading, name in site.readings {
+    rows.push(["#  ", "{evidence.totals.valid[reading]}", "valid as {name}"])
+  }
+
+  rows.push(["#  ", "{evidence.ambiguous}", "with several valid readings"])
+  rows.push(["#  ", "{evidence.unreadable}", "with none"])
+  seen = evidence.totals.records + evidence.unreadable
+  "# {site.path}: {Int(site.size).with_noun("byte", "bytes")} at offset {site.offset}, "
+    + "seen {seen.with_noun("time", "times")}\n"
+    + unicode.format_table(rows, [:left, :right])
+}
+
+fn Finding.describe(self, site: Site, evidence: Evidence) -> Text {
+  best = @predictors.first()
+    else return "# No field predicts the valid reading, by its codes with {@min_records} or more "
+      + "records.\n# If you know that one reading always applies, name it in a line like this:\n"
+      + "#   overlay {site.path} always {site.readings[0]}\n"
+
+  field = evidence.fields[best.field].field
+  predictor_rows = @predictors.first_items(max_predictors_shown)
+    .map(each => { describe_predictor(each, evidence) })
+
+  code_rows = @rows.map(row => @describe_row(row, site, field.size))
+  "# Fields that predict the valid reading, best first:\n"
+    + unicode.format_table(predictor_rows, [])
+    + "overlay {site.path} by {field.path}\n"
+    + unicode.format_table(code_rows, [])
+}
+
+fn describe_predictor(predictor: Predictor, evidence: Evidence) -> List<Text> {
+  counts = evidence.fields[predictor.field]
+  [
+    "#  ",
+    counts.field.path,
+    "has {Int(counts.by_code.size).with_noun("code", "codes")}, "
+      + "and cuts wrong guesses from {predictor.blind_misses} to {predictor.misses}",
+  ]
+}
+
+fn Finding.describe_row(self, row: Row, site: Site, code_size: Int) -> List<Text> {
+  var valid = List<Text>()
+  for reading, count in row.counts.valid {
+    if count > 0 { valid.push("{count} {site.readings[reading]}") }
+  }
+
+  (name, reason) = match row.verdict {
+    :reading(index) => ("{site.readings[index]}", "")
+    :too_few => ("{selection.undecided}", "; a rule needs {@min_records}")
+    :mixed => ("{selection.undecided}", "; no reading clearly fits")
+    :tied => ("{selection.undecided}", "; the file can't tell these apart")
+  }
+
+  records = Int(row.counts.records).with_noun("record", "records")
+  ["  " + selection.literal(row.code, code_size), name, "# {records}: {valid.join(", ")}{reason}"]
+}
