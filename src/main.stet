@@ -26,6 +26,7 @@ type Command =
   | encode(copybook: cli.File, export: cli.File, Encode)     // turn an export back into records
 
 data Analyze {
+  table: cli.File?,             // keep this table's rules, and propose only for the other overlays
   out: cli.File?,               // save the table here, and don't print it
   min_records: MinRecords = 5,  // give a code a rule only if it's in N records
 }
@@ -42,7 +43,7 @@ data Encode {
 
 Options is cli.Cli { command as "COMMAND" }
 
-Analyze is cli.Cli { out as "-o --out FILE" }
+Analyze is cli.Cli { table as "-t --table FILE", out as "-o --out FILE" }
 
 Export is cli.Cli {
   table as "-t --table FILE", out as "-o --out FILE", doubts as "--doubts FILE"
@@ -62,7 +63,8 @@ fn read_layout(copybook: cli.File) -> Layout {
   layout.parse(text) catch mistake { fail stop_at("{copybook}", mistake) }
 }
 
-fn read_table(file: cli.File, described: Layout) -> Table {
+fn read_table(named: cli.File?, described: Layout) -> Table {
+  file = named else return Table {}
   text = io.read_text(file.path())
   selection.parse(text, sites.of(described)) catch mistake { fail stop_at("{file}", mistake) }
 }
@@ -107,15 +109,16 @@ fn save_if_named<E>(file: cli.File?, fill: fn(fn([u8]) fails io.Error) fails E |
 }
 
 fn run_analyze(copybook: cli.File, records: cli.File, options: Analyze) {
-  refuse_overwriting(options.out, [copybook, records])
+  refuse_overwriting(options.out, [copybook, records, options.table])
   described = read_layout(copybook)
+  settled = read_table(options.table, described)
   if proposal.passes(described) > 1
       and io.stat(records.path()) is some(stat)
       and stat.kind != :file {
     fail Stop { message: "{records} has to be a regular file, since nested overlays read it again" }
   }
 
-  text = proposal.propose(described, options.min_records, visit => {
+  text = proposal.propose(described, settled, options.min_records, visit => {
     each_record(records, described.record_size, visit)
   })
 
@@ -126,7 +129,7 @@ fn run_export(copybook: cli.File, records: cli.File, options: Export) -> u8 {
   refuse_overwriting(options.out, [copybook, records, options.table, options.doubts])
   refuse_overwriting(options.doubts, [copybook, records, options.table])
   described = read_layout(copybook)
-  table = if options.table is some(file) { read_table(file, described) } else { Table {} }
+  table = read_table(options.table, described)
   var exporter = Exporter { table, lists_doubts: options.doubts is not none }
   io.save_or_print(options.out?.path(), add_line => {
     save_if_named(options.doubts, add_doubts => {

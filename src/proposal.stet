@@ -12,22 +12,31 @@ const max_predictors_shown = 5
 // How many times `propose` reads the records.
 pub fn passes(layout: Layout) -> Int { 1 + (sites.of(layout).map(site => site.depth).max() else 0) }
 
+// The overlays in `settled` keep their rules, which lets a person's choices open the way to the
+// overlays inside them.
 pub fn propose<E>(
   layout: Layout,
+  settled: Table,
   min_records: MinRecords,
   each_record: fn(fn([u8])) fails E,
 ) -> Text {
   all_sites = sites.of(layout)
-  var table = Table {}, counted = Survey.new(all_sites)
+  var table = settled, counted = Survey.new(all_sites)
   var sections: List<Text> = List.filled(all_sites.size, "")
   for depth in 0..passes(layout) {
     each_record(record => counted.add_record(layout, table, depth, record))
     for id, site in all_sites {
       if site.depth != depth { continue }
       evidence = counted.evidence[id]
+      sections[id] = describe_evidence(site, evidence)
+      if settled.by_overlay.get(id) is some(selector) {
+        sections[id].add("# Kept from the given table:\n{selector.text(site)}")
+        continue
+      }
+
       finding = find(evidence, min_records)
       if finding.selector(evidence) is some(selector) { table.by_overlay[id] = selector }
-      sections[id] = describe_evidence(site, evidence) + finding.describe(site, evidence)
+      sections[id].add(finding.describe(site, evidence))
     }
   }
 

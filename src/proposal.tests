@@ -2,10 +2,17 @@ import random
 import ./ebcdic
 
 // Returns the proposal's rules without their comments, once it has checked that they parse.
-fn rules_for(copybook: Str, records: [Text], min_records: MinRecords = 5) -> Text {
+fn rules_for(
+  copybook: Str,
+  records: [Text],
+  min_records: MinRecords = 5,
+  settled: Str = "",
+) -> Text {
   described = layout.parse(copybook)
+  table = selection.parse(settled, sites.of(described))
   text = propose(
     described,
+    table,
     min_records,
     visit => for record in records { visit(ebcdic.encode(record) else panic("not EBCDIC")) },
   )
@@ -49,4 +56,15 @@ test "an inner overlay gets rules from the records that have it" {
     + "03 M PIC X. 03 L PIC XX. 03 D REDEFINES L PIC 99."
   expect rules_for(copybook, repeated(["AxQab", "AyP12", "B1Pab", "B2Q12", "B2Pab", "B1Q12"], 5))
     == "overlay A by K 'A' A 'B' B overlay B.L by B.M 'P' L 'Q' D"
+}
+
+test "a person's rules are kept, and open the way to an inner overlay" {
+  copybook = "02 K PIC X. 02 A PIC XXX. 02 B REDEFINES A. "
+    + "03 M PIC X. 03 L PIC XX. 03 D REDEFINES L PIC 99."
+  records = repeated(["BPab", "BQ12"], 5)
+  inner = "overlay B.L by B.M 'P' L 'Q' D"
+  expect rules_for(copybook, records) == ""
+  expect rules_for(copybook, records, settled: "overlay A always B") == "overlay A always B {inner}"
+  expect rules_for(copybook, records, settled: "overlay A by K\n'B' B\n'C' ?")
+    == "overlay A by K 'B' B 'C' ? {inner}"
 }

@@ -35,6 +35,21 @@ pub fn literal(code: Code, size: Int) -> Text {
   if is_plain { "'{text}'" } else { "X'{codec.hex(bytes).upper_ascii()}'" }
 }
 
+pub fn Selector.text(self, site: Site) -> Text {
+  match self {
+    :always(reading) => "overlay {site.path} always {site.readings[reading]}\n"
+    :by_code(field, readings) => {
+      var text = "overlay {site.path} by {field.path}\n"
+      for code, reading in readings {
+        name = if reading is some(index) { site.readings[index][..] } else { undecided }
+        text.add("  {literal(code, field.size)}  {name}\n")
+      }
+
+      text
+    }
+  }
+}
+
 // Why a line is wrong.
 data Problem { message: Text }
 
