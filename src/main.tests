@@ -1,5 +1,7 @@
 // These tests run the real main on a simulated machine.
-import server/scenarios { CommandResult, read_file, read_file_bytes, run_command, write_file }
+import server/scenarios {
+  CommandResult, check_all_or_nothing, read_file, read_file_bytes, run_command, write_file,
+}
 
 const accounts_copybook: [u8] = embed "../examples/accounts.cpy"
 const accounts: [u8] = embed "../examples/accounts.dat"
@@ -137,5 +139,16 @@ test "analyze finds the lost code, and its table leaves only the real doubts" wi
     expect run_command("export accounts.cpy accounts.dat -t rules --doubts doubts").exit_code == 1
     expect read_file("doubts")?.lines().map(line => line.cut(',').0)
       == [`{"record":57`, `{"record":101`, `{"record":160`]
+  })
+}
+
+test "whatever fails, an output is the old file or the whole new one" with scenarios {
+  command = each("analyze one.cpy one.dat", "export one.cpy one.dat", "encode one.cpy one.jsonl")
+  with_tool(() => {
+    write_file("one.cpy", "01 A PIC X. 01 B PIC 9.")
+    write_file("one.dat", [0xC1, 0xC2])
+    write_file("one.jsonl", `{"B":"1"}`)
+    write_file("out", "old")
+    check_all_or_nothing("{command} -o out")
   })
 }

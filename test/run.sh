@@ -1,7 +1,36 @@
 #!/bin/sh
-# Takes the example through the built program, as README.md does.
+# Takes the example through the built program, as README.md does, and then through pipes.
 set -eu
 examples=$(dirname "$0")/../examples
 cp "$examples"/accounts.* .
 
-"$PROGRAM" layout accounts.cpy | grep -q 'A record has 48 bytes'
+expect_exit() {
+  expected=$1
+  shift
+  code=0
+  "$@" > out 2> err || code=$?
+  if [ "$code" != "$expected" ]; then
+    echo "$*: expected exit code $expected, but got $code: $(cat err)"
+    exit 1
+  fi
+}
+
+expect_exit 0 "$PROGRAM" layout accounts.cpy
+grep -q 'A record has 48 bytes' out
+expect_exit 0 "$PROGRAM" analyze accounts.cpy accounts.dat -o accounts.table
+grep -q '^overlay MAIL-ADDRESS by FLAG-2$' accounts.table
+expect_exit 1 "$PROGRAM" export accounts.cpy accounts.dat -t accounts.table \
+  -o accounts.jsonl --doubts doubts.jsonl
+[ "$(wc -l < doubts.jsonl)" -eq 3 ]
+expect_exit 0 "$PROGRAM" encode accounts.cpy accounts.jsonl
+cmp out accounts.dat
+
+# A pipe's size isn't known beforehand, and it can't be read twice.
+cat accounts.dat | expect_exit 0 "$PROGRAM" analyze accounts.cpy /dev/stdin
+cmp out accounts.table
+head -c 100 accounts.dat | expect_exit 2 "$PROGRAM" export accounts.cpy /dev/stdin -o cut.jsonl
+grep -q '4 bytes are left' err
+[ ! -e cut.jsonl ]
+echo '01 A PIC X. 01 B. 05 C PIC X. 05 D REDEFINES C PIC 9.' > nested.cpy
+echo x | expect_exit 2 "$PROGRAM" analyze nested.cpy /dev/stdin
+grep -q 'has to be a regular file' err

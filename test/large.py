@@ -1,0 +1,68 @@
+#!/usr/bin/env python3
+"""Runs large inputs through every command, and compares the export with what the data meant."""
+import filecmp
+import json
+import os
+import random
+import shutil
+import subprocess
+import sys
+
+sys.dont_write_bytecode = True
+import accounts
+
+
+def run(exit_code, *arguments):
+    result = subprocess.run([os.environ["PROGRAM"], *arguments], capture_output=True, text=True)
+    assert result.returncode == exit_code, (arguments, result.returncode, result.stderr)
+
+
+def round_trip(copybook, data, export_exit_code):
+    """Returns the lines of the export, once it has checked that they restore the data."""
+    with open("data", "wb") as file:
+        file.write(data)
+    run(0, "analyze", copybook, "data", "-o", "table")
+    run(export_exit_code, "export", copybook, "data", "-t", "table", "-o", "lines", "--doubts", "doubts")
+    run(0, "encode", copybook, "lines", "-o", "restored")
+    assert filecmp.cmp("data", "restored", shallow=False)
+    with open("lines", encoding="utf-8", newline="\n") as file:
+        return file.readlines()
+
+
+def many_records():
+    records = list(accounts.records(100_000))
+    lines = round_trip("accounts.cpy", b"".join(data for data, _ in records), 1)
+    assert len(lines) == len(records)
+    for line, (_, meant) in zip(lines, records):
+        assert meant is None or json.loads(line) == meant, (line, meant)
+    with open("doubts", encoding="utf-8") as file:
+        doubts = [(each["record"], each["doubt"]) for each in map(json.loads, file)]
+    assert doubts == [(57, "ambiguous"), (101, "conflict"), (160, "invalid")], doubts
+
+
+def garbage():
+    round_trip("accounts.cpy", random.Random(1).randbytes(48 * 50_000), 1)
+
+
+def every_character():
+    with open("one.cpy", "w") as file:
+        file.write("01 A PIC X.")
+    printable = bytes(range(0x41, 0xFF))
+    lines = round_trip("one.cpy", printable, 0)
+    assert "".join(json.loads(line)["A"] for line in lines) == printable.decode("cp037")
+
+
+def largest_record():
+    with open("wide.cpy", "w") as file:
+        file.write("01 R. 03 T OCCURS 1118481. 05 K PIC X. 05 L PIC X(14). 05 N REDEFINES L PIC 9(14).")
+    entries = "A LETTERS      B12345678901234" * (1118481 // 2) + "B00000000000000"
+    assert len(entries) == 16_777_215
+    [line] = round_trip("wide.cpy", entries.encode("cp037"), 0)
+    assert line.startswith('{"T":[{"K":"A","L":" LETTERS"},{"K":"B","N":"12345678901234"},')
+
+
+shutil.copy(os.path.join(os.path.dirname(__file__), "../examples/accounts.cpy"), ".")
+many_records()
+garbage()
+every_character()
+largest_record()
