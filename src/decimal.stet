@@ -43,6 +43,8 @@ pub fn Format.allows(self, sign: Sign) -> Bool {
 pub fn Format.is_valid(self, bytes: [u8]) -> Bool {
   require bytes.size == @size()
 
+  claim result == is_numeric(self, bytes)
+
   sign = @sign_of(bytes) else return false
   if not @allows(sign) { return false }
   last = bytes.size - 1
@@ -50,6 +52,12 @@ pub fn Format.is_valid(self, bytes: [u8]) -> Bool {
     :packed => {
       // An even count of digits leaves a spare half byte in front.
       if @digits % 2 == 0 and bytes[0] > 0x09 { return false }
+      spec spare = 1 - @digits % 2
+      prove every at in 0..last {
+        digit_at(self, bytes, 2 * at - spare) == bytes[at] / 16
+          and digit_at(self, bytes, 2 * at + 1 - spare) == bytes[at] % 16
+      }
+
       bytes[last] < 0xA0 and bytes[..last].all(byte => byte < 0xA0 and byte % 16 <= 9)
     }
     :zoned => bytes[last] % 16 <= 9 and are_digit_characters(bytes[..last])
@@ -89,6 +97,9 @@ fn sign_of_character(byte: u8) -> Sign? {
 pub fn Format.decode(self, bytes: [u8], edit digits: [u8]) -> Sign? {
   require bytes.size == @size(), digits.size == @digits
 
+  claim (result is not none) == is_numeric(self, bytes)
+  claim if result is some(sign) { says(self, bytes, sign, digits) }
+
   if not @is_valid(bytes) { return none }
   if @storage is :packed {
     spare = 1 - @digits % 2
@@ -107,6 +118,8 @@ pub fn Format.decode(self, bytes: [u8], edit digits: [u8]) -> Sign? {
 pub fn Format.encode(self, sign: Sign, digits: [u8], edit bytes: [u8]) {
   require bytes.size == @size(), digits.size == @digits
   require @allows(sign), digits.all(digit => digit <= 9)
+
+  claim is_numeric(self, bytes) and says(self, bytes, sign, digits)
 
   for at in 0..bytes.size { bytes[at] = @encoded_byte(sign, digits, at) }
 }
@@ -127,4 +140,75 @@ fn Format.encoded_byte(self, sign: Sign, digits: [u8], at: Int) -> u8 {
     :separate_trailing => if is_last { sign_character } else { 0xF0 + digits[at] }
     :separate_leading => if at == 0 { sign_character } else { 0xF0 + digits[at - 1] }
   }
+}
+
+// The rest defines the formats again for the proofs, one half byte at a time.
+
+spec fn nibble(bytes: [u8], n: Int) -> Int {
+  byte = Int(bytes.get(n / 2) else 0)
+  if n % 2 == 0 { byte / 16 } else { byte % 16 }
+}
+
+spec fn digit_at(format: Format, bytes: [u8], i: Int) -> Int {
+  match format.storage {
+    :packed => nibble(bytes, 2 * bytes.size - 1 - format.digits + i)
+    :zoned | :zoned_leading | :separate_trailing => nibble(bytes, 2 * i + 1)
+    :separate_leading => nibble(bytes, 2 * i + 3)
+  }
+}
+
+spec fn has_sign(format: Format, bytes: [u8], sign: Sign) -> Bool {
+  mark = match sign {
+    :plus => 0xC
+    :minus => 0xD
+    :absent => 0xF
+  }
+
+  character = match sign {
+    :plus => 0x4E
+    :minus => 0x60
+    :absent => -1
+  }
+
+  (format.is_signed or sign is :absent) and match format.storage {
+    :packed => nibble(bytes, 2 * bytes.size - 1) == mark
+    :zoned => nibble(bytes, 2 * bytes.size - 2) == mark
+    :zoned_leading => nibble(bytes, 0) == mark
+    :separate_trailing => Int(bytes.last() else 0) == character
+    :separate_leading => Int(bytes.first() else 0) == character
+  }
+}
+
+// The half bytes that hold neither a digit nor the sign are fixed.
+spec fn has_right_padding(format: Format, bytes: [u8]) -> Bool {
+  match format.storage {
+    :packed => format.digits % 2 == 1 or nibble(bytes, 0) == 0
+    :zoned | :separate_trailing => every i in 0..bytes.size - 1 { bytes[i] >= 0xF0 }
+    :zoned_leading | :separate_leading => every i in 1..bytes.size { bytes[i] >= 0xF0 }
+  }
+}
+
+pub spec fn is_numeric(format: Format, bytes: [u8]) -> Bool {
+  (every i in 0..format.digits { digit_at(format, bytes, i) <= 9 })
+    and (has_sign(format, bytes, :plus)
+      or has_sign(format, bytes, :minus)
+      or has_sign(format, bytes, :absent))
+    and has_right_padding(format, bytes)
+}
+
+spec fn says(format: Format, bytes: [u8], sign: Sign, digits: [u8]) -> Bool {
+  has_sign(format, bytes, sign)
+    and every i in 0..digits.size { digits[i] == digit_at(format, bytes, i) }
+}
+
+// Decoding any valid number and encoding it again gives the same bytes.
+pub fn round_trip_restores(format: Format, bytes: [u8]) -> Bool {
+  require bytes.size == format.size()
+
+  claim result == is_numeric(format, bytes)
+
+  var digits = List.filled(format.digits, u8(0)), restored = List.filled(bytes.size, u8(0))
+  sign = format.decode(bytes, edit digits) else return false
+  format.encode(sign, digits, edit restored)
+  restored == bytes
 }
