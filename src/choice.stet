@@ -1,5 +1,6 @@
 // Decides which reading of an overlay a record gets.
 
+import ./field
 import ./layout { Item, Overlay, Reading }
 
 // Each number is a position among the overlay's readings.
@@ -19,6 +20,29 @@ pub fn Choice.chosen(self) -> Int? {
 
 // `rule` is the reading that the selection table gives for this record, if it gives one.
 pub fn choose(overlay: Overlay, record: [u8], shift: Int, rule: Int?) -> Choice {
+  // A reading with an invalid digit or sign is never chosen.
+  claim if result.chosen() is some(index) {
+    are_clean(overlay.readings[index].items, record, shift)
+  }
+
+  // A rule is followed exactly when its reading is valid, and no other reading replaces it.
+  claim if rule is some(index) {
+    if is_valid(overlay.readings[index], record, shift) {
+      result == :by_rule(index)
+    } else {
+      result == :conflict(index)
+    }
+  }
+
+  // With no rule, a reading is chosen exactly when it's the only valid one.
+  claim if rule is none {
+    match overlay.readings.count(reading => is_valid(reading, record, shift)) {
+      0 => result is :unreadable
+      1 => result is :only_valid(index) and is_valid(overlay.readings[index], record, shift)
+      else => result is :ambiguous
+    }
+  }
+
   if rule is some(index) {
     is_usable = is_valid(overlay.readings[index], record, shift)
     return if is_usable { :by_rule(index) } else { :conflict(index) }
@@ -40,6 +64,8 @@ pub fn is_valid(reading: Reading, record: [u8], shift: Int) -> Bool {
 }
 
 fn are_valid(items: [Item], record: [u8], outer_shift: Int) -> Bool {
+  claim if result { are_clean(items, record, outer_shift) }
+
   for item in items {
     for occurrence in 0..item.count() {
       shift = outer_shift + occurrence * item.size
@@ -54,4 +80,23 @@ fn are_valid(items: [Item], record: [u8], outer_shift: Int) -> Bool {
   }
 
   true
+}
+
+// No occurrence of any field has an invalid digit or sign. An inner overlay needs one such reading.
+spec fn are_clean(items: [Item], record: [u8], shift: Int) -> Bool {
+  every item in items {
+    every occurrence in 0..(item.occurs else 1) {
+      is_clean(item, record, shift + occurrence * item.size)
+    }
+  }
+}
+
+spec fn is_clean(item: Item, record: [u8], shift: Int) -> Bool {
+  start = item.offset + shift
+  match item.body {
+    :field(kind) => 0 <= start <= record.size - item.size
+      and not field.has_bad_digit_or_sign(kind, record[start..start + item.size])
+    :group(inner) => are_clean(inner, record, shift)
+    :overlay(overlay) => any reading in overlay.readings { are_clean(reading.items, record, shift) }
+  }
 }

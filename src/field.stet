@@ -28,7 +28,17 @@ pub fn Binary.size(self) -> Int {
   if @digits <= 4 { 2 } else if @digits <= 9 { 4 } else { 8 }
 }
 
+pub spec fn has_bad_digit_or_sign(kind: Kind, bytes: [u8]) -> Bool {
+  match kind {
+    :decimal(format, _) | :date(format, _) => not decimal.is_numeric(format, bytes)
+    :text | :binary(_) | :opaque | :filler => false
+  }
+}
+
 pub fn Kind.is_valid(self, bytes: [u8]) -> Bool {
+  claim if result { not has_bad_digit_or_sign(self, bytes) }
+  claim if self is :decimal(_, _) { result or has_bad_digit_or_sign(self, bytes) }
+
   match self {
     :text => ebcdic.is_text(bytes) or is_low_values(bytes)
     :decimal(format, _) => format.is_valid(bytes)

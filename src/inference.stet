@@ -60,6 +60,33 @@ pub type Verdict =
 
 // Decides what one code means. `common` has the counts of each code that has enough records.
 pub fn verdict(code: Counts, common: [Counts], min_records: MinRecords) -> Verdict {
+  require common.all(other => other.valid.size == code.valid.size)
+
+  // A rule needs enough records, and nine in ten of them have to be valid in its reading.
+  claim if result is :reading(chosen) {
+    code.records >= min_records and 10 * code.valid[chosen] >= 9 * code.records
+  }
+
+  // If another reading suits this code as well, some code has to tell the two apart.
+  claim if result is :reading(chosen) {
+    every rival in 0..code.valid.size {
+      if rival != chosen and 10 * code.valid[rival] >= 9 * code.records {
+        any other in common {
+          10 * other.valid[rival] >= 9 * other.records and 10 * other.valid[chosen] <= other.records
+        }
+      }
+    }
+  }
+
+  // A code whose records are all valid in just one reading does get its rule.
+  claim every only in 0..code.valid.size {
+    if code.records >= min_records
+        and code.valid[only] == code.records
+        and (every other in 0..code.valid.size { other == only or code.valid[other] == 0 }) {
+      result == :reading(only)
+    }
+  }
+
   if code.records < min_records { return :too_few }
   var fitting = 0
   for reading in 0..code.valid.size {
