@@ -112,10 +112,8 @@ fn run_analyze(copybook: cli.File, records: cli.File, options: Analyze) {
   refuse_overwriting(options.out, [copybook, records, options.table])
   described = read_layout(copybook)
   settled = read_table(options.table, described)
-  if proposal.passes(described) > 1
-      and io.stat(records.path()) is some(stat)
-      and stat.kind != :file {
-    fail Stop { message: "{records} has to be a regular file, since nested overlays read it again" }
+  if io.stat(records.path()) is some(stat) and stat.kind != :file {
+    fail Stop { message: "{records} has to be a regular file, since it's read more than once" }
   }
 
   text = proposal.propose(described, settled, options.min_records, visit => {

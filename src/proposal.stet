@@ -9,9 +9,8 @@ import ./survey { Counts, Evidence, Survey }
 
 const max_predictors_shown = 5
 
-// How many times `propose` reads the records.
-pub fn passes(layout: Layout) -> Int { 1 + (sites.of(layout).map(site => site.depth).max() else 0) }
-
+// `each_record` is called several times, and has to go through the same records each time.
+//
 // The overlays in `settled` keep their rules, which lets a person's choices open the way to the
 // overlays inside them.
 pub fn propose<E>(
@@ -21,9 +20,14 @@ pub fn propose<E>(
   each_record: fn(fn([u8])) fails E,
 ) -> Text {
   all_sites = sites.of(layout)
-  var table = settled, counted = Survey.new(all_sites)
+  var table = settled
   var sections: List<Text> = List.filled(all_sites.size, "")
-  for depth in 0..passes(layout) {
+  for depth in 0..=(all_sites.map(site => site.depth).max() else 0) {
+    // Counting every field against every overlay is slow in a wide record, and most overlays are
+    // only two views of one value. So a first pass finds those that need it.
+    var totals = Survey.new(all_sites, _ => false)
+    each_record(record => totals.add_record(layout, table, depth, record))
+    var counted = Survey.new(all_sites, id => totals.evidence[id].varies())
     each_record(record => counted.add_record(layout, table, depth, record))
     for id, site in all_sites {
       if site.depth != depth { continue }
@@ -74,11 +78,11 @@ fn Finding.selector(self, evidence: Evidence) -> Selector? {
 fn describe_evidence(site: Site, evidence: Evidence) -> Text {
   var rows = List<List<Text>>()
   for reading, name in site.readings {
-    rows.push(["#  ", "{evidence.totals.valid[reading]}", "valid as {name}"])
+    rows.push(["#  ", Int(evidence.totals.valid[reading]).with_commas(), "valid as {name}"])
   }
 
-  rows.push(["#  ", "{evidence.ambiguous}", "with several valid readings"])
-  rows.push(["#  ", "{evidence.unreadable}", "with none"])
+  rows.push(["#  ", evidence.ambiguous.with_commas(), "with several valid readings"])
+  rows.push(["#  ", evidence.unreadable.with_commas(), "with none"])
   seen = evidence.totals.records + evidence.unreadable
   "# {site.path}: {Int(site.size).with_noun("byte", "bytes")} at offset {site.offset}, "
     + "seen {seen.with_noun("time", "times")}\n"
@@ -87,8 +91,9 @@ fn describe_evidence(site: Site, evidence: Evidence) -> Text {
 
 fn Finding.describe(self, site: Site, evidence: Evidence) -> Text {
   best = @predictors.first()
-    else return "# No field predicts the valid reading, by its codes with {@min_records} or more "
-      + "records.\n# If you know that one reading always applies, name it in a line like this:\n"
+    else return "# No field predicts the valid reading. One needs at most {survey.max_codes} codes, "
+      + "with {@min_records} or more records for most.\n"
+      + "# If you know that one reading always applies, name it in a line like this:\n"
       + "#   overlay {site.path} always {site.readings[0]}\n"
 
   field = evidence.fields[best.field].field
@@ -108,14 +113,17 @@ fn describe_predictor(predictor: Predictor, evidence: Evidence) -> List<Text> {
     "#  ",
     counts.field.path,
     "has {Int(counts.by_code.size).with_noun("code", "codes")}, "
-      + "and cuts wrong guesses from {predictor.blind_misses} to {predictor.misses}",
+      + "and cuts wrong guesses from {predictor.blind_misses.with_commas()} "
+      + "to {predictor.misses.with_commas()}",
   ]
 }
 
 fn Finding.describe_row(self, row: Row, site: Site, code_size: Int) -> List<Text> {
   var valid = List<Text>()
   for reading, count in row.counts.valid {
-    if count > 0 { valid.push("{count} {site.readings[reading]}") }
+    if count > 0 {
+      valid.push("{Int(count).with_commas()} {site.readings[reading]}")
+    }
   }
 
   (name, reason) = match row.verdict {

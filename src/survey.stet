@@ -6,7 +6,7 @@ import ./selection { Table }
 import ./sites { Code, CodeField, Site }
 
 // A field with more values than this is data and not a code. Dropping it bounds the memory.
-pub const max_codes = 1024
+pub const max_codes = 256
 
 // A record with no valid reading says nothing about which is right, so it isn't counted here.
 pub data Counts { records: Size, valid: List<Size> }
@@ -23,14 +23,17 @@ pub data FieldCounts { field: CodeField, by_code: Map<Code, Counts> }
 // What's been seen of one overlay. In a table, each entry counts as a record.
 pub data Evidence { totals: Counts, ambiguous: Int, unreadable: Int, fields: List<FieldCounts> }
 
-fn Evidence.new(site: Site) -> Evidence {
+fn Evidence.new(site: Site, fields: [CodeField]) -> Evidence {
   Evidence {
     totals: Counts.new(site.readings.size),
     ambiguous: 0,
     unreadable: 0,
-    fields: site.code_fields.map(field => FieldCounts { field, by_code: Map() }),
+    fields: fields.map(field => FieldCounts { field, by_code: Map() }),
   }
 }
+
+// If the same readings are valid in every record, there's nothing for a field to predict.
+pub fn Evidence.varies(self) -> Bool { @totals.valid.any(valid => 0 < valid < @totals.records) }
 
 fn Evidence.add(edit self, valid_readings: [Int], record: [u8], shift: Int) {
   if valid_readings.is_empty() {
@@ -54,13 +57,19 @@ fn Evidence.add(edit self, valid_readings: [Int], record: [u8], shift: Int) {
 // `evidence` is indexed by an overlay's id.
 pub type Survey { pub readonly evidence: List<Evidence>, valid_readings: List<Int> }
 
-pub fn Survey.new(all_sites: [Site]) -> Survey {
-  Survey { evidence: all_sites.map(site => Evidence.new(site)), valid_readings: [] }
+// Codes are only counted for the overlays whose ids `counts_codes` accepts.
+pub fn Survey.new(all_sites: [Site], counts_codes: fn(Int) -> Bool) -> Survey {
+  var evidence = List<Evidence>()
+  for id, site in all_sites {
+    evidence.push(Evidence.new(site, if counts_codes(id) { site.code_fields[..] } else { [] }))
+  }
+
+  Survey { evidence, valid_readings: [] }
 }
 
 // Counts the overlays that are inside `depth` others. One only exists in records that get the
-// reading which it's part of, so a file takes a pass for each depth, and `table` has the rules
-// from the earlier passes.
+// reading which it's part of, so each depth is surveyed in turn, and `table` has the rules
+// from the earlier ones.
 pub fn Survey.add_record(edit self, layout: Layout, table: Table, depth: Int, record: [u8]) {
   @add_items(layout.items, table, depth, record, 0)
 }

@@ -4,7 +4,7 @@ fn surveyed(copybook: Str, records: [Text], rules: Str = "", depth: Int = 0) -> 
   described = layout.parse(copybook)
   all_sites = sites.of(described)
   table = selection.parse(rules, all_sites)
-  var survey = Survey.new(all_sites)
+  var survey = Survey.new(all_sites, _ => true)
   for text in records {
     survey.add_record(described, table, depth, ebcdic.encode(text) else panic("not EBCDIC"))
   }

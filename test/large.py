@@ -61,8 +61,26 @@ def largest_record():
     assert line.startswith('{"T":[{"K":"A","L":" LETTERS"},{"K":"B","N":"12345678901234"},')
 
 
+def many_fields():
+    """One overlay in ten follows a flag of its own, among 1,000 fields."""
+    with open("many.cpy", "w") as file:
+        file.writelines(f"05 N{i} PIC 9(6). 05 F{i} PIC X.\n" for i in range(500))
+        file.writelines(f"05 A{i} PIC XX. 05 B{i} REDEFINES A{i} PIC 99.\n" for i in range(100))
+    rng = random.Random(2)
+    parts = []
+    for _ in range(1000):
+        flags = rng.choices("AB", k=500)
+        parts += [f"{rng.randrange(10**6):06}{flag}" for flag in flags]
+        parts += ["AB" if i % 10 == 0 and flags[i] == "A" else "12" for i in range(100)]
+    round_trip("many.cpy", "".join(parts).encode("cp037"), 1)
+    with open("table") as file:
+        headings = [line for line in file if line.startswith("overlay")]
+    assert headings == [f"overlay A{i} by F{i}\n" for i in range(0, 100, 10)], headings
+
+
 shutil.copy(os.path.join(os.path.dirname(__file__), "../examples/accounts.cpy"), ".")
 many_records()
 garbage()
 every_character()
 largest_record()
+many_fields()

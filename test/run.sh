@@ -26,11 +26,10 @@ expect_exit 0 "$PROGRAM" encode accounts.cpy accounts.jsonl
 cmp out accounts.dat
 
 # A pipe's size isn't known beforehand, and it can't be read twice.
-cat accounts.dat | expect_exit 0 "$PROGRAM" analyze accounts.cpy /dev/stdin
-cmp out accounts.table
+cat accounts.dat | expect_exit 1 "$PROGRAM" export accounts.cpy /dev/stdin -t accounts.table
+cmp out accounts.jsonl
 head -c 100 accounts.dat | expect_exit 2 "$PROGRAM" export accounts.cpy /dev/stdin -o cut.jsonl
 grep -q '4 bytes are left' err
 [ ! -e cut.jsonl ]
-echo '01 A PIC X. 01 B. 05 C PIC X. 05 D REDEFINES C PIC 9.' > nested.cpy
-echo x | expect_exit 2 "$PROGRAM" analyze nested.cpy /dev/stdin
+echo x | expect_exit 2 "$PROGRAM" analyze accounts.cpy /dev/stdin
 grep -q 'has to be a regular file' err
