@@ -4,7 +4,7 @@ import json
 import ./ebcdic
 import ./export
 import ./field
-import ./layout { Item, Layout, Overlay, Reading }
+import ./layout { Item, Layout, Overlay }
 
 // Why a line can't be encoded.
 pub data Refusal { message: Text }
@@ -81,7 +81,7 @@ fn encode_overlay(
   edit record: [u8],
 ) {
   doubt = members.swap_remove(export.doubt_key(item))
-  given = overlay.readings.count(reading => is_given(reading, members))
+  given = overlay.readings.count(reading => members.has(reading.name))
   if given + Int(doubt is not none) > 1 {
     fail Refusal { message: "{item.path} has more than one reading" }
   }
@@ -92,14 +92,8 @@ fn encode_overlay(
       fail Refusal { message: "{item.path} {unfit.message}" }
     }
   } else {
-    // A blank filler is left out, so a reading that's only a filler may have no members at all.
-    reading = overlay.readings.first_where(each => is_given(each, members))
-      else overlay.readings.first_where(each => each.items[0].body is :field(:filler))
+    reading = overlay.readings.first_where(each => members.has(each.name))
       else fail Refusal { message: "{item.path} is missing, and so are its other readings" }
     encode_members(reading.items, edit members, shift, edit record)
   }
-}
-
-fn is_given(reading: Reading, members: Members) -> Bool {
-  reading.items.any(item => members.has(item.name))
 }

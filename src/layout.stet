@@ -21,7 +21,7 @@ pub data Item {
 
 pub type Body = field(Kind) | group(List<Item>) | overlay(Overlay)
 
-// Bytes with several declared meanings. An overlay has the name of its first reading. Ids count
+// Bytes with several declared meanings. An overlay has the name of its first declaration. Ids count
 // from 0 in the order of the copybook.
 pub data Overlay { id: Size, readings: List<Reading> }
 
@@ -60,6 +60,11 @@ data Node { entry: Entry, children: List<Node> }
 
 fn Node.is_plain_group(self) -> Bool {
   not @children.is_empty() and @entry.picture is none and @entry.date is none
+}
+
+fn Node.has_named_field(self) -> Bool {
+  if @children.is_empty() { return @entry.name != copybook.filler }
+  @children.any(child => child.has_named_field())
 }
 
 // Takes the entries that come next and have a level above `parent_level`.
@@ -133,17 +138,22 @@ fn place_overlay(
   context: Context,
   edit overlay_count: Size,
 ) -> Item {
+  // A declaration that's all filler gives the bytes no meaning. It would be valid in any record,
+  // and so hide the damaged ones, if it counted as a reading.
+  has_readings = nodes.any(node => node.has_named_field())
   id = overlay_count
-  overlay_count += 1
+  if has_readings { overlay_count += 1 }
   var declared = List<Item>(), end = offset
   for i, node in nodes {
     item = place(node, names[i], offset, context, edit overlay_count)
     end = max(end, item.end())
-    declared.push(item)
+    if node.has_named_field() { declared.push(item) }
   }
 
-  overlay = Overlay { id, readings: declared.map(item => padded_reading(item, end)) }
-  Item { ..declared[0], size: end - offset, occurs: none, body: :overlay(overlay) }
+  readings = declared.map(item => padded_reading(item, end))
+  body: Body = if has_readings { :overlay(Overlay { id, readings }) } else { :field(:filler) }
+  name = names[0]
+  Item { name, path: context.prefix + name, offset, size: end - offset, occurs: none, body }
 }
 
 fn padded_reading(item: Item, end: Int) -> Reading {

@@ -44,6 +44,12 @@ expect outline_of("01 A. 05 B PIC X. 01 C PIC 9.") == "[(A.B@0+1) | C@0+1]"
 expect outline_of("05 T OCCURS 3. 10 A PIC X OCCURS 2. 05 B PIC X.") == "(T.A@0+1x2)x3 B@6+1"
 expect outline_of("05 PIC X OCCURS 3. 05 FILLER PIC 9.") == "FILLER@0+3 FILLER~2@3+1"
 
+test "a declaration that's all filler takes its bytes, but isn't a reading" {
+  expect outline_of("05 AREA-1. 10 FILLER PIC XX. 05 A REDEFINES AREA-1 PIC 9.")
+    == "[A@0+1 A~REST@1+1]"
+  expect outline_of("05 FILLER PIC X. 05 FILLER REDEFINES FILLER PIC XX.") == "FILLER@0+2"
+}
+
 test "a group's usage and sign apply to its fields" {
   expect outline_of("01 R COMP-3. 05 A PIC 9(5). 05 G. 10 B PIC 9.") == "A@0+3 (G.B@3+1)"
   expect outline_of("01 R SIGN LEADING SEPARATE. 05 A PIC S9. 05 B PIC 9.") == "A@0+2 B@2+1"

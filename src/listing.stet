@@ -17,7 +17,8 @@ fn add_rows(edit rows: List<List<Text>>, items: [Item], indent: Str) {
     meaning = match item.body {
       :field(kind) => describe_kind(kind)
       :group(_) => "group"
-      :overlay(overlay) => "overlay of {overlay.readings.size} readings"
+      :overlay(overlay) =>
+        "overlay of " + Int(overlay.readings.size).with_noun("reading", "readings")
     }
 
     times = if item.occurs is some(count) { ", {count} times" } else { "" }
