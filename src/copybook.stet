@@ -106,7 +106,13 @@ fn Sentence.skip(edit self, keywords: [Str]) {
 
 fn Sentence.parse_entry(edit self, level: Int) -> Entry {
   var entry = Entry { line: @words[0].line, level }, seen = List<Clause>()
-  if @eat_if(word => is_name(word)) { entry.name = @words[1].text }
+
+  // DATE is a reserved word, but descriptions that were written by hand use it as a name.
+  can_be_named_date = @words.get(2)?.text != "FORMAT"
+  if @eat_if(word => is_name(word) or (word == "DATE" and can_be_named_date)) {
+    entry.name = @words[1].text
+  }
+
   while @done < @words.size {
     word = @next("a clause")
     clause = clause_of(word) else fail @mistake("{word} isn't a clause that can be read")

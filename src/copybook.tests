@@ -50,3 +50,7 @@ test "what could shift the offsets is refused, with its line" {
 
   expect parse(text) fails Mistake { line: 2, .. }
 }
+
+expect parse("05 DATE PIC 9(5) DATE FORMAT YYDDD. 05 DATE FORMAT YYDDD PIC 9(5).")
+    .map(each => each.name)
+  == ["DATE", "FILLER"]

@@ -44,3 +44,5 @@ test "a table that doesn't match the copybook, or contradicts itself, is refused
   expect parsed("overlay L by K\n'A' L\nX'C140' D") fails Mistake { line: 3, .. }
   expect parsed("A L") fails Mistake { line: 1, .. }
 }
+
+expect rule_for(parsed("overlay L by K\n'é' D"), 0x5140) == 1
