@@ -13,3 +13,31 @@
 4. Encoding an exported record restores its original bytes, even if it was damaged or doubtful.
 5. A rule is proposed only where the file supports it, and never between readings that the file can't tell apart.
 6. A run never overwrites its own input, and one that fails leaves no half-written file.
+
+## Other rules
+Copybooks:
+- A file is read as cards, in columns 8 to 72, only if every line looks like a card.
+- `OCCURS DEPENDING ON`, `SYNC`, `COPY`, level 77 and the picture symbols P, N, G and E are refused. Levels 66 and 88 are ignored.
+- A record has at most 16,777,215 bytes, a decimal number 38 digits and a binary one 18.
+- An overlay is as long as its longest declaration, and has the name of its first. A declaration that's all filler isn't a reading.
+- `DATE FORMAT` goes on a text, zoned or packed field. It takes YYYYMMDD, DDMMYYYY, MMDDYYYY or YYYYDDD, or any of them with YY.
+
+Validity:
+- Text is valid if it has no control codes, or is all LOW-VALUES, which is exported as null. Edited pictures and `BLANK WHEN ZERO` fields are text.
+- Binary fields, floats, pointers and fillers are always valid. Floats and pointers are exported as hex.
+- A date of all zeros is valid, a negative one isn't, and the year 00 is a leap year.
+- A reading is valid if all its fields are, in every occurrence, and each overlay inside it has a valid reading.
+
+Proposals:
+- A code field is text or a whole number of at most 8 bytes, with at most 256 values in the file. It's outside the overlay, or is a header that two of its readings share. One field selects each overlay, never a combination.
+- A field is proposed only if, for some reading, it removes three quarters of the wrong guesses at whether that's valid. The fewest wrong guesses plus codes wins, and then the first in the record.
+- Records with no valid reading don't count as evidence.
+- A code gets no rule if a stricter reading is valid in more than a tenth of its records, but too few to win.
+- `analyze` needs a regular file, since it reads it more than once.
+
+Exporting and encoding:
+- A file that isn't a whole number of records is refused.
+- `export` uses no rules unless it's given a table. So without one, a damaged date that's still valid text is exported as text.
+- Text loses its trailing spaces, and a blank filler is left out. The bytes after a short reading are the filler `NAME~REST`, and a repeated name becomes `NAME~2`.
+- In the list of doubts, records count from 1, and an offset counts from 0 within its record.
+- `encode` pads a short value, and refuses one that it would have to round or cut. It also refuses a missing or unknown member. It skips blank lines, takes hex for any field, and doesn't look at the table.
