@@ -1,6 +1,7 @@
 // The command line. Only this module reads or writes files.
 
 import cli
+import file_details
 import io
 import system
 import ./encode
@@ -89,12 +90,39 @@ fn uneven(records: cli.File, left_over: Int, size: Int) -> Stop {
   }
 }
 
+fn would_overwrite(written: cli.File, file: cli.File) -> Stop {
+  Stop { message: "writing {written} would overwrite {file}" }
+}
+
 fn refuse_overwriting(output: cli.File?, others: [cli.File?]) {
   written = output else return
   for other in others {
     if other is some(file)
         and ("{file}" == "{written}" or io.is_same_file(file.path(), written.path())) {
-      fail Stop { message: "writing {written} would overwrite {file}" }
+      fail would_overwrite(written, file)
+    }
+  }
+}
+
+// `is_same_file` can't see that two outputs are one file if it doesn't exist yet.
+fn refuse_one_new_file(out: cli.File?, doubts: cli.File?) {
+  (some(first), some(second)) = (out, doubts) else return
+  if io.stat(first.path()) is not none or io.stat(second.path()) is not none { return }
+  created = file_details.resolve_link(first.path())
+  other = file_details.resolve_link(second.path())
+  if io.is_within(created, other) and io.is_within(other, created) {
+    fail would_overwrite(first, second)
+  }
+}
+
+// Without `-o`, the shell may have sent the output to one of the run's files, as `>> FILE` does.
+fn refuse_output_to(out: cli.File?, others: [cli.File?]) {
+  if out is not none { return refuse_overwriting(out, others) }
+  for other in others {
+    if other is some(file)
+        and io.stat(file.path())?.kind == :file
+        and io.is_same_file(file.path(), "/dev/stdout") {
+      fail Stop { message: "printing would overwrite {file}" }
     }
   }
 }
@@ -108,8 +136,13 @@ fn save_if_named<E>(file: cli.File?, fill: fn(fn([u8]) fails io.Error) fails E |
   }
 }
 
+fn run_layout(copybook: cli.File) {
+  refuse_output_to(none, [copybook])
+  io.write_stdout(listing.describe(read_layout(copybook)))
+}
+
 fn run_analyze(copybook: cli.File, records: cli.File, options: Analyze) {
-  refuse_overwriting(options.out, [copybook, records, options.table])
+  refuse_output_to(options.out, [copybook, records, options.table])
   described = read_layout(copybook)
   settled = read_table(options.table, described)
   if io.stat(records.path()) is some(stat) and stat.kind != :file {
@@ -124,8 +157,10 @@ fn run_analyze(copybook: cli.File, records: cli.File, options: Analyze) {
 }
 
 fn run_export(copybook: cli.File, records: cli.File, options: Export) -> u8 {
-  refuse_overwriting(options.out, [copybook, records, options.table, options.doubts])
+  refuse_output_to(options.out, [copybook, records, options.table, options.doubts])
   refuse_overwriting(options.doubts, [copybook, records, options.table])
+  refuse_one_new_file(options.out, options.doubts)
+
   described = read_layout(copybook)
   table = read_table(options.table, described)
   var exporter = Exporter { table, lists_doubts: options.doubts is not none }
@@ -140,7 +175,7 @@ fn run_export(copybook: cli.File, records: cli.File, options: Export) -> u8 {
       })
     })
 
-    // Two spellings of a new file's name can't be recognized until it exists.
+    // On a disk that ignores case, two names may only turn out to be one once the file exists.
     refuse_overwriting(options.out, [options.doubts])
   })
 
@@ -149,7 +184,7 @@ fn run_export(copybook: cli.File, records: cli.File, options: Export) -> u8 {
 }
 
 fn run_encode(copybook: cli.File, exported: cli.File, options: Encode) {
-  refuse_overwriting(options.out, [copybook, exported])
+  refuse_output_to(options.out, [copybook, exported])
   described = read_layout(copybook)
   var record = List.filled(described.record_size, u8(0)), line_number = 0
   io.save_or_print(options.out?.path(), add_record => {
@@ -167,7 +202,7 @@ fn run_encode(copybook: cli.File, exported: cli.File, options: Encode) {
 
 fn run(command: Command) -> u8 {
   match command {
-    :layout(copybook) => io.write_stdout(listing.describe(read_layout(copybook)))
+    :layout(copybook) => run_layout(copybook)
     :analyze(copybook, records, options) => run_analyze(copybook, records, options)
     :export(copybook, records, options) => return run_export(copybook, records, options)
     :encode(copybook, exported, options) => run_encode(copybook, exported, options)

@@ -33,3 +33,28 @@ grep -q '4 bytes are left' err
 [ ! -e cut.jsonl ]
 echo x | expect_exit 2 "$PROGRAM" analyze accounts.cpy /dev/stdin
 grep -q 'has to be a regular file' err
+
+# Links and the shell's redirections give a file other names.
+ln accounts.dat hard
+expect_exit 2 "$PROGRAM" export accounts.cpy accounts.dat -o hard
+grep -q 'would overwrite' err
+ln -s new dangling
+for outputs in '-o new --doubts ./new' '-o new --doubts dangling' '-o dangling --doubts new'; do
+  expect_exit 2 "$PROGRAM" export accounts.cpy accounts.dat $outputs
+  grep -q 'would overwrite' err
+  [ ! -e new ]
+done
+
+cp accounts.jsonl kept.jsonl
+for command in 'layout accounts.cpy >> accounts.cpy' \
+  'analyze accounts.cpy accounts.dat >> accounts.dat' \
+  'export accounts.cpy accounts.dat >> accounts.dat' \
+  'export accounts.cpy accounts.dat --doubts both > both' \
+  'encode accounts.cpy accounts.jsonl >> accounts.jsonl'; do
+  expect_exit 2 sh -c "\"\$PROGRAM\" $command"
+  grep -q 'printing would overwrite' err
+done
+
+cmp accounts.cpy "$examples"/accounts.cpy
+cmp accounts.dat "$examples"/accounts.dat
+cmp accounts.jsonl kept.jsonl
