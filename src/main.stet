@@ -14,6 +14,9 @@ import ./proposal
 import ./selection { Table }
 import ./sites
 
+// Every file is written by a save that's all or nothing, and none is removed or renamed.
+claim never uses files except [files.read, io.save_or_print]
+
 const exit_doubtful: u8 = 1
 const exit_failed: u8 = 2
 
@@ -95,6 +98,12 @@ fn would_overwrite(written: cli.File, file: cli.File) -> Stop {
 }
 
 fn refuse_overwriting(output: cli.File?, others: [cli.File?]) {
+  claim if succeeds and output is some(written) {
+    every other in others {
+      if other is some(file) { io.is_same_file(file.path(), written.path()) returned false }
+    }
+  }
+
   written = output else return
   for other in others {
     if other is some(file)
@@ -200,7 +209,25 @@ fn run_encode(copybook: cli.File, exported: cli.File, options: Encode) {
   })
 }
 
+spec fn inputs(command: Command) -> [cli.File?] {
+  match command {
+    :layout(copybook) => [copybook]
+    :analyze(copybook, records, options) => [copybook, records, options.table]
+    :export(copybook, records, options) => [copybook, records, options.table]
+    :encode(copybook, exported, _) => [copybook, exported]
+  }
+}
+
 fn run(command: Command) -> u8 {
+  // No file is saved until the system has said that it's none of the command's inputs.
+  claim before io.save_or_print(out, _) {
+    every input in inputs(command) {
+      if out is some(written) and input is some(file) {
+        io.is_same_file(file.path(), written) returned false
+      }
+    }
+  }
+
   match command {
     :layout(copybook) => run_layout(copybook)
     :analyze(copybook, records, options) => run_analyze(copybook, records, options)
