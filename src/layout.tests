@@ -28,6 +28,9 @@ test "each usage takes its own number of bytes" {
     ("COMP-2", 8),
     ("PIC X(8) DATE FORMAT YYYYMMDD", 8),
     ("PIC X(3) OCCURS 4", 12),
+    ("PIC ZZ9", 3),
+    ("PIC ZZ9.", 4),
+    ("PIC ZZ9,", 4),
   )
 
   expect parse("05 A {clauses}.").record_size == size

@@ -13,6 +13,12 @@ pub fn parse(picture: Str) -> Picture? {
   runs = try runs_of(picture.bytes)
   size = try ByteCount.of(runs.sum(run => if run.symbol is 'S' | 'V' { 0 } else { run.count }))
   if count_of(runs, 'V') > 1 { return none }
+  if runs.any(run => run.symbol is 'X' | 'A') {
+    // A doubled period, as in `PIC X(8)..`, is a slip and mustn't add a byte.
+    is_alphanumeric = runs.all(run => run.symbol is 'X' | 'A' | '9' | 'B' | '0' | '/')
+    return if is_alphanumeric { :text(size) } else { none }
+  }
+
   if not runs.all(run => run.symbol is '9' | 'S' | 'V') {
     return if count_of(runs, 'S') == 0 { :text(size) } else { none }
   }
@@ -57,3 +63,6 @@ expect parse("V9(03)") == :number(3, 3, false)
 
 expect parse(each("", "S", "9S", "SX", "9V9V9", "9PP", "X(0)", "X(3", "(3)", "X(16777215)X"))
   is none
+
+expect parse("XXBXX/XX") == :text(8)
+expect parse(each("X(8).", "X,", "XV", "ZX")) is none

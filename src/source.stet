@@ -10,6 +10,7 @@ const indicator_column = 6
 const last_column = 72
 const blanks = ascii_set(" \t\r")
 const quotes = ascii_set("'\"")
+const separators = ascii_set(".,;")
 const word_ends = ascii_set(" \t\r'\"")
 
 // The text is in capitals. No literal affects a layout, so each is just `literal`.
@@ -24,7 +25,7 @@ pub fn sentences(source: [u8]) -> List<List<Word>> {
     code = if is_cards { card_code(line, index + 1) } else { line }
     if is_remark(code.trim()) { continue }
     for text in words(code) {
-      word = text.trim_end_chars(ascii_set(".,;"))
+      word = without_separator(text, sentence)
       if not word.is_empty() { sentence.push(Word { text: word, line: index + 1 }) }
       if text.ends_with(".") and not sentence.is_empty() {
         sentences.push(replace(edit sentence, []))
@@ -37,6 +38,14 @@ pub fn sentences(source: [u8]) -> List<List<Word>> {
   }
 
   sentences
+}
+
+// A picture may itself end with a period or a comma, as in `PIC ZZ9..`, so it loses only one.
+fn without_separator(text: Str, earlier: [Word]) -> Str {
+  keywords = earlier.last_items(if earlier.last()?.text == "IS" { 2 } else { 1 })
+  is_picture = keywords.first() is some(word) and word.text is "PIC" | "PICTURE"
+  if is_picture and separators.has(text[text.size - 1]) { return text[..text.size - 1] }
+  text.trim_end_chars(separators)
 }
 
 fn looks_like_card(line: [u8]) -> Bool {

@@ -18,6 +18,11 @@ test "in free format, a level number isn't taken for a sequence number" {
     == "05 A PIC X | 05 B PIC X"
 }
 
+test "a picture keeps a period or a comma of its own" {
+  expect joined(["05 A PIC ZZ9.. 05 B PICTURE IS 9,. 05 C PIC", "9., VALUE IS 1.."])
+    == "05 A PIC ZZ9. | 05 B PICTURE IS 9, | 05 C PIC 9. VALUE IS 1"
+}
+
 test "nothing inside a literal counts" {
   expect joined([`05 A VALUE 'IT''S. *> "'. 05 B VALUE X"00".`])
     == "05 A VALUE '…' '…' | 05 B VALUE '…'"
