@@ -32,9 +32,8 @@ pub fn parse(text: [u8]) -> List<Entry> {
     var sentence = Sentence { words }
     level = sentence.next("a level number").parse_digits(10)
     match level {
-      some(66 | 88) => if words.any(word => clause_of(word.text) is some(:picture)) {
-        fail sentence.mistake("this entry doesn't end with a period")
-      }
+      some(66) => sentence.skip_renaming()
+      some(88) => sentence.skip_condition()
       some(number) if 1 <= number <= 49 => entries.push(sentence.parse_entry(number))
       else => fail sentence.mistake("expected a level from 01 to 49, but found {words[0].text}")
     }
@@ -72,10 +71,30 @@ fn usage_of(word: Str) -> Usage? {
 
 const name_characters = ascii_set("ABCDEFGHIJKLMNOPQRSTUVWXYZ0123456789-_")
 
+// These change the layout in some dialect, so they mustn't pass as the name of an item or an index.
+const unreadable_keywords: List<Text> = [
+  "BINARY-CHAR", "BINARY-DOUBLE", "BINARY-LONG", "BINARY-SHORT", "COMP-0", "COMP-6", "COMP-N",
+  "COMP-X", "COPY", "DEPENDING", "DISPLAY-1", "FLOAT-LONG", "FLOAT-SHORT", "FUNCTION-POINTER",
+  "GROUP-USAGE", "NATIONAL", "POINTER-32", "PROCEDURE-POINTER", "SEPARATE", "UTF-8",
+]
+
 fn is_name(word: Str) -> Bool {
   clause_of(word) is none
+    and not unreadable_keywords.has(word.replace("COMPUTATIONAL", "COMP"))
     and word.skip(0, name_characters) == word.size
     and word.bytes.any(byte => byte.is_letter())
+}
+
+const number_characters = ascii_set("0123456789+-.,E")
+
+const figurative_constants: List<Text> = [
+  "HIGH-VALUE", "HIGH-VALUES", "LOW-VALUE", "LOW-VALUES", "NULL", "NULLS", "QUOTE", "QUOTES",
+  "SPACE", "SPACES", "ZERO", "ZEROES", "ZEROS",
+]
+
+fn is_value(word: Str) -> Bool {
+  is_number = word.skip(0, number_characters) == word.size and not is_name(word)
+  is_number or word == source.literal or figurative_constants.has(word)
 }
 
 type Sentence { words: [Word], done: Size = 0 }
@@ -102,6 +121,32 @@ fn Sentence.eat(edit self, keyword: Str) -> Bool { @eat_if(word => word == keywo
 // Passes over any of these optional words, in order.
 fn Sentence.skip(edit self, keywords: [Str]) {
   for keyword in keywords { _ = @eat(keyword) }
+}
+
+// Levels 66 and 88 are read to their ends, or a missing period would hide the entry that follows.
+fn Sentence.skip_renaming(edit self) {
+  while @eat_if(word => is_name(word) or word == "DATE") {}
+  @expect_end()
+}
+
+fn Sentence.skip_condition(edit self) {
+  _ = @next("a name")
+  while @eat_if(word => is_value(word) or is_condition_keyword(word)) {}
+  @expect_end()
+}
+
+fn is_condition_keyword(word: Str) -> Bool {
+  word is "VALUE" | "VALUES" | "IS" | "ARE" | "ALL" | "THRU" | "THROUGH" | "WHEN" | "SET" | "TO"
+    | "FALSE"
+}
+
+fn Sentence.expect_end(self) {
+  if @words.get(@done) is some(word) {
+    fail Mistake {
+      line: @words[0].line,
+      message: "expected this entry to end with a period before {word.text}",
+    }
+  }
 }
 
 fn Sentence.parse_entry(edit self, level: Int) -> Entry {
@@ -152,7 +197,11 @@ fn Sentence.parse_clause(edit self, clause: Clause, first_word: Str, edit entry:
     }
     :value => {
       @skip(["IS", "ARE", "ALL"])
-      _ = @next("a value")
+      word = @next("a value")
+      if not is_value(word) and not is_name(word) {
+        fail @mistake("expected a value, but found {word}")
+      }
+
       while @eat(source.literal) {}
     }
     :justified => @skip(["RIGHT"])

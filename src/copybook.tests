@@ -30,6 +30,47 @@ test "a name is optional, and entries without storage are left out" {
     == [Entry { line: 1, level: 5, name: "FILLER", picture: :text(1) }]
 }
 
+test "conditions and renamings in all their forms are left out" {
+  entry = each(
+    "88 B VALUES ARE 1, 2,3 -4.5 THROUGH +7 10",
+    "88 B VALUE IS ZERO ZEROS ZEROES SPACE LOW-VALUES HIGH-VALUE QUOTES NULL ALL '*'",
+    "88 B VALUE 'A','B' X'00' WHEN SET TO FALSE IS 'N'",
+    "88 B VALUE'A'",
+    "88 B VALUE 1.5E+3",
+    "66 B RENAMES A OF R THRU DATE IN R",
+  )
+
+  expect parse("05 A PIC X. {entry}. 05 C PIC X.").map(each => each.name) == ["A", "C"]
+}
+
+test "a missing period is refused, whichever entry it belongs to" {
+  entries = [
+    "01 R",
+    "05 G",
+    "10 A PIC 99 VALUE 1",
+    "88 A1 VALUE 1 THRU 5",
+    "88 A2 VALUE 'A'",
+    "05 H OCCURS 3 INDEXED BY I",
+    "10 B PIC ZZ9",
+    "88 B1 VALUE SPACES",
+    "05 J REDEFINES H",
+    "10 PIC X",
+    "10 K COMP-2",
+    "66 L RENAMES A",
+    "01 S",
+    "05 M PIC X",
+  ]
+
+  expect parse(entries.join(".\n") + ".").size == 10
+  lost = each(0..entries.size)
+  var text = ""
+  for i, entry in entries {
+    text.add(if i == lost { "{entry}\n" } else { "{entry}.\n" })
+  }
+
+  expect parse(text) fails Mistake { .. }
+}
+
 test "what could shift the offsets is refused, with its line" {
   text = each(
     "05 A\nPIC S9(4) COMP SYNC.",
@@ -44,6 +85,14 @@ test "what could shift the offsets is refused, with its line" {
     "05 A PIC X VALUE 0\n05 B PIC X.",
     "05 A OCCURS 2 INDEXED BY I\n10 B PIC X.",
     "05 A PIC X.\n88 B VALUE 'B'\n05 C PIC X.",
+    "05 G. 10 A PIC X.\n88 A1 VALUE \"A\" 05 H OCCURS 3. 10 B PIC X.",
+    "05 G. 10 A PIC 9.\n88 A1 VALUE 1 2\n05 H. 10 B PIC X.",
+    "05 A PIC X.\n88 B VALUE 'B' COPY OTHER.",
+    "01 R. 05 A PIC X.\n66 B RENAMES A 01 S. 05 C PIC X.",
+    "05 A PIC X\nOCCURS 5 INDEXED BY I DEPENDING ON N.",
+    "05 A PIC 99\nOCCURS 5 INDEXED BY I COMPUTATIONAL-6.",
+    "05 A PIC X.\n05 NATIONAL PIC 99.",
+    "05 A PIC 9(5)\nVALUE COMP-3.",
     "05 A PIC X.\nCOPY OTHER.",
     "05 A PIC X.\n77 B PIC X.",
   )
