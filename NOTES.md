@@ -4,6 +4,7 @@
 - **Which signs are valid?** SPEC.md doesn't say. We follow COBOL's NUMERIC test with IBM's defaults: C, D or F in a signed field, and only F in an unsigned one. The processor also takes A, B and E. If the bank's files use those, or C in unsigned fields, such readings count as invalid.
 - **What if a rule names an invalid reading while another is valid?** We choose neither, and report a conflict. A damaged date is still valid text, and shouldn't pass as an address.
 - **How is a date declared?** Old descriptions don't mark dates, and a name is no proof. A field is checked against the calendar only if it has a `DATE FORMAT` clause.
+- **Is an edited number that was never filled in valid?** We say no, as for a zoned one: `ZZ9` can't be spaces or LOW-VALUES. It can be blank if its picture has no 9, or if it's `BLANK WHEN ZERO`.
 - **Which code page?** We assume EBCDIC 037. A file in another EBCDIC page is still restored exactly, but some of its punctuation and accents are shown wrongly.
 
 ## Rules that must always hold
@@ -17,19 +18,21 @@
 ## Other rules
 Copybooks:
 - A file is read as cards, in columns 8 to 72, only if every line looks like a card.
-- `OCCURS DEPENDING ON`, `SYNC`, `COPY`, level 77 and the picture symbols P, N, G and E are refused. Levels 66 and 88 are ignored.
-- A record has at most 16,777,215 bytes, a decimal number 38 digits and a binary one 18.
+- `OCCURS DEPENDING ON`, `SYNC`, `COPY`, level 77 and the picture symbols P, N, G and E are refused. So are other dialects' usages, such as `COMP-6` and `NATIONAL`, even as names. Levels 66 and 88 are ignored, but one that runs on into the next entry is refused.
+- A picture may end with a period or a comma, as in `PIC ZZ9..`, unless it has an X or an A.
+- A record has at most 16,777,215 bytes, an edited number 249, a decimal number 38 digits and a binary one 18.
 - An overlay is as long as its longest declaration, and has the name of its first. A declaration that's all filler isn't a reading.
 - `DATE FORMAT` goes on a text, zoned or packed field. It takes YYYYMMDD, DDMMYYYY, MMDDYYYY or YYYYDDD, or any of them with YY.
 
 Validity:
-- Text is valid if it has no control codes, or is all LOW-VALUES, which is exported as null. Edited pictures and `BLANK WHEN ZERO` fields are text.
+- Text is valid if it has no control codes, or is all LOW-VALUES, which is exported as null.
+- An edited number, such as `ZZ9.99CR`, is valid if its digits, signs and insertions stand where its picture puts them. Leading zeros may be left in, and the point may be a comma. A `BLANK WHEN ZERO` field may also be all spaces. Both are exported and encoded as text.
 - Binary fields, floats, pointers and fillers are always valid. Floats and pointers are exported as hex.
 - A date of all zeros is valid, a negative one isn't, and the year 00 is a leap year.
 - A reading is valid if all its fields are, in every occurrence, and each overlay inside it has a valid reading.
 
 Proposals:
-- A code field is text or a whole number of at most 8 bytes, with at most 256 values in the file. It's outside the overlay, or is a header that two of its readings share. One field selects each overlay, never a combination.
+- A code field is text, an edited number or a whole number, of at most 8 bytes, with at most 256 values in the file. It's outside the overlay, or is a header that two of its readings share. One field selects each overlay, never a combination.
 - A field is proposed only if, for some reading, it removes three quarters of the wrong guesses at whether that's valid. The fewest wrong guesses plus codes wins, and then the first in the record.
 - Records with no valid reading don't count as evidence.
 - A code gets no rule if a stricter reading is valid in more than a tenth of its records, but too few to win.
@@ -37,6 +40,7 @@ Proposals:
 
 Exporting and encoding:
 - A file that isn't a whole number of records is refused.
+- So is a run whose output, named or redirected, is one of its inputs or its other output.
 - `export` uses no rules unless it's given a table. So without one, a damaged date that's still valid text is exported as text.
 - Text loses its trailing spaces, and a blank filler is left out. The bytes after a short reading are the filler `NAME~REST`, and a repeated name becomes `NAME~2`.
 - In the list of doubts, records count from 1, and an offset counts from 0 within its record.

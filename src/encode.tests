@@ -38,6 +38,8 @@ const clauses: List<Text> = [
   "PIC 99 COMP-3",
   "PIC S9(4) COMP",
   "PIC 9(5) COMP-3 DATE FORMAT YYDDD",
+  "PIC Z9-",
+  "PIC 9 BLANK WHEN ZERO",
   "COMP-1",
 ]
 

@@ -63,3 +63,14 @@ test "a rule for an invalid reading is a conflict, though another reading is val
   expect result.doubts.contains(`"doubt":"conflict","rule":"D","valid":{"L":"1A"},`)
   expect result.tally == Tally { records: 1, conflicts: 1 }
 }
+
+test "letters aren't a number, even in a field that's stored as text" {
+  clauses = each("PIC 9(5) BLANK WHEN ZERO", "PIC ZZZZ9", "PIC $$9.9")
+  result = exported("01 R. 05 P PIC S9(9) COMP-3. 05 N REDEFINES P {clauses}.", "E2D4C9E3C8")
+  expect result.lines == `{"P?":{"doubt":"unreadable","hex":"e2d4c9e3c8"}}` + "\n"
+}
+
+test "an edited number is exported as it's printed" {
+  copybook = "05 A PIC ZZ9.9-. 05 B PIC 99 BLANK WHEN ZERO."
+  expect exported(copybook, "40F1F24BF540 4040").lines == `{"A":" 12.5","B":""}` + "\n"
+}

@@ -7,12 +7,14 @@ import codec
 import json
 import ./decimal { Format, Sign, max_digits }
 import ./ebcdic
+import ./edited { Mask }
 import ./numerals { DatePattern, Unfit }
 
 pub type Kind =
   | text
   | decimal(format: Format, places: Int)
   | date(format: Format, pattern: DatePattern)
+  | edited(Mask)  // a number as it's printed, which is exported as that text
   | binary(Binary)
   | opaque  // a float or a pointer
   | filler
@@ -31,6 +33,7 @@ pub fn Binary.size(self) -> Int {
 pub spec fn has_bad_digit_or_sign(kind: Kind, bytes: [u8]) -> Bool {
   match kind {
     :decimal(format, _) | :date(format, _) => not decimal.is_numeric(format, bytes)
+    :edited(mask) => not edited.is_edited_number(mask, bytes)
     :text | :binary(_) | :opaque | :filler => false
   }
 }
@@ -47,6 +50,7 @@ pub fn Kind.is_valid(self, bytes: [u8]) -> Bool {
       sign = format.decode(bytes, edit digits[..format.digits]) else return false
       pattern.is_date(sign, digits[..format.digits])
     }
+    :edited(mask) => mask.is_valid(bytes)
     :binary(_) | :opaque | :filler => true
   }
 }
@@ -72,6 +76,7 @@ pub fn Kind.add_json(self, edit out: Text, bytes: [u8]) -> Bool {
       pattern.add_date(edit out, sign, digits[..format.digits])
       out.push('"')
     }
+    :edited(mask) if mask.is_valid(bytes) => add_text(edit out, bytes)
     :binary(binary) => binary.add_json(edit out, bytes)
     else => {
       out.add(`{"hex":"`)
@@ -119,7 +124,7 @@ pub fn Kind.encode(self, value: json.Node, edit bytes: [u8]) {
   match value.value() {
     :text(text) => @encode_text(text, edit bytes)
     :number(text) if self is :decimal(_, _) | :binary(_) => @encode_text(text, edit bytes)
-    :null if self is :text | :filler => bytes.fill(0)
+    :null if self is :text | :edited(_) | :filler => bytes.fill(0)
     :object(members) if members.count() == 1 => encode_hex(value.at("hex"), edit bytes)
     else => fail Unfit.wrong_type
   }
@@ -135,7 +140,7 @@ pub fn encode_hex(value: json.Node, edit bytes: [u8]) {
 fn Kind.encode_text(self, text: Str, edit bytes: [u8]) {
   var digits = [u8(0); max_digits]
   match self {
-    :text | :filler => {
+    :text | :edited(_) | :filler => {
       encoded = ebcdic.encode(text) else fail Unfit.not_ebcdic
       if encoded.size > bytes.size { fail Unfit.too_long }
       bytes[..encoded.size].copy_from(encoded)

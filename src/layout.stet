@@ -2,6 +2,7 @@
 
 import ./copybook { Entry, SignClause, Usage }
 import ./decimal { DigitCount, Format, Storage }
+import ./edited { Mask }
 import ./field { Binary, BinaryDigits, Kind }
 import ./mistake { Mistake }
 import ./picture { ByteCount, max_size }
@@ -203,8 +204,10 @@ fn describe_field(entry: Entry, context: Context) -> (Int, Kind) {
     (none, :opaque(bytes)) => (Int(bytes), Kind.opaque)
     (none, _) => fail entry.mistake("{entry.name} needs a PIC")
     (some(:text(bytes)), :display) => (Int(bytes), Kind.text)
+    (some(:edited(symbols)), :display) =>
+      (Int(symbols.size), Kind.edited(Mask.of(symbols, entry.is_blank_when_zero)))
     (some(:number(digits, _, false)), :display) if entry.is_blank_when_zero =>
-      (Int(digits), Kind.text)
+      (Int(digits), Kind.edited(Mask.of(List.filled(digits, '9'), true)))
     (some(:number(digits, places, is_signed)), :binary) => {
       count = BinaryDigits.of(digits) else fail entry.mistake("a binary has at most 18 digits")
       binary = Binary { digits: count, places, is_signed }
@@ -222,7 +225,7 @@ fn describe_field(entry: Entry, context: Context) -> (Int, Kind) {
   digits = pattern.letters.size
   match kind {
     :decimal(format, 0) if format.digits == digits => (size, :date(format, pattern))
-    :text if size == digits =>
+    :text | :edited(_) if size == digits =>
       (size, :date(Format { storage: :zoned, digits, is_signed: false }, pattern))
     else => fail entry.mistake("{pattern.letters} needs {digits} characters or decimal digits")
   }

@@ -3,10 +3,15 @@
 // The size of the largest item that COBOL for z/OS has traditionally allowed.
 pub const max_size = 16_777_215
 
+// The same compiler's limit for an edited number.
+const max_edited_size = 249
+
 pub type ByteCount = Int where 1 <= it <= max_size
 
-// An edited picture, such as ZZ9.99CR, describes text.
-pub type Picture = text(size: ByteCount) | number(digits: ByteCount, places: Int, is_signed: Bool)
+pub type Picture =
+  | text(size: ByteCount)
+  | number(digits: ByteCount, places: Int, is_signed: Bool)
+  | edited(symbols: List<u8>)  // a number as it's printed, with one symbol for each byte
 
 // Returns none for a malformed picture, and for the symbols P, N, G and E.
 pub fn parse(picture: Str) -> Picture? {
@@ -20,7 +25,9 @@ pub fn parse(picture: Str) -> Picture? {
   }
 
   if not runs.all(run => run.symbol is '9' | 'S' | 'V') {
-    return if count_of(runs, 'S') == 0 { :text(size) } else { none }
+    if count_of(runs, 'S') > 0 or size > max_edited_size { return none }
+    stored = runs.filter(run => run.symbol != 'V')
+    return :edited(stored.flat_map(run => List.filled(run.count, run.symbol)))
   }
 
   is_signed = runs[0].symbol == 'S'
@@ -57,7 +64,8 @@ fn runs_of(picture: [u8]) -> List<Run>? {
 
 expect parse("X(30)") == :text(30)
 expect parse("XX9A") == :text(4)
-expect parse("$ZZ,ZZ9.99CR") == :text(12)
+expect parse("$Z(2),ZZ9.99CR") == :edited(copy "$ZZ,ZZ9.99CR".bytes)
+expect parse("Z9V9") == :edited(copy "Z99".bytes)
 expect parse("S9(7)V99") == :number(9, 2, true)
 expect parse("V9(03)") == :number(3, 3, false)
 
@@ -65,4 +73,4 @@ expect parse(each("", "S", "9S", "SX", "9V9V9", "9PP", "X(0)", "X(3", "(3)", "X(
   is none
 
 expect parse("XXBXX/XX") == :text(8)
-expect parse(each("X(8).", "X,", "XV", "ZX")) is none
+expect parse(each("X(8).", "X,", "XV", "ZX", "SZ9", "Z(249)9")) is none
