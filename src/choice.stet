@@ -27,7 +27,7 @@ pub fn choose(overlay: Overlay, record: [u8], shift: Int, rule: Int?) -> Choice 
 
   // A rule is followed exactly when its reading is valid, and no other reading replaces it.
   claim if rule is some(index) {
-    if is_valid(overlay.readings[index], record, shift) {
+    if are_sound(overlay.readings[index].items, record, shift) {
       result == :by_rule(index)
     } else {
       result == :conflict(index)
@@ -36,9 +36,9 @@ pub fn choose(overlay: Overlay, record: [u8], shift: Int, rule: Int?) -> Choice 
 
   // With no rule, a reading is chosen exactly when it's the only valid one.
   claim if rule is none {
-    match overlay.readings.count(reading => is_valid(reading, record, shift)) {
+    match overlay.readings.count(reading => are_sound(reading.items, record, shift)) {
       0 => result is :unreadable
-      1 => result is :only_valid(index) and is_valid(overlay.readings[index], record, shift)
+      1 => result is :only_valid(index) and are_sound(overlay.readings[index].items, record, shift)
       else => result is :ambiguous
     }
   }
@@ -60,10 +60,13 @@ pub fn choose(overlay: Overlay, record: [u8], shift: Int, rule: Int?) -> Choice 
 
 // A reading is valid if each of its fields is, and each overlay inside it has a valid reading.
 pub fn is_valid(reading: Reading, record: [u8], shift: Int) -> Bool {
+  claim result == are_sound(reading.items, record, shift)
+
   are_valid(reading.items, record, shift)
 }
 
 fn are_valid(items: [Item], record: [u8], outer_shift: Int) -> Bool {
+  claim result == are_sound(items, record, outer_shift)
   claim if result { are_clean(items, record, outer_shift) }
 
   for item in items {
@@ -75,11 +78,31 @@ fn are_valid(items: [Item], record: [u8], outer_shift: Int) -> Bool {
         :overlay(overlay) => overlay.readings.any(each => are_valid(each.items, record, shift))
       }
 
+      prove is_fine == is_sound(item, record, shift)
       if not is_fine { return false }
     }
   }
 
   true
+}
+
+// Every occurrence of every field holds a value. An inner overlay needs one such reading.
+pub spec fn are_sound(items: [Item], record: [u8], shift: Int) -> Bool {
+  every item in items {
+    every occurrence in 0..(item.occurs else 1) {
+      is_sound(item, record, shift + occurrence * item.size)
+    }
+  }
+}
+
+spec fn is_sound(item: Item, record: [u8], shift: Int) -> Bool {
+  start = item.offset + shift
+  match item.body {
+    :field(kind) => 0 <= start <= record.size - item.size
+      and field.holds_value(kind, record[start..start + item.size])
+    :group(inner) => are_sound(inner, record, shift)
+    :overlay(overlay) => any reading in overlay.readings { are_sound(reading.items, record, shift) }
+  }
 }
 
 // No occurrence of any field has an invalid digit or sign. An inner overlay needs one such reading.

@@ -99,6 +99,7 @@ pub fn Format.decode(self, bytes: [u8], edit digits: [u8]) -> Sign? {
 
   claim (result is not none) == is_numeric(self, bytes)
   claim if result is some(sign) { says(self, bytes, sign, digits) }
+  claim if result is not none { digits == digits_of(self, bytes) }
 
   if not @is_valid(bytes) { return none }
   if @storage is :packed {
@@ -157,7 +158,11 @@ spec fn digit_at(format: Format, bytes: [u8], i: Int) -> Int {
   }
 }
 
-spec fn has_sign(format: Format, bytes: [u8], sign: Sign) -> Bool {
+pub spec fn digits_of(format: Format, bytes: [u8]) -> [u8] {
+  range_list(0, format.digits).map(i => u8(digit_at(format, bytes, i)))
+}
+
+pub spec fn has_sign(format: Format, bytes: [u8], sign: Sign) -> Bool {
   mark = match sign {
     :plus => 0xC
     :minus => 0xD

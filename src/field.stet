@@ -38,7 +38,21 @@ pub spec fn has_bad_digit_or_sign(kind: Kind, bytes: [u8]) -> Bool {
   }
 }
 
+// What NOTES.md calls a valid field.
+pub spec fn holds_value(kind: Kind, bytes: [u8]) -> Bool {
+  match kind {
+    :text => (every byte in bytes { 0x40 <= byte <= 0xFE }) or every byte in bytes { byte == 0 }
+    :decimal(format, _) => decimal.is_numeric(format, bytes)
+    :date(format, pattern) => decimal.is_numeric(format, bytes)
+      and not decimal.has_sign(format, bytes, :minus)
+      and numerals.is_in_calendar(pattern, decimal.digits_of(format, bytes))
+    :edited(mask) => edited.is_edited_number(mask, bytes)
+    :binary(_) | :opaque | :filler => true
+  }
+}
+
 pub fn Kind.is_valid(self, bytes: [u8]) -> Bool {
+  claim result == holds_value(self, bytes)
   claim if result { not has_bad_digit_or_sign(self, bytes) }
   claim if self is :decimal(_, _) { result or has_bad_digit_or_sign(self, bytes) }
 
@@ -59,6 +73,8 @@ fn is_low_values(bytes: [u8]) -> Bool { bytes.all(byte => byte == 0) }
 
 // Appends the field's value, and returns whether it's valid.
 pub fn Kind.add_json(self, edit out: Text, bytes: [u8]) -> Bool {
+  claim result == holds_value(self, bytes)
+
   var digits = [u8(0); max_digits]
   match self {
     :text | :filler if ebcdic.is_text(bytes) => add_text(edit out, bytes)

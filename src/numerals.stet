@@ -74,9 +74,14 @@ pub table DatePattern | letters: Str {
 pub fn DatePattern.is_date(self, sign: Sign, digits: [u8]) -> Bool {
   require digits.size == @letters.size
 
+  claim result == (sign is not :minus and is_in_calendar(self, digits))
+
   if sign is :minus { return false }
   var year = 0, month = 0, day = 0
   for i, letter in @letters.bytes {
+    invariant year == part(@letters, 'Y', digits, i) and month == part(@letters, 'M', digits, i)
+    invariant day == part(@letters, 'D', digits, i)
+
     match letter {
       'Y' => year = year * 10 + digits[i]
       'M' => month = month * 10 + digits[i]
@@ -84,6 +89,7 @@ pub fn DatePattern.is_date(self, sign: Sign, digits: [u8]) -> Bool {
     }
   }
 
+  proof parts_of_date(self, digits)
   if year == 0 and month == 0 and day == 0 { return true }
 
   // A year of two digits has no century, so 00 is taken as a leap year, as 2000 was.
@@ -100,6 +106,74 @@ pub fn DatePattern.is_date(self, sign: Sign, digits: [u8]) -> Bool {
   }
 
   1 <= day <= last_day
+}
+
+// The calendar again, for the proofs. All zeros counts as a date.
+pub spec fn is_in_calendar(pattern: DatePattern, digits: [u8]) -> Bool {
+  (year, month, day) = year_month_day(pattern, digits)
+  (year == 0 and month == 0 and day == 0)
+    or if pattern is :yyyyddd | :yyddd {
+      is_day_of_year(year, day)
+    } else {
+      is_day_of_month(year, month, day)
+    }
+}
+
+spec fn year_month_day(pattern: DatePattern, digits: [u8]) -> (Int, Int, Int) {
+  match pattern {
+    :yyyymmdd => (four(digits, 0), two(digits, 4), two(digits, 6))
+    :yymmdd => (two(digits, 0), two(digits, 2), two(digits, 4))
+    :ddmmyyyy => (four(digits, 4), two(digits, 2), two(digits, 0))
+    :ddmmyy => (two(digits, 4), two(digits, 2), two(digits, 0))
+    :mmddyyyy => (four(digits, 4), two(digits, 0), two(digits, 2))
+    :mmddyy => (two(digits, 4), two(digits, 0), two(digits, 2))
+    :yyyyddd => (four(digits, 0), 0, 100 * one(digits, 4) + two(digits, 5))
+    :yyddd => (two(digits, 0), 0, 100 * one(digits, 2) + two(digits, 3))
+  }
+}
+
+// The number that stands under one letter, among the first `count` digits.
+spec fn part(letters: [u8], letter: u8, digits: [u8], count: Int) -> Int {
+  if count <= 0 { return 0 }
+  before = part(letters, letter, digits, count - 1)
+  if letters.get(count - 1) == letter { 10 * before + one(digits, count - 1) } else { before }
+}
+
+proof fn parts_of_date(pattern: DatePattern, digits: [u8]) {
+  spec size = pattern.letters.size
+  claim part(pattern.letters, 'Y', digits, size) == year_month_day(pattern, digits).0 by {
+    cases pattern
+    unfold part(pattern.letters, 'Y', digits, size) 9
+  }
+
+  claim part(pattern.letters, 'M', digits, size) == year_month_day(pattern, digits).1 by {
+    cases pattern
+    unfold part(pattern.letters, 'M', digits, size) 9
+  }
+
+  claim part(pattern.letters, 'D', digits, size) == year_month_day(pattern, digits).2 by {
+    cases pattern
+    unfold part(pattern.letters, 'D', digits, size) 9
+  }
+}
+
+spec fn one(digits: [u8], at: Int) -> Int { Int(digits.get(at) else 0) }
+spec fn two(digits: [u8], at: Int) -> Int { 10 * one(digits, at) + one(digits, at + 1) }
+spec fn four(digits: [u8], at: Int) -> Int { 100 * two(digits, at) + two(digits, at + 2) }
+
+spec fn is_leap(year: Int) -> Bool {
+  if year % 100 == 0 { year % 400 == 0 } else { year % 4 == 0 }
+}
+
+spec fn is_day_of_year(year: Int, day: Int) -> Bool {
+  1 <= day <= 365 or (day == 366 and is_leap(year))
+}
+
+spec fn is_day_of_month(year: Int, month: Int, day: Int) -> Bool {
+  1 <= month <= 12
+    and 1 <= day <= 31
+    and (day < 31 or month is not 4 | 6 | 9 | 11)
+    and (month != 2 or day <= 28 or (day == 29 and is_leap(year)))
 }
 
 fn DatePattern.has_dash_before(self, i: Int) -> Bool { i > 0 and @letters[i] != @letters[i - 1] }
