@@ -19,9 +19,21 @@ pub table Unfit | message: Str {
 pub fn add_amount(edit out: Text, sign: Sign, digits: [u8], places: Int) {
   require 0 <= places <= digits.size
 
+  claim out.bytes == (old out).bytes + amount_text(sign, digits, places)
+
   out.add(sign.symbol)
   if places == digits.size { out.push('0') }
+  spec start = out.bytes
+  spec point = digits.size - places
   for i, digit in digits {
+    invariant out.bytes
+      == start
+        + if i <= point {
+          characters(digits[..i])
+        } else {
+          characters(digits[..point]) + ['.'] + characters(digits[point..i])
+        }
+
     if i == digits.size - places { out.push('.') }
     out.push('0' + digit)
   }
@@ -32,6 +44,12 @@ pub fn add_amount(edit out: Text, sign: Sign, digits: [u8], places: Int) {
 pub fn parse_amount(text: [u8], places: Int, edit digits: [u8]) -> Sign {
   require 0 <= places <= digits.size
 
+  claim if succeeds {
+    is_amount(text) and says_amount(text, result, digits, places)
+  }
+
+  claim succeeds == (is_amount(text) and fits_columns(text, digits.size - places, places))
+
   sign = leading_sign(text)
   (whole, after_point) = text[sign.symbol.size..].cut('.')
   if not is_numeral(whole) or (after_point is some(part) and not is_numeral(part)) {
@@ -41,6 +59,8 @@ pub fn parse_amount(text: [u8], places: Int, edit digits: [u8]) -> Sign {
   before = whole.trim_start_chars("0")
   after = (after_point else []).trim_end_chars("0")
   point = digits.size - places
+  prove before.is_empty() or written_digit(text, -before.size) != 0
+  prove after.is_empty() or written_digit(text, after.size - 1) != 0
   if before.size > point { fail Unfit.too_large }
   if after.size > places { fail Unfit.too_precise }
 
@@ -108,7 +128,115 @@ pub fn DatePattern.is_date(self, sign: Sign, digits: [u8]) -> Bool {
   1 <= day <= last_day
 }
 
-// The calendar again, for the proofs. All zeros counts as a date.
+fn DatePattern.has_dash_before(self, i: Int) -> Bool { i > 0 and @letters[i] != @letters[i - 1] }
+
+pub fn DatePattern.add_date(self, edit out: Text, sign: Sign, digits: [u8]) {
+  require digits.size == @letters.size
+
+  out.add(sign.symbol)
+  for i, digit in digits {
+    if @has_dash_before(i) { out.push('-') }
+    out.push('0' + digit)
+  }
+}
+
+pub fn DatePattern.parse_date(self, text: [u8], edit digits: [u8]) -> Sign {
+  require digits.size == @letters.size
+
+  sign = leading_sign(text)
+  var rest = text[sign.symbol.size..]
+  for i in 0..digits.size {
+    if @has_dash_before(i) { rest = rest.strip_prefix("-") else fail Unfit.not_a_date }
+    if rest is not ['0'..='9', ..] { fail Unfit.not_a_date }
+    digits[i] = rest[0] - '0'
+    rest = rest[1..]
+  }
+
+  if not rest.is_empty() or not @is_date(sign, digits) { fail Unfit.not_a_date }
+  sign
+}
+
+// The rest defines amounts and dates again, for the proofs.
+
+pub spec fn characters(digits: [u8]) -> [u8] { digits.map(digit => u8.wrap('0' + Int(digit))) }
+
+pub spec fn sign_text(sign: Sign) -> [u8] {
+  match sign {
+    :plus => ['+']
+    :minus => ['-']
+    :absent => []
+  }
+}
+
+pub spec fn amount_text(sign: Sign, digits: [u8], places: Int) -> [u8] {
+  point = (digits.size - places).clamp(0, digits.size)
+  whole: [u8] = if point == 0 { ['0'] } else { characters(digits[..point]) }
+  fraction: [u8] = if point == digits.size { [] } else { ['.'] + characters(digits[point..]) }
+  sign_text(sign) + whole + fraction
+}
+
+pub spec fn written_sign(text: [u8]) -> Sign {
+  if text.first() == '+' { :plus } else if text.first() == '-' { :minus } else { :absent }
+}
+
+spec fn first_digit_at(text: [u8]) -> Int {
+  if written_sign(text) is :absent { 0 } else { 1 }
+}
+
+spec fn point_at(text: [u8]) -> Int { text.find('.') else text.size }
+
+// An optional sign, some digits, and optionally a point with some more.
+pub spec fn is_amount(text: [u8]) -> Bool {
+  first_digit_at(text) < point_at(text)
+    and point_at(text) != text.size - 1
+    and every i in first_digit_at(text)..text.size { i == point_at(text) or '0' <= text[i] <= '9' }
+}
+
+// Columns count from the point: 0 has the tenths, and -1 the units. One that isn't written has a 0.
+pub spec fn written_digit(text: [u8], column: Int) -> Int {
+  at = point_at(text) + column + Int(column >= 0)
+  if first_digit_at(text) <= at < text.size { Int(text[at]) - '0' } else { 0 }
+}
+
+pub spec fn stored_digit(digits: [u8], places: Int, column: Int) -> Int {
+  at = digits.size - places + column
+  if 0 <= at < digits.size { Int(digits[at]) } else { 0 }
+}
+
+// The text has this sign, and the same digit in every column.
+pub spec fn says_amount(text: [u8], sign: Sign, digits: [u8], places: Int) -> Bool {
+  written_sign(text) == sign and every column: Int {
+    written_digit(text, column) == stored_digit(digits, places, column)
+  }
+}
+
+pub spec fn fits_columns(text: [u8], whole: Int, places: Int) -> Bool {
+  every column: Int {
+    -whole <= column < places or written_digit(text, column) == 0
+  }
+}
+
+// What's written for an amount has its sign and each of its digits, in the right column.
+pub proof fn amount_keeps_its_digits(sign: Sign, digits: [u8], places: Int) {
+  require 0 <= places <= digits.size, every digit in digits { digit <= 9 }
+
+  spec text = amount_text(sign, digits, places)
+  claim is_amount(text) and says_amount(text, sign, digits, places)
+}
+
+// Parsing an amount as it was written gives the same sign and digits.
+pub fn amount_reads_back(sign: Sign, digits: [u8], places: Int) -> Bool {
+  require 0 <= places <= digits.size, digits.all(digit => digit <= 9)
+
+  claim succeeds and result
+
+  var text = "", parsed = List.filled(digits.size, u8(0))
+  add_amount(edit text, sign, digits, places)
+  proof amount_keeps_its_digits(sign, digits, places)
+  parse_amount(text, places, edit parsed) == sign and parsed == digits
+}
+
+// All zeros counts as a date.
 pub spec fn is_in_calendar(pattern: DatePattern, digits: [u8]) -> Bool {
   (year, month, day) = year_month_day(pattern, digits)
   (year == 0 and month == 0 and day == 0)
@@ -174,32 +302,4 @@ spec fn is_day_of_month(year: Int, month: Int, day: Int) -> Bool {
     and 1 <= day <= 31
     and (day < 31 or month is not 4 | 6 | 9 | 11)
     and (month != 2 or day <= 28 or (day == 29 and is_leap(year)))
-}
-
-fn DatePattern.has_dash_before(self, i: Int) -> Bool { i > 0 and @letters[i] != @letters[i - 1] }
-
-pub fn DatePattern.add_date(self, edit out: Text, sign: Sign, digits: [u8]) {
-  require digits.size == @letters.size
-
-  out.add(sign.symbol)
-  for i, digit in digits {
-    if @has_dash_before(i) { out.push('-') }
-    out.push('0' + digit)
-  }
-}
-
-pub fn DatePattern.parse_date(self, text: [u8], edit digits: [u8]) -> Sign {
-  require digits.size == @letters.size
-
-  sign = leading_sign(text)
-  var rest = text[sign.symbol.size..]
-  for i in 0..digits.size {
-    if @has_dash_before(i) { rest = rest.strip_prefix("-") else fail Unfit.not_a_date }
-    if rest is not ['0'..='9', ..] { fail Unfit.not_a_date }
-    digits[i] = rest[0] - '0'
-    rest = rest[1..]
-  }
-
-  if not rest.is_empty() or not @is_date(sign, digits) { fail Unfit.not_a_date }
-  sign
 }
