@@ -5,6 +5,7 @@
 
 import codec
 import json
+import ./binary { Binary }
 import ./decimal { Format, Sign, max_digits }
 import ./ebcdic
 import ./edited { Mask }
@@ -18,17 +19,6 @@ pub type Kind =
   | binary(Binary)
   | opaque  // a float or a pointer
   | filler
-
-// A big-endian integer. Every bit pattern is valid, even one that has more digits than declared.
-pub data Binary { digits: BinaryDigits, places: Int, is_signed: Bool } where 0 <= places <= digits
-pub type BinaryDigits = Int where 1 <= it <= 18
-
-// The number of digits in the largest 64-bit value.
-const widest_binary = 20
-
-pub fn Binary.size(self) -> Int {
-  if @digits <= 4 { 2 } else if @digits <= 9 { 4 } else { 8 }
-}
 
 pub spec fn has_bad_digit_or_sign(kind: Kind, bytes: [u8]) -> Bool {
   match kind {
@@ -93,7 +83,11 @@ pub fn Kind.add_json(self, edit out: Text, bytes: [u8]) -> Bool {
       out.push('"')
     }
     :edited(mask) if mask.is_valid(bytes) => add_text(edit out, bytes)
-    :binary(binary) => binary.add_json(edit out, bytes)
+    :binary(format) => {
+      out.push('"')
+      format.add_amount(edit out, bytes)
+      out.push('"')
+    }
     else => {
       out.add(`{"hex":"`)
       codec.add_hex(edit out, bytes)
@@ -113,25 +107,6 @@ fn add_text(edit out: Text, bytes: [u8]) {
     out.push_char(char)
   }
 
-  out.push('"')
-}
-
-fn Binary.add_json(self, edit out: Text, bytes: [u8]) {
-  is_negative = @is_signed and bytes[0] >= 0x80
-  var word = if is_negative { ~u64(0) } else { u64(0) }
-  for byte in bytes { word = (word <<% 8) | u64(byte) }
-
-  var magnitude = if is_negative { u64(0) -% word } else { word }
-  var digits = [u8(0); widest_binary], first = widest_binary
-  while magnitude > 0 or first > widest_binary - @digits {
-    first -= 1
-    digits[first] = u8(magnitude % 10)
-    magnitude /= 10
-  }
-
-  sign: Sign = if is_negative { :minus } else if @is_signed { :plus } else { :absent }
-  out.push('"')
-  numerals.add_amount(edit out, sign, digits[first..], @places)
   out.push('"')
 }
 
@@ -170,7 +145,7 @@ fn Kind.encode_text(self, text: Str, edit bytes: [u8]) {
       sign = pattern.parse_date(text, edit digits[..format.digits])
       encode_decimal(format, sign, digits[..format.digits], edit bytes)
     }
-    :binary(binary) => binary.encode(text, edit bytes)
+    :binary(format) => format.encode(text, edit bytes)
     :opaque => fail Unfit.wrong_type
   }
 }
@@ -178,19 +153,4 @@ fn Kind.encode_text(self, text: Str, edit bytes: [u8]) {
 fn encode_decimal(format: Format, sign: Sign, digits: [u8], edit bytes: [u8]) {
   if not format.allows(sign) { fail Unfit.wrong_sign }
   format.encode(sign, digits, edit bytes)
-}
-
-fn Binary.encode(self, text: Str, edit bytes: [u8]) {
-  var digits = [u8(0); widest_binary]
-  sign = numerals.parse_amount(text, @places, edit digits)
-  if not @is_signed and sign is not :absent { fail Unfit.wrong_sign }
-
-  var value = i128(0)
-  for digit in digits { value = value * 10 + i128(digit) }
-  if sign is :minus { value = -value }
-  limit = i128(1) << (8 * bytes.size - Int(@is_signed))
-  if not (-limit <= value < limit) { fail Unfit.too_large }
-
-  word = u64.wrap(value).be_bytes()
-  bytes.copy_from(word[8 - bytes.size..])
 }

@@ -1,9 +1,10 @@
 // Works out where each field of a record is, and which declarations share their bytes.
 
+import ./binary { Binary, BinaryDigits }
 import ./copybook { Entry, SignClause, Usage }
 import ./decimal { DigitCount, Format, Storage }
 import ./edited { Mask }
-import ./field { Binary, BinaryDigits, Kind }
+import ./field { Kind }
 import ./mistake { Mistake }
 import ./picture { ByteCount, max_size }
 
@@ -210,8 +211,8 @@ fn describe_field(entry: Entry, context: Context) -> (Int, Kind) {
       (Int(digits), Kind.edited(Mask.of(List.filled(digits, '9'), true)))
     (some(:number(digits, places, is_signed)), :binary) => {
       count = BinaryDigits.of(digits) else fail entry.mistake("a binary has at most 18 digits")
-      binary = Binary { digits: count, places, is_signed }
-      (binary.size(), Kind.binary(binary))
+      format = Binary { digits: count, places, is_signed }
+      (format.size(), Kind.binary(format))
     }
     (some(:number(digits, places, is_signed)), :display | :packed) => {
       count = DigitCount.of(digits) else fail entry.mistake("a number has at most 38 digits")
