@@ -128,13 +128,24 @@ pub fn DatePattern.is_date(self, sign: Sign, digits: [u8]) -> Bool {
   1 <= day <= last_day
 }
 
-fn DatePattern.has_dash_before(self, i: Int) -> Bool { i > 0 and @letters[i] != @letters[i - 1] }
+fn DatePattern.has_dash_before(self, i: Int) -> Bool {
+  require 0 <= i < @letters.size
+
+  claim result == (place_of(self, i) == place_of(self, i - 1) + 2) by { cases self }
+
+  i > 0 and @letters[i] != @letters[i - 1]
+}
 
 pub fn DatePattern.add_date(self, edit out: Text, sign: Sign, digits: [u8]) {
   require digits.size == @letters.size
 
+  claim out.bytes == (old out).bytes + sign_text(sign) + date_text(self, digits)
+
   out.add(sign.symbol)
   for i, digit in digits {
+    invariant out.bytes
+      == (old out).bytes + sign_text(sign) + date_text(self, digits)[..place_of(self, i - 1) + 1]
+
     if @has_dash_before(i) { out.push('-') }
     out.push('0' + digit)
   }
@@ -143,15 +154,30 @@ pub fn DatePattern.add_date(self, edit out: Text, sign: Sign, digits: [u8]) {
 pub fn DatePattern.parse_date(self, text: [u8], edit digits: [u8]) -> Sign {
   require digits.size == @letters.size
 
+  spec written = text[first_digit_at(text)..]
+  claim if succeeds {
+    result == written_sign(text) and digits == date_digits(self, written)
+  }
+
+  claim succeeds
+    == (written_sign(text) is not :minus
+      and has_date_shape(self, written)
+      and is_in_calendar(self, date_digits(self, written)))
+
   sign = leading_sign(text)
   var rest = text[sign.symbol.size..]
   for i in 0..digits.size {
+    invariant place_of(self, i - 1) < written.size and rest == written[place_of(self, i - 1) + 1..]
+    invariant every j in 0..i { digits[j] == date_digits(self, written)[j] }
+    invariant every at in 0..=place_of(self, i - 1) { suits_date(self, at, written[at]) }
+
     if @has_dash_before(i) { rest = rest.strip_prefix("-") else fail Unfit.not_a_date }
     if rest is not ['0'..='9', ..] { fail Unfit.not_a_date }
     digits[i] = rest[0] - '0'
     rest = rest[1..]
   }
 
+  prove digits == date_digits(self, written)
   if not rest.is_empty() or not @is_date(sign, digits) { fail Unfit.not_a_date }
   sign
 }
@@ -234,6 +260,71 @@ pub fn amount_reads_back(sign: Sign, digits: [u8], places: Int) -> Bool {
   add_amount(edit text, sign, digits, places)
   proof amount_keeps_its_digits(sign, digits, places)
   parse_amount(text, places, edit parsed) == sign and parsed == digits
+}
+
+// Where a date's text has its dashes. A day of the year has no second one.
+spec fn dashes(pattern: DatePattern) -> (Int, Int) {
+  match pattern {
+    :yyyymmdd => (4, 7)
+    :yymmdd | :ddmmyyyy | :ddmmyy | :mmddyyyy | :mmddyy => (2, 5)
+    :yyyyddd => (4, 8)
+    :yyddd => (2, 6)
+  }
+}
+
+spec fn date_size(pattern: DatePattern) -> Int { place_of(pattern, pattern.letters.size - 1) + 1 }
+
+// Where a date's text has its digit number `i`.
+spec fn place_of(pattern: DatePattern, i: Int) -> Int {
+  (first, second) = dashes(pattern)
+  i + Int(i >= first) + Int(i + 1 >= second)
+}
+
+pub spec fn date_text(pattern: DatePattern, digits: [u8]) -> [u8] {
+  (first, second) = dashes(pattern)
+  range_list(0, date_size(pattern)).map(at => {
+    if at == first or at == second {
+      u8('-')
+    } else {
+      u8.wrap('0' + one(digits, at - Int(at > first) - Int(at > second)))
+    }
+  })
+}
+
+spec fn suits_date(pattern: DatePattern, at: Int, char: u8) -> Bool {
+  (first, second) = dashes(pattern)
+  if at == first or at == second { char == '-' } else { '0' <= char <= '9' }
+}
+
+pub spec fn has_date_shape(pattern: DatePattern, text: [u8]) -> Bool {
+  text.size == date_size(pattern) and every at in 0..text.size { suits_date(pattern, at, text[at]) }
+}
+
+pub spec fn date_digits(pattern: DatePattern, text: [u8]) -> [u8] {
+  range_list(0, pattern.letters.size).map(i => u8.wrap(one(text, place_of(pattern, i)) - '0'))
+}
+
+// What's written for a date has the shape of one, with each digit in its place.
+pub proof fn date_keeps_its_digits(pattern: DatePattern, digits: [u8]) {
+  require digits.size == pattern.letters.size, every digit in digits { digit <= 9 }
+
+  spec text = date_text(pattern, digits)
+  claim has_date_shape(pattern, text) and date_digits(pattern, text) == digits
+}
+
+// Parsing a real date as it was written gives the same sign and digits.
+pub fn date_reads_back(pattern: DatePattern, sign: Sign, digits: [u8]) -> Bool {
+  require digits.size == pattern.letters.size, digits.all(digit => digit <= 9)
+  require pattern.is_date(sign, digits)
+
+  claim succeeds and result
+
+  var text = "", parsed = List.filled(digits.size, u8(0))
+  pattern.add_date(edit text, sign, digits)
+  proof date_keeps_its_digits(pattern, digits)
+  prove written_sign(text) == sign
+  prove text.bytes[first_digit_at(text)..] == date_text(pattern, digits)
+  pattern.parse_date(text, edit parsed) == sign and parsed == digits
 }
 
 // All zeros counts as a date.
