@@ -36,12 +36,24 @@ pub fn is_text(bytes: [u8]) -> Bool { bytes.all(byte => is_printable(byte)) }
 
 pub fn to_char(byte: u8) -> Char { Char(to_latin1[byte]) }
 
-pub fn decode(bytes: [u8]) -> Text { Text.from_chars(bytes.map(byte => to_char(byte))) }
+pub fn decode(bytes: [u8]) -> Text {
+  claim utf8_chars(result) == code_points(bytes)
+
+  Text.from_chars(bytes.map(byte => to_char(byte)))
+}
 
 // Returns none if the text has a control code, or a character that the code page lacks.
 pub fn encode(text: Str) -> List<u8>? {
+  claim (result is not none) == every code in utf8_chars(text) { is_printable(byte_for(code)) }
+  claim if result is some(bytes) { bytes == utf8_chars(text).map(code => byte_for(code)) }
+
   var bytes = List<u8>()
+  spec codes = utf8_chars(text)
   for char in text.chars {
+    invariant bytes.size <= codes.size and utf8_chars(_rest) == codes[bytes.size..]
+    invariant every i in 0..bytes.size { bytes[i] == byte_for(codes[i]) and is_printable(bytes[i]) }
+
+    prove codes[bytes.size] == Int(char)
     byte = from_latin1[try u8.of(Int(char))]
     if not is_printable(byte) { return none }
     bytes.push(byte)
@@ -51,7 +63,34 @@ pub fn encode(text: Str) -> List<u8>? {
 }
 
 pub fn without_padding(bytes: [u8]) -> [u8] {
+  claim result.size <= bytes.size and result == bytes[..result.size]
+  claim every i in result.size..bytes.size { bytes[i] == space }
+
   var size = bytes.size
   while size > 0 and bytes[size - 1] == space { size -= 1 }
   bytes[..size]
+}
+
+pub spec fn code_points(bytes: [u8]) -> [Int] { bytes.map(byte => Int(to_latin1[byte])) }
+
+// A character that the code page lacks counts as a control code.
+pub spec fn byte_for(code: Int) -> u8 {
+  if 0 <= code < 256 { from_latin1[code] } else { 0 }
+}
+
+// No two bytes have the same character, and only a control code has one that's below a space.
+pub proof fn character_gives_its_byte(byte: u8) {
+  claim byte_for(Int(to_latin1[byte])) == byte
+  claim if is_printable(byte) { to_latin1[byte] >= ' ' }
+}
+
+// Decoding any text and encoding it again gives the same bytes.
+pub proof fn text_reads_back(bytes: [u8], text: Str) {
+  require is_text(bytes), utf8_chars(text) == code_points(bytes)
+
+  claim encode(text) == bytes
+
+  prove every byte in bytes { byte_for(Int(to_latin1[byte])) == byte } by {
+    character_gives_its_byte(byte)
+  }
 }
