@@ -121,6 +121,7 @@ pub fn Format.encode(self, sign: Sign, digits: [u8], edit bytes: [u8]) {
   require @allows(sign), digits.all(digit => digit <= 9)
 
   claim is_numeric(self, bytes) and says(self, bytes, sign, digits)
+  claim digits_of(self, bytes) == digits
 
   for at in 0..bytes.size { bytes[at] = @encoded_byte(sign, digits, at) }
 }
@@ -204,6 +205,36 @@ pub spec fn is_numeric(format: Format, bytes: [u8]) -> Bool {
 spec fn says(format: Format, bytes: [u8], sign: Sign, digits: [u8]) -> Bool {
   has_sign(format, bytes, sign)
     and every i in 0..digits.size { digits[i] == digit_at(format, bytes, i) }
+}
+
+// The digits and the sign decide every byte.
+pub proof fn one_spelling(format: Format, sign: Sign, a: [u8], b: [u8]) {
+  require a.size == format.size(), b.size == format.size()
+  require is_numeric(format, a), has_sign(format, a, sign)
+  require is_numeric(format, b), has_sign(format, b, sign)
+  require digits_of(format, a) == digits_of(format, b)
+
+  claim a == b
+
+  prove every i in 0..format.digits {
+    digit_at(format, a, i) == digits_of(format, a)[i]
+      and digit_at(format, b, i) == digits_of(format, b)[i]
+  }
+
+  prove every at in 0..a.size { a[at] == b[at] } by {
+    spec spare = 1 - format.digits % 2
+    prove if format.storage is :packed and 2 * at >= spare {
+      digit_at(format, a, 2 * at - spare) == digit_at(format, b, 2 * at - spare)
+    }
+
+    prove if format.storage is :packed and at < a.size - 1 {
+      digit_at(format, a, 2 * at + 1 - spare) == digit_at(format, b, 2 * at + 1 - spare)
+    }
+
+    prove if at < format.digits { digit_at(format, a, at) == digit_at(format, b, at) }
+    prove if 0 < at <= format.digits { digit_at(format, a, at - 1) == digit_at(format, b, at - 1) }
+    cases format.storage
+  }
 }
 
 // Decoding any valid number and encoding it again gives the same bytes.

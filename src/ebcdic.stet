@@ -73,6 +73,15 @@ pub fn without_padding(bytes: [u8]) -> [u8] {
 
 pub spec fn code_points(bytes: [u8]) -> [Int] { bytes.map(byte => Int(to_latin1[byte])) }
 
+pub spec fn utf8_text(bytes: [u8]) -> [u8] {
+  claim is_utf8(result) and utf8_chars(result) == code_points(bytes)
+
+  last = bytes.last() else return []
+  before = utf8_text(bytes[..bytes.size - 1])
+  proof utf8_push(before, Int(to_latin1[last]))
+  before + utf8_of(Int(to_latin1[last]))
+}
+
 // A character that the code page lacks counts as a control code.
 pub spec fn byte_for(code: Int) -> u8 {
   if 0 <= code < 256 { from_latin1[code] } else { 0 }

@@ -3,6 +3,8 @@
 // A value is a string, so that no reader of JSON rounds an amount. Text that was never filled in
 // (LOW-VALUES) is null, and bytes that can't be read are {"hex": "…"}.
 
+part proofs/field
+
 import codec
 import json
 import ./binary { Binary }
@@ -64,6 +66,8 @@ fn is_low_values(bytes: [u8]) -> Bool { bytes.all(byte => byte == 0) }
 // Appends the field's value, and returns whether it's valid.
 pub fn Kind.add_json(self, edit out: Text, bytes: [u8]) -> Bool {
   claim result == holds_value(self, bytes)
+  claim (old out).bytes.is_prefix_of(out.bytes)
+  claim is_written(self, bytes, out.bytes[old out.size..])
 
   var digits = [u8(0); max_digits]
   match self {
@@ -74,6 +78,14 @@ pub fn Kind.add_json(self, edit out: Text, bytes: [u8]) -> Bool {
       out.push('"')
       numerals.add_amount(edit out, sign, digits[..format.digits], places)
       out.push('"')
+      proof numerals.amount_keeps_its_digits(sign, digits[..format.digits], places)
+      proof plain_value(
+        self,
+        bytes,
+        (old out).bytes,
+        numerals.amount_text(sign, digits[..format.digits], places),
+        out.bytes,
+      )
     }
     :date(format, pattern)
         if format.decode(bytes, edit digits[..format.digits]) is some(sign)
@@ -81,12 +93,15 @@ pub fn Kind.add_json(self, edit out: Text, bytes: [u8]) -> Bool {
       out.push('"')
       pattern.add_date(edit out, sign, digits[..format.digits])
       out.push('"')
+      proof date_value(format, pattern, bytes, sign, (old out).bytes, out.bytes)
     }
     :edited(mask) if mask.is_valid(bytes) => add_text(edit out, bytes)
     :binary(format) => {
       out.push('"')
       format.add_amount(edit out, bytes)
+      spec text = out.bytes[old out.size + 1..]
       out.push('"')
+      proof plain_value(self, bytes, (old out).bytes, text, out.bytes)
     }
     else => {
       out.add(`{"hex":"`)
@@ -100,14 +115,26 @@ pub fn Kind.add_json(self, edit out: Text, bytes: [u8]) -> Bool {
 }
 
 fn add_text(edit out: Text, bytes: [u8]) {
+  proved require every byte in bytes { ebcdic.is_printable(byte) }
+
+  claim (old out).bytes.is_prefix_of(out.bytes)
+  claim string_in(out.bytes[old out.size..]) is some(text) and is_padded_text(bytes, text)
+
   out.push('"')
-  for byte in ebcdic.without_padding(bytes) {
+  shown = ebcdic.without_padding(bytes)
+  for i, byte in shown {
+    invariant out.bytes == (old out).bytes + ['"'] + escaped(ebcdic.utf8_text(shown[..i]))
+
+    proof next_character(shown[..i + 1])
     char = ebcdic.to_char(byte)
     if char is '"' | '\\' { out.push('\\') }
     out.push_char(char)
   }
 
   out.push('"')
+  proof text_is_printable(shown)
+  proof printable_is_quoted(ebcdic.utf8_text(shown))
+  prove out.bytes[old out.size..] == json.quoted(ebcdic.utf8_text(shown))
 }
 
 // The reverse of `add_json`. It also takes an amount as a JSON number, exactly as it's written.
@@ -153,4 +180,56 @@ fn Kind.encode_text(self, text: Str, edit bytes: [u8]) {
 fn encode_decimal(format: Format, sign: Sign, digits: [u8], edit bytes: [u8]) {
   if not format.allows(sign) { fail Unfit.wrong_sign }
   format.encode(sign, digits, edit bytes)
+}
+
+// The rest says what a value means, for the proofs.
+
+// The JSON that's written for a field. What's invalid is always hex, so it can't pass as a value.
+pub spec fn is_written(kind: Kind, bytes: [u8], value: [u8]) -> Bool {
+  is_blank = every byte in bytes { byte == 0 }
+  is_text = every byte in bytes { 0x40 <= byte <= 0xFE }
+  if not holds_value(kind, bytes)
+      or kind is :opaque
+      or (kind is :filler and not is_text and not is_blank) {
+    value == `{"hex":"`.bytes + codec.hex_of(bytes) + `"}`.bytes
+  } else if kind is :text | :filler and not is_text {
+    value == "null".bytes
+  } else {
+    string_in(value) is some(text) and says(kind, bytes, text)
+  }
+}
+
+// What a JSON string holds, if the value is one.
+spec fn string_in(value: [u8]) -> List<u8>? {
+  text = try json.text_at(value, 0)
+  if value == json.quoted(text) { text } else { none }
+}
+
+// The text has all that the bytes hold: each character, or the sign and each digit in its column.
+spec fn says(kind: Kind, bytes: [u8], text: [u8]) -> Bool {
+  sign = numerals.written_sign(text)
+  match kind {
+    :text | :edited(_) | :filler => is_padded_text(bytes, text)
+    :decimal(format, places) => holds_value(kind, bytes)
+      and decimal.has_sign(format, bytes, sign)
+      and numerals.is_amount(text)
+      and numerals.says_amount(text, sign, decimal.digits_of(format, bytes), places)
+    :date(format, pattern) => {
+      date = text[numerals.first_digit_at(text)..]
+      holds_value(kind, bytes)
+        and decimal.has_sign(format, bytes, sign)
+        and numerals.has_date_shape(pattern, date)
+        and numerals.date_digits(pattern, date) == decimal.digits_of(format, bytes)
+    }
+    :binary(format) => binary.says_integer(format, text, binary.stored_integer(format, bytes))
+    :opaque => false
+  }
+}
+
+spec fn is_padded_text(bytes: [u8], text: [u8]) -> Bool {
+  codes = utf8_chars(text)
+  codes.size <= bytes.size and every i, byte in bytes {
+    0x40 <= byte <= 0xFE
+      and if i < codes.size { codes[i] == ebcdic.code_points(bytes)[i] } else { byte == 0x40 }
+  }
 }

@@ -205,7 +205,7 @@ pub spec fn written_sign(text: [u8]) -> Sign {
   if text.first() == '+' { :plus } else if text.first() == '-' { :minus } else { :absent }
 }
 
-spec fn first_digit_at(text: [u8]) -> Int {
+pub spec fn first_digit_at(text: [u8]) -> Int {
   if written_sign(text) is :absent { 0 } else { 1 }
 }
 
