@@ -17,7 +17,7 @@ pub fn Binary.size(self) -> Int {
 pub fn Binary.add_amount(self, edit out: Text, bytes: [u8]) {
   require bytes.size == @size()
 
-  claim (old out).bytes.is_prefix_of(out.bytes)
+  claim (old out).bytes.is_prefix_of(out.bytes) and out.size <= old out.size + widest + 3
   claim says_integer(self, out.bytes[old out.size..], stored_integer(self, bytes))
 
   (sign, whole) = @sign_and_magnitude(bytes)

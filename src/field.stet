@@ -12,6 +12,7 @@ import ./decimal { Format, Sign, max_digits }
 import ./ebcdic
 import ./edited { Mask }
 import ./numerals { DatePattern, Unfit }
+import ./picture
 
 pub type Kind =
   | text
@@ -68,6 +69,7 @@ pub fn Kind.add_json(self, edit out: Text, bytes: [u8]) -> Bool {
   claim result == holds_value(self, bytes)
   claim (old out).bytes.is_prefix_of(out.bytes)
   claim is_written(self, bytes, out.bytes[old out.size..])
+  claim out.size <= old out.size + 5 * bytes.size + 50
 
   var digits = [u8(0); max_digits]
   match self {
@@ -119,11 +121,13 @@ fn add_text(edit out: Text, bytes: [u8]) {
 
   claim (old out).bytes.is_prefix_of(out.bytes)
   claim string_in(out.bytes[old out.size..]) is some(text) and is_padded_text(bytes, text)
+  claim out.size <= old out.size + 5 * bytes.size + 2
 
   out.push('"')
   shown = ebcdic.without_padding(bytes)
   for i, byte in shown {
     invariant out.bytes == (old out).bytes + ['"'] + escaped(ebcdic.utf8_text(shown[..i]))
+    invariant out.size <= old out.size + 1 + 5 * i
 
     proof next_character(shown[..i + 1])
     char = ebcdic.to_char(byte)
@@ -156,6 +160,12 @@ pub fn encode_hex(value: json.Node, edit bytes: [u8]) {
 }
 
 fn Kind.encode_text(self, text: Str, edit bytes: [u8]) {
+  // Nothing is rounded or cut, and a text is refused only if no bytes say it.
+  claim if succeeds { says(self, bytes, text) }
+  claim every meant: [u8] {
+    if meant.size == bytes.size and says(self, meant, text) { succeeds }
+  }
+
   var digits = [u8(0); max_digits]
   match self {
     :text | :edited(_) | :filler => {
@@ -182,6 +192,36 @@ fn encode_decimal(format: Format, sign: Sign, digits: [u8], edit bytes: [u8]) {
   format.encode(sign, digits, edit bytes)
 }
 
+// Whatever a field's bytes are, writing them, parsing that JSON and encoding it gives them back.
+pub fn round_trip_restores(kind: Kind, bytes: [u8]) -> Bool {
+  require bytes.size <= picture.max_size
+
+  claim succeeds and result
+
+  var value = "", restored = List.filled(bytes.size, u8(0))
+  _ = kind.add_json(edit value, bytes)
+  prove is_written(kind, bytes, value)
+  proof hex_object_reads_back(bytes)
+  proof json.quote_round_trip([], string_in(value) else [], [])
+  doc = json.parse(value)
+  spec root = doc.root()
+  prove root.is_parsed() and root.document_text() == value.bytes and root.offset() == 0
+  prove if value == "null" { root.value() is :null }
+  prove if string_in(value) is some(text) { root.value() is :text(parsed) and parsed.bytes == text }
+  prove if value.bytes == hex_object(bytes) {
+    root.value() is :object(members) and members.count() == 1
+  }
+
+  prove if value.bytes == hex_object(bytes) {
+    root.at("hex").as_text() is some(hex) and hex == codec.hex_of(bytes)
+  }
+
+  proof codec.hex_digits_match_bytes(bytes)
+  kind.encode(doc.root(), edit restored)
+  proof one_meaning(kind, bytes, restored, string_in(value) else [])
+  restored == bytes
+}
+
 // The rest says what a value means, for the proofs.
 
 // The JSON that's written for a field. What's invalid is always hex, so it can't pass as a value.
@@ -191,13 +231,15 @@ pub spec fn is_written(kind: Kind, bytes: [u8], value: [u8]) -> Bool {
   if not holds_value(kind, bytes)
       or kind is :opaque
       or (kind is :filler and not is_text and not is_blank) {
-    value == `{"hex":"`.bytes + codec.hex_of(bytes) + `"}`.bytes
+    value == hex_object(bytes)
   } else if kind is :text | :filler and not is_text {
     value == "null".bytes
   } else {
     string_in(value) is some(text) and says(kind, bytes, text)
   }
 }
+
+spec fn hex_object(bytes: [u8]) -> [u8] { `{"hex":"`.bytes + codec.hex_of(bytes) + `"}`.bytes }
 
 // What a JSON string holds, if the value is one.
 spec fn string_in(value: [u8]) -> List<u8>? {
@@ -210,18 +252,22 @@ spec fn says(kind: Kind, bytes: [u8], text: [u8]) -> Bool {
   sign = numerals.written_sign(text)
   match kind {
     :text | :edited(_) | :filler => is_padded_text(bytes, text)
-    :decimal(format, places) => holds_value(kind, bytes)
+    :decimal(format, places) => bytes.size == format.size()
+      and 0 <= places <= format.digits
+      and holds_value(kind, bytes)
       and decimal.has_sign(format, bytes, sign)
       and numerals.is_amount(text)
       and numerals.says_amount(text, sign, decimal.digits_of(format, bytes), places)
     :date(format, pattern) => {
       date = text[numerals.first_digit_at(text)..]
-      holds_value(kind, bytes)
+      bytes.size == format.size()
+        and holds_value(kind, bytes)
         and decimal.has_sign(format, bytes, sign)
         and numerals.has_date_shape(pattern, date)
         and numerals.date_digits(pattern, date) == decimal.digits_of(format, bytes)
     }
-    :binary(format) => binary.says_integer(format, text, binary.stored_integer(format, bytes))
+    :binary(format) => bytes.size == format.size()
+      and binary.says_integer(format, text, binary.stored_integer(format, bytes))
     :opaque => false
   }
 }

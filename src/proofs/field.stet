@@ -43,7 +43,7 @@ proof fn date_value(
   spec digits = decimal.digits_of(format, bytes)
   spec date = numerals.date_text(pattern, digits)
 
-  require format.digits == pattern.letters.size
+  require format.digits == pattern.letters.size, bytes.size == format.size()
   require holds_value(:date(format, pattern), bytes), decimal.has_sign(format, bytes, sign)
   require after == before + ['"'] + numerals.sign_text(sign) + date + ['"']
 
@@ -79,5 +79,62 @@ proof fn text_is_printable(bytes: [u8]) {
   if bytes.last() is some(last) {
     text_is_printable(bytes[..bytes.size - 1])
     ebcdic.character_gives_its_byte(last)
+  }
+}
+
+proof fn hex_object_reads_back(bytes: [u8]) {
+  spec value = hex_object(bytes)
+  spec hex = codec.hex_of(bytes).bytes
+  claim json.is_json(value)
+    and json.has_unique_names_to_depth_100(value)
+    and json.is_within_depth(value, 100)
+  claim json.top_value_offset(value) == 0 and json.name_offsets(value, 0) == [1]
+  claim json.first_member_offset(value, 0, "hex") == 7 and json.text_at(value, 7) == hex
+
+  codec.hex_digits_match_bytes(bytes)
+  plain_is_not_escaped("hex")
+  printable_is_quoted("hex")
+  plain_is_not_escaped(hex)
+  printable_is_quoted(hex)
+  prove json.quoted("hex") == `"hex"`.bytes
+  prove value == ['{'] + json.quoted("hex") + [':'] + json.quoted(hex) + ['}']
+  utf8_ascii(value)
+  json.quote_round_trip(['{'], "hex", [':'] + json.quoted(hex) + ['}'])
+  json.quote_round_trip(['{'] + json.quoted("hex") + [':'], hex, ['}'])
+  prove json.text_at(value, 1) == "hex".bytes
+  prove json.text_at(value, 7) == hex
+  prove json.top_value_offset(value) == 0
+  prove json.name_offsets(value, 0) == [1]
+}
+
+// No text stands for two different values of a field.
+proof fn one_meaning(kind: Kind, a: [u8], b: [u8], text: [u8]) {
+  require a.size == b.size
+
+  claim if says(kind, a, text) and says(kind, b, text) { a == b }
+
+  if not says(kind, a, text) or not says(kind, b, text) { return }
+  match kind {
+    :decimal(format, places) => {
+      prove every i in 0..format.digits {
+        decimal.digits_of(format, a)[i] == decimal.digits_of(format, b)[i]
+      } by {
+        spec column = i + places - format.digits
+        prove numerals.written_digit(text, column)
+          == numerals.stored_digit(decimal.digits_of(format, a), places, column)
+        prove numerals.written_digit(text, column)
+          == numerals.stored_digit(decimal.digits_of(format, b), places, column)
+      }
+
+      decimal.one_spelling(format, numerals.written_sign(text), a, b)
+    }
+    :date(format, _) => decimal.one_spelling(format, numerals.written_sign(text), a, b)
+    :binary(_) => big_endian_order(a, b)
+    else => {
+      prove every i in 0..a.size { a[i] == b[i] } by {
+        ebcdic.character_gives_its_byte(a[i])
+        ebcdic.character_gives_its_byte(b[i])
+      }
+    }
   }
 }
