@@ -31,6 +31,17 @@ pub spec fn has_bad_digit_or_sign(kind: Kind, bytes: [u8]) -> Bool {
   }
 }
 
+// Whether a field of this kind can have this many bytes.
+pub spec fn has_size(kind: Kind, size: Int) -> Bool {
+  match kind {
+    :decimal(format, places) => size == format.size() and 0 <= places <= format.digits
+    :date(format, pattern) => size == format.size() and format.digits == pattern.letters.size
+    :edited(mask) => size == mask.symbols.size
+    :binary(format) => size == format.size()
+    :text | :opaque | :filler => true
+  }
+}
+
 // What NOTES.md calls a valid field.
 pub spec fn holds_value(kind: Kind, bytes: [u8]) -> Bool {
   match kind {

@@ -39,6 +39,9 @@ pub fn Item.bytes(self, record: [u8], shift: Int) -> [u8] {
 }
 
 pub fn parse(text: [u8]) -> Layout {
+  // Whichever readings are chosen, each byte of the record is in exactly one field.
+  claim if succeeds { are_tiled(result.items, 0, result.record_size) }
+
   entries = copybook.parse(text)
   if entries.is_empty() { fail Mistake { line: 1, message: "there are no fields" } }
   if entries[0].level != 1 and entries.first_where(entry => entry.level == 1) is some(entry) {
@@ -88,9 +91,19 @@ fn Context.inside(self, entry: Entry, prefix: Str) -> Context {
 }
 
 fn place_all(nodes: [Node], start: Size, context: Context, edit overlay_count: Size) -> List<Item> {
+  claim if succeeds and result.size > 0 {
+    are_tiled(result, start, end_of(result[result.size - 1]))
+  }
+
   names = unique_names(nodes)
   var items = List<Item>(), offset = start, first = 0
   while first < nodes.size {
+    invariant if items.is_empty() {
+      first == 0 and offset == start
+    } else {
+      are_tiled(items, start, offset)
+    }
+
     end = first + count_sharing_bytes(nodes[first..])
     item = if end == first + 1 {
       place(nodes[first], names[first], offset, context, edit overlay_count)
@@ -140,6 +153,8 @@ fn place_overlay(
   context: Context,
   edit overlay_count: Size,
 ) -> Item {
+  claim if succeeds { result.offset == offset and is_tiled(result) }
+
   // A declaration that's all filler gives the bytes no meaning. It would be valid in any record,
   // and so hide the damaged ones, if it counted as a reading.
   has_readings = nodes.any(node => node.has_named_field())
@@ -147,6 +162,12 @@ fn place_overlay(
   if has_readings { overlay_count += 1 }
   var declared = List<Item>(), end = offset
   for i, node in nodes {
+    invariant every item in declared {
+      item.offset == offset and end_of(item) <= end and is_tiled(item)
+    }
+
+    invariant declared.is_empty() == not nodes[..i].any(each => each.has_named_field())
+
     item = place(node, names[i], offset, context, edit overlay_count)
     end = max(end, item.end())
     if node.has_named_field() { declared.push(item) }
@@ -159,6 +180,8 @@ fn place_overlay(
 }
 
 fn padded_reading(item: Item, end: Int) -> Reading {
+  claim if is_tiled(item) and end_of(item) <= end { are_tiled(result.items, item.offset, end) }
+
   var items: List<Item> = [item]
   if item.end() < end {
     items.push(Item {
@@ -175,6 +198,8 @@ fn padded_reading(item: Item, end: Int) -> Reading {
 }
 
 fn place(node: Node, name: Str, offset: Size, outer: Context, edit overlay_count: Size) -> Item {
+  claim if succeeds { result.offset == offset and is_tiled(result) }
+
   entry = node.entry
   path = outer.prefix + name
   context = outer.inside(entry, "{path}.")
@@ -201,6 +226,25 @@ fn place(node: Node, name: Str, offset: Size, outer: Context, edit overlay_count
 
 // Returns the size and the kind of an elementary item.
 fn describe_field(entry: Entry, context: Context) -> (Int, Kind) {
+  claim if succeeds {
+    result.0 == cobol_size(entry, context) and field.has_size(result.1, result.0)
+  }
+
+  // Whatever is declared with digits has them checked, unless it's binary.
+  claim if succeeds and entry.picture is some(:number(_, _, _) | :edited(_)) {
+    result.1 is :decimal(_, _) | :date(_, _) | :edited(_) or context.usage is :binary
+  }
+
+  // A number keeps the places and the sign that it's declared with.
+  claim if succeeds and entry.picture is some(:number(digits, places, is_signed)) {
+    (if result.1 is :decimal(format, kept) {
+      format.digits == digits and kept == places and format.is_signed == is_signed
+    })
+      and if result.1 is :binary(format) {
+        format.digits == digits and format.places == places and format.is_signed == is_signed
+      }
+  }
+
   (size, kind) = match (entry.picture, context.usage) {
     (none, :opaque(bytes)) => (Int(bytes), Kind.opaque)
     (none, _) => fail entry.mistake("{entry.name} needs a PIC")
@@ -242,5 +286,43 @@ fn storage_of(context: Context, is_signed: Bool) -> Storage {
     }
     some(sign) if is_signed and sign.is_leading => :zoned_leading
     else => :zoned
+  }
+}
+
+// The rest defines a layout again, for the proofs.
+
+// The size of an elementary item in COBOL for z/OS.
+spec fn cobol_size(entry: Entry, context: Context) -> Int {
+  match entry.picture {
+    none => if context.usage is :opaque(size) { size } else { 0 }
+    some(:text(size)) => size
+    some(:edited(symbols)) => symbols.size
+    some(:number(digits, _, is_signed)) => match context.usage {
+      :packed => (digits + 1).ceil_div(2)
+      :binary => if digits >= 10 { 8 } else if digits >= 5 { 4 } else { 2 }
+      else => digits + Int(is_signed and context.sign is some(sign) and sign.is_separate)
+    }
+  }
+}
+
+spec fn end_of(item: Item) -> Int { item.offset + item.size * (item.occurs else 1) }
+
+// The items run from `start` to `end`, with no gap and no overlap.
+pub spec fn are_tiled(items: [Item], start: Int, end: Int) -> Bool {
+  items.size > 0
+    and items[0].offset == start
+    and (every i in 1..items.size { items[i].offset == end_of(items[i - 1]) })
+    and end_of(items[items.size - 1]) == end
+    and every item in items { is_tiled(item) }
+}
+
+spec fn is_tiled(item: Item) -> Bool {
+  end = item.offset + item.size
+  match item.body {
+    :field(kind) => field.has_size(kind, item.size)
+    :group(inner) => are_tiled(inner, item.offset, end)
+    :overlay(overlay) => item.occurs is none
+      and overlay.readings.size > 0
+      and every reading in overlay.readings { are_tiled(reading.items, item.offset, end) }
   }
 }

@@ -8,7 +8,9 @@ const max_edited_size = 249
 
 pub type ByteCount = Int where 1 <= it <= max_size
 
-pub type Picture =
+pub type Picture = Shape where it is not :number(digits, places, _) or 0 <= places <= digits
+
+pub type Shape =
   | text(size: ByteCount)
   | number(digits: ByteCount, places: Int, is_signed: Bool)
   | edited(symbols: List<u8>)  // a number as it's printed, with one symbol for each byte
