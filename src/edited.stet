@@ -160,6 +160,8 @@ pub spec fn is_edited_number(mask: Mask, bytes: [u8]) -> Bool {
 }
 
 spec fn is_hidden_zero(mask: Mask, bytes: [u8]) -> Bool {
+  require bytes.size == mask.symbols.size
+
   mask.can_hide_zero and every i in 0..bytes.size {
     bytes[i] == mask.fill
       or (mask.fill == 0x5C and bytes[i] < 0xF0 and can_show(mask.symbols[i], bytes[i]))
@@ -167,6 +169,8 @@ spec fn is_hidden_zero(mask: Mask, bytes: [u8]) -> Bool {
 }
 
 spec fn is_number_from(mask: Mask, first: Int, bytes: [u8]) -> Bool {
+  require bytes.size == mask.symbols.size
+
   (first < mask.lead_end or not mask.is_floating) and every i in 0..bytes.size {
     if mask.lead_start <= i < first {
       bytes[i] == mask.fill

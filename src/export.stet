@@ -6,6 +6,7 @@
 import codec
 import ./choice { Choice }
 import ./ebcdic
+import ./field
 import ./layout { Item, Layout, Overlay }
 import ./selection { Table }
 
@@ -42,25 +43,61 @@ pub fn doubt_key(overlay: Item) -> Text { "{overlay.name}?" }
 pub fn Exporter.add_record(edit self, layout: Layout, record: [u8]) {
   require record.size == layout.record_size
 
+  // Each doubtful case in the record is counted, once and as what it is.
+  claim every doubt: Doubt {
+    counted(@tally, doubt)
+      == counted(old @tally, doubt) + doubts_in(layout.items, doubt, @table, record, 0)
+  }
+
+  claim identical(@table, old @table)
+
   @tally.records += 1
   @add_object(layout.items, record, 0)
   @lines.push('\n')
 }
 
 fn Exporter.add_object(edit self, items: [Item], record: [u8], shift: Int) {
+  claim every doubt: Doubt {
+    counted(@tally, doubt)
+      == counted(old @tally, doubt) + doubts_in(items, doubt, @table, record, shift)
+  }
+
+  claim identical(@table, old @table)
+
   @lines.push('{')
   @add_members(items, record, shift)
   @lines.push('}')
 }
 
 fn Exporter.add_members(edit self, items: [Item], record: [u8], shift: Int) {
-  for item in items {
+  claim every doubt: Doubt {
+    counted(@tally, doubt)
+      == counted(old @tally, doubt) + doubts_in(items, doubt, @table, record, shift)
+  }
+
+  claim identical(@table, old @table)
+
+  for i, item in items {
+    invariant identical(@table, old @table)
+    invariant every doubt: Doubt {
+      counted(@tally, doubt)
+        == counted(old @tally, doubt) + doubts_in(items[..i], doubt, @table, record, shift)
+    }
+
+    spec before = @tally
     if item.body is :overlay(overlay) {
       @add_overlay(item, overlay, record, shift)
     } else if not is_blank_filler(item, record, shift) {
       @add_key(item.name)
       if item.occurs is not none { @lines.push('[') }
       for occurrence in 0..item.count() {
+        invariant identical(@table, old @table)
+        invariant every doubt: Doubt {
+          counted(@tally, doubt)
+            == counted(before, doubt)
+              + doubts_in_first(occurrence, item, doubt, @table, record, shift)
+        }
+
         if occurrence > 0 { @lines.push(',') }
         @add_value(item, record, shift + occurrence * item.size)
       }
@@ -81,6 +118,13 @@ fn Exporter.add_key(edit self, name: Str) {
 }
 
 fn Exporter.add_value(edit self, item: Item, record: [u8], shift: Int) {
+  claim every doubt: Doubt {
+    counted(@tally, doubt)
+      == counted(old @tally, doubt) + doubts_in_value(item, doubt, @table, record, shift)
+  }
+
+  claim identical(@table, old @table)
+
   match item.body {
     :field(kind) => if not kind.add_json(edit @lines, item.bytes(record, shift)) {
       @tally.invalid_fields += 1
@@ -92,6 +136,13 @@ fn Exporter.add_value(edit self, item: Item, record: [u8], shift: Int) {
 }
 
 fn Exporter.add_overlay(edit self, item: Item, overlay: Overlay, record: [u8], shift: Int) {
+  claim every doubt: Doubt {
+    counted(@tally, doubt)
+      == counted(old @tally, doubt) + doubts_in_overlay(overlay, doubt, @table, record, shift)
+  }
+
+  claim identical(@table, old @table)
+
   decision = choice.choose(overlay, record, shift, @table.rule(overlay.id, record, shift))
   @tally.count(decision)
   if decision.chosen() is some(index) {
@@ -141,4 +192,74 @@ fn Exporter.add_doubt(edit self, item: Item, record: [u8], shift: Int, doubt: St
   @doubts.add("\{\"record\":{@tally.records},\"offset\":{item.offset + shift},")
   @doubts.add("\"item\":\"{item.path}\",\"doubt\":\"{doubt}\"{details},")
   @doubts.add("\"hex\":\"{codec.hex(item.bytes(record, shift))}\"}\n")
+}
+
+// The rest says which doubtful cases a record has, for the proofs.
+
+type Doubt = ambiguous | conflict | unreadable | invalid
+
+spec fn counted(tally: Tally, doubt: Doubt) -> Int {
+  match doubt {
+    :ambiguous => tally.ambiguous
+    :conflict => tally.conflicts
+    :unreadable => tally.unreadable
+    :invalid => tally.invalid_fields
+  }
+}
+
+spec fn doubts_in(items: [Item], doubt: Doubt, table: Table, record: [u8], shift: Int) -> Int {
+  items.sum(item => if item.body is :overlay(overlay) {
+    doubts_in_overlay(overlay, doubt, table, record, shift)
+  } else {
+    doubts_in_first(item.occurs else 1, item, doubt, table, record, shift)
+  })
+}
+
+spec fn doubts_in_first(
+  count: Int,
+  item: Item,
+  doubt: Doubt,
+  table: Table,
+  record: [u8],
+  shift: Int,
+) -> Int {
+  if count <= 0 { return 0 }
+  doubts_in_first(count - 1, item, doubt, table, record, shift)
+    + doubts_in_value(item, doubt, table, record, shift + (count - 1) * item.size)
+}
+
+spec fn doubts_in_value(item: Item, doubt: Doubt, table: Table, record: [u8], shift: Int) -> Int {
+  start = item.offset + shift
+  match item.body {
+    :field(kind) => Int(
+      doubt is :invalid
+        and 0 <= start <= record.size - item.size
+        and not field.holds_value(kind, record[start..start + item.size])
+    )
+    :group(inner) => doubts_in(inner, doubt, table, record, shift)
+    :overlay(_) => 0
+  }
+}
+
+// A reading that's chosen may have doubtful overlays inside it.
+spec fn doubts_in_overlay(
+  overlay: Overlay,
+  doubt: Doubt,
+  table: Table,
+  record: [u8],
+  shift: Int,
+) -> Int {
+  rule = selection.rule_for_record(table, overlay.id, record, shift)
+  valid = overlay.readings.count(reading => choice.are_sound(reading.items, record, shift))
+  if rule is none and valid == 0 { return Int(doubt is :unreadable) }
+  if rule is none and valid > 1 { return Int(doubt is :ambiguous) }
+  index = rule
+    else overlay.readings.find_where(reading => choice.are_sound(reading.items, record, shift))
+    else -1
+  if not (0 <= index < overlay.readings.size) { return 0 }
+  if not choice.are_sound(overlay.readings[index].items, record, shift) {
+    return Int(doubt is :conflict)
+  }
+
+  doubts_in(overlay.readings[index].items, doubt, table, record, shift)
 }

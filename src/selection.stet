@@ -20,9 +20,20 @@ pub const undecided = "?"
 
 // Returns the reading that the table gives for this record, if it gives one.
 pub fn Table.rule(self, overlay_id: Int, record: [u8], shift: Int) -> Int? {
+  claim result == rule_for_record(self, overlay_id, record, shift)
+
   match try @by_overlay.get(overlay_id) {
     :always(reading) => reading
     :by_code(field, readings) => try readings.get(field.code(record, shift))
+  }
+}
+
+pub spec fn rule_for_record(table: Table, overlay_id: Int, record: [u8], shift: Int) -> Int? {
+  match table.by_overlay.get(overlay_id) {
+    none => none
+    some(:always(reading)) => reading
+    some(:by_code(field, readings)) =>
+      try readings.get(try u64.of(sites.code_in(field, record, shift)))
   }
 }
 

@@ -13,8 +13,15 @@ pub data CodeField { path: Text, offset: Size, size: Size, strides: List<Int> }
 // `shift` is the overlay's. It may be in further tables, inside the field's, whose part of the
 // shift is less than one entry of those.
 pub fn CodeField.code(self, record: [u8], shift: Int) -> Code {
+  claim result == code_in(self, record, shift)
+
   var inner_shift = shift
-  for stride in @strides { inner_shift %= stride }
+  for i, stride in @strides {
+    invariant inner_shift == shift_inside(@strides[..i], shift)
+
+    inner_shift %= stride
+  }
+
   start = @offset + shift - inner_shift
   code_of(record[start..start + @size])
 }
@@ -22,9 +29,26 @@ pub fn CodeField.code(self, record: [u8], shift: Int) -> Code {
 pub fn code_of(bytes: [u8]) -> Code {
   require bytes.size <= max_code_bytes
 
+  claim result == big_endian(bytes)
+
   var code = u64(0)
   for byte in bytes { code = (code << 8) | u64(byte) }
   code
+}
+
+pub spec fn code_in(field: CodeField, record: [u8], shift: Int) -> Int {
+  start = field.offset + shift - shift_inside(field.strides, shift)
+  if 0 <= start <= record.size - field.size {
+    big_endian(record[start..start + field.size])
+  } else {
+    -1
+  }
+}
+
+// The part of the shift that lies within one entry of the last of these tables.
+spec fn shift_inside(strides: [Int], shift: Int) -> Int {
+  stride = strides.last() else return shift
+  if stride == 0 { 0 } else { shift_inside(strides[..strides.size - 1], shift) % stride }
 }
 
 pub data Site {
