@@ -62,6 +62,8 @@ pub type Verdict =
 pub fn verdict(code: Counts, common: [Counts], min_records: MinRecords) -> Verdict {
   require common.all(other => other.valid.size == code.valid.size)
 
+  claim if result is :reading(chosen) { 0 <= chosen < code.valid.size }
+
   // A rule needs enough records, and nine in ten of them have to be valid in its reading.
   claim if result is :reading(chosen) {
     code.records >= min_records and 10 * code.valid[chosen] >= 9 * code.records

@@ -53,17 +53,47 @@ data Finding { predictors: List<Predictor>, rows: List<Row>, min_records: Int }
 data Row { code: Code, counts: Counts, verdict: Verdict }
 
 fn find(evidence: Evidence, min_records: MinRecords) -> Finding {
+  // A rule rests on its own code's counts, and only a code with enough records can break a tie.
+  claim every row in result.rows {
+    result.predictors.first() is some(best)
+      and 0 <= best.field < evidence.fields.size
+      and is_supported(row, evidence.fields[best.field].by_code, min_records)
+  }
+
   predictors = inference.predictors(evidence, min_records)
   best = predictors.first() else return Finding { predictors, rows: [], min_records }
   by_code = evidence.fields[best.field].by_code
   common = by_code.values().filter(counts => counts.records >= min_records)
   var rows = List<Row>()
   for code, counts in by_code {
+    invariant every row in rows { is_supported(row, by_code, min_records) }
+
     rows.push(Row { code, counts, verdict: inference.verdict(counts, common, min_records) })
   }
 
   rows.sort_by(row => row.code)
   Finding { predictors, rows, min_records }
+}
+
+spec fn is_supported(row: Row, by_code: Map<Code, Counts>, min_records: Int) -> Bool {
+  by_code.get(row.code) == row.counts
+    and if row.verdict is :reading(chosen) {
+      row.counts.records >= min_records
+        and ten_times_valid(row.counts, chosen) >= 9 * row.counts.records
+        and every rival in 0..row.counts.valid.size {
+          if rival != chosen and ten_times_valid(row.counts, rival) >= 9 * row.counts.records {
+            any other in by_code.values() {
+              other.records >= min_records
+                and ten_times_valid(other, rival) >= 9 * other.records
+                and ten_times_valid(other, chosen) <= other.records
+            }
+          }
+        }
+    }
+}
+
+spec fn ten_times_valid(counts: Counts, reading: Int) -> Int {
+  10 * Int(counts.valid.get(reading) else 0)
 }
 
 fn Row.reading(self) -> Int? {

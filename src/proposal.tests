@@ -68,3 +68,88 @@ test "a person's rules are kept, and open the way to an inner overlay" {
   expect rules_for(copybook, records, settled: "overlay A by K\n'B' B\n'C' ?")
     == "overlay A by K 'B' B 'C' ? {inner}"
 }
+
+// What an overlay of text, a zoned number and a packed one holds, and which of those it's valid as.
+table Body       | word: u16 | valid_as: Str {
+  letters        | 0xC1C2    | "L"
+  digits         | 0xF1F2    | "LD"
+  packed         | 0x012C    | "P"
+  packed_or_text | 0x404C    | "LP"
+  damaged        | 0x0123    | ""
+}
+
+const three_readings =
+  "05 K PIC X. 05 L PIC XX. 05 D REDEFINES L PIC 99. 05 P REDEFINES L PIC S999 COMP-3."
+
+fn count_valid(bodies: [Body], reading: u8) -> Int {
+  bodies.count(body => body.valid_as.has(reading))
+}
+
+// Draws a file with four codes, and recounts the evidence for each rule that's proposed for it.
+// Returns how many rules there were, and how many of those had to break a tie.
+fn check_proposal(seed: u64) -> (Int, Int) {
+  var rng = random.new(seed), by_code = List<List<Body>>()
+  for _ in 0..4 {
+    // These sizes fall on both sides of five records, and of nine in ten.
+    usual = List.filled([1, 4, 5, 8, 9, 18][rng.below(6)], Body.all[rng.below(4)])
+    by_code.push(usual + List.filled([0, 0, 1, 2, 9][rng.below(5)], Body.all[rng.below(5)]))
+  }
+
+  described = layout.parse(three_readings)
+  text = propose(
+    described,
+    Table {},
+    5,
+    visit => for code, bodies in by_code {
+      for body in bodies {
+        visit([u8(0xC1 + code), u8(body.word / 256), u8(body.word % 256)])
+      }
+    },
+  )
+
+  table = selection.parse(text, sites.of(described))
+  readable = by_code.map(bodies => bodies.filter(body => body is not :damaged))
+  var rules = 0, ties = 0
+  for code, bodies in readable {
+    index = table.rule(0, [u8(0xC1 + code), 0, 0], 0) else continue
+    chosen = "LDP"[index]
+    rules += 1
+    expect bodies.size >= 5 and 10 * count_valid(bodies, chosen) >= 9 * bodies.size
+    expect text.contains("# {bodies.size} records: ")
+    for rival in "LDP".bytes {
+      if rival == chosen or 10 * count_valid(bodies, rival) < 9 * bodies.size { continue }
+      ties += 1
+      expect readable.any(
+        other => other.size >= 5
+          and 10 * count_valid(other, rival) >= 9 * other.size
+          and 10 * count_valid(other, chosen) <= other.size
+      )
+    }
+  }
+
+  (rules, ties)
+}
+
+test "each proposed rule is borne out by a recount of the file" (seed: u64) {
+  _ = check_proposal(seed)
+}
+
+test "the same on fixed seeds, many of which get rules and break ties" {
+  counts = List.filled_by(300, seed => check_proposal(u64(seed)))
+  expect counts.count(each => each.0 > 0) >= 100 and counts.count(each => each.1 > 0) >= 20
+}
+
+test "a code that gets no rule says why" {
+  described = layout.parse(two_flags)
+  records = repeated(["YAab", "YB12", "YCab", "YC12"], 5)
+  text = propose(
+    described,
+    Table {},
+    5,
+    visit => for record in records + repeated(["YAab", "YB12"], 20) {
+      visit(ebcdic.encode(record) else panic("not EBCDIC"))
+    },
+  )
+
+  expect text.contains("'C'  ?  # 10 records: 10 L, 5 D; no reading clearly fits\n")
+}
