@@ -4,6 +4,7 @@
 // under its name and a question mark. A filler is left out if it's blank.
 
 import codec
+import json
 import ./choice { Choice }
 import ./ebcdic
 import ./field
@@ -33,10 +34,14 @@ pub fn Tally.summary(self) -> Text {
 pub data Exporter {
   table: read Table,
   lists_doubts: Bool,
+  max_line_bytes: Size = json.max_size,  // the most that `encode` can parse
   lines: Text = "",
   doubts: Text = "",
   tally: Tally = Tally {},
 }
+
+// A record whose line couldn't be encoded again.
+pub data TooLong { record: Int }
 
 pub fn doubt_key(overlay: Item) -> Text { "{overlay.name}?" }
 
@@ -52,7 +57,9 @@ pub fn Exporter.add_record(edit self, layout: Layout, record: [u8]) {
   claim identical(@table, old @table)
 
   @tally.records += 1
+  start = @lines.size
   @add_object(layout.items, record, 0)
+  if @lines.size - start > @max_line_bytes { fail TooLong { record: @tally.records } }
   @lines.push('\n')
 }
 
@@ -223,6 +230,8 @@ spec fn doubts_in_first(
   record: [u8],
   shift: Int,
 ) -> Int {
+  claim if item.body is :field(:filler) { result == 0 }
+
   if count <= 0 { return 0 }
   doubts_in_first(count - 1, item, doubt, table, record, shift)
     + doubts_in_value(item, doubt, table, record, shift + (count - 1) * item.size)

@@ -74,3 +74,11 @@ test "an edited number is exported as it's printed" {
   copybook = "05 A PIC ZZ9.9-. 05 B PIC 99 BLANK WHEN ZERO."
   expect exported(copybook, "40F1F24BF540 4040").lines == `{"A":" 12.5","B":""}` + "\n"
 }
+
+test "a line that encode couldn't read isn't exported" {
+  described = layout.parse("01 A PIC XX.")
+  table = Table {}
+  var exporter = Exporter { table, lists_doubts: false, max_line_bytes: `{"A":"A"}`.size }
+  for _ in 0..2 { exporter.add_record(described, [0xC1, 0x40]) }
+  expect exporter.add_record(described, [0xC1, 0xC1]) fails TooLong { record: 3 }
+}

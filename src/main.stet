@@ -176,7 +176,12 @@ fn run_export(copybook: cli.File, records: cli.File, options: Export) -> u8 {
   io.save_or_print(options.out?.path(), add_line => {
     save_if_named(options.doubts, add_doubts => {
       each_record(records, described.record_size, record => {
-        exporter.add_record(described, record)
+        exporter.add_record(described, record) catch long {
+          fail Stop {
+            message: "{records}: record {long.record} needs a line of 1 GiB, which couldn't be encoded again",
+          }
+        }
+
         add_line(exporter.lines)
         add_doubts(exporter.doubts)
         exporter.lines.clear()
