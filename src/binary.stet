@@ -24,6 +24,8 @@ pub fn Binary.add_amount(self, edit out: Text, bytes: [u8]) {
   var magnitude = whole, digits = [u8(0); widest], first = widest
   while magnitude > 0 or first > widest - @digits {
     invariant 0 <= first <= widest and magnitude == shifted(whole, widest - first)
+
+    // The digits from `first` on are the number's last ones.
     invariant every i in first..widest { digits[i] == shifted(whole, widest - 1 - i) % 10 }
 
     first -= 1
@@ -33,7 +35,6 @@ pub fn Binary.add_amount(self, edit out: Text, bytes: [u8]) {
 
   proof digits_make_integer(sign, digits[first..], @places, whole)
   numerals.add_amount(edit out, sign, digits[first..], @places)
-  prove out.bytes[old out.size..] == numerals.amount_text(sign, digits[first..], @places)
 }
 
 fn Binary.sign_and_magnitude(self, bytes: [u8]) -> (Sign, u64) {
@@ -71,7 +72,6 @@ pub fn Binary.encode(self, text: [u8], edit bytes: [u8]) {
   for i, digit in digits {
     invariant value == leading_columns(text, @places, i)
 
-    prove digit == written_digit(text, @places - widest + i)
     value = value * 10 + i128(digit)
   }
 
@@ -153,7 +153,6 @@ proof fn digits_make_integer(sign: Sign, digits: [u8], places: Int, n: Int) {
 
   numerals.amount_keeps_its_digits(sign, digits, places)
   prove every count in digits.size..=widest { shifted(n, count) == 0 }
-  prove every k in 0..widest { written_digit(text, places - 1 - k) == shifted(n, k) % 10 }
   columns_make_integer(text, places, n, widest)
 }
 
@@ -163,10 +162,7 @@ proof fn columns_make_integer(text: [u8], places: Int, n: Int, count: Int) {
 
   claim leading_columns(text, places, count) == shifted(n, widest - count)
 
-  if count > 0 {
-    columns_make_integer(text, places, n, count - 1)
-    prove written_digit(text, places - 1 - (widest - count)) == shifted(n, widest - count) % 10
-  }
+  if count > 0 { columns_make_integer(text, places, n, count - 1) }
 }
 
 // Writing any binary amount and encoding that text gives the same bytes.
@@ -177,7 +173,6 @@ pub fn round_trip_restores(format: Binary, bytes: [u8]) -> Bool {
 
   var text = "", restored = List.filled(bytes.size, u8(0))
   format.add_amount(edit text, bytes)
-  prove text.bytes[0..] == text.bytes
   format.encode(text, edit restored)
   proof big_endian_order(restored, bytes)
   restored == bytes

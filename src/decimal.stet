@@ -231,9 +231,7 @@ pub proof fn one_spelling(format: Format, sign: Sign, a: [u8], b: [u8]) {
       digit_at(format, a, 2 * at + 1 - spare) == digit_at(format, b, 2 * at + 1 - spare)
     }
 
-    prove if at < format.digits { digit_at(format, a, at) == digit_at(format, b, at) }
     prove if 0 < at <= format.digits { digit_at(format, a, at - 1) == digit_at(format, b, at - 1) }
-    cases format.storage
   }
 }
 

@@ -48,12 +48,7 @@ pub fn encode(text: Str) -> List<u8>? {
   claim if result is some(bytes) { bytes == utf8_chars(text).map(code => byte_for(code)) }
 
   var bytes = List<u8>()
-  spec codes = utf8_chars(text)
   for char in text.chars {
-    invariant bytes.size <= codes.size and utf8_chars(_rest) == codes[bytes.size..]
-    invariant every i in 0..bytes.size { bytes[i] == byte_for(codes[i]) and is_printable(bytes[i]) }
-
-    prove codes[bytes.size] == Int(char)
     byte = from_latin1[try u8.of(Int(char))]
     if not is_printable(byte) { return none }
     bytes.push(byte)

@@ -115,8 +115,8 @@ pub fn Mask.is_valid(self, bytes: [u8]) -> Bool {
 
   if @shows_hidden_zero(bytes) { return true }
   for first in @lead_start..=@lead_end {
+    // The number can only begin here if all that's before it is the fill.
     invariant every i in @lead_start..first { bytes[i] == @fill }
-    invariant every earlier in @lead_start..first { not is_number_from(self, earlier, bytes) }
 
     if @shows_number_from(first, bytes) { return true }
     if first == @lead_end or bytes[first] != @fill { return false }

@@ -85,7 +85,7 @@ fn Exporter.add_members(edit self, items: [Item], record: [u8], shift: Int) {
   claim identical(@table, old @table)
 
   for i, item in items {
-    invariant identical(@table, old @table)
+    // The tally has the doubts of the items that are done.
     invariant every doubt: Doubt {
       counted(@tally, doubt)
         == counted(old @tally, doubt) + doubts_in(items[..i], doubt, @table, record, shift)
@@ -98,7 +98,6 @@ fn Exporter.add_members(edit self, items: [Item], record: [u8], shift: Int) {
       @add_key(item.name)
       if item.occurs is not none { @lines.push('[') }
       for occurrence in 0..item.count() {
-        invariant identical(@table, old @table)
         invariant every doubt: Doubt {
           counted(@tally, doubt)
             == counted(before, doubt)

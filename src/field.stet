@@ -211,21 +211,11 @@ pub fn round_trip_restores(kind: Kind, bytes: [u8]) -> Bool {
 
   var value = "", restored = List.filled(bytes.size, u8(0))
   _ = kind.add_json(edit value, bytes)
-  prove is_written(kind, bytes, value)
   proof hex_object_reads_back(bytes)
   proof json.quote_round_trip([], string_in(value) else [], [])
   doc = json.parse(value)
   spec root = doc.root()
   prove root.is_parsed() and root.document_text() == value.bytes and root.offset() == 0
-  prove if value == "null" { root.value() is :null }
-  prove if string_in(value) is some(text) { root.value() is :text(parsed) and parsed.bytes == text }
-  prove if value.bytes == hex_object(bytes) {
-    root.value() is :object(members) and members.count() == 1
-  }
-
-  prove if value.bytes == hex_object(bytes) {
-    root.at("hex").as_text() is some(hex) and hex == codec.hex_of(bytes)
-  }
 
   proof codec.hex_digits_match_bytes(bytes)
   kind.encode(doc.root(), edit restored)

@@ -131,7 +131,7 @@ pub fn DatePattern.is_date(self, sign: Sign, digits: [u8]) -> Bool {
 fn DatePattern.has_dash_before(self, i: Int) -> Bool {
   require 0 <= i < @letters.size
 
-  claim result == (place_of(self, i) == place_of(self, i - 1) + 2) by { cases self }
+  claim result == (place_of(self, i) == place_of(self, i - 1) + 2)
 
   i > 0 and @letters[i] != @letters[i - 1]
 }
@@ -177,7 +177,6 @@ pub fn DatePattern.parse_date(self, text: [u8], edit digits: [u8]) -> Sign {
     rest = rest[1..]
   }
 
-  prove digits == date_digits(self, written)
   if not rest.is_empty() or not @is_date(sign, digits) { fail Unfit.not_a_date }
   sign
 }
@@ -258,7 +257,6 @@ pub fn amount_reads_back(sign: Sign, digits: [u8], places: Int) -> Bool {
 
   var text = "", parsed = List.filled(digits.size, u8(0))
   add_amount(edit text, sign, digits, places)
-  proof amount_keeps_its_digits(sign, digits, places)
   parse_amount(text, places, edit parsed) == sign and parsed == digits
 }
 
@@ -322,8 +320,6 @@ pub fn date_reads_back(pattern: DatePattern, sign: Sign, digits: [u8]) -> Bool {
   var text = "", parsed = List.filled(digits.size, u8(0))
   pattern.add_date(edit text, sign, digits)
   proof date_keeps_its_digits(pattern, digits)
-  prove written_sign(text) == sign
-  prove text.bytes[first_digit_at(text)..] == date_text(pattern, digits)
   pattern.parse_date(text, edit parsed) == sign and parsed == digits
 }
 
@@ -360,20 +356,11 @@ spec fn part(letters: [u8], letter: u8, digits: [u8], count: Int) -> Int {
 
 proof fn parts_of_date(pattern: DatePattern, digits: [u8]) {
   spec size = pattern.letters.size
-  claim part(pattern.letters, 'Y', digits, size) == year_month_day(pattern, digits).0 by {
-    cases pattern
-    unfold part(pattern.letters, 'Y', digits, size) 9
-  }
+  claim part(pattern.letters, 'Y', digits, size) == year_month_day(pattern, digits).0
 
-  claim part(pattern.letters, 'M', digits, size) == year_month_day(pattern, digits).1 by {
-    cases pattern
-    unfold part(pattern.letters, 'M', digits, size) 9
-  }
+  claim part(pattern.letters, 'M', digits, size) == year_month_day(pattern, digits).1
 
-  claim part(pattern.letters, 'D', digits, size) == year_month_day(pattern, digits).2 by {
-    cases pattern
-    unfold part(pattern.letters, 'D', digits, size) 9
-  }
+  claim part(pattern.letters, 'D', digits, size) == year_month_day(pattern, digits).2
 }
 
 spec fn one(digits: [u8], at: Int) -> Int { Int(digits.get(at) else 0) }

@@ -16,11 +16,7 @@ pub fn CodeField.code(self, record: [u8], shift: Int) -> Code {
   claim result == code_in(self, record, shift)
 
   var inner_shift = shift
-  for i, stride in @strides {
-    invariant inner_shift == shift_inside(@strides[..i], shift)
-
-    inner_shift %= stride
-  }
+  for stride in @strides { inner_shift %= stride }
 
   start = @offset + shift - inner_shift
   code_of(record[start..start + @size])

@@ -25,11 +25,7 @@ proof fn plain_value(kind: Kind, bytes: [u8], before: [u8], text: [u8], after: [
 
   claim is_written(kind, bytes, after[before.size..])
 
-  prove every byte in text { byte is '0'..='9' | '+' | '-' | '.' }
-
-  plain_is_not_escaped(text)
   printable_is_quoted(text)
-  prove after[before.size..] == json.quoted(text)
 }
 
 proof fn date_value(
@@ -51,8 +47,6 @@ proof fn date_value(
 
   spec text = numerals.sign_text(sign) + date
   numerals.date_keeps_its_digits(pattern, digits)
-  prove numerals.written_sign(text) == sign
-  prove text[numerals.first_digit_at(text)..] == date
   plain_value(:date(format, pattern), bytes, before, text, after)
 }
 
@@ -116,16 +110,6 @@ proof fn one_meaning(kind: Kind, a: [u8], b: [u8], text: [u8]) {
   if not says(kind, a, text) or not says(kind, b, text) { return }
   match kind {
     :decimal(format, places) => {
-      prove every i in 0..format.digits {
-        decimal.digits_of(format, a)[i] == decimal.digits_of(format, b)[i]
-      } by {
-        spec column = i + places - format.digits
-        prove numerals.written_digit(text, column)
-          == numerals.stored_digit(decimal.digits_of(format, a), places, column)
-        prove numerals.written_digit(text, column)
-          == numerals.stored_digit(decimal.digits_of(format, b), places, column)
-      }
-
       decimal.one_spelling(format, numerals.written_sign(text), a, b)
     }
     :date(format, _) => decimal.one_spelling(format, numerals.written_sign(text), a, b)
