@@ -5,6 +5,7 @@
 - **What if a rule names an invalid reading while another is valid?** We choose neither, and report a conflict. A damaged date is still valid text, and shouldn't pass as an address.
 - **How is a date declared?** Old descriptions don't mark dates, and a name is no proof. A field is checked against the calendar only if it has a `DATE FORMAT` clause.
 - **Is an edited number that was never filled in valid?** We say no, as for a zoned one: `ZZ9` can't be spaces or LOW-VALUES. It can be blank if its picture has no 9, or if it's `BLANK WHEN ZERO`.
+- **Does a numeric FILLER have digits to check?** We say no, since programs can't name one and often leave it blank. So `FILLER PIC 9(3)` never makes a reading invalid.
 - **Which code page?** We assume EBCDIC 037. A file in another EBCDIC page is still restored exactly, but some of its punctuation and accents are shown wrongly.
 
 ## Rules that must always hold

@@ -51,25 +51,53 @@ hex, an overlay under `"NAME?"`, and `--doubts` lists it with what each valid re
 | `invalid` | A field outside any overlay is invalid. |
 
 ### Copybooks
-They may be in card or free format, with text, zoned, packed and binary fields, `SIGN`, `OCCURS`,
-nested `REDEFINES` and several records at level 01. To have a field checked against the calendar,
-add a clause such as `DATE FORMAT YYYYMMDD`. NOTES.md has the finer rules.
+They may be in card or free format, with text, zoned, packed, binary and edited fields, `SIGN`,
+`OCCURS`, nested `REDEFINES` and several records at level 01. To have a field checked against the
+calendar, add a clause such as `DATE FORMAT YYYYMMDD`. NOTES.md has the finer rules.
 
 ## What's proved
-- A reading that has an invalid digit or sign in a packed or zoned field is never chosen.
-- A rule is followed exactly when its reading is valid. With no rule, a reading is chosen exactly
-  when it's the only valid one, and several valid ones are ambiguous.
-- A packed or zoned number is accepted exactly when its digits, sign and padding are valid. Decoding
-  it gives each digit and its sign, and encoding those restores its bytes.
-- A code gets a rule only if it has enough records, and nine in ten are valid in that reading. If
-  nine in ten are valid in another reading too, some other code tells the two apart. A code with
-  enough records, all valid in just one reading, does get its rule.
+Each proof is for every input, in calls that return. That the command never crashes is only tested.
+The first six items follow the rules in NOTES.md.
 
-These are about the functions that decide, for calls that return. The rest is only tested: working
-out offsets from a copybook, checking text and dates, counting records, ranking fields, looking up
-rules, and writing and reading JSON. So restoring a whole record is tested and not proved, on
-generated layouts and on random bytes. An export of 100,000 records is compared with what a separate
-generator meant, and saving is tested under kills, power cuts and disk failures.
+1. **Bad digits.** A reading that has an invalid digit or sign in a named packed, zoned, date, edited
+   or `BLANK WHEN ZERO` field is never chosen. In an edited number, each 9 holds a digit unless the
+   whole field is a hidden zero, and there's no letter but its CR or DB. The rest of what an edited
+   picture allows, and that whatever COBOL prints is accepted, is only tested.
+2. **Doubts.** A reading is called valid exactly when its text, digits, signs and dates are, in every
+   occurrence. A rule is followed exactly when its reading is valid. With no rule, a reading is
+   chosen exactly when it's the only valid one, and several are ambiguous. Export's summary counts
+   each doubtful case of a record once, as what it is, by the table's rules. Parsing the table,
+   locating its code fields, and putting readings and doubts on their lines are only tested.
+3. **Amounts.** The JSON for a valid packed, zoned or binary amount has its sign and each digit in
+   the right column. Encoding a text stores exactly that amount or is refused, and is never refused
+   if the field has bytes that say it. The same goes for dates and text. An invalid field is always
+   written as hex.
+4. **Restoring.** Whatever bytes a field has, writing its JSON, parsing that and encoding it gives
+   them back. Restoring a whole record, with its names, lists and doubtful overlays, is only tested.
+5. **Proposals.** A code gets a rule only if it has enough records, and nine in ten are valid in that
+   reading. If nine in ten are valid in another reading too, some code with enough records tells the
+   two apart. Once a field is picked, a code with enough records, all valid in just one reading, does
+   get its rule. Counting the records, picking the field and writing the table are only tested.
+6. **Files.** Files are only written by the library's save, which is all or nothing for a regular
+   file. None is saved until the system has said that it isn't one of the command's inputs. That's
+   asked once, as the run starts. Refusing two outputs that are one file, or printed output that's
+   redirected into an input, is only tested. Export's two outputs are saved one after the other, so
+   a failure between them can leave new doubts beside an old export.
+7. **Layouts.** Each field has the size that COBOL for z/OS gives its picture, usage and sign, and a
+   number that isn't binary has its digits checked. Whichever readings are chosen, the fields cover
+   the record with no gap or overlap. Reading the copybook's words and pictures, and which entries
+   nest, repeat or share bytes, are only tested.
+
+## What's tested
+- Drawn copybooks, tables and records are exported and compared with a separate model, line for line
+  and doubt for doubt, and then encoded again. Others are restored from random bytes.
+- Each rule that's proposed for a drawn file is checked against a recount of that file.
+- Edited numbers are printed by a separate version of COBOL's editing, and have to be valid.
+- An export of 100,000 records is compared with what a generator in Python meant.
+- Saving is tried under kills, power cuts and disk failures.
+
+All of that data is synthetic: nothing was compared with a COBOL compiler or a real bank's file.
+`stet prove` and `stet test --scripts` run these checks, and slow/ has one that takes gigabytes.
 
 Records are streamed. On 96 MB of the example's records, `analyze` and `export` each took about a
 second, and `encode` two.
