@@ -78,3 +78,9 @@ test "any valid decimal is restored" (format: Format, sign: Sign, seed: [u8; 38]
   value = exported(:decimal(format, Int(point) % (format.digits + 1)), bytes)
   expect value.starts_with(`"`)
 }
+
+test "an edited number has to be encoded as it's printed" {
+  kind = Kind.edited(Mask.of("ZZZZ9", false))
+  expect encoded(kind, 5, `"   12"`) == [0x40, 0x40, 0x40, 0xF1, 0xF2]
+  expect encoded(kind, 5, each(`"SMITH"`, `"12"`, `""`, "null")) fails _
+}
