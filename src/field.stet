@@ -154,6 +154,9 @@ fn add_text(edit out: Text, bytes: [u8]) {
 
 // The reverse of `add_json`. It also takes an amount as a JSON number, exactly as it's written.
 pub fn Kind.encode(self, value: json.Node, edit bytes: [u8]) {
+  // Only hex can put invalid bytes in a field.
+  claim if succeeds and value.value() is not :object(_) { holds_value(self, bytes) }
+
   match value.value() {
     :text(text) => @encode_text(text, edit bytes)
     :number(text) if self is :decimal(_, _) | :binary(_) => @encode_text(text, edit bytes)
