@@ -160,7 +160,7 @@ pub fn Kind.encode(self, value: json.Node, edit bytes: [u8]) {
   match value.value() {
     :text(text) => @encode_text(text, edit bytes)
     :number(text) if self is :decimal(_, _) | :binary(_) => @encode_text(text, edit bytes)
-    :null if self is :text | :edited(_) | :filler => bytes.fill(0)
+    :null if self is :text | :filler => bytes.fill(0)
     :object(members) if members.count() == 1 => encode_hex(value.at("hex"), edit bytes)
     else => fail Unfit.wrong_type
   }
@@ -182,11 +182,10 @@ fn Kind.encode_text(self, text: Str, edit bytes: [u8]) {
 
   var digits = [u8(0); max_digits]
   match self {
-    :text | :edited(_) | :filler => {
-      encoded = ebcdic.encode(text) else fail Unfit.not_ebcdic
-      if encoded.size > bytes.size { fail Unfit.too_long }
-      bytes[..encoded.size].copy_from(encoded)
-      bytes[encoded.size..].fill(ebcdic.space)
+    :text | :filler => encode_padded(text, edit bytes)
+    :edited(mask) => {
+      encode_padded(text, edit bytes)
+      if not mask.is_valid(bytes) { fail Unfit.not_edited }
     }
     :decimal(format, places) => {
       sign = numerals.parse_amount(text, places, edit digits[..format.digits])
@@ -199,6 +198,18 @@ fn Kind.encode_text(self, text: Str, edit bytes: [u8]) {
     :binary(format) => format.encode(text, edit bytes)
     :opaque => fail Unfit.wrong_type
   }
+}
+
+fn encode_padded(text: Str, edit bytes: [u8]) {
+  claim if succeeds { is_padded_text(bytes, text) }
+  claim every meant: [u8] {
+    if meant.size == bytes.size and is_padded_text(meant, text) { succeeds and bytes == meant }
+  }
+
+  encoded = ebcdic.encode(text) else fail Unfit.not_ebcdic
+  if encoded.size > bytes.size { fail Unfit.too_long }
+  bytes[..encoded.size].copy_from(encoded)
+  bytes[encoded.size..].fill(ebcdic.space)
 }
 
 fn encode_decimal(format: Format, sign: Sign, digits: [u8], edit bytes: [u8]) {
@@ -255,7 +266,8 @@ spec fn string_in(value: [u8]) -> List<u8>? {
 spec fn says(kind: Kind, bytes: [u8], text: [u8]) -> Bool {
   sign = numerals.written_sign(text)
   match kind {
-    :text | :edited(_) | :filler => is_padded_text(bytes, text)
+    :text | :filler => is_padded_text(bytes, text)
+    :edited(_) => holds_value(kind, bytes) and is_padded_text(bytes, text)
     :decimal(format, places) => bytes.size == format.size()
       and 0 <= places <= format.digits
       and holds_value(kind, bytes)

@@ -82,5 +82,6 @@ test "any valid decimal is restored" (format: Format, sign: Sign, seed: [u8; 38]
 test "an edited number has to be encoded as it's printed" {
   kind = Kind.edited(Mask.of("ZZZZ9", false))
   expect encoded(kind, 5, `"   12"`) == [0x40, 0x40, 0x40, 0xF1, 0xF2]
-  expect encoded(kind, 5, each(`"SMITH"`, `"12"`, `""`, "null")) fails _
+  expect encoded(kind, 5, each(`"SMITH"`, `"12"`, `""`)) fails Unfit.not_edited
+  expect encoded(kind, 5, "null") fails Unfit.wrong_type
 }
