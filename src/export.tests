@@ -82,3 +82,9 @@ test "a line that encode couldn't read isn't exported" {
   for _ in 0..2 { exporter.add_record(described, [0xC1, 0x40]) }
   expect exporter.add_record(described, [0xC1, 0xC1]) fails TooLong { record: 3 }
 }
+
+test "an edited amount shows the point that its V implies" {
+  copybook = "05 A PIC 9(3)V99 BLANK WHEN ZERO. 05 B PIC ZZ9V99-."
+  expect exported(copybook, "F1F2F3F4F5 4040F3F4F560").lines
+    == `{"A":"123.45","B":"  3.45-"}` + "\n"
+}
