@@ -88,3 +88,11 @@ test "an edited amount shows the point that its V implies" {
   expect exported(copybook, "F1F2F3F4F5 4040F3F4F560").lines
     == `{"A":"123.45","B":"  3.45-"}` + "\n"
 }
+
+test "however an amount's digits are declared, its point is where the V is" {
+  (whole, places) = (each(0..=3), each(1..=3))
+  (before, after) = each(("9", "9"), ("Z", "9"), ("Z", "Z"), ("*", "9"), ("*", "*"))
+  picture = "{before.repeat(whole)}V{after.repeat(places)}{each("", " BLANK WHEN ZERO")}"
+  line = exported("01 A PIC {picture}.", "F1".repeat(whole) + "F2".repeat(places)).lines
+  expect line.ends_with("{"1".repeat(whole)}.{"2".repeat(places)}\"}\n")
+}
