@@ -27,7 +27,7 @@ Copybooks:
 
 Validity:
 - Text is valid if it has no control codes, or is all LOW-VALUES, which is exported as null.
-- An edited number, such as `ZZ9.99CR`, is valid if its digits, signs and insertions stand where its picture puts them. Leading zeros may be left in, and the point may be a comma. A `BLANK WHEN ZERO` field may also be all spaces. Both are exported and encoded as text.
+- An edited number, such as `ZZ9.99CR`, is valid if its digits, signs and insertions stand where its picture puts them. Leading zeros may be left in, and the point may be a comma. A `BLANK WHEN ZERO` field may also be all spaces. Both are exported as that text, with a point where the picture has a V, or a comma if it has periods of its own.
 - Binary fields, floats, pointers and fillers are always valid. Floats and pointers are exported as hex.
 - A date of all zeros is valid, a negative one isn't, and the year 00 is a leap year.
 - A reading is valid if all its fields are, in every occurrence, and each overlay inside it has a valid reading.
@@ -46,4 +46,4 @@ Exporting and encoding:
 - `export` uses no rules unless it's given a table. So without one, a damaged date that's still valid text is exported as text.
 - Text loses its trailing spaces, and a blank filler is left out. The bytes after a short reading are the filler `NAME~REST`, and a repeated name becomes `NAME~2`.
 - In the list of doubts, records count from 1, and an offset counts from 0 within its record.
-- `encode` pads a short value, and refuses one that it would have to round or cut. It also refuses a missing or unknown member. It skips blank lines, takes hex for any field, and doesn't look at the table.
+- `encode` pads a short value, and refuses one that it would have to round or cut. An edited number has to be written as `export` would write it. It also refuses a missing or unknown member. It skips blank lines, takes hex for any field, and doesn't look at the table.

@@ -6,6 +6,8 @@
 import ./ebcdic { space }
 
 const asterisk: u8 = 0x5C
+const period: u8 = 0x4B
+const comma: u8 = 0x6B
 
 // `symbols` has one symbol for each byte. DB is kept as `Db`, apart from the B that's a space.
 //
@@ -151,6 +153,35 @@ fn Mask.shows_number_from(self, first: Int, bytes: [u8]) -> Bool {
   }
 
   true
+}
+
+// Puts in the point that a V implies before the last `places` bytes. A blank field stays blank, and
+// a picture that has periods of its own gets a comma.
+pub fn Mask.with_point(self, bytes: [u8], places: Int) -> List<u8> {
+  require 0 <= places <= bytes.size
+
+  claim result.size == bytes.size + Int(places > 0) and without_point(result, places) == bytes
+  claim if places > 0 and bytes.any(byte => byte != 0x40) {
+    result[result.size - 1 - places] is 0x4B | 0x6B
+  }
+
+  claim if ebcdic.is_text(bytes) { ebcdic.is_text(result) }
+
+  var shown = copy bytes
+  if places > 0 {
+    is_blank = bytes.all(byte => byte == space)
+    point = if is_blank { space } else if @symbols.has('.') { comma } else { period }
+    shown.insert(bytes.size - places, point)
+  }
+
+  shown
+}
+
+pub fn without_point(shown: [u8], places: Int) -> List<u8> {
+  require places == 0 or 0 < places < shown.size
+
+  if places == 0 { return copy shown }
+  shown[..shown.size - places - 1] + shown[shown.size - places..]
 }
 
 pub spec fn is_edited_number(mask: Mask, bytes: [u8]) -> Bool {

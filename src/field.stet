@@ -18,7 +18,7 @@ pub type Kind =
   | text
   | decimal(format: Format, places: Int)
   | date(format: Format, pattern: DatePattern)
-  | edited(Mask)  // a number as it's printed, which is exported as that text
+  | edited(mask: Mask, places: Int)  // a number as it's printed, which is exported as that text
   | binary(Binary)
   | opaque  // a float or a pointer
   | filler
@@ -26,7 +26,7 @@ pub type Kind =
 pub spec fn has_bad_digit_or_sign(kind: Kind, bytes: [u8]) -> Bool {
   match kind {
     :decimal(format, _) | :date(format, _) => not decimal.is_numeric(format, bytes)
-    :edited(mask) => not edited.is_edited_number(mask, bytes)
+    :edited(mask, _) => not edited.is_edited_number(mask, bytes)
     :text | :binary(_) | :opaque | :filler => false
   }
 }
@@ -36,7 +36,7 @@ pub spec fn has_size(kind: Kind, size: Int) -> Bool {
   match kind {
     :decimal(format, places) => size == format.size() and 0 <= places <= format.digits
     :date(format, pattern) => size == format.size() and format.digits == pattern.letters.size
-    :edited(mask) => size == mask.symbols.size
+    :edited(mask, places) => size == mask.symbols.size and 0 <= places <= size
     :binary(format) => size == format.size()
     :text | :opaque | :filler => true
   }
@@ -50,7 +50,7 @@ pub spec fn holds_value(kind: Kind, bytes: [u8]) -> Bool {
     :date(format, pattern) => decimal.is_numeric(format, bytes)
       and not decimal.has_sign(format, bytes, :minus)
       and numerals.is_in_calendar(pattern, decimal.digits_of(format, bytes))
-    :edited(mask) => edited.is_edited_number(mask, bytes)
+    :edited(mask, _) => edited.is_edited_number(mask, bytes)
     :binary(_) | :opaque | :filler => true
   }
 }
@@ -68,7 +68,7 @@ pub fn Kind.is_valid(self, bytes: [u8]) -> Bool {
       sign = format.decode(bytes, edit digits[..format.digits]) else return false
       pattern.is_date(sign, digits[..format.digits])
     }
-    :edited(mask) => mask.is_valid(bytes)
+    :edited(mask, _) => mask.is_valid(bytes)
     :binary(_) | :opaque | :filler => true
   }
 }
@@ -108,7 +108,8 @@ pub fn Kind.add_json(self, edit out: Text, bytes: [u8]) -> Bool {
       out.push('"')
       proof date_value(format, pattern, bytes, sign, (old out).bytes, out.bytes)
     }
-    :edited(mask) if mask.is_valid(bytes) => add_text(edit out, bytes)
+    :edited(mask, places) if mask.is_valid(bytes) =>
+      add_text(edit out, mask.with_point(bytes, places))
     :binary(format) => {
       out.push('"')
       format.add_amount(edit out, bytes)
@@ -183,10 +184,7 @@ fn Kind.encode_text(self, text: Str, edit bytes: [u8]) {
   var digits = [u8(0); max_digits]
   match self {
     :text | :filler => encode_padded(text, edit bytes)
-    :edited(mask) => {
-      encode_padded(text, edit bytes)
-      if not mask.is_valid(bytes) { fail Unfit.not_edited }
-    }
+    :edited(mask, places) => encode_edited(mask, places, text, edit bytes)
     :decimal(format, places) => {
       sign = numerals.parse_amount(text, places, edit digits[..format.digits])
       encode_decimal(format, sign, digits[..format.digits], edit bytes)
@@ -210,6 +208,20 @@ fn encode_padded(text: Str, edit bytes: [u8]) {
   if encoded.size > bytes.size { fail Unfit.too_long }
   bytes[..encoded.size].copy_from(encoded)
   bytes[encoded.size..].fill(ebcdic.space)
+}
+
+fn encode_edited(mask: Mask, places: Int, text: Str, edit bytes: [u8]) {
+  require 0 <= places <= bytes.size
+
+  claim if succeeds { says(:edited(mask, places), bytes, text) }
+  claim every meant: [u8] {
+    if meant.size == bytes.size and says(:edited(mask, places), meant, text) { succeeds }
+  }
+
+  var shown = List.filled(bytes.size + Int(places > 0), u8(0))
+  encode_padded(text, edit shown)
+  bytes.copy_from(edited.without_point(shown, places))
+  if not mask.is_valid(bytes) or mask.with_point(bytes, places) != shown { fail Unfit.not_edited }
 }
 
 fn encode_decimal(format: Format, sign: Sign, digits: [u8], edit bytes: [u8]) {
@@ -267,7 +279,9 @@ spec fn says(kind: Kind, bytes: [u8], text: [u8]) -> Bool {
   sign = numerals.written_sign(text)
   match kind {
     :text | :filler => is_padded_text(bytes, text)
-    :edited(_) => holds_value(kind, bytes) and is_padded_text(bytes, text)
+    :edited(mask, places) => 0 <= places <= bytes.size
+      and holds_value(kind, bytes)
+      and is_padded_text(mask.with_point(bytes, places), text)
     :decimal(format, places) => bytes.size == format.size()
       and 0 <= places <= format.digits
       and holds_value(kind, bytes)

@@ -80,8 +80,15 @@ test "any valid decimal is restored" (format: Format, sign: Sign, seed: [u8; 38]
 }
 
 test "an edited number has to be encoded as it's printed" {
-  kind = Kind.edited(Mask.of("ZZZZ9", false))
+  kind = Kind.edited(Mask.of("ZZZZ9", false), 0)
   expect encoded(kind, 5, `"   12"`) == [0x40, 0x40, 0x40, 0xF1, 0xF2]
   expect encoded(kind, 5, each(`"SMITH"`, `"12"`, `""`)) fails Unfit.not_edited
   expect encoded(kind, 5, "null") fails Unfit.wrong_type
+}
+
+test "an implied point is written, and has to be there to be encoded" {
+  kind = Kind.edited(Mask.of("999", true), 2)
+  expect exported_hex(kind, "F1F2F3") == `"1.23"` and exported_hex(kind, "404040") == `""`
+  expect exported_hex(:edited(Mask.of("9.9999", false), 1), "F14BF2F3F4F5") == `"1.234,5"`
+  expect encoded(kind, 3, each(`"123"`, `"12.3"`, `"1023"`, `" ."`)) fails Unfit.not_edited
 }

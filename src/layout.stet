@@ -231,8 +231,8 @@ fn describe_field(entry: Entry, context: Context) -> (Int, Kind) {
   }
 
   // Whatever is declared with digits has them checked, unless it's binary.
-  claim if succeeds and entry.picture is some(:number(_, _, _) | :edited(_)) {
-    result.1 is :decimal(_, _) | :date(_, _) | :edited(_) or context.usage is :binary
+  claim if succeeds and entry.picture is some(:number(_, _, _) | :edited(_, _)) {
+    result.1 is :decimal(_, _) | :date(_, _) | :edited(_, _) or context.usage is :binary
   }
 
   // A number keeps the places and the sign that it's declared with.
@@ -245,14 +245,18 @@ fn describe_field(entry: Entry, context: Context) -> (Int, Kind) {
       }
   }
 
+  claim if succeeds and result.1 is :edited(_, kept) {
+    entry.picture is some(:number(_, places, false) | :edited(_, places)) and kept == places
+  }
+
   (size, kind) = match (entry.picture, context.usage) {
     (none, :opaque(bytes)) => (Int(bytes), Kind.opaque)
     (none, _) => fail entry.mistake("{entry.name} needs a PIC")
     (some(:text(bytes)), :display) => (Int(bytes), Kind.text)
-    (some(:edited(symbols)), :display) =>
-      (Int(symbols.size), Kind.edited(Mask.of(symbols, entry.is_blank_when_zero)))
-    (some(:number(digits, _, false)), :display) if entry.is_blank_when_zero =>
-      (Int(digits), Kind.edited(Mask.of(List.filled(digits, '9'), true)))
+    (some(:edited(symbols, places)), :display) =>
+      (Int(symbols.size), Kind.edited(Mask.of(symbols, entry.is_blank_when_zero), places))
+    (some(:number(digits, places, false)), :display) if entry.is_blank_when_zero =>
+      (Int(digits), Kind.edited(Mask.of(List.filled(digits, '9'), true), places))
     (some(:number(digits, places, is_signed)), :binary) => {
       count = BinaryDigits.of(digits) else fail entry.mistake("a binary has at most 18 digits")
       format = Binary { digits: count, places, is_signed }
@@ -270,7 +274,7 @@ fn describe_field(entry: Entry, context: Context) -> (Int, Kind) {
   digits = pattern.letters.size
   match kind {
     :decimal(format, 0) if format.digits == digits => (size, :date(format, pattern))
-    :text | :edited(_) if size == digits =>
+    :text | :edited(_, _) if size == digits =>
       (size, :date(Format { storage: :zoned, digits, is_signed: false }, pattern))
     else => fail entry.mistake("{pattern.letters} needs {digits} characters or decimal digits")
   }
@@ -296,7 +300,7 @@ spec fn cobol_size(entry: Entry, context: Context) -> Int {
   match entry.picture {
     none => if context.usage is :opaque(size) { size } else { 0 }
     some(:text(size)) => size
-    some(:edited(symbols)) => symbols.size
+    some(:edited(symbols, _)) => symbols.size
     some(:number(digits, _, is_signed)) => match context.usage {
       :packed => (digits + 1).ceil_div(2)
       :binary => if digits >= 10 { 8 } else if digits >= 5 { 4 } else { 2 }

@@ -39,7 +39,7 @@ fn describe_kind(kind: Kind) -> Text {
     :decimal(format, places) =>
       "{storage_name(format.storage)} {picture_of(format.is_signed, format.digits, places)}"
     :date(format, pattern) => "{storage_name(format.storage)} date {pattern.letters}"
-    :edited(_) => "edited number"
+    :edited(_, _) => "edited number"
     :binary(binary) => "binary {picture_of(binary.is_signed, binary.digits, binary.places)}"
     :opaque => "float or pointer"
     :filler => "filler"

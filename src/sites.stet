@@ -94,7 +94,7 @@ fn for_each_field(items: [Item], visit: fn(Item, Kind)) {
 
 fn is_code(item: Item, kind: Kind) -> Bool {
   is_text_or_whole_number = match kind {
-    :text | :edited(_) => true
+    :text | :edited(_, _) => true
     :decimal(_, places) => places == 0
     :binary(binary) => binary.places == 0
     :date(_, _) | :opaque | :filler => false
