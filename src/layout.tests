@@ -77,3 +77,16 @@ test "an impossible layout is refused, with its line" {
 }
 
 expect parse("* nothing") fails Mistake { line: 1, .. }
+
+test "a clause that its field can't follow is refused" {
+  clauses = each(
+    "PIC 9(8) BLANK WHEN ZERO DATE FORMAT YYYYMMDD",
+    "PIC 99/99/99 DATE FORMAT YYYYMMDD",
+    "PIC Z99999 DATE FORMAT MMDDYY",
+    "PIC S99 BLANK WHEN ZERO",
+    "PIC 99 COMP-3 BLANK WHEN ZERO",
+    "BLANK WHEN ZERO. 10 B PIC 99",
+  )
+
+  expect parse("01 R.\n05 A {clauses}.") fails Mistake { line: 2, .. }
+}
