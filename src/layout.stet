@@ -249,6 +249,16 @@ fn describe_field(entry: Entry, context: Context) -> (Int, Kind) {
     entry.picture is some(:number(_, places, false) | :edited(_, places)) and kept == places
   }
 
+  // Nothing that says which bytes are valid is dropped.
+  claim if succeeds and entry.is_blank_when_zero {
+    result.1 is :edited(mask, _) and mask.can_hide_zero
+  }
+
+  claim if succeeds and entry.picture is some(:edited(_, _)) { result.1 is :edited(_, _) }
+  claim if succeeds and entry.date is some(declared) {
+    result.1 is :date(_, kept) and kept == declared
+  }
+
   (size, kind) = match (entry.picture, context.usage) {
     (none, :opaque(bytes)) => (Int(bytes), Kind.opaque)
     (none, _) => fail entry.mistake("{entry.name} needs a PIC")
