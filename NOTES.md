@@ -24,6 +24,7 @@ Copybooks:
 - A record has at most 16,777,215 bytes, an edited number 249, a decimal number 38 digits and a binary one 18.
 - An overlay is as long as its longest declaration, and has the name of its first. A declaration that's all filler isn't a reading.
 - `DATE FORMAT` goes on a text, zoned or packed field. It takes YYYYMMDD, DDMMYYYY, MMDDYYYY or YYYYDDD, or any of them with YY.
+- `BLANK WHEN ZERO` goes on an edited number, or a zoned one with no S, and never on a date. Either clause is refused anywhere else.
 
 Validity:
 - Text is valid if it has no control codes, or is all LOW-VALUES, which is exported as null.

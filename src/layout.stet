@@ -64,7 +64,10 @@ pub fn parse(text: [u8]) -> Layout {
 data Node { entry: Entry, children: List<Node> }
 
 fn Node.is_plain_group(self) -> Bool {
-  not @children.is_empty() and @entry.picture is none and @entry.date is none
+  not @children.is_empty()
+    and @entry.picture is none
+    and @entry.date is none
+    and not @entry.is_blank_when_zero
 }
 
 fn Node.has_named_field(self) -> Bool {
@@ -208,7 +211,7 @@ fn place(node: Node, name: Str, offset: Size, outer: Context, edit overlay_count
     (field_size, Body.field(if entry.name == copybook.filler { :filler } else { kind }))
   } else {
     if not node.is_plain_group() {
-      fail entry.mistake("a group can't have a PIC or a DATE FORMAT")
+      fail entry.mistake("a group can't have a PIC, a DATE FORMAT or BLANK WHEN ZERO")
     }
 
     items = place_all(node.children, offset, context, edit overlay_count)
@@ -280,11 +283,16 @@ fn describe_field(entry: Entry, context: Context) -> (Int, Kind) {
     else => fail entry.mistake("the PIC of {entry.name} doesn't suit its usage")
   }
 
+  if entry.is_blank_when_zero and kind is not :edited(_, _) {
+    fail entry.mistake("BLANK WHEN ZERO needs an edited number, or a zoned one with no S")
+  }
+
   pattern = entry.date else return (size, kind)
   digits = pattern.letters.size
   match kind {
     :decimal(format, 0) if format.digits == digits => (size, :date(format, pattern))
-    :text | :edited(_, _) if size == digits =>
+    :edited(_, _) => fail entry.mistake("a date can't be edited or BLANK WHEN ZERO")
+    :text if size == digits =>
       (size, :date(Format { storage: :zoned, digits, is_signed: false }, pattern))
     else => fail entry.mistake("{pattern.letters} needs {digits} characters or decimal digits")
   }
