@@ -118,3 +118,8 @@ test "whatever COBOL prints is valid" {
     }
   }
 }
+
+test "a sign with no digit is invalid" {
+  (picture, text) = each(("ZZZCR", "   CR"), ("ZZZ-", "   -"), ("++++", "   -"), ("$$$", "  $"))
+  expect not is_valid_text(picture, text)
+}
