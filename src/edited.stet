@@ -107,6 +107,13 @@ pub fn Mask.is_valid(self, bytes: [u8]) -> Bool {
         and every i in 0..bytes.size { @symbols[i] != '9' or bytes[i] is 0x40 | 0x5C })
   }
 
+  // A field with no digit at all is blank, or is filled with asterisks.
+  claim if result {
+    (any byte in bytes { byte is 0xF0..=0xF9 })
+      or (every byte in bytes { byte == 0x40 })
+      or (@can_hide_zero and @fill == 0x5C)
+  }
+
   // Apart from the picture's own CR or DB, each byte is a digit, a space or one of . + $ * - / ,
   claim if result {
     every i in 0..bytes.size {
