@@ -123,6 +123,7 @@ pub fn Mask.is_valid(self, bytes: [u8]) -> Bool {
   }
 
   if @shows_hidden_zero(bytes) { return true }
+  if not bytes.any(byte => byte is 0xF0..=0xF9) { return false }
   for first in @lead_start..=@lead_end {
     // The number can only begin here if all that's before it is the fill.
     invariant every i in @lead_start..first { bytes[i] == @fill }
@@ -194,7 +195,8 @@ pub fn without_point(shown: [u8], places: Int) -> List<u8> {
 pub spec fn is_edited_number(mask: Mask, bytes: [u8]) -> Bool {
   bytes.size == mask.symbols.size
     and (is_hidden_zero(mask, bytes)
-      or any first in mask.lead_start..=mask.lead_end { is_number_from(mask, first, bytes) })
+      or ((any byte in bytes { 0xF0 <= byte <= 0xF9 })
+        and any first in mask.lead_start..=mask.lead_end { is_number_from(mask, first, bytes) }))
 }
 
 spec fn is_hidden_zero(mask: Mask, bytes: [u8]) -> Bool {
