@@ -33,3 +33,8 @@ test "source that may have lost something is refused" {
   expect joined(["01 A.", "05 B PIC X"]) fails Mistake { line: 2, .. }
   expect joined(["       05 A PIC X(1", "      -    0)."]) fails Mistake { line: 2, .. }
 }
+
+test "an indented line that's too long for a card keeps its end" {
+  expect joined(["        05 A PIC S9(7)".pad_end(72) + "USAGE IS COMP-3", "           VALUE 0."])
+    == "05 A PIC S9(7) USAGE IS COMP-3 VALUE 0"
+}
