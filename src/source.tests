@@ -38,3 +38,21 @@ test "an indented line that's too long for a card keeps its end" {
   expect joined(["        05 A PIC S9(7)".pad_end(72) + "USAGE IS COMP-3", "           VALUE 0."])
     == "05 A PIC S9(7) USAGE IS COMP-3 VALUE 0"
 }
+
+test "whatever the indent, no word is lost from a line that's wider than a card" {
+  (indent, width) = (" ".repeat(each(0..13)), each(81, 82, 90, 200))
+  last = each("COMP-3", "OCCURS 12", "SIGN LEADING SEPARATE")
+  first_line = "{indent}05 A PIC S9".pad_end(width - last.size) + last
+  expect joined([first_line, "{indent}VALUE 0."]) == "05 A PIC S9 {last} VALUE 0"
+}
+
+test "a card may be padded, have a long comment or have accents" {
+  card = each(
+    "       05 A VALUE 'é'.".pad_end(72) + "ACCT0001",
+    "       05 A VALUE 'e'.".pad_end(72) + "ACCT0001   ",
+    "       05 A VALUE 'e'. *> ".pad_end(99, '-'),
+    "000100 05 A VALUE 'e'.".pad_end(72) + "CHANGED IN 1987",
+  )
+
+  expect joined([card, "      *".pad_end(99, '*'), "000200 05 B."]) == "05 A VALUE '…' | 05 B"
+}
