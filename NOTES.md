@@ -18,7 +18,7 @@
 
 ## Other rules
 Copybooks:
-- A file is read as cards, in columns 8 to 72, only if every line looks like a card.
+- A file is read as cards, in columns 8 to 72, only if every line looks like a card. Code that has no sequence number and runs past column 80 doesn't.
 - `OCCURS DEPENDING ON`, `SYNC`, `COPY`, level 77 and the picture symbols P, N, G and E are refused. So are other dialects' usages, such as `COMP-6` and `NATIONAL`, even as names. Levels 66 and 88 are ignored, but one that runs on into the next entry is refused.
 - A picture may end with a period or a comma, as in `PIC ZZ9..`, unless it has an X or an A.
 - A record has at most 16,777,215 bytes, an edited number 249, a decimal number 38 digits and a binary one 18.

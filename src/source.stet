@@ -1,13 +1,14 @@
 // Splits COBOL source into sentences of words.
 //
 // A file is in card format if every line looks like a card: six columns that are blank or hold a
-// sequence number, and then an indicator. Only columns 8 to 72 of a card count. Any other file is
-// in free format.
+// sequence number, and then an indicator. Code with no sequence number also has to fit on a card.
+// Only columns 8 to 72 of a card count. Any other file is in free format.
 
 import ./mistake { Mistake }
 
 const indicator_column = 6
 const last_column = 72
+const card_width = 80
 const blanks = ascii_set(" \t\r")
 const quotes = ascii_set("'\"")
 const separators = ascii_set(".,;")
@@ -52,8 +53,9 @@ fn looks_like_card(line: [u8]) -> Bool {
   sequence = line.first_items(indicator_column)
   indicator = line.get(indicator_column) else ' '
   is_numbered = sequence.size == indicator_column and sequence.find_in(blanks) is none
-  indicator is '*' | '/'
-    or (indicator is ' ' | '-' | 'D' and (is_numbered or sequence.all(byte => byte == ' ')))
+  width = line.cut_bytes("*>").0.trim_end().utf8_lossy().char_count()
+  is_unnumbered = sequence.all(byte => byte == ' ') and width <= card_width
+  indicator is '*' | '/' or (indicator is ' ' | '-' | 'D' and (is_numbered or is_unnumbered))
 }
 
 fn card_code(card: [u8], line: Int) -> [u8] {
