@@ -56,3 +56,7 @@ test "a card may be padded, have a long comment or have accents" {
 
   expect joined([card, "      *".pad_end(99, '*'), "000200 05 B."]) == "05 A VALUE '…' | 05 B"
 }
+
+test "a picture of asterisks on its own line isn't a comment" {
+  expect joined(["       05 A PIC", "           **,**9.99."]) == "05 A PIC **,**9.99"
+}
