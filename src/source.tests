@@ -60,3 +60,11 @@ test "a card may be padded, have a long comment or have accents" {
 test "a picture of asterisks on its own line isn't a comment" {
   expect joined(["       05 A PIC", "           **,**9.99."]) == "05 A PIC **,**9.99"
 }
+
+test "a line may be broken between any two words, with or without a comment" {
+  entry = "05 A {each("PIC", "PICTURE IS")} {each("**9", "*(4).99", "-ZZ9", "/99", "$$9")} OCCURS 2"
+  all = entry.words().list()
+  (at, indent) = (each(1..all.size), each("", "       "))
+  between = each("", "      * NOTE", "      *NOTE.", "      *******", "        *> NOTE")
+  expect joined([indent + all[..at].join(" "), between, "{indent}{all[at..].join(" ")}."]) == entry
+}
