@@ -13,6 +13,7 @@ const blanks = ascii_set(" \t\r")
 const quotes = ascii_set("'\"")
 const separators = ascii_set(".,;")
 const word_ends = ascii_set(" \t\r'\"")
+const in_starred_picture = ascii_set("*0123456789().,;/+-BCDRVbcdrv")
 
 // The text is in capitals. No literal affects a layout, so each is just `literal`.
 pub data Word { text: Text, line: Int }
@@ -24,7 +25,7 @@ pub fn sentences(source: [u8]) -> List<List<Word>> {
   var sentences = List<List<Word>>(), sentence = List<Word>()
   for index, line in lines {
     code = if is_cards { card_code(line, index + 1) } else { line }
-    if is_remark(code.trim()) { continue }
+    if is_remark(code.trim(), sentence) { continue }
     for text in words(code) {
       word = without_separator(text, sentence)
       if not word.is_empty() { sentence.push(Word { text: word, line: index + 1 }) }
@@ -43,10 +44,16 @@ pub fn sentences(source: [u8]) -> List<List<Word>> {
 
 // A picture may itself end with a period or a comma, as in `PIC ZZ9..`, so it loses only one.
 fn without_separator(text: Str, earlier: [Word]) -> Str {
-  keywords = earlier.last_items(if earlier.last()?.text == "IS" { 2 } else { 1 })
-  is_picture = keywords.first() is some(word) and word.text is "PIC" | "PICTURE"
-  if is_picture and separators.has(text[text.size - 1]) { return text[..text.size - 1] }
+  if awaits_picture(earlier) and separators.has(text[text.size - 1]) {
+    return text[..text.size - 1]
+  }
+
   text.trim_end_chars(separators)
+}
+
+fn awaits_picture(earlier: [Word]) -> Bool {
+  keywords = earlier.last_items(if earlier.last()?.text == "IS" { 2 } else { 1 })
+  keywords.first() is some(word) and word.text is "PIC" | "PICTURE"
 }
 
 fn looks_like_card(line: [u8]) -> Bool {
@@ -69,9 +76,16 @@ fn card_code(card: [u8], line: Int) -> [u8] {
   code
 }
 
-// Whether the line is a comment, or only controls the compiler's listing.
-fn is_remark(code: [u8]) -> Bool {
-  code.starts_with("*") or code.trim_end_chars(".") is "EJECT" | "SKIP1" | "SKIP2" | "SKIP3"
+// Whether the line is a comment, or only controls the compiler's listing. After PIC, a word such as
+// **9.99 is the picture, but a bare row of asterisks is still a comment.
+fn is_remark(code: [u8], earlier: [Word]) -> Bool {
+  if code.starts_with("*") {
+    word = code[..code.find_in_or_end(blanks)]
+    is_picture = word.skip(0, in_starred_picture) == word.size and word.any(byte => byte != '*')
+    return not (is_picture and awaits_picture(earlier))
+  }
+
+  code.trim_end_chars(".") is "EJECT" | "SKIP1" | "SKIP2" | "SKIP3"
 }
 
 // A word keeps any punctuation that follows it.
