@@ -99,3 +99,10 @@ test "the deepest layout is restored" {
   exporter.add_record(described, [0x40])
   expect encoded(described, exporter.lines) == [0x40]
 }
+
+test "a correction that's written inside a doubt isn't ignored" {
+  described = layout.parse("01 L PIC XX. 01 D PIC 99.")
+  expect encoded(described, `{"L?":{"doubt":"ambiguous","hex":"f1f2","D":"34"}}`) fails Refusal {
+    message: `"D" doesn't belong in L?`,
+  }
+}
