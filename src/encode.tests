@@ -106,3 +106,18 @@ test "a correction that's written inside a doubt isn't ignored" {
     message: `"D" doesn't belong in L?`,
   }
 }
+
+test "an unknown member is refused in every object of a line" (seed: u64) {
+  var rng = random.new(seed)
+  described = layout.parse(random_entries(edit rng, 4))
+  table = Table {}
+  var exporter = Exporter { table, lists_doubts: false }
+  record = List.filled_by(described.record_size, _ => likely_bytes[rng.below(10)])
+  exporter.add_record(described, record)
+  line = exporter.lines
+  for at, byte in line.bytes {
+    if byte != '{' { continue }
+    member = if line[at + 1] == '}' { `"Z":1` } else { `"Z":1,` }
+    expect encoded(described, "{line[..at + 1]}{member}{line[at + 1..]}") fails Refusal { .. }
+  }
+}
