@@ -31,9 +31,7 @@ fn encode_object(path: Str, items: [Item], value: json.Node, shift: Int, edit re
   }
 
   encode_members(items, edit members, shift, edit record)
-  if members.keys().first() is some(name) {
-    fail Refusal { message: "{json.quote(name)} doesn't belong in {path}" }
-  }
+  if members.keys().first() is some(name) { fail unknown_member(name, path) }
 }
 
 fn encode_members(items: [Item], edit members: Members, shift: Int, edit record: [u8]) {
@@ -87,13 +85,26 @@ fn encode_overlay(
   }
 
   if doubt is some(value) {
-    start = item.offset + shift
-    field.encode_hex(value.at("hex"), edit record[start..start + item.size]) catch unfit {
-      fail Refusal { message: "{item.path} {unfit.message}" }
-    }
+    encode_doubt(item, value, shift, edit record)
   } else {
     reading = overlay.readings.first_where(each => members.has(each.name))
       else fail Refusal { message: "{item.path} is missing, and so are its other readings" }
     encode_members(reading.items, edit members, shift, edit record)
   }
+}
+
+fn encode_doubt(item: Item, value: json.Node, shift: Int, edit record: [u8]) {
+  path = "{item.path}?"
+  for member in value.as_object() else fail Refusal { message: "{path} has to be an object" } {
+    if member.name is not "doubt" | "hex" { fail unknown_member(member.name, path) }
+  }
+
+  start = item.offset + shift
+  field.encode_hex(value.at("hex"), edit record[start..start + item.size]) catch unfit {
+    fail Refusal { message: "{item.path} {unfit.message}" }
+  }
+}
+
+fn unknown_member(name: Str, path: Str) -> Refusal {
+  Refusal { message: "{json.quote(name)} doesn't belong in {path}" }
 }
