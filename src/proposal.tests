@@ -153,3 +153,15 @@ test "a code that gets no rule says why" {
 
   expect text.contains("'C'  ?  # 10 records: 10 L, 5 D; no reading clearly fits\n")
 }
+
+test "a code is found in a key's redefinition" {
+  copybook = "05 KEY-X PIC X(9). 05 PARTS REDEFINES KEY-X. 10 K PIC X. 10 N PIC 9(8). "
+    + "05 L PIC XX. 05 D REDEFINES L PIC 99."
+  expect rules_for(copybook, repeated(["A00000001ab", "B0000000112"], 5))
+    == "overlay L by PARTS.K 'A' L 'B' D"
+}
+
+test "a code is found in a header that other record types skip with one filler" {
+  copybook = "01 A. 05 K PIC X. 05 N PIC 9. 05 L PIC XX. 01 B. 05 FILLER PIC XX. 05 D PIC 99."
+  expect rules_for(copybook, repeated(["H1ab", "T112"], 5)) == "overlay A by A.K 'H' A 'T' B"
+}
