@@ -32,3 +32,33 @@ test "in a table, a code comes from the entry that the overlay is in" {
   shift = 1 * 10 + 2 * 3
   expect all_sites[0].code_fields.map(each => each.code(record, shift)) == [0, 11, 18]
 }
+
+test "a field outside an overlay can be its code, however its bytes are declared" {
+  // Each of three levels wraps the field in a group that's alone, redefined or a redefinition.
+  var declared = "10 K PIC X.", path = "K"
+  for level in reverse 5..8 {
+    declared = each(
+      "{level} G. {declared}",
+      "{level} G. {declared} {level} W REDEFINES G PIC X(9).",
+      "{level} W PIC X(9). {level} G REDEFINES W. {declared}",
+    )
+
+    path = "G.{path}"
+  }
+
+  expect candidates(each("{declared} {body}", "{body} {declared}")).has("L: {path}")
+}
+
+test "each field of a header can be a code, however another record type skips the header" {
+  first = "01 A. 05 J PIC X. 05 K PIC XX. 05 N PIC 9. 05 OWN PIC X."
+  fillers = each("4", "1 3", "2 2", "3 1", "1 1 2", "1 2 1", "2 1 1", "1 1 1 1")
+  skipped = fillers.words().map(size => "05 PIC X({size}).").join(" ")
+  expect candidates("{first} 01 B. {skipped} 05 D PIC 99.") == ["A: A.J A.K A.N"]
+}
+
+test "what only one reading declares isn't a header" {
+  twice = "01 A. 05 K PIC X. 05 K2 REDEFINES K PIC X. 05 N PIC 9. 01 B PIC XX."
+  expect candidates(twice)[0] == "A: "
+  later = "05 K PIC X. 05 A. 10 M PIC 9. 10 N PIC 99. 05 B REDEFINES A. 10 PIC XX. 10 T PIC X."
+  expect candidates(later) == ["A: K"]
+}
