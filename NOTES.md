@@ -34,7 +34,7 @@ Validity:
 - A reading is valid if all its fields are, in every occurrence, and each overlay inside it has a valid reading.
 
 Proposals:
-- A code field is text, an edited number or a whole number, of at most 8 bytes, with at most 256 values in the file. It's outside the overlay, or is a header that two of its readings share. One field selects each overlay, never a combination.
+- A code field is text, an edited number or a whole number, of at most 8 bytes, with at most 256 values in the file. It's outside the overlay, in any reading of another one too, or is a header that two of its readings share. A reading that begins the record with FILLER shares all that the filler covers. One field selects each overlay, never a combination.
 - A field is proposed only if, for some reading, it removes three quarters of the wrong guesses at whether that's valid. The fewest wrong guesses plus codes wins, and then the first in the record.
 - Records with no valid reading don't count as evidence.
 - A code gets no rule if a stricter reading is valid in more than a tenth of its records, but too few to win.

@@ -1,7 +1,7 @@
 // Lists a layout's overlays, each with the small fields that could say which reading applies.
 
 import ./field { Kind }
-import ./layout { Item, Layout, Overlay }
+import ./layout { Item, Layout, Overlay, Reading }
 
 // A code is the field's bytes, as a big-endian number.
 pub type Code = u64
@@ -80,14 +80,14 @@ fn Scope.code_field(self, item: Item) -> CodeField {
   CodeField { path: item.path, offset: item.offset, size: item.size, strides: @strides }
 }
 
-// Leaves out tables, and follows only an overlay's first reading, which is the original one.
+// Leaves out tables.
 fn for_each_field(items: [Item], visit: fn(Item, Kind)) {
   for item in items {
     if item.occurs is not none { continue }
     match item.body {
       :field(kind) => visit(item, kind)
       :group(inner) => for_each_field(inner, visit)
-      :overlay(overlay) => for_each_field(overlay.readings[0].items, visit)
+      :overlay(overlay) => for reading in overlay.readings { for_each_field(reading.items, visit) }
     }
   }
 }
@@ -133,22 +133,30 @@ fn add_overlay(edit sites: List<Site>, item: Item, overlay: Overlay, scope: Scop
   }
 }
 
+// `reading` is a position among an overlay's readings.
+data Declaration { reading: Int, kind: Kind }
+
 // Record types often begin with the same header. So a field inside the overlay can hold its code,
-// if another reading declares those bytes in the same way, or as a filler.
+// if another reading declares those bytes in the same way or as a filler, or skips over them at the
+// start of the record.
 fn shared_fields(item: Item, overlay: Overlay, scope: Scope) -> List<CodeField> {
-  var declared = Map<(Int, Int), List<Kind>>()
-  for reading in overlay.readings {
+  var declared = Map<(Int, Int), List<Declaration>>()
+  for index, reading in overlay.readings {
     for_each_field(reading.items, (each, kind) => {
-      declared.get_or_insert((each.offset, each.size), []).push(kind)
+      declared.get_or_insert((each.offset, each.size), [])
+        .push(Declaration { reading: index, kind })
     })
   }
 
+  skipped = overlay.readings.map(reading => skipped_header_size(reading))
   var shared = List<CodeField>()
-  for reading in overlay.readings {
+  for index, reading in overlay.readings {
     for_each_field(reading.items, (each, kind) => {
       if not is_code(each, kind) or each.size == item.size { return }
-      kinds = declared.get((each.offset, each.size)) else return
-      if kinds.count(other => other == kind or other is :filler) >= 2 {
+      others = declared.get((each.offset, each.size)) else return
+      if others.any(
+        other => other.reading != index and (other.kind == kind or other.kind is :filler)
+      ) or skipped.any(size => each.end() <= size) {
         shared.push(scope.code_field(each))
         _ = declared.swap_remove((each.offset, each.size))  // One name for these bytes is enough.
       }
@@ -156,4 +164,14 @@ fn shared_fields(item: Item, overlay: Overlay, scope: Scope) -> List<CodeField> 
   }
 
   shared
+}
+
+// How many of the record's first bytes are filler in this reading.
+fn skipped_header_size(reading: Reading) -> Int {
+  var size = 0
+  for_each_field(reading.items, (each, kind) => {
+    if kind is :filler and each.offset == size { size = each.end() }
+  })
+
+  size
 }
