@@ -1,4 +1,5 @@
 import random
+import tasks
 import ./ebcdic
 
 // Returns the proposal's rules without their comments, once it has checked that they parse.
@@ -165,3 +166,24 @@ test "a code is found in a header that other record types skip with one filler" 
   copybook = "01 A. 05 K PIC X. 05 N PIC 9. 05 L PIC XX. 01 B. 05 FILLER PIC XX. 05 D PIC 99."
   expect rules_for(copybook, repeated(["H1ab", "T112"], 5)) == "overlay A by A.K 'H' A 'T' B"
 }
+
+// Each overlay has its own code, and a number beside it that takes `values` values.
+fn analyze_wide_record(overlays: Int, values: Int) {
+  parts = List.filled_by(overlays, i => {
+    "05 K{i} PIC X. 05 N{i} PIC 999. 05 L{i} PIC X(9). 05 D{i} REDEFINES L{i} PIC 9(9)."
+  })
+
+  var rng = random.new(1)
+  records = List.filled_by(max(values, 60), n => {
+    number = (n % values).zero_pad(3)
+    parts
+      .map(_ => if rng.below(2) == 0 { "A{number}MAIN ROAD" } else { "B{number}123456789" })
+      .join("")
+  })
+
+  limits = tasks.Limits { memory: 100_000_000 }
+  rules = tasks.isolated(limits: limits, () => rules_for(parts.join("\n"), records))
+  expect rules == List.filled_by(overlays, i => "overlay L{i} by K{i} 'A' L{i} 'B' D{i}").join(" ")
+}
+
+test "a record with 80 overlays is analyzed in 100 MB" { analyze_wide_record(80, 300) }
