@@ -9,6 +9,10 @@ import ./survey { Counts, Evidence, Survey }
 
 const max_predictors_shown = 5
 
+// Each overlay has its own counts for each field. One pass over the file keeps about this many of
+// those, which bounds the memory however wide the record is.
+const fields_per_pass = 4096
+
 // `each_record` is called several times, and has to go through the same records each time.
 //
 // The overlays in `settled` keep their rules, which lets a person's choices open the way to the
@@ -23,24 +27,35 @@ pub fn propose<E>(
   var table = settled
   var sections: List<Text> = List.filled(all_sites.size, "")
   for depth in 0..=(all_sites.map(site => site.depth).max() else 0) {
+    ids = List.filled_by(all_sites.size, id => id).filter(id => all_sites[id].depth == depth)
+
     // Counting every field against every overlay is slow in a wide record, and most overlays are
     // only two views of one value. So a first pass finds those that need it.
-    var totals = Survey.new(all_sites, _ => false)
+    var totals = Survey.new(all_sites, ids, counts_codes: false), varying = List<Int>()
     each_record(record => totals.add_record(layout, table, depth, record))
-    var counted = Survey.new(all_sites, id => totals.evidence[id].varies())
-    each_record(record => counted.add_record(layout, table, depth, record))
-    for id, site in all_sites {
-      if site.depth != depth { continue }
-      evidence = counted.evidence[id]
+    for id in ids {
+      site = all_sites[id]
+      evidence = totals.evidence_for(id)
       sections[id] = describe_evidence(site, evidence)
       if settled.by_overlay.get(id) is some(selector) {
         sections[id].add("# Kept from the given table:\n{selector.text(site)}")
-        continue
+      } else if evidence.varies() {
+        varying.push(id)
+      } else {
+        sections[id].add(find(evidence, min_records).describe(site, evidence))
       }
+    }
 
-      finding = find(evidence, min_records)
-      if finding.selector(evidence) is some(selector) { table.by_overlay[id] = selector }
-      sections[id].add(finding.describe(site, evidence))
+    most_fields = varying.map(id => all_sites[id].code_fields.size).max() else continue
+    for batch in varying.chunks(fields_per_pass.ceil_div(max(most_fields, 1))) {
+      var counted = Survey.new(all_sites, batch, counts_codes: true)
+      each_record(record => counted.add_record(layout, table, depth, record))
+      for id in batch {
+        evidence = counted.evidence_for(id)
+        finding = find(evidence, min_records)
+        if finding.selector(evidence) is some(selector) { table.by_overlay[id] = selector }
+        sections[id].add(finding.describe(all_sites[id], evidence))
+      }
     }
   }
 

@@ -53,7 +53,7 @@ pub data Site {
   size: Size,
   depth: Int,  // how many overlays this one is inside
   readings: List<Text>,
-  code_fields: List<CodeField>,
+  code_fields: List<Frozen<CodeField>>,  // shared, since most overlays list most fields
 }
 
 // An overlay's id is its position in the result.
@@ -64,7 +64,7 @@ pub fn of(layout: Layout) -> List<Site> {
 }
 
 // The fields that have one value for all of the items in some part of a record.
-data Scope { fields: List<CodeField> = [], strides: List<Int> = [], depth: Int = 0 }
+data Scope { fields: List<Frozen<CodeField>> = [], strides: List<Int> = [], depth: Int = 0 }
 
 fn Scope.with_fields_of(self, items: [Item]) -> Scope {
   var fields = @fields
@@ -76,8 +76,8 @@ fn Scope.in_table(self, item: Item) -> Scope {
   Scope { ..self, strides: @strides + [Int(item.size)] }
 }
 
-fn Scope.code_field(self, item: Item) -> CodeField {
-  CodeField { path: item.path, offset: item.offset, size: item.size, strides: @strides }
+fn Scope.code_field(self, item: Item) -> Frozen<CodeField> {
+  Frozen.of(CodeField { path: item.path, offset: item.offset, size: item.size, strides: @strides })
 }
 
 // Leaves out tables.
@@ -139,7 +139,7 @@ data Declaration { reading: Int, kind: Kind }
 // Record types often begin with the same header. So a field inside the overlay can hold its code,
 // if another reading declares those bytes in the same way or as a filler, or skips over them at the
 // start of the record.
-fn shared_fields(item: Item, overlay: Overlay, scope: Scope) -> List<CodeField> {
+fn shared_fields(item: Item, overlay: Overlay, scope: Scope) -> List<Frozen<CodeField>> {
   var declared = Map<(Int, Int), List<Declaration>>()
   for index, reading in overlay.readings {
     for_each_field(reading.items, (each, kind) => {
@@ -149,7 +149,7 @@ fn shared_fields(item: Item, overlay: Overlay, scope: Scope) -> List<CodeField> 
   }
 
   skipped = overlay.readings.map(reading => skipped_header_size(reading))
-  var shared = List<CodeField>()
+  var shared = List<Frozen<CodeField>>()
   for index, reading in overlay.readings {
     for_each_field(reading.items, (each, kind) => {
       if not is_code(each, kind) or each.size == item.size { return }

@@ -23,7 +23,7 @@ pub data FieldCounts { field: CodeField, by_code: Map<Code, Counts> }
 // What's been seen of one overlay. In a table, each entry counts as a record.
 pub data Evidence { totals: Counts, ambiguous: Int, unreadable: Int, fields: List<FieldCounts> }
 
-fn Evidence.new(site: Site, fields: [CodeField]) -> Evidence {
+fn Evidence.new(site: Site, fields: [Frozen<CodeField>]) -> Evidence {
   Evidence {
     totals: Counts.new(site.readings.size),
     ambiguous: 0,
@@ -54,17 +54,21 @@ fn Evidence.add(edit self, valid_readings: [Int], record: [u8], shift: Int) {
   if has_too_many { @fields.retain(each => each.by_code.size <= max_codes) }
 }
 
-// `evidence` is indexed by an overlay's id.
-pub type Survey { pub readonly evidence: List<Evidence>, valid_readings: List<Int> }
+// `evidence` is indexed by an overlay's id, and is none for those that aren't being surveyed.
+pub type Survey { evidence: List<Evidence?>, valid_readings: List<Int> }
 
-// Codes are only counted for the overlays whose ids `counts_codes` accepts.
-pub fn Survey.new(all_sites: [Site], counts_codes: fn(Int) -> Bool) -> Survey {
-  var evidence = List<Evidence>()
-  for id, site in all_sites {
-    evidence.push(Evidence.new(site, if counts_codes(id) { site.code_fields[..] } else { [] }))
+pub fn Survey.new(all_sites: [Site], ids: [Int], counts_codes: Bool) -> Survey {
+  var evidence: List<Evidence?> = List.filled(all_sites.size, none)
+  for id in ids {
+    site = all_sites[id]
+    evidence[id] = Evidence.new(site, if counts_codes { site.code_fields[..] } else { [] })
   }
 
   Survey { evidence, valid_readings: [] }
+}
+
+pub fn Survey.evidence_for(self, id: Int) -> read Evidence {
+  @evidence[id] else panic("the overlay wasn't surveyed")
 }
 
 // Counts the overlays that are inside `depth` others. One only exists in records that get the
@@ -93,10 +97,11 @@ fn Survey.add_items(edit self, items: [Item], table: Table, depth: Int, record: 
 }
 
 fn Survey.add_overlay(edit self, overlay: Overlay, record: [u8], shift: Int) {
+  edit evidence = @evidence[overlay.id] else return
   @valid_readings.clear()
   for index, reading in overlay.readings {
     if choice.is_valid(reading, record, shift) { @valid_readings.push(index) }
   }
 
-  @evidence[overlay.id].add(@valid_readings, record, shift)
+  evidence.add(@valid_readings, record, shift)
 }

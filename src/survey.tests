@@ -4,12 +4,13 @@ fn surveyed(copybook: Str, records: [Text], rules: Str = "", depth: Int = 0) -> 
   described = layout.parse(copybook)
   all_sites = sites.of(described)
   table = selection.parse(rules, all_sites)
-  var survey = Survey.new(all_sites, _ => true)
+  ids = List.filled_by(all_sites.size, id => id)
+  var survey = Survey.new(all_sites, ids, counts_codes: true)
   for text in records {
     survey.add_record(described, table, depth, ebcdic.encode(text) else panic("not EBCDIC"))
   }
 
-  survey.evidence
+  ids.map(id => survey.evidence_for(id))
 }
 
 test "valid readings are counted for each code" {
