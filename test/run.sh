@@ -58,3 +58,9 @@ done
 cmp accounts.cpy "$examples"/accounts.cpy
 cmp accounts.dat "$examples"/accounts.dat
 cmp accounts.jsonl kept.jsonl
+
+# A reader that stops early leaves no half-written list of doubts.
+mkdir early
+for _ in $(seq 100); do cat accounts.dat; done > many.dat
+"$PROGRAM" export accounts.cpy many.dat --doubts early/doubts | head -n 1 > out
+[ -z "$(ls -A early)" ]
