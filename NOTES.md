@@ -43,6 +43,7 @@ Proposals:
 Exporting and encoding:
 - A file that isn't a whole number of records is refused.
 - So is a run whose output, named or redirected, is one of its inputs or its other output.
+- Ctrl-C, SIGTERM, SIGHUP or a closed pipe ends a run quietly, with its temporary files removed. SIGKILL can leave a hidden `.NAME.….saving~` file, which the next save of NAME removes.
 - `export` refuses a record whose line would take 1 GiB, since `encode` couldn't read that back.
 - `export` uses no rules unless it's given a table. So without one, a damaged date that's still valid text is exported as text.
 - Text loses its trailing spaces, and a blank filler is left out. The bytes after a short reading are the filler `NAME~REST`, and a repeated name becomes `NAME~2`.

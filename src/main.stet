@@ -3,6 +3,7 @@
 import cli
 import file_details
 import io
+import sockets
 import system
 import ./encode
 import ./export { Exporter }
@@ -19,6 +20,7 @@ claim never uses files except [files.read, io.save_or_print]
 
 const exit_doubtful: u8 = 1
 const exit_failed: u8 = 2
+const exit_closed_pipe: u8 = 141
 
 // Decodes fixed-length EBCDIC records whose bytes have several declared meanings.
 data Options { command: Command }
@@ -243,14 +245,25 @@ fn run(command: Command) -> u8 {
   0
 }
 
-fn main() -> u8 {
-  options = cli.read<Options>("overlay") catch e { return cli.report(e) }
-  run(options.command) catch e {
+fn run_and_report(command: Command) -> u8 {
+  run(command) catch e {
     message = match e {
       Stop(stop) => stop.message
+      io.Error(error) if error.reason is :canceled => return exit_failed
+      io.Error(error) if error.reason is :closed => return exit_closed_pipe
       io.Error(error) => "{error.unquoted()}"
     }
 
     io.report(exit_failed, "overlay: {system.unquoted_line(message)}")
   }
+}
+
+fn main() -> u8 {
+  options = cli.read<Options>("overlay") catch e { return cli.report(e) }
+
+  // A signal or a closed pipe cancels the run, so that each save removes its temporary file.
+  (exit_code, received) =
+    sockets.until_signal([:int, :term, :hup], 5s, () => run_and_report(options.command))
+  if received is some(signal) { Signals.exit_with_signal(signal) }
+  exit_code
 }

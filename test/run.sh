@@ -62,5 +62,6 @@ cmp accounts.jsonl kept.jsonl
 # A reader that stops early leaves no half-written list of doubts.
 mkdir early
 for _ in $(seq 100); do cat accounts.dat; done > many.dat
-"$PROGRAM" export accounts.cpy many.dat --doubts early/doubts | head -n 1 > out
+{ "$PROGRAM" export accounts.cpy many.dat --doubts early/doubts || echo $? >&2; } 2> err | head > out
+[ "$(cat err)" = 141 ]
 [ -z "$(ls -A early)" ]
