@@ -117,7 +117,7 @@ pub fn Mask.is_valid(self, bytes: [u8]) -> Bool {
   // Apart from the picture's own CR or DB, each byte is a digit, a space or one of . + $ * - / ,
   claim if result {
     every i in 0..bytes.size {
-      @symbols[i] is 'C' | 'R' | 'D' | 'b'
+      (@symbols[i], bytes[i]) is ('C', 0xC3) | ('R', 0xD9) | ('D', 0xC4) | ('b', 0xC2)
         or bytes[i] is 0xF0..=0xF9 | 0x40 | 0x4B | 0x4E | 0x5B | 0x5C | 0x60 | 0x61 | 0x6B
     }
   }

@@ -252,6 +252,16 @@ fn describe_field(entry: Entry, context: Context) -> (Int, Kind) {
     entry.picture is some(:number(_, places, false) | :edited(_, places)) and kept == places
   }
 
+  // A number's sign is looked for where it's declared to be, in a date too.
+  claim if succeeds
+      and entry.picture is some(:number(_, _, is_signed))
+      and result.1 is :decimal(format, _) | :date(format, _) {
+    format.is_signed == is_signed
+      and (format.storage is :packed) == (context.usage is :packed)
+      and (format.storage is :zoned_leading | :separate_leading)
+        == (context.usage is :display and is_signed and context.sign?.is_leading == true)
+  }
+
   // Nothing that says which bytes are valid is dropped.
   claim if succeeds and entry.is_blank_when_zero {
     result.1 is :edited(mask, _) and mask.can_hide_zero
