@@ -5,7 +5,11 @@
 - **What if a rule names an invalid reading while another is valid?** We choose neither, and report a conflict. A damaged date is still valid text, and shouldn't pass as an address.
 - **How is a date declared?** Old descriptions don't mark dates, and a name is no proof. A field is checked against the calendar only if it has a `DATE FORMAT` clause.
 - **Is an edited number that was never filled in valid?** We say no, as for a zoned one: `ZZ9` can't be spaces or LOW-VALUES. It can be blank if its picture has no 9, or if it's `BLANK WHEN ZERO`.
-- **Does a numeric FILLER have digits to check?** We say no, since programs can't name one and often leave it blank. So `FILLER PIC 9(3)` never makes a reading invalid.
+- **Does a numeric FILLER have digits to check?** We say no, since programs can't name one and often leave it blank. So `FILLER PIC 9(3)` never makes a reading invalid, and one with letters there can be chosen.
+- **May a rule misread a few of its records?** We let it: a code gets the text reading even if a tenth of its records are also valid as dates, and those are exported as text with no doubt. So a flag with 2 codes and 20 wrong guesses beats a field with 40 codes and none. The table's comments show both. Ranking by wrong guesses alone would favor fields that fit by chance.
+- **Should damaged codes count towards a field's 256 values?** They do, so a code field with that many kinds of garbage in it is never proposed. It can still be named in a table.
+- **Is the decimal point ever a comma?** A copybook doesn't say, so we allow both. That makes `    05` valid as `ZZZ.99`, which it wouldn't be if the period were known to be the point.
+- **Must export's two outputs change together?** They don't. If the export can't be saved, as on a full disk, the new doubts may already have been.
 - **Which code page?** We assume EBCDIC 037. A file in another EBCDIC page is still restored exactly, but some of its punctuation and accents are shown wrongly.
 
 ## Rules that must always hold
@@ -42,7 +46,7 @@ Proposals:
 
 Exporting and encoding:
 - A file that isn't a whole number of records is refused.
-- So is a run whose output, named or redirected, is one of its inputs or its other output.
+- So is a run whose output, named or redirected, is one of its inputs or its other output. Standard error isn't checked, and both outputs may go to one pipe or terminal.
 - Ctrl-C, SIGTERM, SIGHUP or a closed pipe ends a run quietly, with its temporary files removed. SIGKILL can leave a hidden `.NAME.….saving~` file, which the next save of NAME removes.
 - `export` refuses a record whose line would take 1 GiB, since `encode` couldn't read that back.
 - `export` uses no rules unless it's given a table. So without one, a damaged date that's still valid text is exported as text.

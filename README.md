@@ -61,8 +61,9 @@ The first six items follow the rules in NOTES.md.
 
 1. **Bad digits.** A reading that has an invalid digit or sign in a named packed, zoned, date,
    edited or `BLANK WHEN ZERO` field is never chosen. In an edited number, each 9 holds a digit
-   unless the whole field is a hidden zero, and there's no letter but its CR or DB. The rest of what
-   an edited picture allows, and that whatever COBOL prints is accepted, is only tested.
+   and there's at least one digit, unless the whole field is a hidden zero, and there's no letter
+   but its CR or DB. The rest of what an edited picture allows, and that whatever COBOL prints is
+   accepted, is only tested.
 2. **Doubts.** A reading is called valid exactly when its text, digits, signs and dates are, in
    every occurrence. A rule is followed exactly when its reading is valid. With no rule, a reading
    is chosen exactly when it's the only valid one, and several are ambiguous. Export counts each
@@ -72,23 +73,26 @@ The first six items follow the rules in NOTES.md.
 3. **Amounts.** The JSON for a valid packed, zoned or binary amount has its sign and each digit in
    the right column. Encoding a text stores exactly that amount or is refused, and is never refused
    if the field has bytes that say it. The same goes for dates and text. An invalid field is always
-   written as hex.
+   written as hex, and only hex can encode one. An edited amount that isn't blank is shown with a
+   point before as many places as its picture has after a V.
 4. **Restoring.** Whatever bytes a field has, writing its JSON, parsing that and encoding it gives
    them back. Restoring a whole record, with its names, lists and doubtful overlays, is only tested.
-5. **Proposals.** A code gets a rule only if it has enough records, and nine in ten are valid in
-   that reading. If nine in ten are valid in another reading too, some code with enough records
-   tells the two apart. The verdict on a code with enough records, all valid in just one reading, is
-   that reading. Counting the records, picking the field and writing each verdict in the table are
-   only tested.
+5. **Proposals.** Only the records that have some valid reading are counted here. A code gets a rule
+   only if it has enough records, and nine in ten are valid in that reading. If nine in ten are
+   valid in another reading too, some code with enough records tells the two apart. The verdict on a
+   code with enough records, all valid in just one reading, is that reading. Counting the records,
+   picking the field and writing each verdict in the table are only tested.
 6. **Files.** Files are only written by the library's save, which is all or nothing for a regular
    file. None is saved until the system has said that it isn't one of the command's inputs. That's
    asked once, as the run starts. Refusing two outputs that are one file, or printed output that's
-   redirected into an input, is only tested. Export's two outputs are saved one after the other, so
-   a failure between them can leave new doubts beside an old export.
+   redirected into an input, is only tested, and so is cleaning up after a signal. Export's two
+   outputs are saved one after the other, so a failure between them can leave new doubts beside an
+   old export.
 7. **Layouts.** Given a field's picture, usage and sign, its size is that of COBOL for z/OS, and a
-   number that isn't binary gets a kind whose digits are checked. Whichever readings are chosen, the
-   fields cover the record with no gap or overlap. Reading the copybook's words and pictures, what a
-   field inherits from its group, and which entries nest, repeat or share bytes are only tested.
+   number that isn't binary gets a kind whose digits are checked. It keeps its places, the side of
+   its sign, and its `DATE FORMAT` or `BLANK WHEN ZERO`. Whichever readings are chosen, the fields
+   cover the record with no gap or overlap. Reading the copybook's words and pictures, what a field
+   inherits from its group, and which entries nest, repeat or share bytes are only tested.
 
 ## What's tested
 - Drawn copybooks, tables and records are exported and compared with a separate model, line for line
@@ -96,7 +100,8 @@ The first six items follow the rules in NOTES.md.
 - Each rule that's proposed for a drawn file is checked against a recount of that file.
 - Edited numbers are printed by a separate version of COBOL's editing, and have to be valid.
 - An export of 100,000 records is compared with what a generator in Python meant.
-- Saving is tried under kills, power cuts and disk failures.
+- Saving is tried under kills, power cuts and disk failures, and the built command under signals.
+- Records with up to 900 overlays are analyzed in 100 MB.
 
 All of that data is synthetic: nothing was compared with a COBOL compiler or a real bank's file.
 `stet prove` and `stet test --scripts` run these checks, and slow/ has one that takes gigabytes.
