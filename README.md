@@ -34,6 +34,9 @@ that addresses don't pass as dates. Replace a `?` with a reading if you know it.
 hex, as in `X'001C'`, and `overlay NAME always READING` needs no code. `analyze -t FILE` keeps your
 rules, and goes on to the overlays that are nested inside the readings you chose.
 
+A rule may end with `unless` and other readings, as in `'A' ADDR unless DUE PAY`. A record that's
+valid as ADDR and also as one of those is then ambiguous. `unless` never picks another reading.
+
 ### The export
 Each record is a line, with the chosen reading under its own name:
 
@@ -45,8 +48,8 @@ hex, an overlay under `"NAME?"`, and `--doubts` lists it with what each valid re
 
 | Doubt | Meaning |
 |-|-|
-| `ambiguous` | Several readings are valid, and no rule decides. |
-| `conflict` | The rule names a reading that's invalid. |
+| `ambiguous` | Several readings are valid, and there's no rule, or its `unless` names one of them. |
+| `conflict` | The rule's own reading is invalid. |
 | `unreadable` | No reading is valid. |
 | `invalid` | A field outside any overlay is invalid. |
 

@@ -3,7 +3,10 @@
 import ./field
 import ./layout { Item, Overlay, Reading }
 
-// Each number is a position among the overlay's readings.
+// Chooses `reading`, but leaves a record in doubt if it's also valid as one of those in `unless`.
+// Each number, here and in a Choice, is a position among the overlay's readings.
+pub data Rule { reading: Int, unless: List<Int> = [] }
+
 pub type Choice =
   | by_rule(Int)
   | only_valid(Int)
@@ -18,21 +21,26 @@ pub fn Choice.chosen(self) -> Int? {
   }
 }
 
-// `rule` is the reading that the selection table gives for this record, if it gives one.
-pub fn choose(overlay: Overlay, record: [u8], shift: Int, rule: Int?) -> Choice {
+// `rule` is what the selection table gives for this record, if it gives anything.
+pub fn choose(overlay: Overlay, record: [u8], shift: Int, rule: read Rule?) -> Choice {
   // A reading with an invalid digit or sign is never chosen.
   claim if result.chosen() is some(index) {
     are_clean(overlay.readings[index].items, record, shift)
   }
 
-  // A rule is followed exactly when its reading is valid, and no other reading replaces it.
-  claim if rule is some(index) {
-    if are_sound(overlay.readings[index].items, record, shift) {
-      result == :by_rule(index)
+  // A rule is followed exactly when its reading is valid, and none after its `unless` is.
+  claim if rule is some(given) {
+    if not are_sound(overlay.readings[given.reading].items, record, shift) {
+      result == :conflict(given.reading)
+    } else if is_any_sound(given.unless, overlay, record, shift) {
+      result is :ambiguous
     } else {
-      result == :conflict(index)
+      result == :by_rule(given.reading)
     }
   }
+
+  // No other reading ever replaces a rule's own.
+  claim if rule is some(given) and result.chosen() is some(index) { index == given.reading }
 
   // With no rule, a reading is chosen exactly when it's the only valid one.
   claim if rule is none {
@@ -43,13 +51,20 @@ pub fn choose(overlay: Overlay, record: [u8], shift: Int, rule: Int?) -> Choice 
     }
   }
 
-  if rule is some(index) {
-    is_usable = is_valid(overlay.readings[index], record, shift)
-    return if is_usable { :by_rule(index) } else { :conflict(index) }
+  if rule is some(given) {
+    if not is_valid(overlay.readings[given.reading], record, shift) {
+      return :conflict(given.reading)
+    }
+
+    has_rival = given.unless.any(rival => is_valid(overlay.readings[rival], record, shift))
+    return if has_rival { :ambiguous } else { :by_rule(given.reading) }
   }
 
   var choice = Choice.unreadable
   for index, reading in overlay.readings {
+    invariant overlay.readings[..index].count(each => are_sound(each.items, record, shift))
+      == Int(choice is :only_valid(_))
+
     if not is_valid(reading, record, shift) { continue }
     if choice is :only_valid(_) { return :ambiguous }
     choice = :only_valid(index)
@@ -84,6 +99,12 @@ fn are_valid(items: [Item], record: [u8], outer_shift: Int) -> Bool {
   }
 
   true
+}
+
+pub spec fn is_any_sound(readings: [Int], overlay: Overlay, record: [u8], shift: Int) -> Bool {
+  any index in readings {
+    0 <= index < overlay.readings.size and are_sound(overlay.readings[index].items, record, shift)
+  }
 }
 
 // Every occurrence of every field holds a value. An inner overlay needs one such reading.

@@ -1,4 +1,5 @@
 import random
+import ./choice
 import ./export { Exporter }
 import ./selection { Table }
 import ./sites
@@ -72,7 +73,7 @@ test "any record of any layout is restored, whatever the rules" (seed: u64) {
   var table = Table {}
   for id, site in sites.of(described) {
     if rng.below(2) == 0 {
-      table.by_overlay[id] = :always(rng.below(site.readings.size))
+      table.by_overlay[id] = :always(choice.Rule { reading: rng.below(site.readings.size) })
     }
   }
 

@@ -261,12 +261,16 @@ spec fn doubts_in_overlay(
   valid = overlay.readings.count(reading => choice.are_sound(reading.items, record, shift))
   if rule is none and valid == 0 { return Int(doubt is :unreadable) }
   if rule is none and valid > 1 { return Int(doubt is :ambiguous) }
-  index = rule
+  index = rule?.reading
     else overlay.readings.find_where(reading => choice.are_sound(reading.items, record, shift))
     else -1
   if not (0 <= index < overlay.readings.size) { return 0 }
   if not choice.are_sound(overlay.readings[index].items, record, shift) {
     return Int(doubt is :conflict)
+  }
+
+  if rule is some(given) and choice.is_any_sound(given.unless, overlay, record, shift) {
+    return Int(doubt is :ambiguous)
   }
 
   doubts_in(overlay.readings[index].items, doubt, table, record, shift)

@@ -197,3 +197,98 @@ test "a run that can't save its doubts leaves the old export" with scenarios {
     expect read_file("out") == "old"
   })
 }
+
+const address_lines = List.filled_by(9, i => "\{\"KIND\":\"A\",\"ADDR\":\"{i + 1} OAK ST\"}")
+
+const payment_lines =
+  List.filled_by(5, i => "\{\"KIND\":\"P\",\"PAY\":\"+000000000000{i + 1}.50\"}")
+
+const ambiguous_date: List<Text> = [
+  `{"KIND":"A","ADDR?":{"doubt":"ambiguous","hex":"f1f9f8f7f1f1f3f0"}}`,
+]
+
+// In r.dat, code A has nine addresses and then a date, and code P has five payments.
+fn with_a_date_among_addresses(scene: fn()) {
+  with_tool(() => {
+    write_file(
+      "r.cpy",
+      """
+        01 R.
+        05 KIND PIC X.
+        05 ADDR PIC X(8).
+        05 DUE REDEFINES ADDR PIC 9(8) DATE FORMAT YYYYMMDD.
+        05 PAY REDEFINES ADDR PIC S9(13)V99 COMP-3.
+        """,
+    )
+
+    date: List<Text> = [`{"KIND":"A","DUE":"1987-11-30"}`]
+    write_file("r.jsonl", (address_lines + date + payment_lines).join("\n"))
+    expect run_command("encode r.cpy r.jsonl -o r.dat") == CommandResult {}
+    scene()
+  })
+}
+
+test "a record that `unless` holds back is exported, listed and counted as ambiguous"
+    with scenarios {
+  with_a_date_among_addresses(() => {
+    write_file("rules", "overlay ADDR by KIND\n  'A'  ADDR unless DUE  # as proposed\n  'P'  PAY\n")
+    result = run_command("export r.cpy r.dat -t rules --doubts doubts")
+    expect result.exit_code == 1
+    expect result.stdout == (address_lines + ambiguous_date + payment_lines).join("\n") + "\n"
+    expect result.stderr.contains("14 by a rule, 0 as")
+      and result.stderr.contains(" 1 ambiguous, 0 against")
+
+    expect run_command("export r.cpy r.dat --doubts without-rules").exit_code == 1
+    expect read_file("doubts") == read_file("without-rules")
+  })
+}
+
+test "under `unless`, an invalid reading is still a conflict" with scenarios {
+  with_a_date_among_addresses(() => {
+    write_file("rules", "overlay ADDR always ADDR unless DUE PAY\n")
+    conflicts = List.filled_by(5, i => {
+      `{"KIND":"P","ADDR?":{"doubt":"conflict","hex":"000000000000` + "{i + 1}50c\"}}"
+    })
+
+    result = run_command("export r.cpy r.dat -t rules")
+    expect result.exit_code == 1
+    expect result.stdout == (address_lines + ambiguous_date + conflicts).join("\n") + "\n"
+  })
+}
+
+const address_evidence = """
+  # ADDR: 8 bytes at offset 1, seen 15 times
+  #    10  valid as ADDR
+  #     1  valid as DUE
+  #     5  valid as PAY
+  #     1  with several valid readings
+  #     0  with none
+  """
+
+test "analyze keeps a given rule's `unless`, and adds none" with scenarios {
+  with_a_date_among_addresses(() => {
+    write_file("rules", "overlay ADDR by KIND\n'A' ADDR\n'P' PAY unless ADDR DUE\n")
+    expect run_command("analyze r.cpy r.dat -t rules") == CommandResult {
+      stdout: """
+        {address_evidence}
+        # Kept from the given table:
+        overlay ADDR by KIND
+          'A'  ADDR
+          'P'  PAY unless ADDR DUE
+
+        """,
+    }
+  })
+}
+
+test "a wrong `unless` is refused with its line" with scenarios {
+  (rule, message) = each(
+    ("PAY unless PAY", "PAY is the rule's own reading"),
+    ("? unless DUE", "nothing can follow `?`, since it isn't a rule"),
+  )
+
+  with_a_date_among_addresses(() => {
+    write_file("rules", "overlay ADDR by KIND\n'A' ADDR unless DUE\n'P' {rule}\n")
+    expect run_command("export r.cpy r.dat -t rules") == failure("rules:3: {message}")
+  })
+}

@@ -59,7 +59,8 @@ data Declared { name: Text, path: Text, occurs: Int?, leaf: Leaf?, inner: List<S
 
 // Bytes with one declaration, or with several and perhaps a rule.
 data Stretch { declared: List<Declared>, rule: Rule = :absent }
-type Rule = absent | always(Int) | by_code(path: Text, readings: Map<Text, Int>)
+type Rule = absent | always(Pick) | by_code(path: Text, readings: Map<Text, Pick>)
+data Pick { index: Int, unless: List<Text> }
 
 fn Declared.entry_size(self) -> Int { @leaf?.size else @inner.sum(each => each.size()) }
 fn Declared.size(self) -> Int { @entry_size() * (@occurs else 1) }
@@ -109,24 +110,37 @@ fn copybook_of(stretches: [Stretch], level: Int) -> Text {
   text
 }
 
+fn draw_pick(edit rng: random.Rng, declared: [Declared]) -> Pick {
+  var pick = Pick { index: rng.below(declared.size), unless: [] }
+  for i, other in declared {
+    if i != pick.index and rng.below(3) == 0 { pick.unless.push(other.name) }
+  }
+
+  rng.shuffle(edit pick.unless)
+  pick
+}
+
+fn Pick.words(self, declared: [Declared]) -> Text {
+  "{declared[@index].name} {if @unless.is_empty() { "" } else { "unless" }} {@unless.join(" ")}"
+}
+
 // Gives rules to most overlays, and returns the table that says so.
 fn draw_rules(edit rng: random.Rng, edit stretches: [Stretch], outer_codes: [Text]) -> Text {
   codes = outer_codes + stretches.filter_map(each => each.code_field().map(field => field.path))
   var text = ""
   for edit stretch in stretches {
     for edit each in stretch.declared { text.add(draw_rules(edit rng, edit each.inner, codes)) }
-    count = stretch.declared.size
-    if count == 1 or rng.below(4) == 0 { continue }
+    if stretch.declared.size == 1 or rng.below(4) == 0 { continue }
     text.add("overlay {stretch.declared[0].path} ")
     if rng.choice(codes) is some(path) and rng.below(4) > 0 {
-      readings = Map.of(["c1", "f1"], code => ("{code}", rng.below(count)))
+      readings = Map.of(["c1", "f1"], code => ("{code}", draw_pick(edit rng, stretch.declared)))
       text.add("by {path}\nX'00' ?\n")
-      for code, index in readings { text.add("X'{code}' {stretch.declared[index].name}\n") }
+      for code, pick in readings { text.add("X'{code}' {pick.words(stretch.declared)}\n") }
       stretch.rule = :by_code(path, readings)
     } else {
-      index = rng.below(count)
-      text.add("always {stretch.declared[index].name}\n")
-      stretch.rule = :always(index)
+      pick = draw_pick(edit rng, stretch.declared)
+      text.add("always {pick.words(stretch.declared)}\n")
+      stretch.rule = :always(pick)
     }
   }
 
@@ -192,17 +206,22 @@ fn Model.members(edit self, stretch: Stretch, at: Int) -> Text {
   if stretch.declared is [only] { return @reading(only, at, only.size()) }
   size = stretch.size()
   valid = stretch.declared.filter(each => @is_valid(each, at))
-  ruled: Int? = match stretch.rule {
+  pick: Pick? = match stretch.rule {
     :absent => none
-    :always(index) => index
+    :always(only) => only
     :by_code(path, readings) => readings.get(@codes.get(path) else panic("no such code field"))
   }
 
   var doubt = "unreadable", details = ""
-  if ruled is some(index) and @is_valid(stretch.declared[index], at) {
-    @tally.by_rule += 1
-    return @reading(stretch.declared[index], at, size)
-  } else if ruled is some(index) {
+  if pick is some(ruled) and @is_valid(stretch.declared[ruled.index], at) {
+    if not valid.any(each => ruled.unless.has(each.name)) {
+      @tally.by_rule += 1
+      return @reading(stretch.declared[ruled.index], at, size)
+    }
+
+    @tally.ambiguous += 1
+    doubt = "ambiguous"
+  } else if pick?.index is some(index) {
     @tally.conflicts += 1
     doubt = "conflict"
     details = ",\"rule\":\"{stretch.declared[index].name}\""

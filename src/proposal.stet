@@ -1,6 +1,7 @@
 // Proposes a selection table for a file, with the evidence for each line in its comments.
 
 import unicode
+import ./choice { Rule }
 import ./inference { MinRecords, Predictor, Verdict }
 import ./layout { Layout }
 import ./selection { Selector, Table }
@@ -111,13 +112,13 @@ spec fn ten_times_valid(counts: Counts, reading: Int) -> Int {
   10 * Int(counts.valid.get(reading) else 0)
 }
 
-fn Row.reading(self) -> Int? {
-  if @verdict is :reading(index) { index } else { none }
+fn Row.rule(self) -> Rule? {
+  if @verdict is :reading(reading) { Rule { reading } } else { none }
 }
 
 fn Finding.selector(self, evidence: Evidence) -> Selector? {
   best = try @predictors.first()
-  :by_code(evidence.fields[best.field].field, Map.of(@rows, row => (row.code, row.reading())))
+  :by_code(evidence.fields[best.field].field, Map.of(@rows, row => (row.code, row.rule())))
 }
 
 fn describe_evidence(site: Site, evidence: Evidence) -> Text {

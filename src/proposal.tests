@@ -112,7 +112,7 @@ fn check_proposal(seed: u64) -> (Int, Int) {
   readable = by_code.map(bodies => bodies.filter(body => body is not :damaged))
   var rules = 0, ties = 0
   for code, bodies in readable {
-    index = table.rule(0, [u8(0xC1 + code), 0, 0], 0) else continue
+    index = table.rule(0, [u8(0xC1 + code), 0, 0], 0)?.reading else continue
     chosen = "LDP"[index]
     rules += 1
     expect bodies.size >= 5 and 10 * count_valid(bodies, chosen) >= 9 * bodies.size

@@ -1,39 +1,38 @@
 // A selection table says which reading of an overlay applies. People review and edit it as text:
 //
 //   overlay DETAIL by KIND     # a comment
-//     'A'    ADDRESS
+//     'A'    ADDRESS unless DUE-DATE
 //     X'00'  PAYMENT
 //     'Q'    ?                 # no rule yet, like a code that isn't listed
 //   overlay OPENED always OPENED-PARTS
 
 import codec
+import ./choice { Rule }
 import ./ebcdic
 import ./mistake { Mistake }
 import ./sites { Code, CodeField, Site }
 
-// Each Int is a position among the overlay's readings.
-pub type Selector = always(Int) | by_code(field: CodeField, readings: Map<Code, Int?>)
+pub type Selector = always(Rule) | by_code(field: CodeField, rules: Map<Code, Rule?>)
 
 pub data Table { by_overlay: Map<Int, Selector> = Map() }
 
 pub const undecided = "?"
 
-// Returns the reading that the table gives for this record, if it gives one.
-pub fn Table.rule(self, overlay_id: Int, record: [u8], shift: Int) -> Int? {
+// Returns the rule that the table gives for this record, if it gives one.
+pub fn Table.rule(self, overlay_id: Int, record: [u8], shift: Int) -> read Rule? {
   claim result == rule_for_record(self, overlay_id, record, shift)
 
   match try @by_overlay.get(overlay_id) {
-    :always(reading) => reading
-    :by_code(field, readings) => try readings.get(field.code(record, shift))
+    :always(rule) => rule
+    :by_code(field, rules) => try rules.get(field.code(record, shift))
   }
 }
 
-pub spec fn rule_for_record(table: Table, overlay_id: Int, record: [u8], shift: Int) -> Int? {
+pub spec fn rule_for_record(table: Table, overlay_id: Int, record: [u8], shift: Int) -> Rule? {
   match table.by_overlay.get(overlay_id) {
     none => none
-    some(:always(reading)) => reading
-    some(:by_code(field, readings)) =>
-      try readings.get(try u64.of(sites.code_in(field, record, shift)))
+    some(:always(rule)) => rule
+    some(:by_code(field, rules)) => try rules.get(try u64.of(sites.code_in(field, record, shift)))
   }
 }
 
@@ -46,14 +45,20 @@ pub fn literal(code: Code, size: Int) -> Text {
   if is_plain { "'{text}'" } else { "X'{codec.hex(bytes).upper_ascii()}'" }
 }
 
+pub fn rule_text(rule: Rule, site: Site) -> Text {
+  name = site.readings[rule.reading]
+  if rule.unless.is_empty() { return name }
+  "{name} unless {rule.unless.map(rival => site.readings[rival]).join(" ")}"
+}
+
 pub fn Selector.text(self, site: Site) -> Text {
   match self {
-    :always(reading) => "overlay {site.path} always {site.readings[reading]}\n"
-    :by_code(field, readings) => {
+    :always(rule) => "overlay {site.path} always {rule_text(rule, site)}\n"
+    :by_code(field, rules) => {
       var text = "overlay {site.path} by {field.path}\n"
-      for code, reading in readings {
-        name = if reading is some(index) { site.readings[index][..] } else { undecided }
-        text.add("  {literal(code, field.size)}  {name}\n")
+      for code, rule in rules {
+        meaning = if rule is some(given) { rule_text(given, site) } else { "{undecided}" }
+        text.add("  {literal(code, field.size)}  {meaning}\n")
       }
 
       text
@@ -78,23 +83,24 @@ pub fn parse(text: Str, all_sites: [Site]) -> Table fails Mistake {
 // `current` is the overlay that the latest heading named.
 fn Table.add_line(edit self, line: Str, all_sites: [Site], edit current: Int?) {
   if line.starts_with("'") or line.starts_with("X'") or line.starts_with("x'") {
-    if current is some(id) and edit @by_overlay.get(id) is some(:by_code(field, readings)) {
-      return add_rule(edit readings, line, all_sites[id], field.size)
+    if current is some(id) and edit @by_overlay.get(id) is some(:by_code(field, rules)) {
+      return add_rule(edit rules, line, all_sites[id], field.size)
     }
 
     fail Problem { message: "a code has to follow `overlay NAME by FIELD`" }
   }
 
-  match words_of(line) {
+  words = words_of(line)
+  match words {
     [] => {}
-    ["OVERLAY", path, how, name] if how is "BY" | "ALWAYS" => {
+    ["OVERLAY", path, how, name, ..] if how == "ALWAYS" or (how == "BY" and words.size == 4) => {
       id = all_sites.find_where(site => site.path == path)
         else fail unknown(path, "overlays", all_sites.map(site => site.path))
       if @by_overlay.has(id) { fail Problem { message: "{path} is listed twice" } }
       @by_overlay[id] = if how == "BY" {
         :by_code(find_code_field(all_sites[id], name), Map())
       } else {
-        :always(find_reading(all_sites[id], name))
+        :always(parse_rule(all_sites[id], name, words[4..]))
       }
 
       current = id
@@ -107,10 +113,11 @@ fn Table.add_line(edit self, line: Str, all_sites: [Site], edit current: Int?) {
 
 fn words_of(line: Str) -> List<Text> { line.cut('#').0.words().map(word => word.upper_ascii()) }
 
-fn add_rule(edit readings: Map<Code, Int?>, line: Str, site: Site, size: Int) {
+fn add_rule(edit rules: Map<Code, Rule?>, line: Str, site: Site, size: Int) {
   (prefix, quoted) = line.cut('\'')
   (inside, rest) = (quoted else "").cut('\'')
-  [name] = words_of(rest else "") else fail Problem { message: "expected a code and a reading" }
+  words = words_of(rest else "")
+  [name, ..] = words else fail Problem { message: "expected a code and a reading" }
 
   // As in COBOL, short text is padded with spaces.
   bytes = if prefix.is_empty() {
@@ -124,11 +131,36 @@ fn add_rule(edit readings: Map<Code, Int?>, line: Str, site: Site, size: Int) {
   }
 
   code = sites.code_of(given)
-  if readings.has(code) {
+  if rules.has(code) {
     fail Problem { message: "{literal(code, size)} is listed twice" }
   }
 
-  readings[code] = if name == undecided { none } else { find_reading(site, name) }
+  if name == undecided and words.size > 1 {
+    fail Problem { message: "nothing can follow `{undecided}`, since it isn't a rule" }
+  }
+
+  rules[code] = if name == undecided { none } else { parse_rule(site, name, words[1..]) }
+}
+
+// `rest` has the words after the reading's name.
+fn parse_rule(site: Site, name: Text, rest: [Text]) -> Rule {
+  var rule = Rule { reading: find_reading(site, name) }
+  if rest.is_empty() { return rule }
+  if rest is not ["UNLESS", _, ..] {
+    fail Problem { message: "only `unless` and one or more readings can follow {name}" }
+  }
+
+  for other in rest[1..] {
+    rival = find_reading(site, other)
+    if rival == rule.reading {
+      fail Problem { message: "{other} is the rule's own reading" }
+    }
+
+    if rule.unless.has(rival) { fail Problem { message: "{other} is listed twice" } }
+    rule.unless.push(rival)
+  }
+
+  rule
 }
 
 fn find_reading(site: Site, name: Text) -> Int {

@@ -4,7 +4,7 @@ fn parsed(text: Str) -> Table {
   parse(text, sites.of(layout.parse("05 K PIC XX. 05 L PIC XX. 05 D REDEFINES L PIC 99.")))
 }
 
-fn rule_for(table: Table, code: u16) -> Int? { table.rule(0, code.be_bytes(), 0) }
+fn rule_for(table: Table, code: u16) -> Int? { table.rule(0, code.be_bytes(), 0)?.reading }
 
 test "a code gives its reading, and any other gives none" {
   table = parsed("""
@@ -46,3 +46,51 @@ test "a table that doesn't match the copybook, or contradicts itself, is refused
 }
 
 expect rule_for(parsed("overlay L by K\n'é' D"), 0x5140) == 1
+
+// The last reading is named like the keyword.
+fn three_readings() -> List<Site> {
+  sites.of(
+    layout.parse("05 K PIC X. 05 L PIC X. 05 D REDEFINES L PIC 9. 05 UNLESS REDEFINES L PIC S9.")
+  )
+}
+
+test "a rule's `unless` is read, and written back in the order given" {
+  start = each("overlay L always ", "overlay L by K\n  'A'  ")
+  (given, rule, written) = each(
+    ("l Unless d # UNLESS", Rule { reading: 0, unless: [1] }, "L unless D"),
+    ("D unless UNLESS  L", Rule { reading: 1, unless: [2, 0] }, "D unless UNLESS L"),
+    ("unless unless L", Rule { reading: 2, unless: [0] }, "UNLESS unless L"),
+    ("UNLESS # unless L", Rule { reading: 2 }, "UNLESS"),
+  )
+
+  all_sites = three_readings()
+  table = parse("{start}{given}", all_sites)
+  expect table.rule(0, [0xC1, 0xC1], 0) == rule
+  expect table.by_overlay.get(0)?.text(all_sites[0]) == "{start}{written}\n"
+}
+
+test "`unless` has to name other readings, once each" {
+  start = each("\noverlay L always", "overlay L by K\n'A'")
+  (given, message) = each(
+    ("L unless", "only `unless` and one or more readings can follow L"),
+    ("L unless # D", "only `unless` and one or more readings can follow L"),
+    ("L D", "only `unless` and one or more readings can follow L"),
+    ("L except D", "only `unless` and one or more readings can follow L"),
+    ("L unless D K", "K isn't among the readings of L: L, D, UNLESS"),
+    ("L unless ?", "? isn't among the readings of L: L, D, UNLESS"),
+    ("L unless D L", "L is the rule's own reading"),
+    ("L unless D UNLESS d", "D is listed twice"),
+  )
+
+  expect parse("{start} {given}", three_readings()) fails Mistake { line: 2, message }
+}
+
+test "`unless` only follows a reading" {
+  expect parsed("overlay L by K\n'A' ? unless D") fails Mistake {
+    line: 2,
+    message: "nothing can follow `?`, since it isn't a rule",
+  }
+
+  heading = each("overlay L by K", "overlay L always ?", "overlay L always")
+  expect parsed("{heading} unless D") fails Mistake { line: 1, .. }
+}
