@@ -292,3 +292,48 @@ test "a wrong `unless` is refused with its line" with scenarios {
     expect run_command("export r.cpy r.dat -t rules") == failure("rules:3: {message}")
   })
 }
+
+test "a proposed rule doesn't pass a date off as an address" with scenarios {
+  with_a_date_among_addresses(() => {
+    proposed = run_command("analyze r.cpy r.dat")
+    write_file("rules", proposed.stdout)
+    exported = run_command("export r.cpy r.dat -t rules")
+    expect exported.stdout.lines()[9] == ambiguous_date[0] and exported.exit_code == 1
+    expect proposed == CommandResult {
+      stdout: """
+        {address_evidence}
+        # Fields that predict the valid reading, best first:
+        #    KIND  has 2 codes, and cuts wrong guesses from 11 to 1
+        overlay ADDR by KIND
+          'A'  ADDR unless DUE  # 10 records: 10 ADDR, 1 DUE
+          'P'  PAY              # 5 records: 5 PAY
+
+        """,
+    }
+  })
+}
+
+test "a looser reading that's valid by chance raises no doubt" with scenarios {
+  with_tool(() => {
+    write_file(
+      "s.cpy",
+      "01 R.\n05 KIND PIC X.\n05 MARK PIC X.\n05 PAY REDEFINES MARK PIC S9 COMP-3.\n",
+    )
+    write_file("s.dat", "KK".repeat(10) + "N,".repeat(9) + "NL")
+    expect run_command("analyze s.cpy s.dat") == CommandResult {
+      stdout: """
+        # MARK: 1 byte at offset 1, seen 20 times
+        #    11  valid as MARK
+        #    10  valid as PAY
+        #     1  with several valid readings
+        #     0  with none
+        # Fields that predict the valid reading, best first:
+        #    KIND  has 2 codes, and cuts wrong guesses from 19 to 1
+        overlay MARK by KIND
+          '.'  MARK  # 10 records: 10 MARK
+          '+'  PAY   # 10 records: 1 MARK, 10 PAY
+
+        """,
+    }
+  })
+}
