@@ -1,6 +1,7 @@
 import random
 import tasks
 import ./ebcdic
+import ./export { Exporter }
 
 // Returns the proposal's rules without their comments, once it has checked that they parse.
 fn rules_for(
@@ -86,6 +87,21 @@ fn count_valid(bodies: [Body], reading: u8) -> Int {
   bodies.count(body => body.valid_as.has(reading))
 }
 
+fn record_of(code: Int, body: Body) -> [u8; 3] {
+  [u8(0xC1 + code), u8(body.word / 256), u8(body.word % 256)]
+}
+
+fn propose_for(by_code: [List<Body>]) -> Text {
+  propose(
+    layout.parse(three_readings),
+    Table {},
+    5,
+    visit => for code, bodies in by_code {
+      for body in bodies { visit(record_of(code, body)) }
+    },
+  )
+}
+
 // Draws a file with four codes, and recounts the evidence for each rule that's proposed for it.
 // Returns how many rules there were, and how many of those had to break a tie.
 fn check_proposal(seed: u64) -> (Int, Int) {
@@ -96,19 +112,8 @@ fn check_proposal(seed: u64) -> (Int, Int) {
     by_code.push(usual + List.filled([0, 0, 1, 2, 9][rng.below(5)], Body.all[rng.below(5)]))
   }
 
-  described = layout.parse(three_readings)
-  text = propose(
-    described,
-    Table {},
-    5,
-    visit => for code, bodies in by_code {
-      for body in bodies {
-        visit([u8(0xC1 + code), u8(body.word / 256), u8(body.word % 256)])
-      }
-    },
-  )
-
-  table = selection.parse(text, sites.of(described))
+  text = propose_for(by_code)
+  table = selection.parse(text, sites.of(layout.parse(three_readings)))
   readable = by_code.map(bodies => bodies.filter(body => body is not :damaged))
   var rules = 0, ties = 0
   for code, bodies in readable {
@@ -138,6 +143,59 @@ test "each proposed rule is borne out by a recount of the file" (seed: u64) {
 test "the same on fixed seeds, many of which get rules and break ties" {
   counts = List.filled_by(300, seed => check_proposal(u64(seed)))
   expect counts.count(each => each.0 > 0) >= 100 and counts.count(each => each.1 > 0) >= 20
+}
+
+fn is_fit(bodies: [Body], reading: u8) -> Bool {
+  bodies.size >= 5 and 10 * count_valid(bodies, reading) >= 9 * bodies.size
+}
+
+// Draws a file whose codes have a few odd records, and exports each record by the proposed table.
+// Returns how many were held back from a rule, and how many went by one despite a looser reading.
+fn check_doubts(seed: u64) -> (Int, Int) {
+  var rng = random.new(seed), by_code = List<List<Body>>()
+  for _ in 0..4 {
+    usual = List.filled([2, 4, 9, 18, 30][rng.below(5)], Body.all[rng.below(4)])
+    by_code.push(usual + List.filled_by(rng.below(4), _ => Body.all[rng.below(5)]))
+  }
+
+  described = layout.parse(three_readings)
+  table = selection.parse(propose_for(by_code), sites.of(described))
+  readable = by_code.map(bodies => bodies.filter(body => body is not :damaged))
+  var held_back = 0, let_through = 0
+  for code, bodies in readable {
+    rule = table.rule(0, record_of(code, :letters), 0) else continue
+    chosen = "LDP"[rule.reading]
+    stricter = "LDP".bytes.filter(rival => {
+      rival != chosen
+        and not readable.any(other => is_fit(other, rival) and not is_fit(other, chosen))
+    })
+
+    for body in bodies.filter(each => each.valid_as.has(chosen)) {
+      var exporter = Exporter { table, lists_doubts: false }
+      exporter.add_record(described, record_of(code, body))
+      if stricter.any(rival => body.valid_as.has(rival)) {
+        expect exporter.tally == export.Tally { records: 1, ambiguous: 1 }
+        held_back += 1
+      } else {
+        expect exporter.tally == export.Tally { records: 1, by_rule: 1 }
+        let_through += Int(body.valid_as.size > 1)
+      }
+    }
+
+    expect rule.unless.map(rival => "LDP"[rival])
+      == stricter.filter(rival => count_valid(bodies, rival) > 0)
+  }
+
+  (held_back, let_through)
+}
+
+test "a proposed rule leaves in doubt just the records with a stricter reading" (seed: u64) {
+  _ = check_doubts(seed)
+}
+
+test "the same on fixed seeds, many of which have a stricter or a looser reading" {
+  counts = List.filled_by(300, seed => check_doubts(u64(seed)))
+  expect counts.count(each => each.0 > 0) >= 30 and counts.count(each => each.1 > 0) >= 30
 }
 
 test "a code that gets no rule says why" {
