@@ -6,7 +6,6 @@
 - **How is a date declared?** Old descriptions don't mark dates, and a name is no proof. A field is checked against the calendar only if it has a `DATE FORMAT` clause.
 - **Is an edited number that was never filled in valid?** We say no, as for a zoned one: `ZZ9` can't be spaces or LOW-VALUES. It can be blank if its picture has no 9, or if it's `BLANK WHEN ZERO`.
 - **Does a numeric FILLER have digits to check?** We say no, since programs can't name one and often leave it blank. So `FILLER PIC 9(3)` never makes a reading invalid, and one with letters there can be chosen.
-- **May a rule misread a few of its records?** We let it: a code gets the text reading even if a tenth of its records are also valid as dates, and those are exported as text with no doubt. So a flag with 2 codes and 20 wrong guesses beats a field with 40 codes and none. The table's comments show both. Ranking by wrong guesses alone would favor fields that fit by chance.
 - **Should damaged codes count towards a field's 256 values?** They do, so a code field with that many kinds of garbage in it is never proposed. It can still be named in a table.
 - **Is the decimal point ever a comma?** A copybook doesn't say, so we allow both. That makes `    05` valid as `ZZZ.99`, which it wouldn't be if the period were known to be the point.
 - **Must export's two outputs change together?** They don't. If the export can't be saved, as on a full disk, the new doubts may already have been.
@@ -18,7 +17,9 @@
 3. An amount keeps every digit and its sign, on the way out and on the way back.
 4. Encoding an exported record restores its original bytes, even if it was damaged or doubtful.
 5. A rule is proposed only where the file supports it, and never between readings that the file can't tell apart.
-6. A run never overwrites its own input, and one that fails leaves no half-written file.
+6. `unless` never picks another reading. It only turns a choice into a doubt.
+7. Under a rule that `analyze` proposed for the same file, a record that's also valid in a stricter reading is never exported without a doubt.
+8. A run never overwrites its own input, and one that fails leaves no half-written file.
 
 ## Other rules
 Copybooks:
@@ -37,11 +38,15 @@ Validity:
 - A date of all zeros is valid, a negative one isn't, and the year 00 is a leap year.
 - A reading is valid if all its fields are, in every occurrence, and each overlay inside it has a valid reading.
 
+Tables:
+- An `unless` is refused if it follows `?`, or names nothing, an unknown reading, the rule's own, or one twice.
+
 Proposals:
 - A code field is text, an edited number or a whole number, of at most 8 bytes, with at most 256 values in the file. It's outside the overlay, in any reading of another one too, or is a header that two of its readings share. A reading that begins the record with FILLER shares all that the filler covers. One field selects each overlay, never a combination.
-- A field is proposed only if, for some reading, it removes three quarters of the wrong guesses at whether that's valid. The fewest wrong guesses plus codes wins, and then the first in the record.
+- A field is proposed only if, for some reading, it removes three quarters of the wrong guesses at whether that's valid. The fewest wrong guesses plus codes wins, and then the first in the record. So a flag with 2 codes and 20 wrong guesses beats a field with 40 codes and none.
 - Records with no valid reading don't count as evidence.
 - A code gets no rule if a stricter reading is valid in more than a tenth of its records, but too few to win.
+- A proposed `unless` is in copybook order, and a kept one stays in its own. A record that it leaves in doubt isn't evidence for the overlays inside the rule's reading.
 - `analyze` needs a regular file, since it reads it more than once.
 
 Exporting and encoding:

@@ -36,6 +36,9 @@ rules, and goes on to the overlays that are nested inside the readings you chose
 
 A rule may end with `unless` and other readings, as in `'A' ADDR unless DUE PAY`. A record that's
 valid as ADDR and also as one of those is then ambiguous. `unless` never picks another reading.
+`analyze` lists there each *stricter* reading that's valid in any of the code's records. DUE is
+stricter than ADDR if each code that has enough records and fits DUE (nine in ten valid) also fits
+ADDR, or if no such code fits DUE. `analyze -t` keeps your `unless`, and adds none to your rules.
 
 ### The export
 Each record is a line, with the chosen reading under its own name:

@@ -106,7 +106,7 @@ fn beats_every_rival(reading: Int, code: Counts, common: [Counts]) -> Bool {
 
     // A stricter rival that's valid in a good part of the records may be the truth about those.
     if implies(rival, reading, common) { return false }
-    if fits(code, rival) and not is_stricter(reading, rival, common) { return false }
+    if fits(code, rival) and not wins_tie(reading, rival, common) { return false }
   }
 
   true
@@ -114,9 +114,33 @@ fn beats_every_rival(reading: Int, code: Counts, common: [Counts]) -> Bool {
 
 // A date is also valid as text, so a code for dates fits both. The date wins if other codes show
 // that text doesn't pass as a date by chance.
-fn is_stricter(reading: Int, rival: Int, common: [Counts]) -> Bool {
+fn wins_tie(reading: Int, rival: Int, common: [Counts]) -> Bool {
   implies(reading, rival, common)
     and common.any(code => fits(code, rival) and rules_out(code, reading))
+}
+
+// Returns the readings that may be the truth about a few of this code's records, though its
+// verdict is `reading`.
+pub fn stricter_rivals(reading: Int, code: Counts, common: [Counts]) -> List<Int> {
+  claim every rival in 0..code.valid.size {
+    result.has(rival)
+      == (rival != reading and code.valid[rival] > 0 and is_stricter(rival, reading, common))
+  }
+
+  var rivals = List<Int>()
+  for rival, valid in code.valid {
+    if rival != reading and valid > 0 and implies(rival, reading, common) { rivals.push(rival) }
+  }
+
+  rivals
+}
+
+spec fn is_stricter(rival: Int, reading: Int, common: [Counts]) -> Bool {
+  every code in common {
+    if 10 * Int(code.valid.get(rival) else 0) >= 9 * code.records {
+      10 * Int(code.valid.get(reading) else 0) >= 9 * code.records
+    }
+  }
 }
 
 // Whether each code that fits the first reading also fits the second.

@@ -66,7 +66,7 @@ pub fn propose<E>(
 
 // The rows are for the best predictor's codes.
 data Finding { predictors: List<Predictor>, rows: List<Row>, min_records: Int }
-data Row { code: Code, counts: Counts, verdict: Verdict }
+data Row { code: Code, counts: Counts, verdict: Verdict, unless: List<Int> }
 
 fn find(evidence: Evidence, min_records: MinRecords) -> Finding {
   // A rule rests on its own code's counts, and only a code with enough records can break a tie.
@@ -84,7 +84,14 @@ fn find(evidence: Evidence, min_records: MinRecords) -> Finding {
   for code, counts in by_code {
     invariant every row in rows { is_supported(row, by_code, min_records) }
 
-    rows.push(Row { code, counts, verdict: inference.verdict(counts, common, min_records) })
+    verdict = inference.verdict(counts, common, min_records)
+    unless: List<Int> = if verdict is :reading(chosen) {
+      inference.stricter_rivals(chosen, counts, common)
+    } else {
+      []
+    }
+
+    rows.push(Row { code, counts, verdict, unless })
   }
 
   rows.sort_by(row => row.code)
@@ -113,7 +120,7 @@ spec fn ten_times_valid(counts: Counts, reading: Int) -> Int {
 }
 
 fn Row.rule(self) -> Rule? {
-  if @verdict is :reading(reading) { Rule { reading } } else { none }
+  if @verdict is :reading(reading) { Rule { reading, unless: @unless } } else { none }
 }
 
 fn Finding.selector(self, evidence: Evidence) -> Selector? {
@@ -172,13 +179,17 @@ fn Finding.describe_row(self, row: Row, site: Site, code_size: Int) -> List<Text
     }
   }
 
-  (name, reason) = match row.verdict {
-    :reading(index) => ("{site.readings[index]}", "")
-    :too_few => ("{selection.undecided}", "; a rule needs {@min_records}")
-    :mixed => ("{selection.undecided}", "; no reading clearly fits")
-    :tied => ("{selection.undecided}", "; the file can't tell these apart")
+  reason = match row.verdict {
+    :reading(_) => ""
+    :too_few => "; a rule needs {@min_records}"
+    :mixed => "; no reading clearly fits"
+    :tied => "; the file can't tell these apart"
   }
 
   records = Int(row.counts.records).with_noun("record", "records")
-  ["  " + selection.literal(row.code, code_size), name, "# {records}: {valid.join(", ")}{reason}"]
+  [
+    "  " + selection.literal(row.code, code_size),
+    selection.rule_text(row.rule(), site),
+    "# {records}: {valid.join(", ")}{reason}",
+  ]
 }

@@ -16,7 +16,7 @@ pub type Selector = always(Rule) | by_code(field: CodeField, rules: Map<Code, Ru
 
 pub data Table { by_overlay: Map<Int, Selector> = Map() }
 
-pub const undecided = "?"
+const undecided = "?"
 
 // Returns the rule that the table gives for this record, if it gives one.
 pub fn Table.rule(self, overlay_id: Int, record: [u8], shift: Int) -> read Rule? {
@@ -45,7 +45,8 @@ pub fn literal(code: Code, size: Int) -> Text {
   if is_plain { "'{text}'" } else { "X'{codec.hex(bytes).upper_ascii()}'" }
 }
 
-pub fn rule_text(rule: Rule, site: Site) -> Text {
+pub fn rule_text(given: read Rule?, site: Site) -> Text {
+  rule = given else return undecided
   name = site.readings[rule.reading]
   if rule.unless.is_empty() { return name }
   "{name} unless {rule.unless.map(rival => site.readings[rival]).join(" ")}"
@@ -57,8 +58,7 @@ pub fn Selector.text(self, site: Site) -> Text {
     :by_code(field, rules) => {
       var text = "overlay {site.path} by {field.path}\n"
       for code, rule in rules {
-        meaning = if rule is some(given) { rule_text(given, site) } else { "{undecided}" }
-        text.add("  {literal(code, field.size)}  {meaning}\n")
+        text.add("  {literal(code, field.size)}  {rule_text(rule, site)}\n")
       }
 
       text
