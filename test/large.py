@@ -78,9 +78,24 @@ def many_fields():
     assert headings == [f"overlay A{i} by F{i}\n" for i in range(0, 100, 10)], headings
 
 
+def damaged_codes():
+    """One record in 1,000 has random bytes for its code."""
+    with open("kind.cpy", "w") as file:
+        file.write("05 KIND PIC XX. 05 WORD PIC X(4). 05 NUM REDEFINES WORD PIC 9(4).")
+    rng = random.Random(3)
+    records = [rng.choice(["TTWORD", "NN1234"]).encode("cp037") for _ in range(300_000)]
+    records[::1000] = [rng.randbytes(2) + record[2:] for record in records[::1000]]
+    lines = round_trip("kind.cpy", b"".join(records), 1)
+    with open("table") as file:
+        rules = [word for line in file for word in line.split("#")[0].split()]
+    assert " ".join(rules) == "overlay WORD by KIND 'NN' NUM 'TT' WORD", rules
+    assert all(i % 1000 == 0 for i, line in enumerate(lines) if "ambiguous" in line)
+
+
 shutil.copy(os.path.join(os.path.dirname(__file__), "../examples/accounts.cpy"), ".")
 many_records()
 garbage()
 every_character()
 largest_record()
 many_fields()
+damaged_codes()
