@@ -251,3 +251,103 @@ test "so is a wide record whose fields have the most codes, or one with far more
   (overlays, values) = each((100, survey.max_codes), (900, 1))
   analyze_wide_record(overlays, values)
 }
+
+// A record with a two-byte code.
+data Coded { code: u16, body: Body }
+
+// Returns `total` records. Each of the first `strays` has a value of its own, the next `borderline`
+// share one, and the rest take turns among `codes` values that predict their bodies.
+fn coded_records(total: Int, codes: Int, strays: Int, borderline: Int) -> List<Coded> {
+  List.filled_by(total, i => {
+    code = if i < strays { 1000 + i } else if i < strays + borderline { 999 } else { i % codes }
+    Coded { code: u16(code), body: if code % 3 == 0 { :digits } else { :letters } }
+  })
+}
+
+// Checks the proposal against a plain count of every value. Returns how many rows it has.
+fn check_codes(records: [Coded]) -> Int {
+  described = layout.parse("05 K PIC XX. 05 L PIC XX. 05 D REDEFINES L PIC 99.")
+  text = propose(
+    described,
+    Table {},
+    5,
+    visit => for record in records {
+      visit((u32(record.code) * 65536 + record.body.word).be_bytes())
+    },
+  )
+
+  readable = records.filter(record => record.body is not :damaged)
+  var seen = Map<u16, Int>()
+  for record in readable { seen.increment(record.code) }
+  if seen.size > 256 { seen.retain((_, count) => 256 * count >= readable.size) }
+  others = readable.count(record => not seen.has(record.code))
+  selector = selection.parse(text, sites.of(described)).by_overlay.get(0)
+  expect (selector is not none) == (100 * (readable.size - others) >= 99 * readable.size)
+  some(:by_code(_, rules)) = selector else return 0
+  expect rules.keys() == seen.keys().sorted().map(code => u64(code))
+
+  // Each value has one body, so a guess is only wrong where it's the guess for the whole file.
+  guesses_digits = 2 * readable.count(record => record.body is :digits) >= readable.size
+  misses = readable.count(record => {
+    (seen.get(record.code) else 0) < 5 and (record.body is :digits) != guesses_digits
+  })
+
+  expect text.contains("has {seen.size} codes, ") and text.contains(" to {misses.with_commas()}\n")
+  if others == 0 {
+    expect not text.contains("too rare")
+  } else {
+    expect text.ends_with(
+      "\n# {others.with_noun("other record has", "other records have")} a value that's too rare to be a code.\n"
+    )
+  }
+
+  rules.size
+}
+
+type Order = strays_first | strays_last | shuffled | sorted
+
+test "a field's codes depend on how many records have each value, and not on their order" {
+  set_time_limit(120s)
+  (total, codes, strays, borderline, rows) = each(
+    (1000, 2, 254, 0, 256),  // With 256 values, each is a code.
+    (1000, 2, 255, 0, 0),
+    (25_500, 2, 255, 0, 2),  // The codes cover just 99 in 100.
+    (25_499, 2, 255, 0, 0),
+    (2560, 250, 10, 10, 251),  // One value is in just one record of 256.
+    (2561, 200, 57, 10, 0),
+    (51_200, 2, 300, 200, 3),
+    (51_201, 2, 300, 200, 2),
+    (51_200, 250, 512, 200, 251),  // The most values are competing with the codes.
+    (51_200, 250, 513, 200, 0),
+    (51_200, 250, 313, 199, 250),
+    (51_200, 250, 314, 199, 0),
+    (153_600, 252, 1536, 600, 253),
+    (153_600, 252, 1537, 600, 0),
+    (25_700, 257, 0, 0, 0),  // No value is common.
+    (20_000, 2, 10_000, 0, 0),
+  )
+
+  var records = coded_records(total, codes, strays, borderline), rng = random.new(1)
+
+  // These have no valid reading, so neither they nor their values count.
+  records += List.filled_by(300, i => Coded { code: u16(900 + i), body: :damaged })
+  match each(Order.all) {
+    :strays_first => {}
+    :strays_last => records.reverse()
+    :shuffled => rng.shuffle(edit records)
+    :sorted => records.sort_by(record => record.code)
+  }
+
+  expect check_codes(records) == rows
+}
+
+test "the same for drawn files that are near each limit" {
+  set_time_limit(120s)
+  var rng = random.new(u64(each(0..60)))
+  total = 20_000 + rng.below(60_000)
+  borderline = total / 256 + rng.below(2)
+  strays = total / 100 - rng.below(2) * borderline + rng.below(3) - 1
+  var records = coded_records(total, 2 + rng.below(253), strays, borderline)
+  rng.shuffle(edit records[..rng.below(total)])
+  _ = check_codes(records)
+}
