@@ -6,7 +6,6 @@
 - **How is a date declared?** Old descriptions don't mark dates, and a name is no proof. A field is checked against the calendar only if it has a `DATE FORMAT` clause.
 - **Is an edited number that was never filled in valid?** We say no, as for a zoned one: `ZZ9` can't be spaces or LOW-VALUES. It can be blank if its picture has no 9, or if it's `BLANK WHEN ZERO`.
 - **Does a numeric FILLER have digits to check?** We say no, since programs can't name one and often leave it blank. So `FILLER PIC 9(3)` never makes a reading invalid, and one with letters there can be chosen.
-- **Should damaged codes count towards a field's 256 values?** They do, so a code field with that many kinds of garbage in it is never proposed. It can still be named in a table.
 - **Is the decimal point ever a comma?** A copybook doesn't say, so we allow both. That makes `    05` valid as `ZZZ.99`, which it wouldn't be if the period were known to be the point.
 - **Must export's two outputs change together?** They don't. If the export can't be saved, as on a full disk, the new doubts may already have been.
 - **Which code page?** We assume EBCDIC 037. A file in another EBCDIC page is still restored exactly, but some of its punctuation and accents are shown wrongly.
@@ -42,9 +41,11 @@ Tables:
 - An `unless` is refused if it follows `?`, or names nothing, an unknown reading, the rule's own, or one twice.
 
 Proposals:
-- A code field is text, an edited number or a whole number, of at most 8 bytes, with at most 256 values in the file. It's outside the overlay, in any reading of another one too, or is a header that two of its readings share. A reading that begins the record with FILLER shares all that the filler covers. One field selects each overlay, never a combination.
+- A code field is text, an edited number or a whole number, of at most 8 bytes. It's outside the overlay, in any reading of another one too, or is a header that two of its readings share. A reading that begins the record with FILLER shares all that the filler covers. One field selects each overlay, never a combination.
+- If a field has at most 256 values, each is a code. If it has more, its codes are the values that at least one record in 256 has, and it's a code field only if those cover at least 99 records in 100. The records' order makes no difference, and memory doesn't grow with the file.
+- Records whose value isn't a code get no row, and a comment after the rows counts them. For wrong guesses they're like a code with too few records, which gets the guess for the whole file.
 - A field is proposed only if, for some reading, it removes three quarters of the wrong guesses at whether that's valid. The fewest wrong guesses plus codes wins, and then the first in the record. So a flag with 2 codes and 20 wrong guesses beats a field with 40 codes and none.
-- Records with no valid reading don't count as evidence.
+- Records with no valid reading don't count as evidence, and nor do their values.
 - A code gets no rule if a stricter reading is valid in more than a tenth of its records, but too few to win.
 - A proposed `unless` is in copybook order, and a kept one stays in its own. A record that it leaves in doubt isn't evidence for the overlays inside the rule's reading.
 - `analyze` needs a regular file, since it reads it more than once.

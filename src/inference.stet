@@ -22,9 +22,10 @@ pub fn predictors(evidence: Evidence, min_records: MinRecords) -> List<Predictor
   var found = List<Predictor>()
   for field, counts in evidence.fields {
     var predictor = Predictor { field, misses: 0, blind_misses: 0 }, predicts_any = false
+    strays = counts.strays(evidence.totals)
     for reading, valid in evidence.totals.valid {
       blind = min(valid, evidence.totals.records - valid)
-      misses = count_misses(counts, evidence.totals, reading, min_records)
+      misses = count_misses(counts, strays, evidence.totals, reading, min_records)
       predictor.misses += misses
       predictor.blind_misses += blind
       if blind > 0 and misses <= blind / 4 { predicts_any = true }
@@ -39,17 +40,27 @@ pub fn predictors(evidence: Evidence, min_records: MinRecords) -> List<Predictor
 }
 
 // The guess for a code is whatever is commonest among its records. A rare code gets the guess for
-// the whole file, or a serial number would predict everything.
-fn count_misses(field: FieldCounts, totals: Counts, reading: Int, min_records: Int) -> Int {
-  var misses = 0
+// the whole file, or a serial number would predict everything. So do the strays, however many.
+fn count_misses(
+  field: FieldCounts,
+  strays: Counts,
+  totals: Counts,
+  reading: Int,
+  min_records: Int,
+) -> Int {
+  var misses = misses_among(strays, totals, reading)
   for _, counts in field.by_code {
     basis = if counts.records >= min_records { counts } else { totals }
-    guesses_valid = basis.valid[reading] >= basis.records - basis.valid[reading]
-    valid = counts.valid[reading]
-    misses += if guesses_valid { counts.records - valid } else { valid }
+    misses += misses_among(counts, basis, reading)
   }
 
   misses
+}
+
+fn misses_among(counts: Counts, basis: Counts, reading: Int) -> Int {
+  guesses_valid = basis.valid[reading] >= basis.records - basis.valid[reading]
+  valid = counts.valid[reading]
+  if guesses_valid { counts.records - valid } else { valid }
 }
 
 pub type Verdict =

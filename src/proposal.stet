@@ -5,6 +5,7 @@ import ./choice { Rule }
 import ./inference { MinRecords, Predictor, Verdict }
 import ./layout { Layout }
 import ./selection { Selector, Table }
+import ./sieve
 import ./sites { Code, Site }
 import ./survey { Counts, Evidence, Survey }
 
@@ -32,7 +33,7 @@ pub fn propose<E>(
 
     // Counting every field against every overlay is slow in a wide record, and most overlays are
     // only two views of one value. So a first pass finds those that need it.
-    var totals = Survey.new(all_sites, ids, counts_codes: false), varying = List<Int>()
+    var totals = Survey.new(all_sites, ids, earlier: none), varying = List<Int>()
     each_record(record => totals.add_record(layout, table, depth, record))
     for id in ids {
       site = all_sites[id]
@@ -49,8 +50,12 @@ pub fn propose<E>(
 
     most_fields = varying.map(id => all_sites[id].code_fields.size).max() else continue
     for batch in varying.chunks(fields_per_pass.ceil_div(max(most_fields, 1))) {
-      var counted = Survey.new(all_sites, batch, counts_codes: true)
-      each_record(record => counted.add_record(layout, table, depth, record))
+      var counted = Survey.new(all_sites, batch, earlier: totals)
+      loop {
+        each_record(record => counted.add_record(layout, table, depth, record))
+        if counted.end_pass() { break }
+      }
+
       for id in batch {
         evidence = counted.evidence_for(id)
         finding = find(evidence, min_records)
@@ -144,7 +149,7 @@ fn describe_evidence(site: Site, evidence: Evidence) -> Text {
 
 fn Finding.describe(self, site: Site, evidence: Evidence) -> Text {
   best = @predictors.first()
-    else return "# No field predicts the valid reading. One needs at most {survey.max_codes} codes, "
+    else return "# No field predicts the valid reading. One needs at most {sieve.max_codes} codes, "
       + "with {@min_records} or more records for most.\n"
       + "# If you know that one reading always applies, name it in a line like this:\n"
       + "#   overlay {site.path} always {site.readings[0]}\n"
@@ -158,6 +163,13 @@ fn Finding.describe(self, site: Site, evidence: Evidence) -> Text {
     + unicode.format_table(predictor_rows, [])
     + "overlay {site.path} by {field.path}\n"
     + unicode.format_table(code_rows, [])
+    + describe_strays(evidence.fields[best.field].strays(evidence.totals).records)
+}
+
+fn describe_strays(count: Int) -> Text {
+  if count == 0 { return "" }
+  "# {count.with_noun("other record has", "other records have")} "
+    + "a value that's too rare to be a code.\n"
 }
 
 fn describe_predictor(predictor: Predictor, evidence: Evidence) -> List<Text> {

@@ -248,7 +248,7 @@ test "a record with 80 overlays is analyzed in 100 MB" { analyze_wide_record(80,
 
 test "so is a wide record whose fields have the most codes, or one with far more overlays" {
   set_time_limit(120s)
-  (overlays, values) = each((100, survey.max_codes), (900, 1))
+  (overlays, values) = each((100, sieve.max_codes), (900, 1))
   analyze_wide_record(overlays, values)
 }
 

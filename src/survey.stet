@@ -3,10 +3,8 @@
 import ./choice
 import ./layout { Item, Layout, Overlay }
 import ./selection { Table }
+import ./sieve { Sieve }
 import ./sites { Code, CodeField, Site }
-
-// A field with more values than this is data and not a code. Dropping it bounds the memory.
-pub const max_codes = 256
 
 // A record with no valid reading says nothing about which is right, so it isn't counted here.
 pub data Counts { records: Size, valid: List<Size> }
@@ -18,17 +16,60 @@ fn Counts.add(edit self, valid_readings: [Int]) {
   for reading in valid_readings { @valid[reading] += 1 }
 }
 
-pub data FieldCounts { field: CodeField, by_code: Map<Code, Counts> }
+// A field with too many values to count is sifted for the rest of that pass. The next pass counts
+// just the values that the sieve kept.
+pub type Stage = counting_all | sifting(Sieve) | counting_shortlist
+
+pub data FieldCounts { field: CodeField, by_code: Map<Code, Counts>, stage: Stage = :counting_all }
+
+fn FieldCounts.add(edit self, code: Code, valid_readings: [Int], readings: Int) {
+  match edit @stage {
+    :counting_all => {
+      @by_code.get_or_insert_by(code, () => Counts.new(readings)).add(valid_readings)
+      if @by_code.size > sieve.max_codes { @start_sifting() }
+    }
+    :sifting(values) => values.add(code)
+    :counting_shortlist => if edit @by_code.get(code) is some(counts) { counts.add(valid_readings) }
+  }
+}
+
+fn FieldCounts.start_sifting(edit self) {
+  @stage =
+    :sifting(Sieve.new(Map.of_pairs(@by_code.map((code, counts) => (code, Int(counts.records))))))
+  @by_code = Map()
+}
+
+// Returns the counts of the *strays*, which are the records whose value isn't one of the codes.
+pub fn FieldCounts.strays(self, totals: Counts) -> Counts {
+  var rest = totals
+  for _, counts in @by_code {
+    rest.records -= counts.records
+    for reading, valid in counts.valid { rest.valid[reading] -= valid }
+  }
+
+  rest
+}
+
+fn FieldCounts.fewest_strays(self) -> Int {
+  if @stage is :sifting(values) { values.fewest_strays() } else { 0 }
+}
 
 // What's been seen of one overlay. In a table, each entry counts as a record.
-pub data Evidence { totals: Counts, ambiguous: Int, unreadable: Int, fields: List<FieldCounts> }
+pub data Evidence {
+  totals: Counts,
+  ambiguous: Int,
+  unreadable: Int,
+  fields: List<FieldCounts>,
+  max_strays: Int = 0,  // for the whole file, which an earlier pass has counted
+}
 
-fn Evidence.new(site: Site, fields: [Frozen<CodeField>]) -> Evidence {
+fn Evidence.new(site: Site, fields: [Frozen<CodeField>], records: Int) -> Evidence {
   Evidence {
     totals: Counts.new(site.readings.size),
     ambiguous: 0,
     unreadable: 0,
     fields: fields.map(field => FieldCounts { field, by_code: Map() }),
+    max_strays: records / 100,  // A field with more is data and not a code.
   }
 }
 
@@ -46,22 +87,51 @@ fn Evidence.add(edit self, valid_readings: [Int], record: [u8], shift: Int) {
   readings = @totals.valid.size
   var has_too_many = false
   for edit each in @fields {
-    code = each.field.code(record, shift)
-    each.by_code.get_or_insert_by(code, () => Counts.new(readings)).add(valid_readings)
-    if each.by_code.size > max_codes { has_too_many = true }
+    each.add(each.field.code(record, shift), valid_readings, readings)
+    if each.fewest_strays() > @max_strays { has_too_many = true }
   }
 
-  if has_too_many { @fields.retain(each => each.by_code.size <= max_codes) }
+  // Dropping these at once, and not at the end of the pass, only saves time.
+  if has_too_many { @fields.retain(each => each.fewest_strays() <= @max_strays) }
+}
+
+fn Evidence.end_pass(edit self) {
+  for edit each in @fields {
+    if each.stage is :counting_shortlist {
+      each.by_code.retain((_, counts) => sieve.is_common(counts.records, @totals.records))
+    }
+  }
+
+  @fields.retain(each => each.stage is :sifting(_) or each.strays(@totals).records <= @max_strays)
+}
+
+fn Evidence.start_again(edit self) {
+  blank = Counts.new(@totals.valid.size)
+  for edit each in @fields {
+    for _, edit counts in each.by_code { counts = blank }
+    if each.stage is :sifting(values) {
+      each.by_code = Map.of(values.shortlist(@totals.records), code => (code, blank))
+      each.stage = :counting_shortlist
+    }
+  }
+
+  @totals = blank
+  @ambiguous = 0
+  @unreadable = 0
 }
 
 // `evidence` is indexed by an overlay's id, and is none for those that aren't being surveyed.
 pub type Survey { evidence: List<Evidence?>, valid_readings: List<Int> }
 
-pub fn Survey.new(all_sites: [Site], ids: [Int], counts_codes: Bool) -> Survey {
+// Codes are only counted if there's an `earlier` survey, which says how many records there are.
+pub fn Survey.new(all_sites: [Site], ids: [Int], earlier: read Survey?) -> Survey {
   var evidence: List<Evidence?> = List.filled(all_sites.size, none)
   for id in ids {
     site = all_sites[id]
-    evidence[id] = Evidence.new(site, if counts_codes { site.code_fields[..] } else { [] })
+    evidence[id] = match earlier {
+      none => Evidence.new(site, [], 0)
+      some(first) => Evidence.new(site, site.code_fields, first.evidence_for(id).totals.records)
+    }
   }
 
   Survey { evidence, valid_readings: [] }
@@ -76,6 +146,23 @@ pub fn Survey.evidence_for(self, id: Int) -> read Evidence {
 // from the earlier ones.
 pub fn Survey.add_record(edit self, layout: Layout, table: Table, depth: Int, record: [u8]) {
   @add_items(layout.items, table, depth, record, 0)
+}
+
+// Returns true if the counts are complete. Otherwise, all of the records have to be added again.
+pub fn Survey.end_pass(edit self) -> Bool {
+  var is_complete = true
+  for edit surveyed in @evidence {
+    edit evidence = surveyed else continue
+    evidence.end_pass()
+    if evidence.fields.any(each => each.stage is :sifting(_)) { is_complete = false }
+  }
+
+  if is_complete { return true }
+  for edit surveyed in @evidence {
+    if edit surveyed is some(evidence) { evidence.start_again() }
+  }
+
+  false
 }
 
 fn Survey.add_items(edit self, items: [Item], table: Table, depth: Int, record: [u8], shift: Int) {

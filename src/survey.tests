@@ -5,9 +5,13 @@ fn surveyed(copybook: Str, records: [Text], rules: Str = "", depth: Int = 0) -> 
   all_sites = sites.of(described)
   table = selection.parse(rules, all_sites)
   ids = List.filled_by(all_sites.size, id => id)
-  var survey = Survey.new(all_sites, ids, counts_codes: true)
-  for text in records {
-    survey.add_record(described, table, depth, ebcdic.encode(text) else panic("not EBCDIC"))
+  encoded = records.map(text => ebcdic.encode(text) else panic("not EBCDIC"))
+  var totals = Survey.new(all_sites, ids, earlier: none)
+  for record in encoded { totals.add_record(described, table, depth, record) }
+  var survey = Survey.new(all_sites, ids, earlier: totals)
+  loop {
+    for record in encoded { survey.add_record(described, table, depth, record) }
+    if survey.end_pass() { break }
   }
 
   ids.map(id => survey.evidence_for(id))
@@ -24,7 +28,7 @@ test "valid readings are counted for each code" {
 
 test "a field with too many values is dropped" {
   copybook = "05 SERIAL PIC 9(4). 05 K PIC X. 05 L PIC X. 05 D REDEFINES L PIC 9."
-  records = List.filled_by(max_codes + 1, i => "{i.zero_pad(4)}KL")
+  records = List.filled_by(sieve.max_codes + 1, i => "{i.zero_pad(4)}KL")
   expect surveyed(copybook, records[1..])[0].fields.size == 2
   expect surveyed(copybook, records)[0].fields.map(each => each.field.path) == ["K"]
 }
