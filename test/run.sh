@@ -55,6 +55,11 @@ for command in 'layout accounts.cpy >> accounts.cpy' \
   grep -q 'printing would overwrite' err
 done
 
+for redirection in '-o new 2>> accounts.dat' '>> accounts.dat 2>&1'; do
+  expect_exit 2 sh -c "\"\$PROGRAM\" export accounts.cpy accounts.dat $redirection"
+  [ ! -e new ]
+done
+
 cmp accounts.cpy "$examples"/accounts.cpy
 cmp accounts.dat "$examples"/accounts.dat
 cmp accounts.jsonl kept.jsonl
