@@ -18,7 +18,7 @@
 5. A rule is proposed only where the file supports it, and never between readings that the file can't tell apart.
 6. `unless` never picks another reading. It only turns a choice into a doubt.
 7. Under a rule that `analyze` proposed for the same file, a record that's also valid in a stricter reading is never exported without a doubt.
-8. A run never overwrites its own input, and one that fails leaves no half-written file.
+8. A run never changes its own input, and one that fails leaves no half-written file.
 
 ## Other rules
 Copybooks:
@@ -52,7 +52,8 @@ Proposals:
 
 Exporting and encoding:
 - A file that isn't a whole number of records is refused.
-- So is a run whose output, named or redirected, is one of its inputs or its other output. Standard error isn't checked, and both outputs may go to one pipe or terminal.
+- So is a run whose output, named or redirected, is one of its inputs or its other output. Both outputs may go to one pipe or terminal.
+- If standard error is a regular file that's one of its inputs, any command exits with 2 and writes nothing anywhere. Arguments that can't be parsed are still reported there.
 - Ctrl-C, SIGTERM, SIGHUP or a closed pipe ends a run quietly, with its temporary files removed. SIGKILL can leave a hidden `.NAME.….saving~` file, which the next save of NAME removes.
 - `export` refuses a record whose line would take 1 GiB, since `encode` couldn't read that back.
 - `export` uses no rules unless it's given a table. So without one, a damaged date that's still valid text is exported as text.

@@ -17,7 +17,8 @@ table. It then exports JSON lines, which it can encode back into the original by
     cmp accounts.dat restored.dat
 
 The exit code is 0 for success, 1 for an export that's complete but has doubtful cases (the example
-has three), and 2 for a failure. Without `-o`, the output is printed.
+has three), and 2 for a failure. Without `-o`, the output is printed. If standard error is
+redirected into one of the input files, the command exits with 2 and writes nothing, not even why.
 
 ### The table
 Review it before you export. Its comments count the records that each reading is valid in.

@@ -60,6 +60,9 @@ Encode is cli.Cli { out as "-o --out FILE" }
 // Ends the run with a message for the user.
 data Stop { message: Text }
 
+// Ends the run with no message, since that would be written into an input.
+data SilentStop {}
+
 fn stop_at(file: Str, mistake: Mistake) -> Stop {
   Stop { message: "{file}:{mistake.line}: {mistake.message}" }
 }
@@ -130,12 +133,33 @@ fn refuse_one_new_file(out: cli.File?, doubts: cli.File?) {
 fn refuse_output_to(out: cli.File?, others: [cli.File?]) {
   if out is not none { return refuse_overwriting(out, others) }
   for other in others {
-    if other is some(file)
-        and io.stat(file.path())?.kind == :file
-        and io.is_same_file(file.path(), "/dev/stdout") {
+    if other is some(file) and is_redirected("/dev/stdout", file) {
       fail Stop { message: "printing would overwrite {file}" }
     }
   }
+}
+
+// This comes before any other check, since those may have a message to give.
+fn refuse_messages_to(others: [cli.File?]) {
+  claim if succeeds {
+    every other in others {
+      if other is some(file) { is_standard_error(file) returned false }
+    }
+  }
+
+  for other in others {
+    if other is some(file) and is_standard_error(file) { fail SilentStop {} }
+  }
+}
+
+// Only a regular file counts. This mustn't fail for a file that can't be reached, or the message
+// could go into an input that hasn't been checked yet. The command reports such a file later.
+fn is_standard_error(file: cli.File) -> Bool {
+  is_redirected("/dev/stderr", file) catch _ { false }
+}
+
+fn is_redirected(stream: Path, file: cli.File) -> Bool {
+  io.stat(file.path())?.kind == :file and io.is_same_file(file.path(), stream)
 }
 
 // Like `io.save_or_print`, but drops the bytes if there's no file.
@@ -148,11 +172,13 @@ fn save_if_named<E>(file: cli.File?, fill: fn(fn([u8]) fails io.Error) fails E |
 }
 
 fn run_layout(copybook: cli.File) {
+  refuse_messages_to([copybook])
   refuse_output_to(none, [copybook])
   io.write_stdout(listing.describe(read_layout(copybook)))
 }
 
 fn run_analyze(copybook: cli.File, records: cli.File, options: Analyze) {
+  refuse_messages_to([copybook, records, options.table])
   refuse_output_to(options.out, [copybook, records, options.table])
   described = read_layout(copybook)
   settled = read_table(options.table, described)
@@ -168,6 +194,7 @@ fn run_analyze(copybook: cli.File, records: cli.File, options: Analyze) {
 }
 
 fn run_export(copybook: cli.File, records: cli.File, options: Export) -> u8 {
+  refuse_messages_to([copybook, records, options.table])
   refuse_output_to(options.out, [copybook, records, options.table, options.doubts])
   refuse_overwriting(options.doubts, [copybook, records, options.table])
   refuse_one_new_file(options.out, options.doubts)
@@ -200,6 +227,7 @@ fn run_export(copybook: cli.File, records: cli.File, options: Export) -> u8 {
 }
 
 fn run_encode(copybook: cli.File, exported: cli.File, options: Encode) {
+  refuse_messages_to([copybook, exported])
   refuse_output_to(options.out, [copybook, exported])
   described = read_layout(copybook)
   var record = List.filled(described.record_size, u8(0)), line_number = 0
@@ -246,9 +274,23 @@ fn run(command: Command) -> u8 {
 }
 
 fn run_and_report(command: Command) -> u8 {
+  // There's no message or summary until each input has been found not to be standard error.
+  claim before io.report(_, _) {
+    every input in inputs(command) {
+      if input is some(file) { is_standard_error(file) returned false }
+    }
+  }
+
+  claim before io.print_error(_) {
+    every input in inputs(command) {
+      if input is some(file) { is_standard_error(file) returned false }
+    }
+  }
+
   run(command) catch e {
     message = match e {
       Stop(stop) => stop.message
+      SilentStop(_) => return exit_failed
       io.Error(error) if error.reason is :canceled => return exit_failed
       io.Error(error) if error.reason is :closed => return exit_closed_pipe
       io.Error(error) => "{error.unquoted()}"
