@@ -1,14 +1,7 @@
 # Notes
 
 ## Open questions
-- **Which signs are valid?** SPEC.md doesn't say. We follow COBOL's NUMERIC test with IBM's defaults: C, D or F in a signed field, and only F in an unsigned one. The processor also takes A, B and E. If the bank's files use those, or C in unsigned fields, such readings count as invalid.
-- **What if a rule names an invalid reading while another is valid?** We choose neither, and report a conflict. A damaged date is still valid text, and shouldn't pass as an address.
-- **How is a date declared?** Old descriptions don't mark dates, and a name is no proof. A field is checked against the calendar only if it has a `DATE FORMAT` clause.
-- **Is an edited number that was never filled in valid?** We say no, as for a zoned one: `ZZ9` can't be spaces or LOW-VALUES. It can be blank if its picture has no 9, or if it's `BLANK WHEN ZERO`.
-- **Does a numeric FILLER have digits to check?** We say no, since programs can't name one and often leave it blank. So `FILLER PIC 9(3)` never makes a reading invalid, and one with letters there can be chosen.
-- **Is the decimal point ever a comma?** A copybook doesn't say, so we allow both. That makes `    05` valid as `ZZZ.99`, which it wouldn't be if the period were known to be the point.
-- **Must export's two outputs change together?** They don't. If the export can't be saved, as on a full disk, the new doubts may already have been.
-- **Which code page?** We assume EBCDIC 037. A file in another EBCDIC page is still restored exactly, but some of its punctuation and accents are shown wrongly.
+- **What if standard error is an input, and the run is denied a look at one of its inputs?** The denial is then written there, against rule 8. That takes an input in a folder that the user may not enter, or an output that wrongly names a folder, with an input that's a link out of it. Stet's runtime prints the second message itself. `may read anything` in package.stet should stop it, but we kept the narrow limit.
 
 ## Rules that must always hold
 1. A reading with an invalid digit or sign is never chosen, whatever the table says.
@@ -27,17 +20,23 @@ Copybooks:
 - A picture may end with a period or a comma, as in `PIC ZZ9..`, unless it has an X or an A.
 - A record has at most 16,777,215 bytes, an edited number 249, a decimal number 38 digits and a binary one 18.
 - An overlay is as long as its longest declaration, and has the name of its first. A declaration that's all filler isn't a reading.
+- A field is checked against the calendar only if it has a `DATE FORMAT` clause, whatever its name.
 - `DATE FORMAT` goes on a text, zoned or packed field. It takes YYYYMMDD, DDMMYYYY, MMDDYYYY or YYYYDDD, or any of them with YY.
 - `BLANK WHEN ZERO` goes on an edited number, or a zoned one with no S, and never on a date. Either clause is refused anywhere else.
 
 Validity:
+- The code page is EBCDIC 037. A file in another EBCDIC page is still restored exactly, but some of its punctuation and accents are shown wrongly.
+- A sign is C, D or F in a signed field, and only F in an unsigned one, as in COBOL's NUMERIC test with IBM's defaults. A, B and E are invalid.
 - Text is valid if it has no control codes, or is all LOW-VALUES, which is exported as null.
-- An edited number, such as `ZZ9.99CR`, is valid if its digits, signs and insertions stand where its picture puts them. Leading zeros may be left in, and the point may be a comma. A `BLANK WHEN ZERO` field may also be all spaces. Both are exported as that text, with a point where the picture has a V, or a comma if it has periods of its own.
-- Binary fields, floats, pointers and fillers are always valid. Floats and pointers are exported as hex.
+- An edited number, such as `ZZ9.99CR`, is valid if its digits, signs and insertions stand where its picture puts them. Leading zeros may be left in, and the point may be a comma, so `    05` is valid as `ZZZ.99`. A `BLANK WHEN ZERO` field may also be all spaces. Both are exported as that text, with a point where the picture has a V, or a comma if it has periods of its own.
+- An edited number that was never filled in is invalid, like a zoned one: `ZZ9` can't be spaces or LOW-VALUES. It can be blank if its picture has no 9, or if it's `BLANK WHEN ZERO`.
+- Binary fields, floats and pointers are always valid. Floats and pointers are exported as hex.
+- A filler is always valid, even a numeric one. So a reading with letters in a `FILLER PIC 9(3)` can be chosen.
 - A date of all zeros is valid, a negative one isn't, and the year 00 is a leap year.
 - A reading is valid if all its fields are, in every occurrence, and each overlay inside it has a valid reading.
 
 Tables:
+- If a rule's own reading is invalid, that's a conflict. No other reading is chosen, even if it's valid.
 - An `unless` is refused if it follows `?`, or names nothing, an unknown reading, the rule's own, or one twice.
 
 Proposals:
@@ -54,6 +53,7 @@ Exporting and encoding:
 - A file that isn't a whole number of records is refused.
 - So is a run whose output, named or redirected, is one of its inputs or its other output. Both outputs may go to one pipe or terminal.
 - If standard error is a regular file that's one of its inputs, any command exits with 2 and writes nothing anywhere. Arguments that can't be parsed are still reported there.
+- Export's two outputs don't change together. If the export can't be saved, as on a full disk, the new doubts may already have been.
 - Ctrl-C, SIGTERM, SIGHUP or a closed pipe ends a run quietly, with its temporary files removed. SIGKILL can leave a hidden `.NAME.….saving~` file, which the next save of NAME removes.
 - `export` refuses a record whose line would take 1 GiB, since `encode` couldn't read that back.
 - `export` uses no rules unless it's given a table. So without one, a damaged date that's still valid text is exported as text.

@@ -41,6 +41,9 @@ valid as ADDR and also as one of those is then ambiguous. `unless` never picks a
 stricter than ADDR if each code that has enough records and fits DUE (nine in ten valid) also fits
 ADDR, or if no such code fits DUE. `analyze -t` keeps your `unless`, and adds none to your rules.
 
+A few damaged codes don't hide a code field. If it has more than 256 values, only the common ones
+get rows, and a comment after the rows counts the other records, which may be up to one in 100.
+
 ### The export
 Each record is a line, with the chosen reading under its own name:
 
@@ -62,9 +65,14 @@ They may be in card or free format, with text, zoned, packed, binary and edited 
 `OCCURS`, nested `REDEFINES` and several records at level 01. To have a field checked against the
 calendar, add a clause such as `DATE FORMAT YYYYMMDD`. NOTES.md has the finer rules.
 
+Beware of two things, since neither gets a message:
+- **A numeric FILLER isn't checked.** A reading with letters in a `FILLER PIC 999` is still valid.
+- **An indented copybook whose code ends within columns 73 to 80 is read as cards,** without those
+  columns. A `COMP-3` there is lost, so keep code within column 72, and check what `layout` prints.
+
 ## What's proved
 Each proof is for every input, in calls that return. That the command never crashes is only tested.
-The first six items follow the rules in NOTES.md.
+The first six items are about the rules in NOTES.md.
 
 1. **Bad digits.** A reading that has an invalid digit or sign in a named packed, zoned, date,
    edited or `BLANK WHEN ZERO` field is never chosen. In an edited number, each 9 holds a digit
@@ -72,7 +80,8 @@ The first six items follow the rules in NOTES.md.
    but its CR or DB. The rest of what an edited picture allows, and that whatever COBOL prints is
    accepted, is only tested.
 2. **Doubts.** A reading is called valid exactly when its text, digits, signs and dates are, in
-   every occurrence. A rule is followed exactly when its reading is valid. With no rule, a reading
+   every occurrence. A rule is followed exactly when its reading is valid and none after its
+   `unless` is. Otherwise the record is in doubt, and gets no other reading. With no rule, a reading
    is chosen exactly when it's the only valid one, and several are ambiguous. Export counts each
    doubtful case of a record once, as what it is, by the table's rules. Parsing the table, locating
    its code fields, putting readings and doubts on their lines, and turning the counts into a
@@ -87,14 +96,19 @@ The first six items follow the rules in NOTES.md.
 5. **Proposals.** Only the records that have some valid reading are counted here. A code gets a rule
    only if it has enough records, and nine in ten are valid in that reading. If nine in ten are
    valid in another reading too, some code with enough records tells the two apart. The verdict on a
-   code with enough records, all valid in just one reading, is that reading. Counting the records,
-   picking the field and writing each verdict in the table are only tested.
+   code with enough records, all valid in just one reading, is that reading. The readings found for
+   its `unless` are exactly the stricter ones that are valid in any of its records. Counting the
+   records, finding a field's common values, picking the field and writing each rule in the table
+   are only tested. So is the result: that under a proposed rule, a record of the same file that's
+   also valid in a stricter reading is always in doubt.
 6. **Files.** Files are only written by the library's save, which is all or nothing for a regular
    file. None is saved until the system has said that it isn't one of the command's inputs. That's
-   asked once, as the run starts. Refusing two outputs that are one file, or printed output that's
-   redirected into an input, is only tested, and so is cleaning up after a signal. Export's two
-   outputs are saved one after the other, so a failure between them can leave new doubts beside an
-   old export.
+   asked once, as the run starts. Once its arguments are parsed, a command reports no failure and
+   gives no summary until each input has passed a check that it isn't standard error. That check
+   itself is only tested, and NOTES.md has a case that it misses. Refusing two outputs that are one
+   file, or printed output that's redirected into an input, is only tested, and so is cleaning up
+   after a signal. Export's two outputs are saved one after the other, so a failure between them can
+   leave new doubts beside an old export.
 7. **Layouts.** Given a field's picture, usage and sign, its size is that of COBOL for z/OS, and a
    number that isn't binary gets a kind whose digits are checked. It keeps its places, the side of
    its sign, and its `DATE FORMAT` or `BLANK WHEN ZERO`. Whichever readings are chosen, the fields
@@ -104,7 +118,11 @@ The first six items follow the rules in NOTES.md.
 ## What's tested
 - Drawn copybooks, tables and records are exported and compared with a separate model, line for line
   and doubt for doubt, and then encoded again. Others are restored from random bytes.
-- Each rule that's proposed for a drawn file is checked against a recount of that file.
+- Each rule that's proposed for a drawn file is checked against a recount of that file, and so is
+  whether it leaves each record in doubt.
+- A field's codes are compared with a plain count, on both sides of each limit and in several
+  orders. The built command finds a code that's damaged in 300 of 300,000 records.
+- Standard error is sent into each input of each command, which has to leave every file as it was.
 - Edited numbers are printed by a separate version of COBOL's editing, and have to be valid.
 - An export of 100,000 records is compared with what a generator in Python meant.
 - Saving is tried under kills, power cuts and disk failures, and the built command under signals.
