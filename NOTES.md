@@ -1,7 +1,8 @@
 # Notes
 
 ## Open questions
-- **What if standard error is an input, and the run is denied a look at one of its inputs?** The denial is then written there, against rule 8. That takes an input in a folder that the user may not enter, or an output that wrongly names a folder, with an input that's a link out of it. Stet's runtime prints the second message itself. `may read anything` in package.stet should stop it, but we kept the narrow limit.
+- **Should a bare heading get rows for its common values, if they cover fewer than 99 records in 100?** We apply the rule for code fields unchanged, so it has no codes and stays bare.
+- **Should a combination that's too rare to be a code hold back an `any` row, if it has enough records for a rule?** It doesn't, since counting every such combination takes memory that grows with the file. Its records still count toward the row's support and its `unless`.
 
 ## Rules that must always hold
 1. A reading with an invalid digit or sign is never chosen, whatever the table says.
@@ -11,7 +12,10 @@
 5. A rule is proposed only where the file supports it, and never between readings that the file can't tell apart.
 6. `unless` never picks another reading. It only turns a choice into a doubt.
 7. Under a rule that `analyze` proposed for the same file, a record that's also valid in a stricter reading is never exported without a doubt.
-8. A run never changes its own input, and one that fails leaves no half-written file.
+8. A run never changes its own input, and one that fails leaves no half-written file. There's one limit: if standard error is an input, and the run is denied a look at one of its inputs, the denial is written there.
+9. The order of a table's rows never changes an export.
+10. Only a record's narrowest matching row ever gives it a rule.
+11. A proposed `any` row needs the same support as other rules, and never hides a stricter reading.
 
 ## Other rules
 Copybooks:
@@ -36,14 +40,22 @@ Validity:
 - A reading is valid if all its fields are, in every occurrence, and each overlay inside it has a valid reading.
 
 Tables:
+- A heading names one code field, or two different ones. A row has a code or `any` for each, and then a rule or `?`. A third or repeated field, a repeated row and the wrong number of codes are refused.
+- `any` may be in either case, like the table's other words. After a row's codes, ANY is a reading's name.
+- Of two rows that cross, the later is refused, unless the combination that they share has a row anywhere under that heading, even a `?`. That's checked where the heading's rows end, so any other mistake among them is reported first.
 - If a rule's own reading is invalid, that's a conflict. No other reading is chosen, even if it's valid.
 - An `unless` is refused if it follows `?`, or names nothing, an unknown reading, the rule's own, or one twice.
 
 Proposals:
-- A code field is text, an edited number or a whole number, of at most 8 bytes. It's outside the overlay, in any reading of another one too, or is a header that two of its readings share. A reading that begins the record with FILLER shares all that the filler covers. One field selects each overlay, never a combination.
+- A code field is text, an edited number or a whole number, of at most 8 bytes. It's outside the overlay, in any reading of another one too, or is a header that two of its readings share. A reading that begins the record with FILLER shares all that the filler covers.
 - If a field has at most 256 values, each is a code. If it has more, its codes are the values that at least one record in 256 has, and it's a code field only if those cover at least 99 records in 100. The records' order makes no difference, and memory doesn't grow with the file.
-- Records whose value isn't a code get no row, and a comment after the rows counts them. For wrong guesses they're like a code with too few records, which gets the guess for the whole file.
+- Records whose value isn't a code get no row, and a comment after the rows counts those that no row matches. For wrong guesses they're like a code with too few records, which gets the guess for the whole file.
 - A field is proposed only if, for some reading, it removes three quarters of the wrong guesses at whether that's valid. The fewest wrong guesses plus codes wins, and then the first in the record. So a flag with 2 codes and 20 wrong guesses beats a field with 40 codes and none.
+- A pair counts as one field whose value is both together, so the rules for codes, rare values, wrong guesses, readings and `unless` are the same.
+- For pairing, the fields with two or more codes are ranked by wrong guesses plus codes, and then by offset. The best is paired with every other, and the best eight with one another. A pair names its better field first.
+- A pair qualifies if, for some reading, each of its fields alone leaves wrong guesses, and the pair leaves at most a quarter of the smaller number. The best has the fewest wrong guesses plus codes, then the better first field, then the better second. It has to beat the best single field's sum, if there's one to propose. It then heads the five predictors at most that are listed, and no other pair is listed.
+- A pair's rows are sorted by first code, then second. Each code of the first field is also judged on all of its records, with the pair's codes to break ties and to say what's stricter. If that gives a rule, and each of its combinations that's a code and has enough records has a rule for the same reading, one `any` row replaces them all, with the whole's `unless` and counts.
+- `analyze -t` keeps rows in their order. It fills in a heading that has none, by just those fields in that order, even if they predict nothing, and the new rules open the way to nested overlays. With no codes to list, the heading stays bare and a comment says why.
 - Records with no valid reading don't count as evidence, and nor do their values.
 - A code gets no rule if a stricter reading is valid in more than a tenth of its records, but too few to win.
 - A proposed `unless` is in copybook order, and a kept one stays in its own. A record that it leaves in doubt isn't evidence for the overlays inside the rule's reading.
