@@ -96,3 +96,12 @@ test "however an amount's digits are declared, its point is where the V is" {
   line = exported("01 A PIC {picture}.", "F1".repeat(whole) + "F2".repeat(places)).lines
   expect line.ends_with("{"1".repeat(whole)}.{"2".repeat(places)}\"}\n")
 }
+
+test "each field of a pair is located by itself, in an entry or outside its table" {
+  copybook = "02 S PIC X. 02 T OCCURS 2. 05 K PIC X. 05 L PIC X. 05 D REDEFINES L PIC 9."
+  rules =
+    each("overlay T.L by T.K S\n'A' '1' L\n'B' '1' D", "overlay T.L by S T.K\n'1' 'A' L\n'1' 'B' D")
+
+  expect exported(copybook, "F1 C1F1 C2F2", rules).lines
+    == `{"S":"1","T":[{"K":"A","L":"1"},{"K":"B","D":"2"}]}` + "\n"
+}

@@ -6,7 +6,7 @@ import ./inference { MinRecords, Predictor, Verdict }
 import ./layout { Layout }
 import ./selection { Selector, Table }
 import ./sieve
-import ./sites { Code, Site }
+import ./sites { Code, Heading, Site, Value }
 import ./survey { Counts, Evidence, Survey }
 
 const max_predictors_shown = 5
@@ -130,7 +130,8 @@ fn Row.rule(self) -> Rule? {
 
 fn Finding.selector(self, evidence: Evidence) -> Selector? {
   best = try @predictors.first()
-  :by_code(evidence.fields[best.field].field, Map.of(@rows, row => (row.code, row.rule())))
+  heading = Heading { first: Frozen.of(evidence.fields[best.field].field) }
+  :by_code(heading, Map.of(@rows, row => (Value { first: row.code }, row.rule())))
 }
 
 fn describe_evidence(site: Site, evidence: Evidence) -> Text {

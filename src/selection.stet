@@ -4,15 +4,17 @@
 //     'A'    ADDRESS unless DUE-DATE
 //     X'00'  PAYMENT
 //     'Q'    ?                 # no rule yet, like a code that isn't listed
+//   overlay TERMS by KIND SUB
+//     'A' '1'  FIXED
 //   overlay OPENED always OPENED-PARTS
 
 import codec
 import ./choice { Rule }
 import ./ebcdic
 import ./mistake { Mistake }
-import ./sites { Code, CodeField, Site }
+import ./sites { Code, CodeField, Heading, Site, Value }
 
-pub type Selector = always(Rule) | by_code(field: CodeField, rules: Map<Code, Rule?>)
+pub type Selector = always(Rule) | by_code(heading: Heading, rules: Map<Value, Rule?>)
 
 pub data Table { by_overlay: Map<Int, Selector> = Map() }
 
@@ -24,7 +26,7 @@ pub fn Table.rule(self, overlay_id: Int, record: [u8], shift: Int) -> read Rule?
 
   match try @by_overlay.get(overlay_id) {
     :always(rule) => rule
-    :by_code(field, rules) => try rules.get(field.code(record, shift))
+    :by_code(heading, rules) => try rules.get(heading.value(record, shift))
   }
 }
 
@@ -32,8 +34,14 @@ pub spec fn rule_for_record(table: Table, overlay_id: Int, record: [u8], shift: 
   match table.by_overlay.get(overlay_id) {
     none => none
     some(:always(rule)) => rule
-    some(:by_code(field, rules)) => try rules.get(try u64.of(sites.code_in(field, record, shift)))
+    some(:by_code(heading, rules)) => try rules.get(try value_in(heading, record, shift))
   }
+}
+
+spec fn value_in(heading: Heading, record: [u8], shift: Int) -> Value? {
+  first = try u64.of(sites.code_in(heading.first, record, shift))
+  field = heading.second else return Value { first }
+  Value { first, second: try u64.of(sites.code_in(field, record, shift)) }
 }
 
 // Writes a code as COBOL writes a literal.
@@ -43,6 +51,12 @@ pub fn literal(code: Code, size: Int) -> Text {
   text = ebcdic.decode(bytes)
   is_plain = ebcdic.is_text(bytes) and text.bytes.is_ascii() and not text.has('\'')
   if is_plain { "'{text}'" } else { "X'{codec.hex(bytes).upper_ascii()}'" }
+}
+
+pub fn codes_text(value: Value, heading: Heading) -> Text {
+  first = literal(value.first, heading.first.size)
+  (some(code), some(field)) = (value.second, heading.second) else return first
+  "{first} {literal(code, field.size)}"
 }
 
 pub fn rule_text(given: read Rule?, site: Site) -> Text {
@@ -55,10 +69,10 @@ pub fn rule_text(given: read Rule?, site: Site) -> Text {
 pub fn Selector.text(self, site: Site) -> Text {
   match self {
     :always(rule) => "overlay {site.path} always {rule_text(rule, site)}\n"
-    :by_code(field, rules) => {
-      var text = "overlay {site.path} by {field.path}\n"
-      for code, rule in rules {
-        text.add("  {literal(code, field.size)}  {rule_text(rule, site)}\n")
+    :by_code(heading, rules) => {
+      var text = "overlay {site.path} by {heading.text()}\n"
+      for value, rule in rules {
+        text.add("  {codes_text(value, heading)}  {rule_text(rule, site)}\n")
       }
 
       text
@@ -82,9 +96,9 @@ pub fn parse(text: Str, all_sites: [Site]) -> Table fails Mistake {
 
 // `current` is the overlay that the latest heading named.
 fn Table.add_line(edit self, line: Str, all_sites: [Site], edit current: Int?) {
-  if line.starts_with("'") or line.starts_with("X'") or line.starts_with("x'") {
-    if current is some(id) and edit @by_overlay.get(id) is some(:by_code(field, rules)) {
-      return add_rule(edit rules, line, all_sites[id], field.size)
+  if starts_with_literal(line) {
+    if current is some(id) and edit @by_overlay.get(id) is some(:by_code(heading, rules)) {
+      return add_rule(edit rules, line, all_sites[id], heading)
     }
 
     fail Problem { message: "a code has to follow `overlay NAME by FIELD`" }
@@ -93,12 +107,12 @@ fn Table.add_line(edit self, line: Str, all_sites: [Site], edit current: Int?) {
   words = words_of(line)
   match words {
     [] => {}
-    ["OVERLAY", path, how, name, ..] if how == "ALWAYS" or (how == "BY" and words.size == 4) => {
+    ["OVERLAY", path, how, name, ..] if how is "ALWAYS" | "BY" => {
       id = all_sites.find_where(site => site.path == path)
         else fail unknown(path, "overlays", all_sites.map(site => site.path))
       if @by_overlay.has(id) { fail Problem { message: "{path} is listed twice" } }
       @by_overlay[id] = if how == "BY" {
-        :by_code(find_code_field(all_sites[id], name), Map())
+        :by_code(parse_heading(all_sites[id], words[3..]), Map())
       } else {
         :always(parse_rule(all_sites[id], name, words[4..]))
       }
@@ -113,33 +127,64 @@ fn Table.add_line(edit self, line: Str, all_sites: [Site], edit current: Int?) {
 
 fn words_of(line: Str) -> List<Text> { line.cut('#').0.words().map(word => word.upper_ascii()) }
 
-fn add_rule(edit rules: Map<Code, Rule?>, line: Str, site: Site, size: Int) {
-  (prefix, quoted) = line.cut('\'')
-  (inside, rest) = (quoted else "").cut('\'')
-  words = words_of(rest else "")
-  [name, ..] = words else fail Problem { message: "expected a code and a reading" }
-
-  // As in COBOL, short text is padded with spaces.
-  bytes = if prefix.is_empty() {
-    ebcdic.encode(inside.pad_end(size))
-  } else {
-    codec.from_hex(inside)
+fn parse_heading(site: Site, paths: [Text]) -> Heading {
+  match paths {
+    [only] => Heading { first: find_code_field(site, only) }
+    [first, second] if first == second => fail Problem { message: "{first} is listed twice" }
+    [first, second] => Heading {
+      first: find_code_field(site, first),
+      second: find_code_field(site, second),
+    }
+    else => fail Problem { message: "a heading names one field or two" }
   }
+}
 
-  if bytes is not some(given) or given.size != size {
-    fail Problem { message: "expected a code of {size.with_noun("byte", "bytes")}" }
-  }
-
-  code = sites.code_of(given)
-  if rules.has(code) {
-    fail Problem { message: "{literal(code, size)} is listed twice" }
+fn add_rule(edit rules: Map<Value, Rule?>, line: Str, site: Site, heading: Heading) {
+  var rest = line
+  var value = Value { first: take_code(edit rest, heading.first, heading) }
+  if heading.second is some(field) { value.second = take_code(edit rest, field, heading) }
+  words = words_of(rest)
+  [name, ..] = words else fail misshapen_row(heading)
+  if starts_with_literal(rest) { fail misshapen_row(heading) }
+  if rules.has(value) {
+    fail Problem { message: "{codes_text(value, heading)} is listed twice" }
   }
 
   if name == undecided and words.size > 1 {
     fail Problem { message: "nothing can follow `{undecided}`, since it isn't a rule" }
   }
 
-  rules[code] = if name == undecided { none } else { parse_rule(site, name, words[1..]) }
+  rules[value] = if name == undecided { none } else { parse_rule(site, name, words[1..]) }
+}
+
+fn misshapen_row(heading: Heading) -> Problem {
+  codes = if heading.second is none { "a code" } else { "two codes" }
+  Problem { message: "expected {codes} and a reading" }
+}
+
+fn starts_with_literal(text: Str) -> Bool {
+  text.starts_with("'") or text.starts_with("X'") or text.starts_with("x'")
+}
+
+// Reads the code for one of the heading's fields, and leaves `rest` at the next word.
+fn take_code(edit rest: Str, field: CodeField, heading: Heading) -> Code {
+  if not starts_with_literal(rest) { fail misshapen_row(heading) }
+  (prefix, quoted) = rest.cut('\'')
+  (inside, some(after)) = (quoted else "").cut('\'') else fail misshapen_row(heading)
+
+  // As in COBOL, short text is padded with spaces.
+  bytes = if prefix.is_empty() {
+    ebcdic.encode(inside.pad_end(field.size))
+  } else {
+    codec.from_hex(inside)
+  }
+
+  if bytes is not some(given) or given.size != field.size {
+    fail Problem { message: "expected a code of {Int(field.size).with_noun("byte", "bytes")}" }
+  }
+
+  rest = after.trim_start()
+  sites.code_of(given)
 }
 
 // `rest` has the words after the reading's name.
@@ -167,7 +212,7 @@ fn find_reading(site: Site, name: Text) -> Int {
   site.readings.find(name) else fail unknown(name, "readings of {site.path}", site.readings)
 }
 
-fn find_code_field(site: Site, path: Str) -> CodeField {
+fn find_code_field(site: Site, path: Str) -> Frozen<CodeField> {
   site.code_fields.first_where(field => field.path == path) else fail unknown(
     path,
     "code fields for {site.path}",

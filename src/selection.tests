@@ -94,3 +94,45 @@ test "`unless` only follows a reading" {
   heading = each("overlay L by K", "overlay L always ?", "overlay L always")
   expect parsed("{heading} unless D") fails Mistake { line: 1, .. }
 }
+
+// A record is K, two bytes of S, M and then the overlay. The last reading is named like a keyword.
+fn pair_sites() -> List<Site> {
+  sites.of(
+    layout.parse(
+      "05 K PIC X. 05 S PIC XX. 05 M PIC X. 05 L PIC X. 05 D REDEFINES L PIC 9. "
+        + "05 ANY REDEFINES L PIC S9."
+    )
+  )
+}
+
+fn reading_for(rows: Str, record: Str) -> Int? {
+  bytes = ebcdic.encode(record) else panic("not EBCDIC")
+  parse(rows, pair_sites()).rule(0, bytes, 0)?.reading
+}
+
+test "a pair's codes are in the heading's order, and both have to match" {
+  rows = "overlay L by s k\n'#' 'A' L\n'# '  x'C2' D # '1'\n'12' ' ' D\n'12' 'A' ?"
+  expect reading_for(rows, "A# ") == 0 and reading_for(rows, each("B# ", " 12")) == 1
+  expect reading_for(rows, each("A12", "B12", "C# ", "#A ")) is none
+  expect parse(rows, pair_sites()).by_overlay.get(0)?.text(pair_sites()[0])
+    == "overlay L by S K\n  '# ' 'A'  L\n  '# ' 'B'  D\n  '12' ' '  D\n  '12' 'A'  ?\n"
+}
+
+test "a heading needs one field or two different ones, and a row needs a code for each" {
+  (text, message) = each(
+    ("\n\noverlay L by K S M", "a heading names one field or two"),
+    ("\n\noverlay L by K k", "K is listed twice"),
+    ("\n\noverlay L by K D", "D isn't among the code fields for L: K, S, M"),
+    ("overlay L by K S\n'A' '1' L\nX'C1' '1 ' ?", "'A' '1 ' is listed twice"),
+    ("overlay L by K S\n\n'A' L", "expected two codes and a reading"),
+    ("overlay L by K S\n\n'A' '1'", "expected two codes and a reading"),
+    ("overlay L by K S\n\n'A' '1 L", "expected two codes and a reading"),
+    ("overlay L by K S\n\n'A' # '1' L", "expected two codes and a reading"),
+    ("overlay L by K S\n\n'A' '1' '2' L", "expected two codes and a reading"),
+    ("overlay L by K\n\n'A' X'F1' L", "expected a code and a reading"),
+    ("overlay L by K S\n\n'12' 'A' L", "expected a code of 1 byte"),
+    ("overlay L by K S\n\n'A' X'F1' L", "expected a code of 2 bytes"),
+  )
+
+  expect parse(text, pair_sites()) fails Mistake { line: 3, message }
+}

@@ -47,6 +47,23 @@ spec fn shift_inside(strides: [Int], shift: Int) -> Int {
   if stride == 0 { 0 } else { shift_inside(strides[..strides.size - 1], shift) % stride }
 }
 
+// The code field that selects a reading, or the two that do so together.
+pub data Heading { first: Frozen<CodeField>, second: Frozen<CodeField>? = none }
+
+// What a heading's fields hold in one record.
+pub data Value { first: Code, second: Code? = none }
+
+pub fn Heading.value(self, record: [u8], shift: Int) -> Value {
+  Value {
+    first: @first.code(record, shift),
+    second: @second.map(field => field.code(record, shift)),
+  }
+}
+
+pub fn Heading.text(self) -> Text {
+  if @second is some(second) { "{@first.path} {second.path}" } else { @first.path }
+}
+
 pub data Site {
   path: Text,
   offset: Size,
