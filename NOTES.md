@@ -42,7 +42,7 @@ Validity:
 Tables:
 - A heading names one code field, or two different ones. A row has a code or `any` for each, and then a rule or `?`. A third or repeated field, a repeated row and the wrong number of codes are refused.
 - `any` may be in either case, like the table's other words. After a row's codes, ANY is a reading's name.
-- Of two rows that cross, the later is refused, unless the combination that they share has a row anywhere under that heading, even a `?`. That's checked where the heading's rows end, so any other mistake among them is reported first.
+- Of two rows that cross, the later is refused, unless the combination that they share has a row anywhere under that heading, even a `?`. Any other mistake in the table is reported first.
 - If a rule's own reading is invalid, that's a conflict. No other reading is chosen, even if it's valid.
 - An `unless` is refused if it follows `?`, or names nothing, an unknown reading, the rule's own, or one twice.
 

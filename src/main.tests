@@ -207,20 +207,16 @@ const ambiguous_date: List<Text> = [
   `{"KIND":"A","ADDR?":{"doubt":"ambiguous","hex":"f1f9f8f7f1f1f3f0"}}`,
 ]
 
+const three_readings = """
+  05 ADDR PIC X(8).
+  05 DUE REDEFINES ADDR PIC 9(8) DATE FORMAT YYYYMMDD.
+  05 PAY REDEFINES ADDR PIC S9(13)V99 COMP-3.
+  """
+
 // In r.dat, code A has nine addresses and then a date, and code P has five payments.
 fn with_a_date_among_addresses(scene: fn()) {
   with_tool(() => {
-    write_file(
-      "r.cpy",
-      """
-        01 R.
-        05 KIND PIC X.
-        05 ADDR PIC X(8).
-        05 DUE REDEFINES ADDR PIC 9(8) DATE FORMAT YYYYMMDD.
-        05 PAY REDEFINES ADDR PIC S9(13)V99 COMP-3.
-        """,
-    )
-
+    write_file("r.cpy", "01 R.\n05 KIND PIC X.\n{three_readings}")
     date: List<Text> = [`{"KIND":"A","DUE":"1987-11-30"}`]
     write_file("r.jsonl", (address_lines + date + payment_lines).join("\n"))
     expect run_command("encode r.cpy r.jsonl -o r.dat") == CommandResult {}
@@ -335,5 +331,113 @@ test "a looser reading that's valid by chance raises no doubt" with scenarios {
 
         """,
     }
+  })
+}
+
+// `member` is the overlay's, as JSON.
+fn subkind_line(codes: Str, member: Str) -> Text {
+  "\{\"KIND\":\"{codes[..1]}\",\"SUB\":\"{codes[1..]}\",{member}}\n"
+}
+
+// The member may have a # for the line's number, from 1.
+fn subkind_lines(count: Int, codes: Str, member: Str) -> Text {
+  List.filled_by(count, i => subkind_line(codes, member.replace("#", "{i + 1}"))).join("")
+}
+
+const last_subkind_lines = subkind_lines(7, "A1", `"ADDR":"# OAK ST"`)
+  + subkind_lines(5, "P1", `"PAY":"+000000000000#.50"`)
+  + subkind_line("P3", `"PAY":"-0000000000009.75"`)
+
+const hand_table = """
+  overlay ADDR by KIND SUB
+  'A' any ADDR unless DUE
+  ANY ANY DUE  # all the rest
+  any '3' ?
+  X'D7' '1' PAY
+  'A' '3' DUE
+  """
+
+// In r.dat, kind P has payments, and kind A has dates or addresses according to its subkind.
+fn with_subkinds(scene: fn()) {
+  with_tool(() => {
+    write_file("r.cpy", "01 R.\n05 KIND PIC X.\n05 SUB PIC X.\n{three_readings}")
+    write_file(
+      "r.jsonl",
+      subkind_lines(5, "P2", `"PAY":"+000000000000#.25"`)
+        + subkind_lines(7, "A2", `"DUE":"1987-11-0#"`)
+        + subkind_line("A3", `"ADDR":"8 ELM ST"`)
+        + last_subkind_lines,
+    )
+
+    expect run_command("encode r.cpy r.jsonl -o r.dat") == CommandResult {}
+    scene()
+  })
+}
+
+test "export gives each record its narrowest row" with scenarios {
+  with_subkinds(() => {
+    write_file("rules", hand_table)
+    result = run_command("export r.cpy r.dat -t rules")
+    expect result.exit_code == 1
+    expect result.stdout
+      == subkind_lines(5, "P2", `"ADDR?":{"doubt":"conflict","hex":"000000000000#25c"}`)
+        + subkind_lines(7, "A2", `"ADDR?":{"doubt":"ambiguous","hex":"f1f9f8f7f1f1f0f#"}`)
+        + subkind_line("A3", `"ADDR?":{"doubt":"conflict","hex":"f840c5d3d440e2e3"}`)
+        + last_subkind_lines
+  })
+}
+
+test "rows that cross are refused with the later one's line" with scenarios {
+  with_subkinds(() => {
+    write_file("rules", "overlay ADDR by KIND SUB\n'A' any ADDR\nany '2' DUE\n'P' '2' PAY\n")
+    expect run_command("{each("export", "analyze")} r.cpy r.dat -t rules")
+      == failure("rules:3: any '2' crosses 'A' any, so 'A' '2' needs a row of its own")
+  })
+}
+
+const subkind_evidence = """
+  # ADDR: 8 bytes at offset 2, seen 26 times
+  #    15  valid as ADDR
+  #     7  valid as DUE
+  #    11  valid as PAY
+  #     7  with several valid readings
+  #     0  with none
+  """
+
+test "analyze keeps a pair's rows in their order" with scenarios {
+  with_subkinds(() => {
+    write_file("rules", hand_table)
+    expect run_command("analyze r.cpy r.dat -t rules") == CommandResult {
+      stdout: """
+        {subkind_evidence}
+        # Kept from the given table:
+        overlay ADDR by KIND SUB
+          'A' any  ADDR unless DUE
+          any any  DUE
+          any '3'  ?
+          'P' '1'  PAY
+          'A' '3'  DUE
+
+        """,
+    }
+  })
+}
+
+const mark_copybook =
+  "01 R.\n05 KIND PIC X.\n05 SUB PIC X.\n05 MARK PIC X.\n05 PAY REDEFINES MARK PIC S9 COMP-3.\n"
+
+test "under one field, `any` is for the codes that have no row" with scenarios {
+  with_tool(() => {
+    write_file("s.cpy", mark_copybook)
+    write_file("s.dat", "KPLNPLaPLPPLaPK")
+    write_file("rules", "overlay MARK by KIND\nany PAY\n'.' MARK\n'+' ?\n")
+    result = run_command("export s.cpy s.dat -t rules")
+    expect result.exit_code == 1
+    expect result.stdout
+      == subkind_line(".&", `"MARK":"<"`)
+        + subkind_line("+&", `"MARK?":{"doubt":"ambiguous","hex":"4c"}`)
+        + subkind_line("/&", `"PAY":"+4"`)
+        + subkind_line("&&", `"PAY":"+4"`)
+        + subkind_line("/&", `"MARK?":{"doubt":"conflict","hex":"4b"}`)
   })
 }

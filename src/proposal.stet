@@ -4,9 +4,9 @@ import unicode
 import ./choice { Rule }
 import ./inference { MinRecords, Predictor, Verdict }
 import ./layout { Layout }
-import ./selection { Selector, Table }
+import ./selection { Pattern, Selector, Table }
 import ./sieve
-import ./sites { Code, Heading, Site, Value }
+import ./sites { Code, Heading, Site }
 import ./survey { Counts, Evidence, Survey }
 
 const max_predictors_shown = 5
@@ -131,7 +131,7 @@ fn Row.rule(self) -> Rule? {
 fn Finding.selector(self, evidence: Evidence) -> Selector? {
   best = try @predictors.first()
   heading = Heading { first: Frozen.of(evidence.fields[best.field].field) }
-  :by_code(heading, Map.of(@rows, row => (Value { first: row.code }, row.rule())))
+  :by_code(heading, Map.of(@rows, row => (Pattern { first: row.code }, row.rule())))
 }
 
 fn describe_evidence(site: Site, evidence: Evidence) -> Text {

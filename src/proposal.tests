@@ -284,7 +284,7 @@ fn check_codes(records: [Coded]) -> Int {
   selector = selection.parse(text, sites.of(described)).by_overlay.get(0)
   expect (selector is not none) == (100 * (readable.size - others) >= 99 * readable.size)
   some(:by_code(_, rules)) = selector else return 0
-  expect rules.keys().map(value => value.first) == seen.keys().sorted().map(code => u64(code))
+  expect rules.keys() == seen.keys().sorted().map(code => Pattern { first: u64(code) })
 
   // Each value has one body, so a guess is only wrong where it's the guess for the whole file.
   guesses_digits = 2 * readable.count(record => record.body is :digits) >= readable.size

@@ -6,6 +6,7 @@
 //     'Q'    ?                 # no rule yet, like a code that isn't listed
 //   overlay TERMS by KIND SUB
 //     'A' '1'  FIXED
+//     'A' any  FLOATING        # for each other SUB
 //   overlay OPENED always OPENED-PARTS
 
 import codec
@@ -14,11 +15,15 @@ import ./ebcdic
 import ./mistake { Mistake }
 import ./sites { Code, CodeField, Heading, Site, Value }
 
-pub type Selector = always(Rule) | by_code(heading: Heading, rules: Map<Value, Rule?>)
+// A row's codes, where none stands for `any`. Under one field, `second` is always none.
+pub data Pattern { first: Code?, second: Code? = none }
+
+pub type Selector = always(Rule) | by_code(heading: Heading, rules: Map<Pattern, Rule?>)
 
 pub data Table { by_overlay: Map<Int, Selector> = Map() }
 
 const undecided = "?"
+const wildcard = "ANY"
 
 // Returns the rule that the table gives for this record, if it gives one.
 pub fn Table.rule(self, overlay_id: Int, record: [u8], shift: Int) -> read Rule? {
@@ -26,15 +31,23 @@ pub fn Table.rule(self, overlay_id: Int, record: [u8], shift: Int) -> read Rule?
 
   match try @by_overlay.get(overlay_id) {
     :always(rule) => rule
-    :by_code(heading, rules) => try rules.get(heading.value(record, shift))
+    :by_code(heading, rules) => narrowest_rule(rules, heading.value(record, shift))
   }
+}
+
+// The matching row with the fewest `any` decides, even if it says `?`.
+fn narrowest_rule(rules: Map<Pattern, Rule?>, value: Value) -> read Rule? {
+  if rules.get(Pattern { first: value.first, second: value.second }) is some(rule) { return rule }
+  if rules.get(Pattern { first: value.first }) is some(rule) { return rule }
+  if rules.get(Pattern { first: none, second: value.second }) is some(rule) { return rule }
+  try rules.get(Pattern { first: none })
 }
 
 pub spec fn rule_for_record(table: Table, overlay_id: Int, record: [u8], shift: Int) -> Rule? {
   match table.by_overlay.get(overlay_id) {
     none => none
     some(:always(rule)) => rule
-    some(:by_code(heading, rules)) => try rules.get(try value_in(heading, record, shift))
+    some(:by_code(heading, rules)) => narrowest_rule(rules, try value_in(heading, record, shift))
   }
 }
 
@@ -53,10 +66,13 @@ pub fn literal(code: Code, size: Int) -> Text {
   if is_plain { "'{text}'" } else { "X'{codec.hex(bytes).upper_ascii()}'" }
 }
 
-pub fn codes_text(value: Value, heading: Heading) -> Text {
-  first = literal(value.first, heading.first.size)
-  (some(code), some(field)) = (value.second, heading.second) else return first
-  "{first} {literal(code, field.size)}"
+pub fn Pattern.text(self, heading: Heading) -> Text {
+  first = code_text(@first, heading.first)
+  if heading.second is some(field) { "{first} {code_text(@second, field)}" } else { first }
+}
+
+fn code_text(code: Code?, field: CodeField) -> Text {
+  if code is some(given) { literal(given, field.size) } else { wildcard.lower_ascii() }
 }
 
 pub fn rule_text(given: read Rule?, site: Site) -> Text {
@@ -71,8 +87,8 @@ pub fn Selector.text(self, site: Site) -> Text {
     :always(rule) => "overlay {site.path} always {rule_text(rule, site)}\n"
     :by_code(heading, rules) => {
       var text = "overlay {site.path} by {heading.text()}\n"
-      for value, rule in rules {
-        text.add("  {codes_text(value, heading)}  {rule_text(rule, site)}\n")
+      for pattern, rule in rules {
+        text.add("  {pattern.text(heading)}  {rule_text(rule, site)}\n")
       }
 
       text
@@ -84,21 +100,60 @@ pub fn Selector.text(self, site: Site) -> Text {
 data Problem { message: Text }
 
 pub fn parse(text: Str, all_sites: [Site]) -> Table fails Mistake {
-  var table = Table {}, current: Int? = none
+  var table = Table {}, current: Int? = none, row_lines = Map<(Int, Pattern), Int>()
   for index, line in text.lines() {
-    table.add_line(line.trim(), all_sites, edit current) catch problem {
+    added = table.add_line(line.trim(), all_sites, edit current) catch problem {
       fail Mistake { line: index + 1, message: problem.message }
+    }
+
+    if added is some(row) { row_lines[row] = index + 1 }
+  }
+
+  for id, selector in table.by_overlay {
+    if selector is :by_code(heading, rules) and first_crossing(rules) is some(crossing) {
+      fail Mistake {
+        line: row_lines.get((id, crossing.later)) else panic("each row has a line"),
+        message: crossing.text(heading),
+      }
     }
   }
 
   table
 }
 
-// `current` is the overlay that the latest heading named.
-fn Table.add_line(edit self, line: Str, all_sites: [Site], edit current: Int?) {
-  if starts_with_literal(line) {
+// Two rows with one `any` each, which both match a combination that has no row of its own.
+data Crossing { earlier: Pattern, later: Pattern }
+
+fn first_crossing(rules: Map<Pattern, Rule?>) -> Crossing? {
+  var by_first = List<Pattern>(), by_second = List<Pattern>()
+  for later, _ in rules {
+    if (later.first is none) == (later.second is none) { continue }
+    for earlier in if later.first is none { by_first } else { by_second } {
+      crossing = Crossing { earlier, later }
+      if not rules.has(crossing.combination()) { return crossing }
+    }
+
+    if later.first is none { by_second.push(later) } else { by_first.push(later) }
+  }
+
+  none
+}
+
+fn Crossing.combination(self) -> Pattern {
+  Pattern { first: @earlier.first else @later.first, second: @earlier.second else @later.second }
+}
+
+fn Crossing.text(self, heading: Heading) -> Text {
+  "{@later.text(heading)} crosses {@earlier.text(heading)}, "
+    + "so {@combination().text(heading)} needs a row of its own"
+}
+
+// `current` is the overlay that the latest heading named. If the line is a row, this returns that
+// overlay and the row's codes.
+fn Table.add_line(edit self, line: Str, all_sites: [Site], edit current: Int?) -> (Int, Pattern)? {
+  if starts_with_literal(line) or starts_with_wildcard(line) {
     if current is some(id) and edit @by_overlay.get(id) is some(:by_code(heading, rules)) {
-      return add_rule(edit rules, line, all_sites[id], heading)
+      return (id, add_rule(edit rules, line, all_sites[id], heading))
     }
 
     fail Problem { message: "a code has to follow `overlay NAME by FIELD`" }
@@ -123,6 +178,8 @@ fn Table.add_line(edit self, line: Str, all_sites: [Site], edit current: Int?) {
       message: "expected `overlay NAME by FIELD`, `overlay NAME always READING` or a quoted code",
     }
   }
+
+  none
 }
 
 fn words_of(line: Str) -> List<Text> { line.cut('#').0.words().map(word => word.upper_ascii()) }
@@ -139,22 +196,26 @@ fn parse_heading(site: Site, paths: [Text]) -> Heading {
   }
 }
 
-fn add_rule(edit rules: Map<Value, Rule?>, line: Str, site: Site, heading: Heading) {
+fn add_rule(edit rules: Map<Pattern, Rule?>, line: Str, site: Site, heading: Heading) -> Pattern {
   var rest = line
-  var value = Value { first: take_code(edit rest, heading.first, heading) }
-  if heading.second is some(field) { value.second = take_code(edit rest, field, heading) }
+  var pattern = Pattern { first: take_code(edit rest, heading.first, heading) }
+  if heading.second is some(field) { pattern.second = take_code(edit rest, field, heading) }
   words = words_of(rest)
   [name, ..] = words else fail misshapen_row(heading)
-  if starts_with_literal(rest) { fail misshapen_row(heading) }
-  if rules.has(value) {
-    fail Problem { message: "{codes_text(value, heading)} is listed twice" }
+  if starts_with_literal(rest) or (name == wildcard and not site.readings.has(name)) {
+    fail misshapen_row(heading)
+  }
+
+  if rules.has(pattern) {
+    fail Problem { message: "{pattern.text(heading)} is listed twice" }
   }
 
   if name == undecided and words.size > 1 {
     fail Problem { message: "nothing can follow `{undecided}`, since it isn't a rule" }
   }
 
-  rules[value] = if name == undecided { none } else { parse_rule(site, name, words[1..]) }
+  rules[pattern] = if name == undecided { none } else { parse_rule(site, name, words[1..]) }
+  pattern
 }
 
 fn misshapen_row(heading: Heading) -> Problem {
@@ -166,8 +227,16 @@ fn starts_with_literal(text: Str) -> Bool {
   text.starts_with("'") or text.starts_with("X'") or text.starts_with("x'")
 }
 
-// Reads the code for one of the heading's fields, and leaves `rest` at the next word.
-fn take_code(edit rest: Str, field: CodeField, heading: Heading) -> Code {
+fn starts_with_wildcard(text: Str) -> Bool { words_of(text).first() == wildcard }
+
+// Reads the code for one of the heading's fields, which is none for `any`, and leaves `rest` at the
+// next word.
+fn take_code(edit rest: Str, field: CodeField, heading: Heading) -> Code? {
+  if starts_with_wildcard(rest) {
+    rest = rest[wildcard.size..].trim_start()
+    return none
+  }
+
   if not starts_with_literal(rest) { fail misshapen_row(heading) }
   (prefix, quoted) = rest.cut('\'')
   (inside, some(after)) = (quoted else "").cut('\'') else fail misshapen_row(heading)

@@ -1,3 +1,4 @@
+import random
 import ./layout
 
 fn parsed(text: Str) -> Table {
@@ -135,4 +136,96 @@ test "a heading needs one field or two different ones, and a row needs a code fo
   )
 
   expect parse(text, pair_sites()) fails Mistake { line: 3, message }
+}
+
+test "`any` matches every value, and a narrower `?` leaves a record with no rule" {
+  rows = "overlay L by K\n{each("any", "ANY", "Any")} D\n'A' L\n'B' ?"
+  expect reading_for(rows, "A") == 0 and reading_for(rows, "C") == 1
+  expect reading_for(rows, "B") is none
+}
+
+test "after a row's codes, ANY is a reading" {
+  rows = each("overlay L by K\n'A' ANY", "overlay L by K\nany any", "overlay L by K S\n'A' any any")
+  expect reading_for(rows, "A12") == 2
+}
+
+test "`any` counts as a code, and a row with it can't be repeated either" {
+  (text, message) = each(
+    ("overlay L always D\n\nany L", "a code has to follow `overlay NAME by FIELD`"),
+    ("overlay L by K\nany L\nANY L", "any is listed twice"),
+    ("overlay L by K\n\nany", "expected a code and a reading"),
+    ("overlay L by K\n\nany# L", "expected a code and a reading"),
+    ("overlay L by K\n\n'A' any L", "expected a code and a reading"),
+    ("overlay L by K\n\nany 'A' L", "expected a code and a reading"),
+  )
+
+  expect parsed(text) fails Mistake { line: 3, message }
+  expect parse("overlay L by K S\nany L", pair_sites()) fails Mistake { line: 2, .. }
+}
+
+test "a crossing names the row that it needs" {
+  rows = "overlay L by K M\n'A' any L\n\nany '1' D\n'B' '1' D\n'A' '2' D"
+  expect parse(rows, pair_sites()) fails Mistake {
+    line: 4,
+    message: "any '1' crosses 'A' any, so 'A' '1' needs a row of its own",
+  }
+}
+
+test "rows under different headings neither cross nor settle a crossing" {
+  all_sites = sites.of(
+    layout.parse(
+      "05 K PIC X. 05 M PIC X. 05 L PIC X. 05 D REDEFINES L PIC 9. 05 T PIC X. 05 N REDEFINES T PIC 9."
+    )
+  )
+
+  _ = parse("overlay L by K M\n'A' any L\noverlay T by K M\nany '1' T", all_sites)
+  crossed = "overlay L by K M\n'A' any L\nany '1' D"
+  settled = "overlay T by K M\n'A' any T\nany '1' T\n'A' '1' N"
+  expect parse("{crossed}\n{settled}", all_sites) fails Mistake { line: 3, .. }
+  expect parse("{settled}\n{crossed}", all_sites) fails Mistake { line: 7, .. }
+}
+
+// In a drawn row, * stands for `any`, and the reading is a position or none for `?`.
+data DrawnRow { codes: Text, reading: Int? }
+
+fn DrawnRow.line(self) -> Text {
+  codes = @codes.chars.map(code => if code == '*' { "any" } else { "'{code}'" })
+  "{codes.join(" ")} {if @reading is some(index) { ["L", "D"][index] } else { "?" }}"
+}
+
+fn DrawnRow.matches(self, codes: Str) -> Bool {
+  [0, 1].all(i => @codes[i] == '*' or @codes[i] == codes[i])
+}
+
+const drawn_records = ["A1", "A2", "A3", "B1", "B2", "B3", "C1", "C2", "C3"]
+
+// Whether some record has two narrowest rows among the first `count`, and none narrower anywhere.
+fn has_tie(rows: [DrawnRow], count: Int) -> Bool {
+  drawn_records.any(codes => {
+    not rows.any(row => row.codes == codes)
+      and rows[..count].count(row => row.matches(codes) and row.codes.count("*") == 1) == 2
+  })
+}
+
+test "in any order, each set of rows is refused at its first tie, or gives the narrowest match" {
+  present = each(0..512)
+  var rng = random.new(u64(present)), rows = List<DrawnRow>()
+  for i, codes in ["A1", "A2", "B1", "B2", "A*", "B*", "*1", "*2", "**"] {
+    reading: Int? = if rng.below(3) == 0 { none } else { rng.below(2) }
+    if (present >> i) % 2 == 1 { rows.push(DrawnRow { codes, reading }) }
+  }
+
+  for _ in 0..4 {
+    rng.shuffle(edit rows)
+    text = "overlay L by K M\n" + rows.map(row => row.line()).join("\n")
+    if List.filled_by(rows.size, i => has_tie(rows, i + 1)).find(true) is some(index) {
+      expect parse(text, pair_sites()) fails Mistake { line: index + 2, .. }
+      continue
+    }
+
+    for codes in drawn_records {
+      narrowest = rows.filter(row => row.matches(codes)).min_by(row => row.codes.count("*"))
+      expect reading_for(text, "{codes[..1]}  {codes[1..]}") == narrowest?.reading
+    }
+  }
 }
