@@ -1,4 +1,4 @@
-import ./sites { CodeField }
+import ./sites { CodeField, Heading, Value }
 
 // Each row is a code's number of records, and then how many are valid in each reading.
 fn counts_of(rows: [List<Size>]) -> List<Counts> {
@@ -60,9 +60,10 @@ fn ranking(fields: [List<List<Size>>]) -> List<Int> {
   first = fields[0]
   totals = counts_of([List.filled_by(3, column => Size(first.sum(row => row[column])))])[0]
   field_counts = fields.map(rows => {
-    var by_code = Map<u64, Counts>()
-    for code, counts in counts_of(rows) { by_code[u64(code)] = counts }
-    FieldCounts { field: CodeField { path: "", offset: 0, size: 1, strides: [] }, by_code }
+    var by_code = Map<Value, Counts>()
+    for code, counts in counts_of(rows) { by_code[Value { first: u64(code) }] = counts }
+    first_field = Frozen.of(CodeField { path: "", offset: 0, size: 1, strides: [] })
+    FieldCounts { heading: Heading { first: first_field }, by_code }
   })
 
   evidence = Evidence { totals, ambiguous: 0, unreadable: 0, fields: field_counts }

@@ -6,7 +6,7 @@ import ./inference { MinRecords, Predictor, Verdict }
 import ./layout { Layout }
 import ./selection { Pattern, Selector, Table }
 import ./sieve
-import ./sites { Code, Heading, Site }
+import ./sites { Heading, Site, Value }
 import ./survey { Counts, Evidence, Survey }
 
 const max_predictors_shown = 5
@@ -33,7 +33,7 @@ pub fn propose<E>(
 
     // Counting every field against every overlay is slow in a wide record, and most overlays are
     // only two views of one value. So a first pass finds those that need it.
-    var totals = Survey.new(all_sites, ids, earlier: none), varying = List<Int>()
+    var totals = Survey.new(all_sites, ids), varying = List<Int>()
     each_record(record => totals.add_record(layout, table, depth, record))
     for id in ids {
       site = all_sites[id]
@@ -50,7 +50,7 @@ pub fn propose<E>(
 
     most_fields = varying.map(id => all_sites[id].code_fields.size).max() else continue
     for batch in varying.chunks(fields_per_pass.ceil_div(max(most_fields, 1))) {
-      var counted = Survey.new(all_sites, batch, earlier: totals)
+      var counted = totals.follow_up(batch, id => all_sites[id].lone_fields())
       loop {
         each_record(record => counted.add_record(layout, table, depth, record))
         if counted.end_pass() { break }
@@ -71,7 +71,7 @@ pub fn propose<E>(
 
 // The rows are for the best predictor's codes.
 data Finding { predictors: List<Predictor>, rows: List<Row>, min_records: Int }
-data Row { code: Code, counts: Counts, verdict: Verdict, unless: List<Int> }
+data Row { code: Value, counts: Counts, verdict: Verdict, unless: List<Int> }
 
 fn find(evidence: Evidence, min_records: MinRecords) -> Finding {
   // A rule rests on its own code's counts, and only a code with enough records can break a tie.
@@ -99,11 +99,11 @@ fn find(evidence: Evidence, min_records: MinRecords) -> Finding {
     rows.push(Row { code, counts, verdict, unless })
   }
 
-  rows.sort_by(row => row.code)
+  rows.sort_by(row => (row.code.first, row.code.second else 0))
   Finding { predictors, rows, min_records }
 }
 
-spec fn is_supported(row: Row, by_code: Map<Code, Counts>, min_records: Int) -> Bool {
+spec fn is_supported(row: Row, by_code: Map<Value, Counts>, min_records: Int) -> Bool {
   by_code.get(row.code) == row.counts
     and if row.verdict is :reading(chosen) {
       row.counts.records >= min_records
@@ -124,14 +124,15 @@ spec fn ten_times_valid(counts: Counts, reading: Int) -> Int {
   10 * Int(counts.valid.get(reading) else 0)
 }
 
+fn Row.pattern(self) -> Pattern { Pattern { first: @code.first, second: @code.second } }
+
 fn Row.rule(self) -> Rule? {
   if @verdict is :reading(reading) { Rule { reading, unless: @unless } } else { none }
 }
 
 fn Finding.selector(self, evidence: Evidence) -> Selector? {
   best = try @predictors.first()
-  heading = Heading { first: Frozen.of(evidence.fields[best.field].field) }
-  :by_code(heading, Map.of(@rows, row => (Pattern { first: row.code }, row.rule())))
+  :by_code(evidence.fields[best.field].heading, Map.of(@rows, row => (row.pattern(), row.rule())))
 }
 
 fn describe_evidence(site: Site, evidence: Evidence) -> Text {
@@ -155,14 +156,14 @@ fn Finding.describe(self, site: Site, evidence: Evidence) -> Text {
       + "# If you know that one reading always applies, name it in a line like this:\n"
       + "#   overlay {site.path} always {site.readings[0]}\n"
 
-  field = evidence.fields[best.field].field
+  heading = evidence.fields[best.field].heading
   predictor_rows = @predictors.first_items(max_predictors_shown)
     .map(each => { describe_predictor(each, evidence) })
 
-  code_rows = @rows.map(row => @describe_row(row, site, field.size))
+  code_rows = @rows.map(row => @describe_row(row, site, heading))
   "# Fields that predict the valid reading, best first:\n"
     + unicode.format_table(predictor_rows, [])
-    + "overlay {site.path} by {field.path}\n"
+    + "overlay {site.path} by {heading.text()}\n"
     + unicode.format_table(code_rows, [])
     + describe_strays(evidence.fields[best.field].strays(evidence.totals).records)
 }
@@ -177,14 +178,14 @@ fn describe_predictor(predictor: Predictor, evidence: Evidence) -> List<Text> {
   counts = evidence.fields[predictor.field]
   [
     "#  ",
-    counts.field.path,
+    counts.heading.text(),
     "has {Int(counts.by_code.size).with_noun("code", "codes")}, "
       + "and cuts wrong guesses from {predictor.blind_misses.with_commas()} "
       + "to {predictor.misses.with_commas()}",
   ]
 }
 
-fn Finding.describe_row(self, row: Row, site: Site, code_size: Int) -> List<Text> {
+fn Finding.describe_row(self, row: Row, site: Site, heading: Heading) -> List<Text> {
   var valid = List<Text>()
   for reading, count in row.counts.valid {
     if count > 0 {
@@ -201,7 +202,7 @@ fn Finding.describe_row(self, row: Row, site: Site, code_size: Int) -> List<Text
 
   records = Int(row.counts.records).with_noun("record", "records")
   [
-    "  " + selection.literal(row.code, code_size),
+    "  " + row.pattern().text(heading),
     selection.rule_text(row.rule(), site),
     "# {records}: {valid.join(", ")}{reason}",
   ]

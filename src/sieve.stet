@@ -1,7 +1,7 @@
 // Finds the values that may be common in a field that has too many to count, in bounded memory and
 // whatever their order. This is Misra and Gries's method.
 
-import ./sites { Code }
+import ./sites { Value }
 
 // If a field has more values than this, only its common ones are codes. At most this many can be.
 pub const max_codes = 256
@@ -14,20 +14,20 @@ const capacity = 2 * max_codes
 // In a *round*, a sieve that has more than `max_codes` values forgets one record of each. So there
 // are fewer rounds than a common value has records, and no such value is lost.
 pub type Sieve {
-  counts: Map<Code, Int>,
+  counts: Map<Value, Int>,
   rounds: Int = 0,
   records_since_round: Int = 0,
   forgotten_strays: Int = 0,
 }
 
 // Carries on from exact counts.
-pub fn Sieve.new(take counts: Map<Code, Int>) -> Sieve {
+pub fn Sieve.new(take counts: Map<Value, Int>) -> Sieve {
   require counts.size < capacity
 
   Sieve { counts }
 }
 
-pub fn Sieve.add(edit self, value: Code) {
+pub fn Sieve.add(edit self, value: Value) {
   @counts.increment(value)
   @records_since_round += 1
 
@@ -45,7 +45,7 @@ pub fn Sieve.add(edit self, value: Code) {
 pub fn Sieve.fewest_strays(self) -> Int { @forgotten_strays + max(@counts.size - max_codes, 0) }
 
 // Returns every value that's common among the records, and perhaps some others.
-pub fn Sieve.shortlist(self, records: Int) -> List<Code> {
+pub fn Sieve.shortlist(self, records: Int) -> List<Value> {
   @counts.filter_map((value, count) => if is_common(count + @rounds, records) {
     value
   } else {

@@ -11,8 +11,9 @@ test "a sieve keeps each common value, and never overstates the strays" (seed: u
   sorted = rng.below(values.size + 1)
   values[..sorted].sort()
 
-  var sieve = Sieve.new(Map()), exact = Map<Code, Int>()
-  for value in values {
+  var sieve = Sieve.new(Map()), exact = Map<Value, Int>()
+  for first in values {
+    value = Value { first }
     sieve.add(value)
     exact.increment(value)
     expect sieve.counts.size < 512
@@ -21,12 +22,12 @@ test "a sieve keeps each common value, and never overstates the strays" (seed: u
   exact.retain((_, count) => 256 * count >= values.size)
   shortlist = sieve.shortlist(values.size)
   expect exact.all((value, _) => shortlist.has(value))
-  expect sieve.fewest_strays() <= values.count(value => not exact.has(value))
+  expect sieve.fewest_strays() <= values.count(first => not exact.has(Value { first }))
 }
 
 test "a serial number or a day of the year soon shows that a fifth of its records are strays" {
   period = each(366, 600, 1_000_000)
   var sieve = Sieve.new(Map())
-  for i in 0..2000 { sieve.add(u64(i % period)) }
+  for i in 0..2000 { sieve.add(Value { first: u64(i % period) }) }
   expect sieve.fewest_strays() >= 400
 }

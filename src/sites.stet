@@ -73,6 +73,8 @@ pub data Site {
   code_fields: List<Frozen<CodeField>>,  // shared, since most overlays list most fields
 }
 
+pub fn Site.lone_fields(self) -> List<Heading> { @code_fields.map(first => Heading { first }) }
+
 // An overlay's id is its position in the result.
 pub fn of(layout: Layout) -> List<Site> {
   var sites = List<Site>()

@@ -1,10 +1,11 @@
 // Counts how often each reading is valid, both overall and for each value of each code field.
+// A pair of fields counts as one field here.
 
 import ./choice
 import ./layout { Item, Layout, Overlay }
 import ./selection { Table }
 import ./sieve { Sieve }
-import ./sites { Code, CodeField, Site }
+import ./sites { Heading, Site, Value }
 
 // A record with no valid reading says nothing about which is right, so it isn't counted here.
 pub data Counts { records: Size, valid: List<Size> }
@@ -20,9 +21,9 @@ fn Counts.add(edit self, valid_readings: [Int]) {
 // just the values that the sieve kept.
 pub type Stage = counting_all | sifting(Sieve) | counting_shortlist
 
-pub data FieldCounts { field: CodeField, by_code: Map<Code, Counts>, stage: Stage = :counting_all }
+pub data FieldCounts { heading: Heading, by_code: Map<Value, Counts>, stage: Stage = :counting_all }
 
-fn FieldCounts.add(edit self, code: Code, valid_readings: [Int], readings: Int) {
+fn FieldCounts.add(edit self, code: Value, valid_readings: [Int], readings: Int) {
   match edit @stage {
     :counting_all => {
       @by_code.get_or_insert_by(code, () => Counts.new(readings)).add(valid_readings)
@@ -63,12 +64,12 @@ pub data Evidence {
   max_strays: Int = 0,  // for the whole file, which an earlier pass has counted
 }
 
-fn Evidence.new(site: Site, fields: [Frozen<CodeField>], records: Int) -> Evidence {
+fn Evidence.new(readings: Int, headings: [Heading], records: Int) -> Evidence {
   Evidence {
-    totals: Counts.new(site.readings.size),
+    totals: Counts.new(readings),
     ambiguous: 0,
     unreadable: 0,
-    fields: fields.map(field => FieldCounts { field, by_code: Map() }),
+    fields: headings.map(heading => FieldCounts { heading, by_code: Map() }),
     max_strays: records / 100,  // A field with more is data and not a code.
   }
 }
@@ -87,7 +88,7 @@ fn Evidence.add(edit self, valid_readings: [Int], record: [u8], shift: Int) {
   readings = @totals.valid.size
   var has_too_many = false
   for edit each in @fields {
-    each.add(each.field.code(record, shift), valid_readings, readings)
+    each.add(each.heading.value(record, shift), valid_readings, readings)
     if each.fewest_strays() > @max_strays { has_too_many = true }
   }
 
@@ -123,15 +124,23 @@ fn Evidence.start_again(edit self) {
 // `evidence` is indexed by an overlay's id, and is none for those that aren't being surveyed.
 pub type Survey { evidence: List<Evidence?>, valid_readings: List<Int> }
 
-// Codes are only counted if there's an `earlier` survey, which says how many records there are.
-pub fn Survey.new(all_sites: [Site], ids: [Int], earlier: read Survey?) -> Survey {
+// This survey counts no codes.
+pub fn Survey.new(all_sites: [Site], ids: [Int]) -> Survey {
   var evidence: List<Evidence?> = List.filled(all_sites.size, none)
   for id in ids {
-    site = all_sites[id]
-    evidence[id] = match earlier {
-      none => Evidence.new(site, [], 0)
-      some(first) => Evidence.new(site, site.code_fields, first.evidence_for(id).totals.records)
-    }
+    evidence[id] = Evidence.new(all_sites[id].readings.size, [], 0)
+  }
+
+  Survey { evidence, valid_readings: [] }
+}
+
+// Returns a survey that counts the codes of each overlay's `headings`. That depends on how many
+// records there are, which this one has counted.
+pub fn Survey.follow_up(self, ids: [Int], headings: fn(Int) -> List<Heading>) -> Survey {
+  var evidence: List<Evidence?> = List.filled(@evidence.size, none)
+  for id in ids {
+    totals = @evidence_for(id).totals
+    evidence[id] = Evidence.new(totals.valid.size, headings(id), totals.records)
   }
 
   Survey { evidence, valid_readings: [] }
