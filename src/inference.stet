@@ -1,5 +1,7 @@
-// Works out from a survey which field selects an overlay's reading, and what each code means.
+// Works out from a survey which field or pair of fields selects an overlay's reading, and what each
+// code means.
 
+import ./sites { Heading }
 import ./survey { Counts, Evidence, FieldCounts }
 
 // The fewest records that a code needs before anything is concluded from it.
@@ -17,26 +19,86 @@ fn rules_out(code: Counts, reading: Int) -> Bool { code.valid[reading] <= code.r
 // is valid in a record, and `blind_misses` is how many there are without the field.
 pub data Predictor { field: Int, misses: Int, blind_misses: Int }
 
-// Returns the fields that predict the valid readings, best first.
+// Returns the fields that predict the valid readings, best first. A pair is only among them if it's
+// the best of all. The evidence has any pairs last, in the order of `pairs_to_try`, so a tie goes
+// to a lone field, or else to the pair with the better fields.
 pub fn predictors(evidence: Evidence, min_records: MinRecords) -> List<Predictor> {
-  var found = List<Predictor>()
+  blind = evidence.totals.valid.map(valid => min(valid, evidence.totals.records - valid))
+  var found = List<Predictor>(), misses_alone = Map<Text, List<Int>>()
   for field, counts in evidence.fields {
-    var predictor = Predictor { field, misses: 0, blind_misses: 0 }, predicts_any = false
-    strays = counts.strays(evidence.totals)
-    for reading, valid in evidence.totals.valid {
-      blind = min(valid, evidence.totals.records - valid)
-      misses = count_misses(counts, strays, evidence.totals, reading, min_records)
-      predictor.misses += misses
-      predictor.blind_misses += blind
-      if blind > 0 and misses <= blind / 4 { predicts_any = true }
+    misses = misses_by_reading(counts, evidence.totals, min_records)
+    var to_beat = blind
+    if counts.heading.second is some(second) {
+      one = misses_alone.get(counts.heading.first.path) else panic("pairs come after their fields")
+      other = misses_alone.get(second.path) else panic("pairs come after their fields")
+      to_beat = fewer_misses(one, other)
+    } else {
+      misses_alone[counts.heading.first.path] = misses
     }
 
-    if predicts_any { found.push(predictor) }
+    if cuts_misses(misses, to_beat) {
+      found.push(Predictor { field, misses: misses.sum(), blind_misses: blind.sum() })
+    }
   }
 
-  // Each code costs a miss, so that a field can't win just by having more values.
-  found.sort_by(each => each.misses + evidence.fields[each.field].by_code.size)
-  found
+  found.sort_by(each => cost(evidence.fields[each.field], each.misses))
+  best = found.first() else return []
+  found.filter(each => each == best or evidence.fields[each.field].heading.second is none)
+}
+
+// Each code costs a miss, so that a field can't win just by having more values.
+fn cost(field: FieldCounts, misses: Int) -> Int { misses + field.by_code.size }
+
+// Whether three quarters of some reading's misses are gone.
+fn cuts_misses(misses: [Int], before: [Int]) -> Bool {
+  for reading, count in before {
+    if count > 0 and misses[reading] <= count / 4 { return true }
+  }
+
+  false
+}
+
+fn fewer_misses(one: [Int], other: [Int]) -> List<Int> {
+  List.filled_by(one.size, reading => min(one[reading], other[reading]))
+}
+
+// This many of the best fields are paired with one another. The very best is paired with all.
+const leaders = 8
+
+// An upper bound on how many pairs are tried among this many fields.
+pub fn most_pairs(fields: Int) -> Int { fields + leaders * (leaders - 1) / 2 }
+
+// `alone` has each code field by itself. The pairs are ordered by their first field's rank, and
+// then by their second's.
+pub fn pairs_to_try(alone: Evidence, min_records: MinRecords) -> List<Heading> {
+  var ranked = List<(read FieldCounts, List<Int>)>()
+  for field in alone.fields {
+    if field.by_code.size >= 2 {
+      ranked.push((field, misses_by_reading(field, alone.totals, min_records)))
+    }
+  }
+
+  ranked.sort_by(((field, misses)) => (cost(field, misses.sum()), field.heading.first.offset))
+  var pairs = List<Heading>()
+  for rank, (better, one) in ranked.first_items(leaders) {
+    partners = if rank == 0 { ranked[..] } else { ranked.first_items(leaders) }
+    for (worse, other) in partners[rank + 1..] {
+      // A pair with no misses to cut can't qualify, so leaving it out only saves time.
+      if fewer_misses(one, other).any(count => count > 0) {
+        pairs.push(Heading { first: better.heading.first, second: worse.heading.first })
+      }
+    }
+  }
+
+  pairs
+}
+
+fn misses_by_reading(field: FieldCounts, totals: Counts, min_records: Int) -> List<Int> {
+  strays = field.strays(totals)
+  List.filled_by(
+    totals.valid.size,
+    reading => count_misses(field, strays, totals, reading, min_records),
+  )
 }
 
 // The guess for a code is whatever is commonest among its records. A rare code gets the guess for

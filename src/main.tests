@@ -441,3 +441,27 @@ test "under one field, `any` is for the codes that have no row" with scenarios {
         + subkind_line("/&", `"MARK?":{"doubt":"conflict","hex":"4b"}`)
   })
 }
+
+test "analyze finds two fields that predict nothing alone" with scenarios {
+  with_tool(() => {
+    write_file("s.cpy", mark_copybook)
+    write_file("s.dat", "NaKKPKNP,Ka,".repeat(5))
+    expect run_command("analyze s.cpy s.dat") == CommandResult {
+      stdout: """
+        # MARK: 1 byte at offset 2, seen 20 times
+        #    10  valid as MARK
+        #    10  valid as PAY
+        #     0  with several valid readings
+        #     0  with none
+        # Fields that predict the valid reading, best first:
+        #    KIND SUB  has 4 codes, and cuts wrong guesses from 20 to 0
+        overlay MARK by KIND SUB
+          '.' '&'  MARK  # 5 records: 5 MARK
+          '.' '/'  PAY   # 5 records: 5 PAY
+          '+' '&'  PAY   # 5 records: 5 PAY
+          '+' '/'  MARK  # 5 records: 5 MARK
+
+        """,
+    }
+  })
+}

@@ -11,9 +11,9 @@ import ./survey { Counts, Evidence, Survey }
 
 const max_predictors_shown = 5
 
-// Each overlay has its own counts for each field. One pass over the file keeps about this many of
-// those, which bounds the memory however wide the record is.
-const fields_per_pass = 4096
+// Each overlay has its own counts for each field and pair. A batch of overlays keeps about this
+// many of those, which bounds the memory however wide the record is.
+const counts_per_batch = 4096
 
 // `each_record` is called several times, and has to go through the same records each time.
 //
@@ -49,15 +49,16 @@ pub fn propose<E>(
     }
 
     most_fields = varying.map(id => all_sites[id].code_fields.size).max() else continue
-    for batch in varying.chunks(fields_per_pass.ceil_div(max(most_fields, 1))) {
-      var counted = totals.follow_up(batch, id => all_sites[id].lone_fields())
-      loop {
-        each_record(record => counted.add_record(layout, table, depth, record))
-        if counted.end_pass() { break }
-      }
-
+    most_counts = most_fields + inference.most_pairs(most_fields)
+    for batch in varying.chunks(counts_per_batch.ceil_div(most_counts)) {
+      var alone = totals.follow_up(batch, id => all_sites[id].lone_fields())
+      count_codes(edit alone, layout, table, depth, each_record)
+      var paired =
+        totals.follow_up(batch, id => inference.pairs_to_try(alone.evidence_for(id), min_records))
+      count_codes(edit paired, layout, table, depth, each_record)
       for id in batch {
-        evidence = counted.evidence_for(id)
+        fields = alone.evidence_for(id).fields + paired.evidence_for(id).fields
+        evidence = Evidence { ..totals.evidence_for(id), fields }
         finding = find(evidence, min_records)
         if finding.selector(evidence) is some(selector) { table.by_overlay[id] = selector }
         sections[id].add(finding.describe(all_sites[id], evidence))
@@ -67,6 +68,20 @@ pub fn propose<E>(
 
   if sections.is_empty() { return "# The copybook has no overlays.\n" }
   sections.join("\n")
+}
+
+fn count_codes<E>(
+  edit survey: Survey,
+  layout: Layout,
+  table: Table,
+  depth: Int,
+  each_record: fn(fn([u8])) fails E,
+) {
+  if not survey.has_codes_to_count() { return }
+  loop {
+    each_record(record => survey.add_record(layout, table, depth, record))
+    if survey.end_pass() { break }
+  }
 }
 
 // The rows are for the best predictor's codes.

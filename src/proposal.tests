@@ -3,8 +3,8 @@ import tasks
 import ./ebcdic
 import ./export { Exporter }
 
-// Returns the proposal's rules without their comments, once it has checked that they parse.
-fn rules_for(
+// Returns the proposal, once it has checked that it parses.
+fn proposal_for(
   copybook: Str,
   records: [Text],
   min_records: MinRecords = 5,
@@ -20,6 +20,17 @@ fn rules_for(
   )
 
   _ = selection.parse(text, sites.of(described))
+  text
+}
+
+// Returns the proposal's rules without their comments.
+fn rules_for(
+  copybook: Str,
+  records: [Text],
+  min_records: MinRecords = 5,
+  settled: Str = "",
+) -> Text {
+  text = proposal_for(copybook, records, min_records, settled)
   text.lines().flat_map(line => line.cut('#').0.words().list()).join(" ")
 }
 
@@ -350,4 +361,65 @@ test "the same for drawn files that are near each limit" {
   var records = coded_records(total, 2 + rng.below(253), strays, borderline)
   rng.shuffle(edit records[..rng.below(total)])
   _ = check_codes(records)
+}
+
+// Under `two_flags`, neither field says anything without the other.
+const crossed_records: List<Text> = ["AAab", "AB12", "BA12", "BBab"]
+const crossed_rows = "'A' 'A' L 'A' 'B' D 'B' 'A' D 'B' 'B' L"
+
+// Returns what's listed as predicting the valid reading, best first.
+fn listed(copybook: Str, records: [Text]) -> List<Text> {
+  proposal_for(copybook, records)
+    .lines()
+    .filter(line => line.contains("cuts wrong guesses"))
+    .map(line => "{line[1..].cut_text(" has ").0.trim()}")
+}
+
+test "a pair has to leave at most a quarter of the wrong guesses" {
+  odd = repeated(["AA12", "ABab", "BAab", "BB12"], 2)
+  expect listed(two_flags, repeated(crossed_records, 14) + odd) == ["F K"]  // 8 of 32
+  expect listed(two_flags, repeated(crossed_records, 13) + odd) == []       // 8 of 30
+}
+
+test "a pair has to cost less than the best field" {
+  // F alone has two codes, and misses the dates of code A. The pair has a code for each K too.
+  (subkinds, best) = each((5, "F K"), (6, "F"))
+  records = repeated(["A0ab"], 20)
+    + repeated(["A112"], 5)
+    + repeated(List.filled_by(subkinds - 1, k => "B{k}12"), 20)
+  expect listed(two_flags, records)[0] == best
+}
+
+test "only the best pair is listed, and it heads four fields at most" {
+  copybook = List.filled_by(6, i => "05 G{i} PIC X. ").join("") + two_flags
+  records = repeated(["AAAAAAAAab", "BBBBBBBA12", "BBBBBBBB12"], 50) + repeated(["AAAAAAAB12"], 10)
+  expect listed(copybook, records) == ["G0 K", "G0", "G1", "G2", "G3"]
+}
+
+test "the best field is paired with each other, and the rest only among the best eight" {
+  // Every flag is as bad as the next, so they rank by place. The constant field has no rank.
+  copybook = "05 C PIC X. "
+    + List.filled_by(9, i => "05 G{i} PIC X. ").join("")
+    + "05 L PIC XX. 05 D REDEFINES L PIC 99."
+  (first, second, is_found) = each((0, 8, true), (6, 7, true), (1, 7, true), (1, 8, false))
+  records = List.filled_by(512, n => {
+    flags = n.to_radix(2, 9)
+    "C{flags}{if flags[first] == flags[second] { "ab" } else { "12" }}"
+  })
+
+  expect listed(copybook, records) == if is_found { ["G{first} G{second}"] } else { [] }
+}
+
+test "a pair names its better field first, and of two equals the one that's first in the record" {
+  expect listed(two_flags, repeated(crossed_records + ["CAab", "CB12"], 5)) == ["K F"]
+  header = "05 A. 10 K PIC X. 10 L PIC XX. 05 B REDEFINES A. 10 K PIC X. 10 D PIC 99. 05 T PIC X."
+  expect listed(header, repeated(["AabA", "A12B", "B12A", "BabB"], 5)) == ["A.K T"]
+}
+
+test "pairs are tried for an inner overlay, in the records that the outer pair gives it" {
+  copybook = "02 J PIC X. 02 M PIC X. 02 A PIC X(5). 02 B REDEFINES A. 05 N PIC 9. {two_flags}"
+  records = ["ABxAAab", "BAxAAab"].flat_map(record => repeated([record], 4))
+    + ["AA1", "BB1"].flat_map(start => crossed_records.map(rest => start + rest))
+  expect rules_for(copybook, repeated(records, 5))
+    == "overlay A by J M 'A' 'A' B 'A' 'B' A 'B' 'A' A 'B' 'B' B overlay B.L by B.F B.K {crossed_rows}"
 }

@@ -150,6 +150,10 @@ pub fn Survey.evidence_for(self, id: Int) -> read Evidence {
   @evidence[id] else panic("the overlay wasn't surveyed")
 }
 
+pub fn Survey.has_codes_to_count(self) -> Bool {
+  @evidence.any(surveyed => surveyed is some(evidence) and not evidence.fields.is_empty())
+}
+
 // Counts the overlays that are inside `depth` others. One only exists in records that get the
 // reading which it's part of, so each depth is surveyed in turn, and `table` has the rules
 // from the earlier ones.
