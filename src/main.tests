@@ -465,3 +465,22 @@ test "analyze finds two fields that predict nothing alone" with scenarios {
     }
   })
 }
+
+test "analyze proposes a pair, with `any` for a kind whose subkinds agree" with scenarios {
+  with_subkinds(() => {
+    expect run_command("analyze r.cpy r.dat") == CommandResult {
+      stdout: """
+        {subkind_evidence}
+        # Fields that predict the valid reading, best first:
+        #    KIND SUB  has 6 codes, and cuts wrong guesses from 29 to 2
+        #    KIND      has 2 codes, and cuts wrong guesses from 29 to 7
+        overlay ADDR by KIND SUB
+          'A' '1'  ADDR  # 7 records: 7 ADDR
+          'A' '2'  DUE   # 7 records: 7 ADDR, 7 DUE
+          'A' '3'  ?     # 1 record: 1 ADDR; a rule needs 5
+          'P' any  PAY   # 11 records: 11 PAY
+
+        """,
+    }
+  })
+}

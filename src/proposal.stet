@@ -7,7 +7,7 @@ import ./layout { Layout }
 import ./selection { Pattern, Selector, Table }
 import ./sieve
 import ./sites { Heading, Site, Value }
-import ./survey { Counts, Evidence, Survey }
+import ./survey { Counts, Evidence, FieldCounts, Survey }
 
 const max_predictors_shown = 5
 
@@ -86,46 +86,76 @@ fn count_codes<E>(
 
 // The rows are for the best predictor's codes.
 data Finding { predictors: List<Predictor>, rows: List<Row>, min_records: Int }
+
+// Under a pair, a row with only a first code says `any`.
 data Row { code: Value, counts: Counts, verdict: Verdict, unless: List<Int> }
 
 fn find(evidence: Evidence, min_records: MinRecords) -> Finding {
-  // A rule rests on its own code's counts, and only a code with enough records can break a tie.
   claim every row in result.rows {
     result.predictors.first() is some(best)
       and 0 <= best.field < evidence.fields.size
-      and is_supported(row, evidence.fields[best.field].by_code, min_records)
+      and is_supported(row, evidence.fields[best.field], evidence, min_records)
   }
 
   predictors = inference.predictors(evidence, min_records)
   best = predictors.first() else return Finding { predictors, rows: [], min_records }
-  by_code = evidence.fields[best.field].by_code
-  common = by_code.values().filter(counts => counts.records >= min_records)
-  var rows = List<Row>()
-  for code, counts in by_code {
-    invariant every row in rows { is_supported(row, by_code, min_records) }
-
-    verdict = inference.verdict(counts, common, min_records)
-    unless: List<Int> = if verdict is :reading(chosen) {
-      inference.stricter_rivals(chosen, counts, common)
-    } else {
-      []
-    }
-
-    rows.push(Row { code, counts, verdict, unless })
-  }
-
-  rows.sort_by(row => (row.code.first, row.code.second else 0))
+  rows = rows_for(evidence.fields[best.field], evidence, min_records)
   Finding { predictors, rows, min_records }
 }
 
-spec fn is_supported(row: Row, by_code: Map<Value, Counts>, min_records: Int) -> Bool {
-  by_code.get(row.code) == row.counts
+fn rows_for(field: FieldCounts, evidence: Evidence, min_records: MinRecords) -> List<Row> {
+  // A rule rests on its own row's counts, and only a code with enough records can break a tie.
+  claim every row in result { is_supported(row, field, evidence, min_records) }
+
+  common = field.by_code.values().filter(counts => counts.records >= min_records)
+  var rows = field.by_code.map((code, counts) => Row.new(code, counts, common, min_records))
+  if field.heading.second is not none {
+    first_alone = evidence.counts_for(Heading { first: field.heading.first })
+      else panic("a pair's first field is counted too")
+    for code, counts in first_alone.by_code {
+      whole = Row.new(code, counts, common, min_records)
+      if whole.can_replace(rows) {
+        rows.retain(row => row.code.first != code.first)
+        rows.push(whole)
+      }
+    }
+  }
+
+  rows.sort_by(row => (row.code.first, row.code.second else 0))
+  rows
+}
+
+fn Row.new(code: Value, counts: Counts, common: [Counts], min_records: MinRecords) -> Row {
+  verdict = inference.verdict(counts, common, min_records)
+  unless: List<Int> = if verdict is :reading(chosen) {
+    inference.stricter_rivals(chosen, counts, common)
+  } else {
+    []
+  }
+
+  Row { code, counts, verdict, unless }
+}
+
+// Whether this `any` row has a rule, which each of its combinations with enough records agrees
+// with.
+fn Row.can_replace(self, rows: [Row]) -> Bool {
+  @verdict is :reading(_)
+    and rows.all(
+      row => row.code.first != @code.first or row.verdict is :too_few or row.verdict == @verdict
+    )
+}
+
+spec fn is_supported(row: Row, field: FieldCounts, evidence: Evidence, min_records: Int) -> Bool {
+  (field.by_code.get(row.code) == row.counts or any alone in evidence.fields {
+    alone.heading == Heading { first: field.heading.first }
+      and alone.by_code.get(row.code) == row.counts
+  })
     and if row.verdict is :reading(chosen) {
       row.counts.records >= min_records
         and ten_times_valid(row.counts, chosen) >= 9 * row.counts.records
         and every rival in 0..row.counts.valid.size {
           if rival != chosen and ten_times_valid(row.counts, rival) >= 9 * row.counts.records {
-            any other in by_code.values() {
+            any other in field.by_code.values() {
               other.records >= min_records
                 and ten_times_valid(other, rival) >= 9 * other.records
                 and ten_times_valid(other, chosen) <= other.records
@@ -180,9 +210,10 @@ fn Finding.describe(self, site: Site, evidence: Evidence) -> Text {
     + unicode.format_table(predictor_rows, [])
     + "overlay {site.path} by {heading.text()}\n"
     + unicode.format_table(code_rows, [])
-    + describe_strays(evidence.fields[best.field].strays(evidence.totals).records)
+    + describe_strays(evidence.totals.records - @rows.sum(row => row.counts.records))
 }
 
+// `count` is how many records no row matches.
 fn describe_strays(count: Int) -> Text {
   if count == 0 { return "" }
   "# {count.with_noun("other record has", "other records have")} "

@@ -423,3 +423,44 @@ test "pairs are tried for an inner overlay, in the records that the outer pair g
   expect rules_for(copybook, repeated(records, 5))
     == "overlay A by J M 'A' 'A' B 'A' 'B' A 'B' 'A' A 'B' 'B' B overlay B.L by B.F B.K {crossed_rows}"
 }
+
+// Returns the rules for one more code of F, which has these records, beside the crossed ones.
+fn rules_for_third_kind(records: [Text]) -> Text {
+  // These make F the better field.
+  others = repeated(["DAab", "DBab", "EA12", "EB12"], 50)
+  rules = rules_for(two_flags, repeated(crossed_records, 100) + others + records)
+  "{rules.strip_prefix("overlay L by F K {crossed_rows} 'D' any L 'E' any D ") else panic("another pair was found")}"
+}
+
+test "an `any` row needs enough records as a whole, and the pair's codes break its tie" {
+  expect rules_for_third_kind(["ZA12", "ZB12", "ZC12", "ZD12", "ZD12"]) == "'Z' any D"
+  expect rules_for_third_kind(["ZA12", "ZB12", "ZB12", "ZB12"]) == "'Z' 'A' ? 'Z' 'B' ?"
+}
+
+test "an `any` row doesn't hide a stricter reading in a rare combination" {
+  expect rules_for_third_kind(repeated(["ZAab"], 36) + repeated(["ZB12"], 4))
+    == "'Z' any L unless D"
+  expect rules_for_third_kind(repeated(["ZAab"], 35) + repeated(["ZB12"], 4))
+    == "'Z' 'A' L 'Z' 'B' ?"
+}
+
+test "a combination with enough records keeps `any` away, if it has another rule or none" {
+  usual = repeated(["ZAab"], 95)
+  expect rules_for_third_kind(usual + repeated(["ZB12"], 5)) == "'Z' 'A' L 'Z' 'B' D"
+  expect rules_for_third_kind(usual + repeated(["ZB12", "ZBab"], 3)) == "'Z' 'A' L 'Z' 'B' ?"
+}
+
+test "an `any` row takes in the combinations that are too rare to be codes" {
+  copybook = "05 F PIC X. 05 K PIC XXX. 05 L PIC XX. 05 D REDEFINES L PIC 99."
+  usual = repeated(["AONEab", "ATWO12", "BONE12", "BTWO12", "BSIX12", "CONEab", "CTWOab"], 5000)
+  rare = List.filled_by(300, i => "{["A", "C", "Z"][i % 3]}{(i / 3).zero_pad(3)}ab")
+  expect proposal_for(copybook, usual + rare + ["C99912"]).lines().last_items(7) == [
+    "overlay L by F K",
+    "  'A' 'ONE'  L           # 5,000 records: 5,000 L",
+    "  'A' 'TWO'  D           # 5,000 records: 5,000 L, 5,000 D",
+    "  'B' any    D           # 15,000 records: 15,000 L, 15,000 D",
+    "  'C' any    L unless D  # 10,101 records: 10,101 L, 1 D",
+    "  'Z' any    L           # 100 records: 100 L",
+    "# 100 other records have a value that's too rare to be a code.",
+  ]
+}

@@ -77,6 +77,11 @@ fn Evidence.new(readings: Int, headings: [Heading], records: Int) -> Evidence {
 // If the same readings are valid in every record, there's nothing for a field to predict.
 pub fn Evidence.varies(self) -> Bool { @totals.valid.any(valid => 0 < valid < @totals.records) }
 
+// Returns none if these fields weren't counted, or turned out to be data and not a code.
+pub fn Evidence.counts_for(self, heading: Heading) -> read FieldCounts? {
+  @fields.first_where(each => each.heading == heading)
+}
+
 fn Evidence.add(edit self, valid_readings: [Int], record: [u8], shift: Int) {
   if valid_readings.is_empty() {
     @unreadable += 1
