@@ -51,14 +51,14 @@ pub fn propose<E>(
     most_fields = varying.map(id => all_sites[id].code_fields.size).max() else continue
     most_counts = most_fields + inference.most_pairs(most_fields)
     for batch in varying.chunks(counts_per_batch.ceil_div(most_counts)) {
-      var alone = totals.follow_up(batch, id => all_sites[id].lone_fields())
-      count_codes(edit alone, layout, table, depth, each_record)
-      var paired =
-        totals.follow_up(batch, id => inference.pairs_to_try(alone.evidence_for(id), min_records))
-      count_codes(edit paired, layout, table, depth, each_record)
+      var counted = totals.follow_up(batch, id => all_sites[id].lone_fields())
+      count_codes(edit counted, layout, table, depth, each_record)
+      if counted.add_headings((_, alone) => inference.pairs_to_try(alone, min_records)) {
+        count_codes(edit counted, layout, table, depth, each_record)
+      }
+
       for id in batch {
-        fields = alone.evidence_for(id).fields + paired.evidence_for(id).fields
-        evidence = Evidence { ..totals.evidence_for(id), fields }
+        evidence = counted.evidence_for(id)
         finding = find(evidence, min_records)
         if finding.selector(evidence) is some(selector) { table.by_overlay[id] = selector }
         sections[id].add(finding.describe(all_sites[id], evidence))
@@ -77,7 +77,6 @@ fn count_codes<E>(
   depth: Int,
   each_record: fn(fn([u8])) fails E,
 ) {
-  if not survey.has_codes_to_count() { return }
   loop {
     each_record(record => survey.add_record(layout, table, depth, record))
     if survey.end_pass() { break }

@@ -464,3 +464,15 @@ test "an `any` row takes in the combinations that are too rare to be codes" {
     "# 100 other records have a value that's too rare to be a code.",
   ]
 }
+
+test "a file that grows between passes still gets counts that add up" {
+  var times = 5
+  text = propose(layout.parse(two_flags), Table {}, 5, visit => {
+    times += 1
+    for record in repeated(crossed_records, times) {
+      visit(ebcdic.encode(record) else panic("not EBCDIC"))
+    }
+  })
+
+  expect text.ends_with("'B' 'B'  L  # {times} records: {times} L\n")
+}

@@ -155,8 +155,21 @@ pub fn Survey.evidence_for(self, id: Int) -> read Evidence {
   @evidence[id] else panic("the overlay wasn't surveyed")
 }
 
-pub fn Survey.has_codes_to_count(self) -> Bool {
-  @evidence.any(surveyed => surveyed is some(evidence) and not evidence.fields.is_empty())
+// Adds to a complete survey what `more` asks for, given an overlay's id and evidence. Returns true
+// if that's anything, and then all of the records have to be added again. The old fields are
+// counted afresh, so that all counts come from one pass, and add up even if the file has grown.
+pub fn Survey.add_headings(edit self, more: fn(Int, Evidence) -> List<Heading>) -> Bool {
+  var has_more = false
+  for id, edit surveyed in @evidence {
+    edit evidence = surveyed else continue
+    for heading in more(id, evidence) {
+      evidence.fields.push(FieldCounts { heading, by_code: Map() })
+      has_more = true
+    }
+  }
+
+  if has_more { @start_again() }
+  has_more
 }
 
 // Counts the overlays that are inside `depth` others. One only exists in records that get the
@@ -175,12 +188,14 @@ pub fn Survey.end_pass(edit self) -> Bool {
     if evidence.fields.any(each => each.stage is :sifting(_)) { is_complete = false }
   }
 
-  if is_complete { return true }
+  if not is_complete { @start_again() }
+  is_complete
+}
+
+fn Survey.start_again(edit self) {
   for edit surveyed in @evidence {
     if edit surveyed is some(evidence) { evidence.start_again() }
   }
-
-  false
 }
 
 fn Survey.add_items(edit self, items: [Item], table: Table, depth: Int, record: [u8], shift: Int) {
