@@ -484,3 +484,20 @@ test "analyze proposes a pair, with `any` for a kind whose subkinds agree" with 
     }
   })
 }
+
+test "analyze fills in a bare heading, though its field predicts nothing" with scenarios {
+  with_subkinds(() => {
+    write_file("rules", "overlay ADDR by SUB\n")
+    expect run_command("analyze r.cpy r.dat -t rules") == CommandResult {
+      stdout: """
+        {subkind_evidence}
+        # Filled in for the given heading:
+        overlay ADDR by SUB
+          '1'  ?  # 12 records: 7 ADDR, 5 PAY; no reading clearly fits
+          '2'  ?  # 12 records: 7 ADDR, 7 DUE, 5 PAY; no reading clearly fits
+          '3'  ?  # 2 records: 1 ADDR, 1 PAY; a rule needs 5
+
+        """,
+    }
+  })
+}

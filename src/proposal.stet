@@ -18,7 +18,7 @@ const counts_per_batch = 4096
 // `each_record` is called several times, and has to go through the same records each time.
 //
 // The overlays in `settled` keep their rules, which lets a person's choices open the way to the
-// overlays inside them.
+// overlays inside them. A heading there that has no rows is filled in.
 pub fn propose<E>(
   layout: Layout,
   settled: Table,
@@ -33,34 +33,46 @@ pub fn propose<E>(
 
     // Counting every field against every overlay is slow in a wide record, and most overlays are
     // only two views of one value. So a first pass finds those that need it.
-    var totals = Survey.new(all_sites, ids), varying = List<Int>()
+    var totals = Survey.new(all_sites, ids), to_count = List<Int>()
     each_record(record => totals.add_record(layout, table, depth, record))
     for id in ids {
       site = all_sites[id]
       evidence = totals.evidence_for(id)
       sections[id] = describe_evidence(site, evidence)
-      if settled.by_overlay.get(id) is some(selector) {
+      if settled.bare_heading(id) is not none {
+        to_count.push(id)
+      } else if settled.by_overlay.get(id) is some(selector) {
         sections[id].add("# Kept from the given table:\n{selector.text(site)}")
       } else if evidence.varies() {
-        varying.push(id)
+        to_count.push(id)
       } else {
         sections[id].add(find(evidence, min_records).describe(site, evidence))
       }
     }
 
-    most_fields = varying.map(id => all_sites[id].code_fields.size).max() else continue
+    most_fields = to_count.map(id => all_sites[id].code_fields.size).max() else continue
     most_counts = most_fields + inference.most_pairs(most_fields)
-    for batch in varying.chunks(counts_per_batch.ceil_div(most_counts)) {
-      var counted = totals.follow_up(batch, id => all_sites[id].lone_fields())
-      count_codes(edit counted, layout, table, depth, each_record)
-      if counted.add_headings((_, alone) => inference.pairs_to_try(alone, min_records)) {
-        count_codes(edit counted, layout, table, depth, each_record)
-      }
+    for batch in to_count.chunks(counts_per_batch.ceil_div(most_counts)) {
+      var counted = totals.follow_up(batch, id => match settled.bare_heading(id) {
+        none => all_sites[id].lone_fields()
+        some(given) if given.second is none => [given]
+        some(given) => [given.first_alone(), given]
+      })
 
+      count_codes(edit counted, layout, table, depth, each_record)
+      has_pairs = counted.add_headings((id, alone) => {
+        if settled.by_overlay.has(id) { [] } else { inference.pairs_to_try(alone, min_records) }
+      })
+
+      if has_pairs { count_codes(edit counted, layout, table, depth, each_record) }
       for id in batch {
         evidence = counted.evidence_for(id)
-        finding = find(evidence, min_records)
-        if finding.selector(evidence) is some(selector) { table.by_overlay[id] = selector }
+        finding = match settled.bare_heading(id) {
+          none => find(evidence, min_records)
+          some(given) => fill_in(given, evidence, min_records)
+        }
+
+        if finding.selector() is some(selector) { table.by_overlay[id] = selector }
         sections[id].add(finding.describe(all_sites[id], evidence))
       }
     }
@@ -83,8 +95,8 @@ fn count_codes<E>(
   }
 }
 
-// The rows are for the best predictor's codes.
-data Finding { predictors: List<Predictor>, rows: List<Row>, min_records: Int }
+// The heading is the best predictor's, or else one that was given.
+data Finding { heading: Heading?, predictors: List<Predictor>, rows: List<Row>, min_records: Int }
 
 // Under a pair, a row with only a first code says `any`.
 data Row { code: Value, counts: Counts, verdict: Verdict, unless: List<Int> }
@@ -97,9 +109,25 @@ fn find(evidence: Evidence, min_records: MinRecords) -> Finding {
   }
 
   predictors = inference.predictors(evidence, min_records)
-  best = predictors.first() else return Finding { predictors, rows: [], min_records }
-  rows = rows_for(evidence.fields[best.field], evidence, min_records)
-  Finding { predictors, rows, min_records }
+  best = predictors.first() else return Finding { heading: none, predictors, rows: [], min_records }
+  field = evidence.fields[best.field]
+  Finding {
+    heading: field.heading,
+    predictors,
+    rows: rows_for(field, evidence, min_records),
+    min_records,
+  }
+}
+
+fn fill_in(heading: Heading, evidence: Evidence, min_records: MinRecords) -> Finding {
+  claim every row in result.rows {
+    any field in evidence.fields {
+      field.heading == heading and is_supported(row, field, evidence, min_records)
+    }
+  }
+
+  rows = evidence.counts_for(heading).map(field => rows_for(field, evidence, min_records)) else []
+  Finding { heading, predictors: [], rows, min_records }
 }
 
 fn rows_for(field: FieldCounts, evidence: Evidence, min_records: MinRecords) -> List<Row> {
@@ -109,7 +137,7 @@ fn rows_for(field: FieldCounts, evidence: Evidence, min_records: MinRecords) -> 
   common = field.by_code.values().filter(counts => counts.records >= min_records)
   var rows = field.by_code.map((code, counts) => Row.new(code, counts, common, min_records))
   if field.heading.second is not none {
-    first_alone = evidence.counts_for(Heading { first: field.heading.first })
+    first_alone = evidence.counts_for(field.heading.first_alone())
       else panic("a pair's first field is counted too")
     for code, counts in first_alone.by_code {
       whole = Row.new(code, counts, common, min_records)
@@ -174,9 +202,8 @@ fn Row.rule(self) -> Rule? {
   if @verdict is :reading(reading) { Rule { reading, unless: @unless } } else { none }
 }
 
-fn Finding.selector(self, evidence: Evidence) -> Selector? {
-  best = try @predictors.first()
-  :by_code(evidence.fields[best.field].heading, Map.of(@rows, row => (row.pattern(), row.rule())))
+fn Finding.selector(self) -> Selector? {
+  :by_code(try @heading, Map.of(@rows, row => (row.pattern(), row.rule())))
 }
 
 fn describe_evidence(site: Site, evidence: Evidence) -> Text {
@@ -194,22 +221,34 @@ fn describe_evidence(site: Site, evidence: Evidence) -> Text {
 }
 
 fn Finding.describe(self, site: Site, evidence: Evidence) -> Text {
-  best = @predictors.first()
+  heading = @heading
     else return "# No field predicts the valid reading. One needs at most {sieve.max_codes} codes, "
       + "with {@min_records} or more records for most.\n"
       + "# If you know that one reading always applies, name it in a line like this:\n"
       + "#   overlay {site.path} always {site.readings[0]}\n"
 
-  heading = evidence.fields[best.field].heading
-  predictor_rows = @predictors.first_items(max_predictors_shown)
-    .map(each => { describe_predictor(each, evidence) })
-
   code_rows = @rows.map(row => @describe_row(row, site, heading))
-  "# Fields that predict the valid reading, best first:\n"
-    + unicode.format_table(predictor_rows, [])
+  strays = evidence.totals.records - @rows.sum(row => row.counts.records)
+  @describe_source(evidence)
     + "overlay {site.path} by {heading.text()}\n"
     + unicode.format_table(code_rows, [])
-    + describe_strays(evidence.totals.records - @rows.sum(row => row.counts.records))
+    + if @rows.is_empty() { describe_no_codes(evidence) } else { describe_strays(strays) }
+}
+
+fn Finding.describe_source(self, evidence: Evidence) -> Text {
+  if @predictors.is_empty() { return "# Filled in for the given heading:\n" }
+  rows =
+    @predictors.first_items(max_predictors_shown).map(each => describe_predictor(each, evidence))
+  "# Fields that predict the valid reading, best first:\n" + unicode.format_table(rows, [])
+}
+
+fn describe_no_codes(evidence: Evidence) -> Text {
+  "# There are no codes to list: "
+    + if evidence.totals.records == 0 {
+      "no record has a valid reading here.\n"
+    } else {
+      "of over {sieve.max_codes} values, the common ones cover fewer than 99 records in 100.\n"
+    }
 }
 
 // `count` is how many records no row matches.

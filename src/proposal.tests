@@ -476,3 +476,46 @@ test "a file that grows between passes still gets counts that add up" {
 
   expect text.ends_with("'B' 'B'  L  # {times} records: {times} L\n")
 }
+
+test "a bare heading is filled in by just its fields, in its order" {
+  (heading, rows) = each(
+    ("F", "'X' ? 'Y' ?"),
+    ("K F", "'A' any L 'B' any D"),
+    ("F K", "'X' 'A' L 'X' 'B' D 'Y' 'A' L 'Y' 'B' D"),
+  )
+
+  records = repeated(["YAab", "XAab", "YB12", "XB12"], 5)
+  expect rules_for(two_flags, records, settled: "overlay L by {heading}\n# 'A' D")
+    == "overlay L by {heading} {rows}"
+}
+
+test "it's filled in even if nothing varies, but a lone `?` is a row and is kept" {
+  records = repeated(["YAab"], 5)
+  expect rules_for(two_flags, records, settled: "overlay L by K") == "overlay L by K 'A' L"
+  expect rules_for(two_flags, records, settled: "overlay L by F K") == "overlay L by F K 'Y' any L"
+  expect rules_for(two_flags, records, settled: "overlay L by K\nany ?") == "overlay L by K any ?"
+}
+
+test "the rules that are filled in open the way to an inner overlay" {
+  copybook = "02 K PIC X. 02 J PIC X. 02 A PIC X(5). 02 B REDEFINES A. 05 N PIC 9. {two_flags}"
+  records = repeated(crossed_records.map(rest => "BB1{rest}") + ["AAxAAab"], 5)
+  outer = "overlay A by J 'A' A 'B' B"
+  expect rules_for(copybook, records, settled: "overlay A by J")
+    == "{outer} overlay B.L by B.F B.K {crossed_rows}"
+  expect rules_for(copybook, records, settled: "overlay B.L by K\noverlay A by J")
+    == "{outer} overlay B.L by K 'B' ?"
+}
+
+test "with no codes to list, a heading stays bare and says why" {
+  copybook = "05 N PIC 999. 05 K PIC X. 05 L PIC XX. 05 D REDEFINES L PIC 99."
+  heading = "overlay L by {each("N", "K N", "N K")}"
+  (count, reason) = each(
+    (0, "no record has a valid reading here"),
+    (300, "of over 256 values, the common ones cover fewer than 99 records in 100"),
+  )
+
+  records = List.filled_by(count, i => "{i.zero_pad(3)}{["Aab", "B12"][i % 2]}")
+  expect proposal_for(copybook, records, settled: heading).ends_with(
+    "# Filled in for the given heading:\n{heading}\n# There are no codes to list: {reason}.\n"
+  )
+}

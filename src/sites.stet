@@ -60,6 +60,8 @@ pub fn Heading.value(self, record: [u8], shift: Int) -> Value {
   }
 }
 
+pub fn Heading.first_alone(self) -> Heading { Heading { first: @first } }
+
 pub fn Heading.text(self) -> Text {
   if @second is some(second) { "{@first.path} {second.path}" } else { @first.path }
 }
