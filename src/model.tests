@@ -59,8 +59,11 @@ data Declared { name: Text, path: Text, occurs: Int?, leaf: Leaf?, inner: List<S
 
 // Bytes with one declaration, or with several and perhaps a rule.
 data Stretch { declared: List<Declared>, rule: Rule = :absent }
-type Rule = absent | always(Pick) | by_code(path: Text, readings: Map<Text, Pick>)
+type Rule = absent | always(Pick) | by_code(paths: List<Text>, rows: List<Row>)
 data Pick { index: Int, unless: List<Text> }
+
+// Each code is hex or "any". A row with no pick says `?`.
+data Row { codes: List<Text>, pick: Pick? }
 
 fn Declared.entry_size(self) -> Int { @leaf?.size else @inner.sum(each => each.size()) }
 fn Declared.size(self) -> Int { @entry_size() * (@occurs else 1) }
@@ -124,6 +127,30 @@ fn Pick.words(self, declared: [Declared]) -> Text {
   "{declared[@index].name} {if @unless.is_empty() { "" } else { "unless" }} {@unless.join(" ")}"
 }
 
+// Draws rows for one field or two, in any order. Each combination that two rows could share has its
+// own, so none cross.
+fn draw_rows(edit rng: random.Rng, fields: Int, declared: [Declared]) -> List<Row> {
+  (needed, optional) = if fields == 1 {
+    ("c1", "f1,00,any")
+  } else {
+    ("c1 f1,f1 f1", "c1 c1,f2 00,c1 any,f1 any,any f1,any any")
+  }
+
+  var rows = List<Row>()
+  for codes in needed.split(',').list() + optional.split(',').filter(_ => rng.below(3) > 0) {
+    pick: Pick? = if rng.below(5) == 0 { none } else { draw_pick(edit rng, declared) }
+    rows.push(Row { codes: codes.words().map(code => "{code}"), pick })
+  }
+
+  rng.shuffle(edit rows)
+  rows
+}
+
+fn Row.line(self, declared: [Declared]) -> Text {
+  codes = @codes.map(code => if code == "any" { code } else { "X'{code}'" })
+  "{codes.join(" ")} {@pick?.words(declared) else "?"}\n"
+}
+
 // Gives rules to most overlays, and returns the table that says so.
 fn draw_rules(edit rng: random.Rng, edit stretches: [Stretch], outer_codes: [Text]) -> Text {
   codes = outer_codes + stretches.filter_map(each => each.code_field().map(field => field.path))
@@ -132,11 +159,13 @@ fn draw_rules(edit rng: random.Rng, edit stretches: [Stretch], outer_codes: [Tex
     for edit each in stretch.declared { text.add(draw_rules(edit rng, edit each.inner, codes)) }
     if stretch.declared.size == 1 or rng.below(4) == 0 { continue }
     text.add("overlay {stretch.declared[0].path} ")
-    if rng.choice(codes) is some(path) and rng.below(4) > 0 {
-      readings = Map.of(["c1", "f1"], code => ("{code}", draw_pick(edit rng, stretch.declared)))
-      text.add("by {path}\nX'00' ?\n")
-      for code, pick in readings { text.add("X'{code}' {pick.words(stretch.declared)}\n") }
-      stretch.rule = :by_code(path, readings)
+    if not codes.is_empty() and rng.below(4) > 0 {
+      var paths = copy codes
+      rng.shuffle(edit paths)
+      paths.truncate(1 + rng.below(2))
+      rows = draw_rows(edit rng, paths.size, stretch.declared)
+      text.add("by {paths.join(" ")}\n" + rows.map(row => row.line(stretch.declared)).join(""))
+      stretch.rule = :by_code(paths, rows)
     } else {
       pick = draw_pick(edit rng, stretch.declared)
       text.add("always {pick.words(stretch.declared)}\n")
@@ -202,6 +231,16 @@ fn Model.object(edit self, stretches: [Stretch], start: Int) -> Text {
   "\{{members.join(",")}}"
 }
 
+fn Model.narrowest(self, paths: [Text], rows: [Row]) -> Row? {
+  var matching = copy rows
+  for i, path in paths {
+    held = @codes.get(path) else panic("no such code field")
+    matching.retain(row => row.codes[i] == "any" or row.codes[i] == held)
+  }
+
+  matching.min_by(row => row.codes.count(code => code == "any"))
+}
+
 fn Model.members(edit self, stretch: Stretch, at: Int) -> Text {
   if stretch.declared is [only] { return @reading(only, at, only.size()) }
   size = stretch.size()
@@ -209,7 +248,7 @@ fn Model.members(edit self, stretch: Stretch, at: Int) -> Text {
   pick: Pick? = match stretch.rule {
     :absent => none
     :always(only) => only
-    :by_code(path, readings) => readings.get(@codes.get(path) else panic("no such code field"))
+    :by_code(paths, rows) => @narrowest(paths, rows)?.pick
   }
 
   var doubt = "unreadable", details = ""
