@@ -13,7 +13,7 @@ const max_predictors_shown = 5
 
 // Each overlay has its own counts for each field and pair. A batch of overlays keeps about this
 // many of those, which bounds the memory however wide the record is.
-const counts_per_batch = 4096
+const counts_per_batch = 2048
 
 // `each_record` is called several times, and has to go through the same records each time.
 //

@@ -38,8 +38,11 @@ pub fn Table.rule(self, overlay_id: Int, record: [u8], shift: Int) -> read Rule?
 // The matching row with the fewest `any` decides, even if it says `?`.
 fn narrowest_rule(rules: Map<Pattern, Rule?>, value: Value) -> read Rule? {
   if rules.get(Pattern { first: value.first, second: value.second }) is some(rule) { return rule }
-  if rules.get(Pattern { first: value.first }) is some(rule) { return rule }
-  if rules.get(Pattern { first: none, second: value.second }) is some(rule) { return rule }
+  if value.second is not none {
+    if rules.get(Pattern { first: value.first }) is some(rule) { return rule }
+    if rules.get(Pattern { first: none, second: value.second }) is some(rule) { return rule }
+  }
+
   try rules.get(Pattern { first: none })
 }
 
