@@ -133,13 +133,24 @@ fn fill_in(heading: Heading, evidence: Evidence, min_records: MinRecords) -> Fin
 fn rows_for(field: FieldCounts, evidence: Evidence, min_records: MinRecords) -> List<Row> {
   // A rule rests on its own row's counts, and only a code with enough records can break a tie.
   claim every row in result { is_supported(row, field, evidence, min_records) }
+  claim every row in result { hides_nothing(row, field, min_records) }
 
   common = field.by_code.values().filter(counts => counts.records >= min_records)
-  var rows = field.by_code.map((code, counts) => Row.new(code, counts, common, min_records))
+  var rows = List<Row>()
+  for code, counts in field.by_code {
+    invariant every row in rows { is_supported(row, field, evidence, min_records) }
+    invariant every row in rows { hides_nothing(row, field, min_records) }
+
+    rows.push(Row.new(code, counts, common, min_records))
+  }
+
   if field.heading.second is not none {
     first_alone = evidence.counts_for(field.heading.first_alone())
       else panic("a pair's first field is counted too")
     for code, counts in first_alone.by_code {
+      invariant every row in rows { is_supported(row, field, evidence, min_records) }
+      invariant every row in rows { hides_nothing(row, field, min_records) }
+
       whole = Row.new(code, counts, common, min_records)
       if whole.can_replace(rows) {
         rows.retain(row => row.code.first != code.first)
@@ -190,6 +201,22 @@ spec fn is_supported(row: Row, field: FieldCounts, evidence: Evidence, min_recor
           }
         }
     }
+}
+
+// A reading that's valid in any of a rule's records is after its `unless`, or else isn't stricter:
+// some code with enough records fits it, and doesn't fit the rule's own.
+spec fn hides_nothing(row: Row, field: FieldCounts, min_records: Int) -> Bool {
+  if row.verdict is :reading(chosen) {
+    every rival in 0..row.counts.valid.size {
+      if rival != chosen and row.counts.valid[rival] > 0 and not row.unless.has(rival) {
+        any other in field.by_code.values() {
+          other.records >= min_records
+            and ten_times_valid(other, rival) >= 9 * other.records
+            and ten_times_valid(other, chosen) < 9 * other.records
+        }
+      }
+    }
+  }
 }
 
 spec fn ten_times_valid(counts: Counts, reading: Int) -> Int {

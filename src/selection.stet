@@ -37,6 +37,16 @@ pub fn Table.rule(self, overlay_id: Int, record: [u8], shift: Int) -> read Rule?
 
 // The matching row with the fewest `any` decides, even if it says `?`.
 fn narrowest_rule(rules: Map<Pattern, Rule?>, value: Value) -> read Rule? {
+  // A record gets what its narrowest row says, so long as no rows cross.
+  claim every pattern, rule in rules {
+    if is_uncrossed(rules) and is_narrowest(pattern, rules, value) { result == rule }
+  }
+
+  // No other row ever gives it a rule.
+  claim if result is some(given) {
+    any pattern, rule in rules { is_narrowest(pattern, rules, value) and rule == given }
+  }
+
   if rules.get(Pattern { first: value.first, second: value.second }) is some(rule) { return rule }
   if value.second is not none {
     if rules.get(Pattern { first: value.first }) is some(rule) { return rule }
@@ -44,6 +54,43 @@ fn narrowest_rule(rules: Map<Pattern, Rule?>, value: Value) -> read Rule? {
   }
 
   try rules.get(Pattern { first: none })
+}
+
+// Maps are equal if they have the same rows, in whatever order.
+pub proof fn row_order_is_ignored(
+  rules: Map<Pattern, Rule?>,
+  reordered: Map<Pattern, Rule?>,
+  value: Value,
+) {
+  require rules == reordered
+
+  claim narrowest_rule(rules, value) == narrowest_rule(reordered, value)
+}
+
+spec fn is_narrowest(pattern: Pattern, rules: Map<Pattern, Rule?>, value: Value) -> Bool {
+  matches(pattern, value) and every other, _ in rules {
+    if matches(other, value) { width(pattern) <= width(other) }
+  }
+}
+
+spec fn matches(pattern: Pattern, value: Value) -> Bool {
+  (pattern.first is none or pattern.first == value.first)
+    and (pattern.second is none or pattern.second == value.second)
+}
+
+spec fn width(pattern: Pattern) -> Int { Int(pattern.first is none) + Int(pattern.second is none) }
+
+spec fn is_uncrossed(rules: Map<Pattern, Rule?>) -> Bool {
+  every one, _ in rules {
+    every other, _ in rules {
+      if one.first is not none
+          and one.second is none
+          and other.first is none
+          and other.second is not none {
+        rules.has(Pattern { first: one.first, second: other.second })
+      }
+    }
+  }
 }
 
 pub spec fn rule_for_record(table: Table, overlay_id: Int, record: [u8], shift: Int) -> Rule? {
@@ -109,6 +156,12 @@ pub fn Selector.text(self, site: Site) -> Text {
 data Problem { message: Text }
 
 pub fn parse(text: Str, all_sites: [Site]) -> Table fails Mistake {
+  claim if succeeds {
+    every _, selector in result.by_overlay {
+      if selector is :by_code(_, rules) { is_uncrossed(rules) }
+    }
+  }
+
   var table = Table {}, current: Int? = none, row_lines = Map<(Int, Pattern), Int>()
   for index, line in text.lines() {
     added = table.add_line(line.trim(), all_sites, edit current) catch problem {
@@ -134,27 +187,54 @@ pub fn parse(text: Str, all_sites: [Site]) -> Table fails Mistake {
 data Crossing { earlier: Pattern, later: Pattern }
 
 fn first_crossing(rules: Map<Pattern, Rule?>) -> Crossing? {
-  var by_first = List<Pattern>(), by_second = List<Pattern>()
+  claim (result is none) == is_uncrossed(rules)
+
+  var firsts = List<Code>(), seconds = List<Code>()
   for later, _ in rules {
-    if (later.first is none) == (later.second is none) { continue }
-    for earlier in if later.first is none { by_first } else { by_second } {
-      crossing = Crossing { earlier, later }
-      if not rules.has(crossing.combination()) { return crossing }
+    // Each row so far that has one `any` has its code in a list, and no two of those cross.
+    invariant every first in firsts { rules.has(Pattern { first }) }
+    invariant every second in seconds { rules.has(Pattern { first: none, second }) }
+    invariant every row, _ in rules {
+      if not _rest.has(row) {
+        (if row.first is some(first) and row.second is none { firsts.has(first) })
+          and if row.first is none and row.second is some(second) { seconds.has(second) }
+      }
     }
 
-    if later.first is none { by_second.push(later) } else { by_first.push(later) }
+    invariant every first in firsts {
+      every second in seconds { rules.has(Pattern { first, second }) }
+    }
+
+    match (later.first, later.second) {
+      (some(first), none) => {
+        if seconds.first_where(second => not rules.has(Pattern { first, second })) is some(second) {
+          return Crossing { earlier: Pattern { first: none, second }, later }
+        }
+
+        firsts.push(first)
+      }
+      (none, some(second)) => {
+        if firsts.first_where(first => not rules.has(Pattern { first, second })) is some(first) {
+          return Crossing { earlier: Pattern { first }, later }
+        }
+
+        seconds.push(second)
+      }
+      else => {}
+    }
   }
 
   none
 }
 
-fn Crossing.combination(self) -> Pattern {
-  Pattern { first: @earlier.first else @later.first, second: @earlier.second else @later.second }
-}
-
 fn Crossing.text(self, heading: Heading) -> Text {
+  both = Pattern {
+    first: @earlier.first else @later.first,
+    second: @earlier.second else @later.second,
+  }
+
   "{@later.text(heading)} crosses {@earlier.text(heading)}, "
-    + "so {@combination().text(heading)} needs a row of its own"
+    + "so {both.text(heading)} needs a row of its own"
 }
 
 // `current` is the overlay that the latest heading named. If the line is a row, this returns that
