@@ -92,6 +92,42 @@ def damaged_codes():
     assert all(i % 1000 == 0 for i, line in enumerate(lines) if "ambiguous" in line)
 
 
+def kind_and_subkind():
+    """Two fields decide together, and one record in 1,000 has random bytes for its subkind."""
+    with open("pair.cpy", "w") as file:
+        file.write("05 N PIC 9(8). 05 KIND PIC X. 05 SUB PIC XX. ")
+        file.write("05 WORD PIC X(4). 05 NUM REDEFINES WORD PIC 9(4).")
+    rng = random.Random(4)
+    meant = rng.choices(["A01WORD", "A021234", "B011234", "B021234", "C01WORD", "C02WORD"], k=300_000)
+    records = [f"{i:08}{rest}".encode("cp037") for i, rest in enumerate(meant)]
+    records[::1000] = [record[:9] + rng.randbytes(2) + record[11:] for record in records[::1000]]
+    lines = round_trip("pair.cpy", b"".join(records), 1)
+    with open("table") as file:
+        rules = " ".join(word for line in file for word in line.split("#")[0].split())
+    assert rules == "overlay WORD by KIND SUB 'A' '01' WORD 'A' '02' NUM 'B' any NUM 'C' any WORD", rules
+    for i, (line, rest) in enumerate(zip(lines, meant)):
+        if i % 1000 == 0 and rest == "A021234":
+            assert "ambiguous" in line, line
+        else:
+            assert json.loads(line)["WORD" if rest.endswith("WORD") else "NUM"] == rest[3:], line
+
+
+def largest_table():
+    """Two one-byte fields have a row for each combination, after all of the rows that cross."""
+    with open("full.cpy", "w") as file:
+        file.write("05 K PIC X. 05 S PIC X. 05 L PIC X. 05 D REDEFINES L PIC 9.")
+    codes = [f"X'{byte:02X}'" for byte in range(256)]
+    with open("table", "w") as file:
+        file.write("overlay L by K S\n")
+        file.writelines(f"{code} any ?\nany {code} L\n" for code in codes)
+        file.writelines(f"{first} {second} D\n" for first in codes for second in codes)
+    with open("data", "wb") as file:
+        file.writelines(bytes([k, s, 0xF1]) for k in range(0x40, 0xFF) for s in range(0x40, 0xFF))
+    run(0, "export", "full.cpy", "data", "-t", "table", "-o", "lines")
+    with open("lines", "rb") as file:
+        assert all(line.endswith(b',"D":"1"}\n') for line in file)
+
+
 shutil.copy(os.path.join(os.path.dirname(__file__), "../examples/accounts.cpy"), ".")
 many_records()
 garbage()
@@ -99,3 +135,5 @@ every_character()
 largest_record()
 many_fields()
 damaged_codes()
+kind_and_subkind()
+largest_table()
