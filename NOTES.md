@@ -50,7 +50,7 @@ Proposals:
 - A code field is text, an edited number or a whole number, of at most 8 bytes. It's outside the overlay, in any reading of another one too, or is a header that two of its readings share. A reading that begins the record with FILLER shares all that the filler covers.
 - If a field has at most 256 values, each is a code. If it has more, its codes are the values that at least one record in 256 has, and it's a code field only if those cover at least 99 records in 100. The records' order makes no difference, and memory doesn't grow with the file.
 - Records whose value isn't a code get no row, and a comment after the rows counts those that no row matches. For wrong guesses they're like a code with too few records, which gets the guess for the whole file.
-- A field is proposed only if, for some reading, it removes three quarters of the wrong guesses at whether that's valid. The fewest wrong guesses plus codes wins, and then the first in the record. So a flag with 2 codes and 20 wrong guesses beats a field with 40 codes and none.
+- A field is proposed only if, for some reading, it removes three quarters of the wrong guesses at whether that's valid. The fewest wrong guesses plus codes wins, and then the first in the record, except that a shared header comes last, and a field of an enclosing reading or table entry comes after those outside it. So a flag with 2 codes and 20 wrong guesses beats a field with 40 codes and none.
 - A pair counts as one field whose value is both together, so the rules for codes, rare values, wrong guesses, readings and `unless` are the same.
 - For pairing, the fields with two or more codes are ranked by wrong guesses plus codes, and then by offset. The best is paired with every other, and the best eight with one another. A pair names its better field first.
 - A pair qualifies if, for some reading, each of its fields alone leaves wrong guesses, and the pair leaves at most a quarter of the smaller number. The best has the fewest wrong guesses plus codes, then the better first field, then the better second. It has to beat the best single field's sum, if there's one to propose. It then heads the five predictors at most that are listed, and no other pair is listed.

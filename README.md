@@ -2,8 +2,9 @@
 
 Decodes fixed-length EBCDIC records whose COBOL copybook gives the same bytes several meanings
 (`REDEFINES`). Such bytes are an *overlay*, and each meaning is a *reading*. The command tests every
-reading against a file, finds the code field that predicts the valid one, and proposes a selection
-table. It then exports JSON lines, which it can encode back into the original bytes.
+reading against a file, finds the code field or pair of fields that predicts the valid one, and
+proposes a selection table. It then exports JSON lines, which it can encode back into the original
+bytes.
 
 ## Build and run
 
@@ -19,6 +20,9 @@ table. It then exports JSON lines, which it can encode back into the original by
 The exit code is 0 for success, 1 for an export that's complete but has doubtful cases (the example
 has three), and 2 for a failure. Without `-o`, the output is printed. If standard error is
 redirected into one of the input files, the command exits with 2 and writes nothing, not even why.
+There's one limit: if the run is also denied a look at one of its inputs, the denial is written
+there. That takes an input in a folder that you may not enter, or an output that wrongly names a
+folder, with an input that's a link out of it.
 
 ### The table
 Review it before you export. Its comments count the records that each reading is valid in.
@@ -43,6 +47,28 @@ ADDR, or if no such code fits DUE. `analyze -t` keeps your `unless`, and adds no
 
 A few damaged codes don't hide a code field. If it has more than 256 values, only the common ones
 get rows, and a comment after the rows counts the other records, which may be up to one in 100.
+
+### Two fields together
+A heading may name two fields, and then each row has a code for each:
+
+    overlay ADDR by KIND SUB
+      'A' '1'  ADDR unless DUE
+      'A' '2'  DUE
+      'P' any  PAY
+
+`any` matches every value, under one field too. A record gets the matching row with the fewest
+`any`, whatever the rows' order. If that row says `?` the record has no rule, and a wider row is
+never a fallback. `'A' any` and `any '1'` cross, so they're refused unless `'A' '1'` has a row too.
+
+`analyze` doesn't try every pair. It ranks the fields that have two or more codes by wrong guesses
+plus codes, and then by place in the record. **It pairs the best with every other, and the best
+eight with one another.** A pair is proposed only if, for some reading, it leaves at most a quarter
+of the wrong guesses that each of its fields leaves alone, and it has fewer wrong guesses plus codes
+than any field that would be proposed. A first code gets one `any` row if its records as a whole
+support a rule, and each of its combinations with enough records has a rule for that reading.
+
+To try a pair or a field of your own, write just its heading, with no rows, and run `analyze -t`.
+It fills in the rows even if they predict nothing, or says why there are no codes to list.
 
 ### The export
 Each record is a line, with the chosen reading under its own name:
@@ -83,9 +109,11 @@ The first six items are about the rules in NOTES.md.
    every occurrence. A rule is followed exactly when its reading is valid and none after its
    `unless` is. Otherwise the record is in doubt, and gets no other reading. With no rule, a reading
    is chosen exactly when it's the only valid one, and several are ambiguous. Export counts each
-   doubtful case of a record once, as what it is, by the table's rules. Parsing the table, locating
-   its code fields, putting readings and doubts on their lines, and turning the counts into a
-   summary and an exit code are only tested.
+   doubtful case of a record once, as what it is, by the table's rules. A table that's accepted has
+   no rows that cross without a row for their combination. A record's rule is then just what its
+   narrowest matching row says, in whatever order the rows are held. Reading the rows from the
+   table's text, locating its code fields, putting readings and doubts on their lines, and turning
+   the counts into a summary and an exit code are only tested.
 3. **Amounts.** The JSON for a valid packed, zoned or binary amount has its sign and each digit in
    the right column. Encoding a text stores exactly that amount or is refused, and is never refused
    if the field has bytes that say it. The same goes for dates and text. An invalid field is always
@@ -97,15 +125,17 @@ The first six items are about the rules in NOTES.md.
    only if it has enough records, and nine in ten are valid in that reading. If nine in ten are
    valid in another reading too, some code with enough records tells the two apart. The verdict on a
    code with enough records, all valid in just one reading, is that reading. The readings found for
-   its `unless` are exactly the stricter ones that are valid in any of its records. Counting the
-   records, finding a field's common values, picking the field and writing each rule in the table
-   are only tested. So is the result: that under a proposed rule, a record of the same file that's
-   also valid in a stricter reading is always in doubt.
+   its `unless` are exactly the stricter ones that are valid in any of its records. An `any` row,
+   and a row that's filled in, needs the same support from its own counts, and no row's `unless`
+   leaves out such a reading. Counting the records, finding a field's common values, picking the
+   field or pair, deciding which rows `any` replaces and writing each rule in the table are only
+   tested. So is the result: that under a proposed rule, a record of the same file that's also valid
+   in a stricter reading is always in doubt.
 6. **Files.** Files are only written by the library's save, which is all or nothing for a regular
    file. None is saved until the system has said that it isn't one of the command's inputs. That's
    asked once, as the run starts. Once its arguments are parsed, a command reports no failure and
    gives no summary until each input has passed a check that it isn't standard error. That check
-   itself is only tested, and NOTES.md has a case that it misses. Refusing two outputs that are one
+   itself is only tested, and has the limit that's given above. Refusing two outputs that are one
    file, or printed output that's redirected into an input, is only tested, and so is cleaning up
    after a signal. Export's two outputs are saved one after the other, so a failure between them can
    leave new doubts beside an old export.
@@ -120,6 +150,8 @@ The first six items are about the rules in NOTES.md.
   and doubt for doubt, and then encoded again. Others are restored from random bytes.
 - Each rule that's proposed for a drawn file is checked against a recount of that file, and so is
   whether it leaves each record in doubt.
+- Proposals for drawn files of up to 11 fields, with pairs and bare headings, are compared with a
+  separate model. Each set of rows over two codes and `any` is parsed in several orders.
 - A field's codes are compared with a plain count, on both sides of each limit and in several
   orders. The built command finds a code that's damaged in 300 of 300,000 records.
 - Standard error is sent into each input of each command, which has to leave every file as it was.
