@@ -1,11 +1,10 @@
 # Notes
 
 ## Open questions
-- **Should a bare heading get rows for its common values, if they cover fewer than 99 records in 100?** We apply the rule for code fields unchanged, so it has no codes and stays bare.
-- **Should a combination that's too rare to be a code hold back an `any` row, if it has enough records for a rule?** It doesn't, since counting every such combination takes memory that grows with the file. Its records still count toward the row's support and its `unless`.
+- **Can the loader pass over a member named `NAME~NULL`?** `null` alone is encoded as a date's first placeholder, so it can't restore any other, as rule 4 requires. Such a date is still `null`, and we keep its bytes in that member, just after it. If the loader can't take it, either the date has to be exported as hex, or rule 4 has to give way.
 
 ## Rules that must always hold
-1. A reading with an invalid digit or sign is never chosen, whatever the table says.
+1. A reading with an invalid digit or sign is never chosen, whatever the table says. A placeholder that a date's `NULL WHEN` lists isn't an invalid digit or sign.
 2. A record with several valid readings and no deciding rule is reported as ambiguous. Nothing is guessed.
 3. An amount keeps every digit and its sign, on the way out and on the way back.
 4. Encoding an exported record restores its original bytes, even if it was damaged or doubtful.
@@ -16,6 +15,8 @@
 9. The order of a table's rows never changes an export.
 10. Only a record's narrowest matching row ever gives it a rule.
 11. A proposed `any` row needs the same support as other rules, and never hides a stricter reading.
+12. A date is `null` only if the whole field holds a placeholder that its own clause lists.
+13. `NULL WHEN` changes no answer for a copybook that doesn't use it.
 
 ## Other rules
 Copybooks:
@@ -27,6 +28,7 @@ Copybooks:
 - A field is checked against the calendar only if it has a `DATE FORMAT` clause, whatever its name.
 - `DATE FORMAT` goes on a text, zoned or packed field. It takes YYYYMMDD, DDMMYYYY, MMDDYYYY or YYYYDDD, or any of them with YY.
 - `BLANK WHEN ZERO` goes on an edited number, or a zoned one with no S, and never on a date. Either clause is refused anywhere else.
+- `NULL WHEN` goes among a date's other clauses, in any order. It lists one or more of `SPACES`, `LOW-VALUES`, `HIGH-VALUES`, `ZEROS` and `NINES`, in just those spellings. It's refused on anything else, even at level 66 or 88, and so is a second one or a repeated placeholder. NULL may still be a name or a value.
 
 Validity:
 - The code page is EBCDIC 037. A file in another EBCDIC page is still restored exactly, but some of its punctuation and accents are shown wrongly.
@@ -37,6 +39,7 @@ Validity:
 - Binary fields, floats and pointers are always valid. Floats and pointers are exported as hex.
 - A filler is always valid, even a numeric one. So a reading with letters in a `FILLER PIC 9(3)` can be chosen.
 - A date of all zeros is valid, a negative one isn't, and the year 00 is a leap year.
+- A date is also valid if it holds a placeholder that it lists, and each occurrence is judged by itself. `SPACES`, `LOW-VALUES` and `HIGH-VALUES` fill every byte, even of a packed date or a separate sign. `ZEROS` and `NINES` fill every digit, with any sign that a real date could have in that field, so never a minus.
 - A reading is valid if all its fields are, in every occurrence, and each overlay inside it has a valid reading.
 
 Tables:
@@ -54,8 +57,8 @@ Proposals:
 - A pair counts as one field whose value is both together, so the rules for codes, rare values, wrong guesses, readings and `unless` are the same.
 - For pairing, the fields with two or more codes are ranked by wrong guesses plus codes, and then by offset. The best is paired with every other, and the best eight with one another. A pair names its better field first.
 - A pair qualifies if, for some reading, each of its fields alone leaves wrong guesses, and the pair leaves at most a quarter of the smaller number. The best has the fewest wrong guesses plus codes, then the better first field, then the better second. It has to beat the best single field's sum, if there's one to propose. It then heads the five predictors at most that are listed, and no other pair is listed.
-- A pair's rows are sorted by first code, then second. Each code of the first field is also judged on all of its records, with the pair's codes to break ties and to say what's stricter. If that gives a rule, and each of its combinations that's a code and has enough records has a rule for the same reading, one `any` row replaces them all, with the whole's `unless` and counts.
-- `analyze -t` keeps rows in their order. It fills in a heading that has none, by just those fields in that order, even if they predict nothing, and the new rules open the way to nested overlays. With no codes to list, the heading stays bare and a comment says why.
+- A pair's rows are sorted by first code, then second. Each code of the first field is also judged on all of its records, with the pair's codes to break ties and to say what's stricter. If that gives a rule, and each of its combinations that's a code and has enough records has a rule for the same reading, one `any` row replaces them all, with the whole's `unless` and counts. A combination that's too rare to be a code never holds that row back, though its records count toward the row's support and its `unless`.
+- `analyze -t` keeps rows in their order. It fills in a heading that has none, by just those fields in that order, even if they predict nothing, and the new rules open the way to nested overlays. With no codes to list, as when the common values cover fewer than 99 records in 100, the heading stays bare and a comment says why.
 - Records with no valid reading don't count as evidence, and nor do their values.
 - A code gets no rule if a stricter reading is valid in more than a tenth of its records, but too few to win.
 - A proposed `unless` is in copybook order, and a kept one stays in its own. A record that it leaves in doubt isn't evidence for the overlays inside the rule's reading.
@@ -70,5 +73,8 @@ Exporting and encoding:
 - `export` refuses a record whose line would take 1 GiB, since `encode` couldn't read that back.
 - `export` uses no rules unless it's given a table. So without one, a damaged date that's still valid text is exported as text.
 - Text loses its trailing spaces, and a blank filler is left out. The bytes after a short reading are the filler `NAME~REST`, and a repeated name becomes `NAME~2`.
+- A date that holds a listed placeholder is `null`, in the export and in the list of doubts. `encode` writes `null` as the first placeholder listed, with a plus for `ZEROS` or `NINES` in a signed field, and refuses it for a date that lists none. It still takes a date of all zeros as text.
+- Where `null` alone would be encoded as other bytes, the export adds the member `NAME~NULL`, with the field's bytes as hex. Under `OCCURS` that's a list, with `null` for each occurrence that needs nothing. The list of doubts leaves it out, since each doubt has its own hex.
+- `encode` refuses a `NAME~NULL` that isn't a listed placeholder. It uses one only where the date is `null`, so a date that's filled in by hand wins.
 - In the list of doubts, records count from 1, and an offset counts from 0 within its record.
 - `encode` pads a short value, and refuses one that it would have to round or cut. An edited number has to be written as `export` would write it. It also refuses a missing or unknown member. It skips blank lines, takes hex for any field, and doesn't look at the table.
