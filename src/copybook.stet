@@ -3,6 +3,7 @@
 import ./mistake { Mistake }
 import ./numerals { DatePattern }
 import ./picture { ByteCount, Picture }
+import ./placeholder { Placeholder }
 import ./source { Word }
 
 pub type Usage = display | packed | binary | opaque(size: ByteCount)
@@ -18,6 +19,7 @@ pub data Entry {
   sign: SignClause? = none,
   occurs: ByteCount? = none,
   date: DatePattern? = none,
+  null_when: List<Placeholder> = [],
   is_blank_when_zero: Bool = false,
 }
 
@@ -42,7 +44,18 @@ pub fn parse(text: [u8]) -> List<Entry> {
   entries
 }
 
-type Clause = redefines | picture | usage | sign | occurs | date | blank | value | justified | sync
+type Clause =
+  | redefines
+  | picture
+  | usage
+  | sign
+  | occurs
+  | date
+  | null_when
+  | blank
+  | value
+  | justified
+  | sync
 
 table clause_of(word: Str) -> Clause? {
   "REDEFINES"                       => :redefines
@@ -110,13 +123,22 @@ fn Sentence.next(edit self, expected: Str) -> Text {
   word.text
 }
 
+// Stops at `NULL WHEN`, which a list of names or values would otherwise swallow.
 fn Sentence.eat_if(edit self, is_wanted: fn(Str) -> Bool) -> Bool {
-  is_found = @words.get(@done) is some(word) and is_wanted(word.text)
+  is_found = @words.get(@done) is some(word) and is_wanted(word.text) and not @is_at_null_when()
   if is_found { @done += 1 }
   is_found
 }
 
 fn Sentence.eat(edit self, keyword: Str) -> Bool { @eat_if(word => word == keyword) }
+
+// NULL is also a value, and may be a name, so it takes WHEN to begin the clause. In a condition,
+// those two words may still be a value and the start of `WHEN SET TO FALSE`.
+fn Sentence.is_at_null_when(self) -> Bool {
+  @words.get(@done)?.text == "NULL"
+    and @words.get(@done + 1)?.text == "WHEN"
+    and not (@words.get(@done + 2) is some(word) and word.text is "SET" | "TO" | "FALSE")
+}
 
 // Passes over any of these optional words, in order.
 fn Sentence.skip(edit self, keywords: [Str]) {
@@ -159,11 +181,21 @@ fn Sentence.parse_entry(edit self, level: Int) -> Entry {
   }
 
   while @done < @words.size {
+    is_null_when = @is_at_null_when()
     word = @next("a clause")
-    clause = clause_of(word) else fail @mistake("{word} isn't a clause that can be read")
+    clause = if is_null_when {
+      Clause.null_when
+    } else {
+      clause_of(word) else fail @mistake("{word} isn't a clause that can be read")
+    }
+
     if seen.has(clause) { fail @mistake("{word} repeats an earlier clause") }
     seen.push(clause)
     @parse_clause(clause, word, edit entry)
+  }
+
+  if seen.has(:null_when) and entry.date is none {
+    fail entry.mistake("NULL WHEN needs a field with a DATE FORMAT")
   }
 
   entry
@@ -191,6 +223,7 @@ fn Sentence.parse_clause(edit self, clause: Clause, first_word: Str, edit entry:
         fail @mistake("a date's format is one of {known}")
       }
     }
+    :null_when => entry.null_when = @parse_placeholders()
     :blank => {
       @skip(["WHEN", "ZERO", "ZEROS", "ZEROES"])
       entry.is_blank_when_zero = true
@@ -207,6 +240,23 @@ fn Sentence.parse_clause(edit self, clause: Clause, first_word: Str, edit entry:
     :justified => @skip(["RIGHT"])
     :sync => fail @mistake("{first_word} can't be read: remove it, and add any slack as FILLER")
   }
+}
+
+fn Sentence.parse_placeholders(edit self) -> List<Placeholder> {
+  @skip(["WHEN"])
+  var listed = List<Placeholder>()
+  while @words.get(@done) is some(word) and placeholder.named(word.text) is some(named) {
+    @done += 1
+    if listed.has(named) { fail @mistake("{named.word} is listed twice") }
+    listed.push(named)
+  }
+
+  if listed.is_empty() {
+    known = Placeholder.all.map(each => each.word).join(", ")
+    fail @mistake("NULL WHEN needs one or more of {known}")
+  }
+
+  listed
 }
 
 fn Sentence.parse_sign(edit self, first_word: Str) -> SignClause {

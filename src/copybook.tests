@@ -103,3 +103,52 @@ test "what could shift the offsets is refused, with its line" {
 expect parse("05 DATE PIC 9(5) DATE FORMAT YYDDD. 05 DATE FORMAT YYDDD PIC 9(5).")
     .map(each => each.name)
   == ["DATE", "FILLER"]
+
+test "NULL WHEN goes anywhere among a date's clauses" {
+  var clauses: List<Text> = [
+    "PIC 9(5)",
+    "COMP-3",
+    "VALUE NULL",
+    "OCCURS 2 INDEXED BY I J",
+    "DATE FORMAT YYDDD",
+  ]
+
+  clauses.insert(each(0..=5), "null when NINES, low-values ZEROS HIGH-VALUES SPACES")
+  name = each("DUE", "NULL", "DATE", "")
+  expect parse("05 {name} {clauses.join(" ")}.") == [
+    Entry {
+      line: 1,
+      level: 5,
+      name: if name == "" { filler } else { name },
+      picture: :number(5, 0, false),
+      usage: :packed,
+      occurs: 2,
+      date: :yyddd,
+      null_when: [:nines, :low_values, :zeros, :high_values, :spaces],
+    },
+  ]
+}
+
+test "a wrong NULL WHEN is refused, with its line" {
+  needs_one = "NULL WHEN needs one or more of SPACES, LOW-VALUES, HIGH-VALUES, ZEROS, NINES"
+  (clauses, message) = each(
+    ("NULL WHEN", needs_one),
+    ("NULL WHEN OCCURS 2", needs_one),
+    ("NULL WHEN BLANKS", needs_one),
+    ("NULL WHEN SPACES NINES SPACES", "SPACES is listed twice"),
+    ("NULL WHEN SPACES NULL WHEN NINES", "NULL repeats an earlier clause"),
+    ("NULL WHEN SPACES ZERO", "ZERO isn't a clause that can be read"),
+    ("NULL SPACES", "NULL isn't a clause that can be read"),
+  )
+
+  expect parse("05 A PIC 9(5) DATE FORMAT YYDDD\n{clauses}.") fails Mistake { line: 2, message }
+}
+
+test "NULL is still a name or a value where it begins no clause" {
+  entries = parse(
+    "05 NULL PIC X VALUE NULL. 88 A VALUE NULL WHEN SET TO FALSE 'N'. 88 B VALUE NULL WHEN FALSE 0. "
+      + "05 NINES REDEFINES NULL PIC X OCCURS 1 INDEXED BY NULL. 66 WHEN RENAMES NULL."
+  )
+
+  expect entries.map(each => each.name) == ["NULL", "NINES"]
+}

@@ -13,11 +13,12 @@ import ./ebcdic
 import ./edited { Mask }
 import ./numerals { DatePattern, Unfit }
 import ./picture
+import ./placeholder { Placeholder }
 
 pub type Kind =
   | text
   | decimal(format: Format, places: Int)
-  | date(format: Format, pattern: DatePattern)
+  | date(format: Format, pattern: DatePattern, null_when: List<Placeholder>)
   | edited(mask: Mask, places: Int)  // a number as it's printed, which is exported as that text
   | binary(Binary)
   | opaque  // a float or a pointer
@@ -25,7 +26,7 @@ pub type Kind =
 
 pub spec fn has_bad_digit_or_sign(kind: Kind, bytes: [u8]) -> Bool {
   match kind {
-    :decimal(format, _) | :date(format, _) => not decimal.is_numeric(format, bytes)
+    :decimal(format, _) | :date(format, _, _) => not decimal.is_numeric(format, bytes)
     :edited(mask, _) => not edited.is_edited_number(mask, bytes)
     :text | :binary(_) | :opaque | :filler => false
   }
@@ -35,7 +36,7 @@ pub spec fn has_bad_digit_or_sign(kind: Kind, bytes: [u8]) -> Bool {
 pub spec fn has_size(kind: Kind, size: Int) -> Bool {
   match kind {
     :decimal(format, places) => size == format.size() and 0 <= places <= format.digits
-    :date(format, pattern) => size == format.size() and format.digits == pattern.letters.size
+    :date(format, pattern, _) => size == format.size() and format.digits == pattern.letters.size
     :edited(mask, places) => size == mask.symbols.size and 0 <= places <= size
     :binary(format) => size == format.size()
     :text | :opaque | :filler => true
@@ -47,7 +48,7 @@ pub spec fn holds_value(kind: Kind, bytes: [u8]) -> Bool {
   match kind {
     :text => (every byte in bytes { 0x40 <= byte <= 0xFE }) or every byte in bytes { byte == 0 }
     :decimal(format, _) => decimal.is_numeric(format, bytes)
-    :date(format, pattern) => decimal.is_numeric(format, bytes)
+    :date(format, pattern, _) => decimal.is_numeric(format, bytes)
       and not decimal.has_sign(format, bytes, :minus)
       and numerals.is_in_calendar(pattern, decimal.digits_of(format, bytes))
     :edited(mask, _) => edited.is_edited_number(mask, bytes)
@@ -63,7 +64,7 @@ pub fn Kind.is_valid(self, bytes: [u8]) -> Bool {
   match self {
     :text => ebcdic.is_text(bytes) or is_low_values(bytes)
     :decimal(format, _) => format.is_valid(bytes)
-    :date(format, pattern) => {
+    :date(format, pattern, _) => {
       var digits = [u8(0); max_digits]
       sign = format.decode(bytes, edit digits[..format.digits]) else return false
       pattern.is_date(sign, digits[..format.digits])
@@ -100,13 +101,13 @@ pub fn Kind.add_json(self, edit out: Text, bytes: [u8]) -> Bool {
         out.bytes,
       )
     }
-    :date(format, pattern)
+    :date(format, pattern, _)
         if format.decode(bytes, edit digits[..format.digits]) is some(sign)
           and pattern.is_date(sign, digits[..format.digits]) => {
       out.push('"')
       pattern.add_date(edit out, sign, digits[..format.digits])
       out.push('"')
-      proof date_value(format, pattern, bytes, sign, (old out).bytes, out.bytes)
+      proof date_value(self, format, pattern, bytes, sign, (old out).bytes, out.bytes)
     }
     :edited(mask, places) if mask.is_valid(bytes) =>
       add_text(edit out, mask.with_point(bytes, places))
@@ -189,7 +190,7 @@ fn Kind.encode_text(self, text: Str, edit bytes: [u8]) {
       sign = numerals.parse_amount(text, places, edit digits[..format.digits])
       encode_decimal(format, sign, digits[..format.digits], edit bytes)
     }
-    :date(format, pattern) => {
+    :date(format, pattern, _) => {
       sign = pattern.parse_date(text, edit digits[..format.digits])
       encode_decimal(format, sign, digits[..format.digits], edit bytes)
     }
@@ -288,7 +289,7 @@ spec fn says(kind: Kind, bytes: [u8], text: [u8]) -> Bool {
       and decimal.has_sign(format, bytes, sign)
       and numerals.is_amount(text)
       and numerals.says_amount(text, sign, decimal.digits_of(format, bytes), places)
-    :date(format, pattern) => {
+    :date(format, pattern, _) => {
       date = text[numerals.first_digit_at(text)..]
       bytes.size == format.size()
         and holds_value(kind, bytes)

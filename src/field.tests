@@ -1,5 +1,5 @@
 const money = Kind.decimal(Format { storage: :packed, digits: 5, is_signed: true }, 2)
-const day = Kind.date(Format { storage: :packed, digits: 5, is_signed: true }, :yyddd)
+const day = Kind.date(Format { storage: :packed, digits: 5, is_signed: true }, :yyddd, [])
 const count = Kind.decimal(Format { storage: :zoned, digits: 2, is_signed: false }, 0)
 const halfword = Kind.binary(Binary { digits: 4, places: 1, is_signed: true })
 const doubleword = Kind.binary(Binary { digits: 18, places: 0, is_signed: true })

@@ -235,7 +235,7 @@ fn describe_field(entry: Entry, context: Context) -> (Int, Kind) {
 
   // Whatever is declared with digits has them checked, unless it's binary.
   claim if succeeds and entry.picture is some(:number(_, _, _) | :edited(_, _)) {
-    result.1 is :decimal(_, _) | :date(_, _) | :edited(_, _) or context.usage is :binary
+    result.1 is :decimal(_, _) | :date(_, _, _) | :edited(_, _) or context.usage is :binary
   }
 
   // A number keeps the places and the sign that it's declared with.
@@ -255,7 +255,7 @@ fn describe_field(entry: Entry, context: Context) -> (Int, Kind) {
   // A number's sign is looked for where it's declared to be, in a date too.
   claim if succeeds
       and entry.picture is some(:number(_, _, is_signed))
-      and result.1 is :decimal(format, _) | :date(format, _) {
+      and result.1 is :decimal(format, _) | :date(format, _, _) {
     format.is_signed == is_signed
       and (format.storage is :packed) == (context.usage is :packed)
       and (format.storage is :zoned_leading | :separate_leading)
@@ -269,7 +269,7 @@ fn describe_field(entry: Entry, context: Context) -> (Int, Kind) {
 
   claim if succeeds and entry.picture is some(:edited(_, _)) { result.1 is :edited(_, _) }
   claim if succeeds and entry.date is some(declared) {
-    result.1 is :date(_, kept) and kept == declared
+    result.1 is :date(_, kept, listed) and kept == declared and listed == entry.null_when
   }
 
   (size, kind) = match (entry.picture, context.usage) {
@@ -300,10 +300,11 @@ fn describe_field(entry: Entry, context: Context) -> (Int, Kind) {
   pattern = entry.date else return (size, kind)
   digits = pattern.letters.size
   match kind {
-    :decimal(format, 0) if format.digits == digits => (size, :date(format, pattern))
+    :decimal(format, 0) if format.digits == digits =>
+      (size, :date(format, pattern, entry.null_when))
     :edited(_, _) => fail entry.mistake("a date can't be edited or BLANK WHEN ZERO")
     :text if size == digits =>
-      (size, :date(Format { storage: :zoned, digits, is_signed: false }, pattern))
+      (size, :date(Format { storage: :zoned, digits, is_signed: false }, pattern, entry.null_when))
     else => fail entry.mistake("{pattern.letters} needs {digits} characters or decimal digits")
   }
 }

@@ -90,3 +90,19 @@ test "a clause that its field can't follow is refused" {
 
   expect parse("01 R.\n05 A {clauses}.") fails Mistake { line: 2, .. }
 }
+
+test "NULL WHEN is refused on anything but a date" {
+  entry = each(
+    "05 B PIC 9(8) NULL WHEN SPACES",
+    "05 B PIC X OCCURS 2 INDEXED BY I NULL WHEN SPACES",
+    "05 NULL WHEN SPACES PIC X",
+    "05 G NULL WHEN SPACES. 10 B PIC 9(5) DATE FORMAT YYDDD",
+    "05 G DATE FORMAT YYDDD NULL WHEN SPACES. 10 B PIC 9(5)",
+    "66 B RENAMES A NULL WHEN SPACES",
+    "88 B VALUE 0 NULL WHEN SPACES",
+  )
+
+  expect parse("01 R. 05 A PIC 9(5) DATE FORMAT YYDDD.\n{entry}.") fails Mistake { line: 2, .. }
+}
+
+expect parse("\n01 R NULL WHEN ZEROS. 05 A PIC 9(5) DATE YYDDD.") fails Mistake { line: 2, .. }

@@ -501,3 +501,37 @@ test "analyze fills in a bare heading, though its field predicts nothing" with s
     }
   })
 }
+
+const many_placeholders = """
+  01 R.
+  05 OPENED PIC 9(8) DATE FORMAT YYYYMMDD NULL WHEN SPACES NINES.
+  05 CLOSES PIC 9(7) COMP-3 NULL WHEN NINES LOW-VALUES SPACES DATE FORMAT YYYYDDD.
+  05 PAID PIC X(6) DATE FORMAT YYMMDD NULL WHEN ZEROS OCCURS 2.
+  05 SEEN PIC S9(7) COMP-3 DATE FORMAT YYYYDDD NULL WHEN HIGH-VALUES.
+  """
+
+test "layout shows a date's placeholders, and refuses them on a number" with scenarios {
+  with_tool(() => {
+    write_file("many.cpy", many_placeholders)
+    expect run_command("layout many.cpy") == CommandResult {
+      stdout: """
+        offset  bytes  name    meaning
+             0      8  OPENED  zoned date YYYYMMDD or SPACES or NINES
+             8      4  CLOSES  packed date YYYYDDD or NINES or LOW-VALUES or SPACES
+            12      6  PAID    zoned date YYMMDD or ZEROS, 2 times
+            24      4  SEEN    packed date YYYYDDD or HIGH-VALUES
+
+        A record has 28 bytes.
+
+        """,
+    }
+
+    write_file(
+      "bad.cpy",
+      "01 R.\n05 DUE PIC 9(8) DATE FORMAT YYYYMMDD NULL WHEN SPACES.\n05 FEE PIC 9(8) NULL WHEN SPACES.\n",
+    )
+
+    expect run_command("layout bad.cpy")
+      == failure("bad.cpy:3: NULL WHEN needs a field with a DATE FORMAT")
+  })
+}

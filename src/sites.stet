@@ -118,7 +118,7 @@ fn is_code(item: Item, kind: Kind) -> Bool {
     :text | :edited(_, _) => true
     :decimal(_, places) => places == 0
     :binary(binary) => binary.places == 0
-    :date(_, _) | :opaque | :filler => false
+    :date(_, _, _) | :opaque | :filler => false
   }
 
   is_text_or_whole_number and item.size <= max_code_bytes

@@ -20,7 +20,7 @@ proof fn plain_is_not_escaped(text: [u8]) {
 }
 
 proof fn plain_value(kind: Kind, bytes: [u8], before: [u8], text: [u8], after: [u8]) {
-  require kind is :decimal(_, _) | :date(_, _) | :binary(_), says(kind, bytes, text)
+  require kind is :decimal(_, _) | :date(_, _, _) | :binary(_), says(kind, bytes, text)
   require after == before + ['"'] + text + ['"']
 
   claim is_written(kind, bytes, after[before.size..])
@@ -29,6 +29,7 @@ proof fn plain_value(kind: Kind, bytes: [u8], before: [u8], text: [u8], after: [
 }
 
 proof fn date_value(
+  kind: Kind,
   format: Format,
   pattern: DatePattern,
   bytes: [u8],
@@ -39,15 +40,18 @@ proof fn date_value(
   spec digits = decimal.digits_of(format, bytes)
   spec date = numerals.date_text(pattern, digits)
 
+  require kind is :date(its_format, its_pattern, _)
+    and its_format == format
+    and its_pattern == pattern
   require format.digits == pattern.letters.size, bytes.size == format.size()
-  require holds_value(:date(format, pattern), bytes), decimal.has_sign(format, bytes, sign)
+  require holds_value(kind, bytes), decimal.has_sign(format, bytes, sign)
   require after == before + ['"'] + numerals.sign_text(sign) + date + ['"']
 
-  claim is_written(:date(format, pattern), bytes, after[before.size..])
+  claim is_written(kind, bytes, after[before.size..])
 
   spec text = numerals.sign_text(sign) + date
   numerals.date_keeps_its_digits(pattern, digits)
-  plain_value(:date(format, pattern), bytes, before, text, after)
+  plain_value(kind, bytes, before, text, after)
 }
 
 proof fn next_character(bytes: [u8]) {
@@ -112,7 +116,7 @@ proof fn one_meaning(kind: Kind, a: [u8], b: [u8], text: [u8]) {
     :decimal(format, places) => {
       decimal.one_spelling(format, numerals.written_sign(text), a, b)
     }
-    :date(format, _) => decimal.one_spelling(format, numerals.written_sign(text), a, b)
+    :date(format, _, _) => decimal.one_spelling(format, numerals.written_sign(text), a, b)
     :binary(_) => big_endian_order(a, b)
     else => {
       prove every i in 0..a.size { a[i] == b[i] } by {
