@@ -163,6 +163,7 @@ pub fn Kind.encode(self, value: json.Node, edit bytes: [u8]) {
     :text(text) => @encode_text(text, edit bytes)
     :number(text) if self is :decimal(_, _) | :binary(_) => @encode_text(text, edit bytes)
     :null if self is :text | :filler => bytes.fill(0)
+    :null if self is :date(format, _, [first, ..]) => bytes.copy_from(first.bytes(format))
     :object(members) if members.count() == 1 => encode_hex(value.at("hex"), edit bytes)
     else => fail Unfit.wrong_type
   }

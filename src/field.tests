@@ -92,3 +92,27 @@ test "an implied point is written, and has to be there to be encoded" {
   expect exported_hex(:edited(Mask.of("9.9999", false), 1), "F14BF2F3F4F5") == `"1.234,5"`
   expect encoded(kind, 3, each(`"123"`, `"12.3"`, `"1023"`, `" ."`)) fails Unfit.not_edited
 }
+
+fn date_kind(storage: decimal.Storage, is_signed: Bool, null_when: [Placeholder]) -> Kind {
+  :date(Format { storage, digits: 6, is_signed }, :yymmdd, copy null_when)
+}
+
+test "null is encoded as a date's first placeholder, in the field's own way" {
+  (kind, hex) = each(
+    (date_kind(:zoned, false, [:spaces, :nines]), "404040404040"),
+    (date_kind(:zoned, false, [:nines, :spaces]), "f9f9f9f9f9f9"),
+    (date_kind(:zoned, true, [:zeros]), "f0f0f0f0f0c0"),
+    (date_kind(:zoned_leading, true, [:nines]), "c9f9f9f9f9f9"),
+    (date_kind(:separate_leading, true, [:nines]), "4ef9f9f9f9f9f9"),
+    (date_kind(:separate_trailing, true, [:zeros]), "f0f0f0f0f0f04e"),
+    (date_kind(:separate_trailing, true, [:high_values]), "ffffffffffffff"),
+    (date_kind(:packed, false, [:nines]), "0999999f"),
+    (date_kind(:packed, true, [:nines]), "0999999c"),
+    (date_kind(:packed, true, [:spaces]), "40404040"),
+    (date_kind(:packed, true, [:low_values, :zeros]), "00000000"),
+  )
+
+  expect codec.hex(encoded(kind, hex.size / 2, "null")) == hex
+}
+
+expect encoded(day, 3, "null") fails Unfit.wrong_type

@@ -1,5 +1,8 @@
 // What a date's field may hold to say that there's no date.
 
+import ./decimal { Format, Sign }
+import ./ebcdic
+
 pub table Placeholder | word: Str {
   spaces              | "SPACES"
   low_values          | "LOW-VALUES"
@@ -9,3 +12,21 @@ pub table Placeholder | word: Str {
 }
 
 pub fn named(word: Str) -> Placeholder? { Placeholder.all.first_where(each => each.word == word) }
+
+// The bytes that are written for the placeholder. A signed field gets a plus, as from a MOVE.
+pub fn Placeholder.bytes(self, format: Format) -> List<u8> {
+  match self {
+    :spaces => List.filled(format.size(), ebcdic.space)
+    :low_values => List.filled(format.size(), u8(0x00))
+    :high_values => List.filled(format.size(), u8(0xFF))
+    :zeros => repeated_digit(format, 0)
+    :nines => repeated_digit(format, 9)
+  }
+}
+
+fn repeated_digit(format: Format, digit: u8) -> List<u8> {
+  sign: Sign = if format.is_signed { :plus } else { :absent }
+  var bytes = List.filled(format.size(), u8(0))
+  format.encode(sign, List.filled(format.digits, digit), edit bytes)
+  bytes
+}
