@@ -3,7 +3,7 @@
 import json
 import ./ebcdic
 import ./export
-import ./field
+import ./field { Kind }
 import ./layout { Item, Layout, Overlay }
 
 // Why a line can't be encoded.
@@ -40,6 +40,11 @@ fn encode_members(items: [Item], edit members: Members, shift: Int, edit record:
       encode_overlay(item, overlay, edit members, shift, edit record)
     } else if members.swap_remove(item.name) is some(value) {
       encode_occurrences(item, value, shift, edit record)
+      if item.body is :field(kind)
+          and kind.has_placeholders()
+          and members.swap_remove(export.note_key(item)) is some(notes) {
+        encode_notes(item, kind, value, notes, shift, edit record)
+      }
     } else if item.body is :field(:filler) {
       record[item.offset + shift..item.end() + shift].fill(ebcdic.space)
     } else {
@@ -49,14 +54,37 @@ fn encode_members(items: [Item], edit members: Members, shift: Int, edit record:
 }
 
 fn encode_occurrences(item: Item, value: json.Node, shift: Int, edit record: [u8]) {
-  count = item.occurs else return encode_value(item, value, shift, edit record)
+  if item.occurs is none { return encode_value(item, value, shift, edit record) }
+  for occurrence, each in by_occurrence(item, item.path, value) {
+    encode_value(item, each, shift + occurrence * item.size, edit record)
+  }
+}
+
+fn by_occurrence(item: Item, path: Str, value: json.Node) -> List<json.Node> {
+  count = item.occurs else return [value]
   values = value.as_list()?.list() else []
   if values.size != count {
-    fail Refusal { message: "{item.path} has to be a list of {count}" }
+    fail Refusal { message: "{path} has to be a list of {count}" }
   }
 
-  for occurrence, each in values {
-    encode_value(item, each, shift + occurrence * item.size, edit record)
+  values
+}
+
+fn encode_notes(
+  item: Item,
+  kind: Kind,
+  value: json.Node,
+  notes: json.Node,
+  shift: Int,
+  edit record: [u8],
+) {
+  path = "{item.path}~NULL"
+  values = by_occurrence(item, item.path, value)
+  for occurrence, note in by_occurrence(item, path, notes) {
+    start = item.offset + shift + occurrence * item.size
+    kind.encode_note(values[occurrence], note, edit record[start..start + item.size]) catch unfit {
+      fail Refusal { message: "{path} {unfit.message}" }
+    }
   }
 }
 

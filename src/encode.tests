@@ -1,3 +1,4 @@
+import codec
 import random
 import ./choice
 import ./export { Exporter }
@@ -121,4 +122,47 @@ test "an unknown member is refused in every object of a line" (seed: u64) {
     member = if line[at + 1] == '}' { `"Z":1` } else { `"Z":1,` }
     expect encoded(described, "{line[..at + 1]}{member}{line[at + 1..]}") fails Refusal { .. }
   }
+}
+
+const nullable_dates = """
+  05 A PIC S9(5) COMP-3 DATE FORMAT YYDDD NULL WHEN NINES SPACES ZEROS.
+  05 B PIC 9(5) COMP-3 DATE FORMAT YYDDD NULL WHEN LOW-VALUES NINES OCCURS 2.
+  05 C PIC 9(5) COMP-3 DATE FORMAT YYDDD.
+  """
+
+test "each placeholder is null, with a note only if it's needed to restore the bytes" {
+  (hex, members) = each(
+    ("99999c 000000 000000", `"A":null,"B":[null,null]`),
+    ("99999f 000000 87001f", `"A":null,"A~NULL":{"hex":"99999f"},"B":[null,"87-001"]`),
+    ("404040 404040 000000", `"A":null,"A~NULL":{"hex":"404040"},"B":[{"hex":"404040"},null]`),
+    ("87001c 000000 99999f", `"A":"+87-001","B":[null,null],"B~NULL":[null,{"hex":"99999f"}]`),
+  )
+
+  described = layout.parse(nullable_dates)
+  record = codec.from_hex(hex.replace(" ", "") + "00000f") else panic("a test has bad hex")
+  table = Table {}
+  var exporter = Exporter { table, lists_doubts: false }
+  exporter.add_record(described, record)
+  expect exporter.lines == "\{{members},\"C\":\"00-000\"}\n"
+  expect encoded(described, exporter.lines) == record
+}
+
+test "a note never replaces a value that's filled in by hand" {
+  line = `{"A":"00-000","A~NULL":{"hex":"404040"},"B~NULL":[null,{"hex":"99999f"}],`
+    + `"B":[null,"87-001"],"C":"87-002"}`
+  expect codec.hex(encoded(layout.parse(nullable_dates), line)) == "00000f00000087001f87002f"
+}
+
+test "a wrong note is refused" {
+  (note, message) = each(
+    (`"A~NULL":{"hex":"87001c"}`, "A~NULL isn't a placeholder that its date lists"),
+    (`"A~NULL":{"hex":"000000"}`, "A~NULL isn't a placeholder that its date lists"),
+    (`"A~NULL":{"hex":"40"}`, "A~NULL doesn't have two hex digits for each of its bytes"),
+    (`"A~NULL":[null]`, "A~NULL has the wrong type of JSON value"),
+    (`"B~NULL":[{"hex":"99999f"}]`, "B~NULL has to be a list of 2"),
+    (`"C~NULL":null`, `"C~NULL" doesn't belong in the record`),
+  )
+
+  line = `{"A":null,"B":[null,null],"C":"87-002",` + "{note}}"
+  expect encoded(layout.parse(nullable_dates), line) fails Refusal { message }
 }

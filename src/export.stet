@@ -1,13 +1,14 @@
 // Writes each record as a line of JSON, and each doubtful case as another.
 //
 // A chosen reading is written under its own name. An overlay that's in doubt is written as hex,
-// under its name and a question mark. A filler is left out if it's blank.
+// under its name and a question mark. A filler is left out if it's blank. A date's null is followed
+// by a note if it can't be restored without one.
 
 import codec
 import json
 import ./choice { Choice }
 import ./ebcdic
-import ./field
+import ./field { Kind }
 import ./layout { Item, Layout, Overlay }
 import ./selection { Table }
 
@@ -34,6 +35,7 @@ pub fn Tally.summary(self) -> Text {
 pub data Exporter {
   table: read Table,
   lists_doubts: Bool,
+  writes_notes: Bool = true,
   max_line_bytes: Size = json.max_size,  // the most that `encode` can parse
   lines: Text = "",
   doubts: Text = "",
@@ -44,6 +46,8 @@ pub data Exporter {
 pub data TooLong { record: Int }
 
 pub fn doubt_key(overlay: Item) -> Text { "{overlay.name}?" }
+
+pub fn note_key(date: Item) -> Text { "{date.name}~NULL" }
 
 pub fn Exporter.add_record(edit self, layout: Layout, record: [u8]) {
   require record.size == layout.record_size
@@ -109,8 +113,26 @@ fn Exporter.add_members(edit self, items: [Item], record: [u8], shift: Int) {
       }
 
       if item.occurs is not none { @lines.push(']') }
+      if item.body is :field(kind) and kind.has_placeholders() and @writes_notes {
+        @add_notes(item, kind, record, shift)
+      }
     }
   }
+}
+
+// Adds nothing unless some occurrence needs a note. The others then get null.
+fn Exporter.add_notes(edit self, item: Item, kind: Kind, record: [u8], shift: Int) {
+  dates = record[item.offset + shift..item.end() + shift]
+  if not dates.chunks(item.size).any(bytes => kind.needs_note(bytes)) { return }
+  @add_key(note_key(item))
+  if item.occurs is not none { @lines.push('[') }
+  for occurrence in 0..item.count() {
+    if occurrence > 0 { @lines.push(',') }
+    bytes = item.bytes(record, shift + occurrence * item.size)
+    if kind.needs_note(bytes) { field.add_hex(edit @lines, bytes) } else { @lines.add("null") }
+  }
+
+  if item.occurs is not none { @lines.push(']') }
 }
 
 fn is_blank_filler(item: Item, record: [u8], shift: Int) -> Bool {
@@ -183,9 +205,10 @@ table doubt_name(decision: Choice) -> Str {
   :by_rule(_) or :only_valid(_) => panic("a reading was chosen")
 }
 
-// Returns an object with what each valid reading says, for a person to choose from.
+// Returns an object with what each valid reading says, for a person to choose from. It needs no
+// notes, since the doubt has the bytes.
 fn Exporter.valid_readings(self, overlay: Overlay, record: [u8], shift: Int) -> Text {
-  var scratch = Exporter { table: @table, lists_doubts: false, lines: "\{" }
+  var scratch = Exporter { table: @table, lists_doubts: false, writes_notes: false, lines: "\{" }
   for reading in overlay.readings {
     if choice.is_valid(reading, record, shift) { scratch.add_members(reading.items, record, shift) }
   }

@@ -1,7 +1,8 @@
 // What one elementary field's bytes mean, and how its value is written in JSON.
 //
 // A value is a string, so that no reader of JSON rounds an amount. Text that was never filled in
-// (LOW-VALUES) is null, and bytes that can't be read are {"hex": "…"}.
+// (LOW-VALUES) is null, as is a date that holds one of its placeholders. Bytes that can't be read
+// are {"hex": "…"}.
 
 part proofs/field
 
@@ -64,17 +65,31 @@ pub fn Kind.is_valid(self, bytes: [u8]) -> Bool {
   match self {
     :text => ebcdic.is_text(bytes) or is_low_values(bytes)
     :decimal(format, _) => format.is_valid(bytes)
-    :date(format, pattern, _) => {
-      var digits = [u8(0); max_digits]
-      sign = format.decode(bytes, edit digits[..format.digits]) else return false
-      pattern.is_date(sign, digits[..format.digits])
-    }
+    :date(format, pattern, _) => is_date(format, pattern, bytes) or @is_null_date(bytes)
     :edited(mask, _) => mask.is_valid(bytes)
     :binary(_) | :opaque | :filler => true
   }
 }
 
 fn is_low_values(bytes: [u8]) -> Bool { bytes.all(byte => byte == 0) }
+
+fn is_date(format: Format, pattern: DatePattern, bytes: [u8]) -> Bool {
+  var digits = [u8(0); max_digits]
+  sign = format.decode(bytes, edit digits[..format.digits]) else return false
+  pattern.is_date(sign, digits[..format.digits])
+}
+
+pub fn Kind.has_placeholders(self) -> Bool { self is :date(_, _, [_, ..]) }
+
+fn Kind.is_null_date(self, bytes: [u8]) -> Bool {
+  self is :date(format, _, null_when) and null_when.any(each => each.fills(format, bytes))
+}
+
+// Whether the value is null, but null alone would be encoded as other bytes. The field's hex is
+// then exported too, as a note.
+pub fn Kind.needs_note(self, bytes: [u8]) -> Bool {
+  self is :date(format, _, [first, ..]) and @is_null_date(bytes) and bytes != first.bytes(format)
+}
 
 // Appends the field's value, and returns whether it's valid.
 pub fn Kind.add_json(self, edit out: Text, bytes: [u8]) -> Bool {
@@ -101,6 +116,7 @@ pub fn Kind.add_json(self, edit out: Text, bytes: [u8]) -> Bool {
         out.bytes,
       )
     }
+    :date(_, _, _) if @is_null_date(bytes) => out.add("null")
     :date(format, pattern, _)
         if format.decode(bytes, edit digits[..format.digits]) is some(sign)
           and pattern.is_date(sign, digits[..format.digits]) => {
@@ -119,14 +135,18 @@ pub fn Kind.add_json(self, edit out: Text, bytes: [u8]) -> Bool {
       proof plain_value(self, bytes, (old out).bytes, text, out.bytes)
     }
     else => {
-      out.add(`{"hex":"`)
-      codec.add_hex(edit out, bytes)
-      out.add(`"}`)
+      add_hex(edit out, bytes)
       return self is :opaque | :filler
     }
   }
 
   true
+}
+
+pub fn add_hex(edit out: Text, bytes: [u8]) {
+  out.add(`{"hex":"`)
+  codec.add_hex(edit out, bytes)
+  out.add(`"}`)
 }
 
 fn add_text(edit out: Text, bytes: [u8]) {
@@ -167,6 +187,16 @@ pub fn Kind.encode(self, value: json.Node, edit bytes: [u8]) {
     :object(members) if members.count() == 1 => encode_hex(value.at("hex"), edit bytes)
     else => fail Unfit.wrong_type
   }
+}
+
+// Follows `encode`, for a field that has a note. That only says which placeholder a null stands
+// for, so it never replaces a date that someone has filled in since.
+pub fn Kind.encode_note(self, value: json.Node, note: json.Node, edit bytes: [u8]) {
+  if note.value() is :null { return }
+  var noted = List.filled(bytes.size, u8(0))
+  @encode(note, edit noted)
+  if not @is_null_date(noted) { fail Unfit.not_listed }
+  if value.value() is :null { bytes.copy_from(noted) }
 }
 
 pub fn encode_hex(value: json.Node, edit bytes: [u8]) {
@@ -231,7 +261,8 @@ fn encode_decimal(format: Format, sign: Sign, digits: [u8], edit bytes: [u8]) {
   format.encode(sign, digits, edit bytes)
 }
 
-// Whatever a field's bytes are, writing them, parsing that JSON and encoding it gives them back.
+// Whatever a field's bytes are, writing them and any note, parsing that JSON and encoding it gives
+// them back.
 pub fn round_trip_restores(kind: Kind, bytes: [u8]) -> Bool {
   require bytes.size <= picture.max_size
 
@@ -247,6 +278,13 @@ pub fn round_trip_restores(kind: Kind, bytes: [u8]) -> Bool {
 
   proof codec.hex_digits_match_bytes(bytes)
   kind.encode(doc.root(), edit restored)
+  if kind.needs_note(bytes) {
+    var note = ""
+    add_hex(edit note, bytes)
+    note_doc = json.parse(note)
+    kind.encode_note(doc.root(), note_doc.root(), edit restored)
+  }
+
   proof one_meaning(kind, bytes, restored, string_in(value) else [])
   restored == bytes
 }

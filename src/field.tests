@@ -116,3 +116,61 @@ test "null is encoded as a date's first placeholder, in the field's own way" {
 }
 
 expect encoded(day, 3, "null") fails Unfit.wrong_type
+
+const all_placeholders: List<Placeholder> = [:spaces, :low_values, :high_values, :zeros, :nines]
+
+// Returns the value of the bytes, or "invalid".
+fn judged(kind: Kind, hex: Str) -> Text {
+  bytes = codec.from_hex(hex) else panic("a test has bad hex")
+  var value = ""
+  expect kind.add_json(edit value, bytes) == kind.is_valid(bytes)
+  expect round_trip_restores(kind, bytes)
+  if kind.is_valid(bytes) { value } else { "invalid" }
+}
+
+test "a placeholder is null only where it's listed" {
+  (held, storage, is_signed, hex) = each(
+    (Placeholder.spaces, decimal.Storage.zoned, false, "404040404040"),
+    (Placeholder.spaces, decimal.Storage.packed, true, "40404040"),
+    (Placeholder.spaces, decimal.Storage.separate_leading, true, "40404040404040"),
+    (Placeholder.low_values, decimal.Storage.packed, false, "00000000"),
+    (Placeholder.high_values, decimal.Storage.zoned, true, "ffffffffffff"),
+    (Placeholder.zeros, decimal.Storage.zoned, false, "f0f0f0f0f0f0"),
+    (Placeholder.zeros, decimal.Storage.packed, true, "0000000f"),
+    (Placeholder.nines, decimal.Storage.packed, true, "0999999c"),
+    (Placeholder.nines, decimal.Storage.packed, true, "0999999f"),
+    (Placeholder.nines, decimal.Storage.zoned_leading, true, "c9f9f9f9f9f9"),
+    (Placeholder.nines, decimal.Storage.separate_trailing, true, "f9f9f9f9f9f94e"),
+  )
+
+  expect judged(date_kind(storage, is_signed, [held]), hex) == "null"
+  expect judged(date_kind(storage, is_signed, all_placeholders), hex) == "null"
+  others = all_placeholders.filter(other => other != held)
+  expect judged(date_kind(storage, is_signed, others), hex)
+    == if held is :zeros { `"00-00-00"` } else { "invalid" }
+}
+
+test "what's only nearly a placeholder is invalid" {
+  (storage, is_signed, hex) = each(
+    (decimal.Storage.zoned, false, "f8f740404040"),
+    (decimal.Storage.zoned, false, "404040000000"),
+    (decimal.Storage.zoned, false, "f9f9f9f0f0f0"),
+    (decimal.Storage.zoned, false, "f9f9f9f9f9c9"),
+    (decimal.Storage.zoned, true, "f9f9f9f9f9d9"),
+    (decimal.Storage.zoned, false, "999999999999"),
+    (decimal.Storage.packed, true, "0000000d"),
+    (decimal.Storage.packed, true, "0999999a"),
+    (decimal.Storage.packed, true, "9999999c"),
+    (decimal.Storage.packed, true, "ffffff0c"),
+    (decimal.Storage.separate_leading, true, "4e404040404040"),
+    (decimal.Storage.separate_leading, true, "60f9f9f9f9f9f9"),
+  )
+
+  expect judged(date_kind(storage, is_signed, all_placeholders), hex) == "invalid"
+}
+
+test "text is encoded as before, whatever a date lists" {
+  kind = date_kind(:packed, false, all_placeholders)
+  expect encoded(kind, 4, `"00-00-00"`) == [0x00, 0x00, 0x00, 0x0F]
+  expect encoded(kind, 4, each(`"99-99-99"`, `""`)) fails Unfit.not_a_date
+}

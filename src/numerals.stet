@@ -9,6 +9,7 @@ pub table Unfit | message: Str {
   too_precise   | "has too many digits after the point"
   wrong_sign    | "has a sign that the field can't hold"
   not_a_date    | "isn't a real date in the field's format"
+  not_listed    | "isn't a placeholder that its date lists"
   not_edited    | "isn't a number as its picture prints one"
   too_long      | "is too long"
   not_ebcdic    | "has a character that isn't printable in EBCDIC"

@@ -1,6 +1,6 @@
 // What a date's field may hold to say that there's no date.
 
-import ./decimal { Format, Sign }
+import ./decimal { Format, Sign, max_digits }
 import ./ebcdic
 
 pub table Placeholder | word: Str {
@@ -12,6 +12,25 @@ pub table Placeholder | word: Str {
 }
 
 pub fn named(word: Str) -> Placeholder? { Placeholder.all.first_where(each => each.word == word) }
+
+pub fn Placeholder.fills(self, format: Format, bytes: [u8]) -> Bool {
+  require bytes.size == format.size()
+
+  match self {
+    :spaces => bytes.all(byte => byte == ebcdic.space)
+    :low_values => bytes.all(byte => byte == 0x00)
+    :high_values => bytes.all(byte => byte == 0xFF)
+    :zeros => has_only_digit(format, bytes, 0)
+    :nines => has_only_digit(format, bytes, 9)
+  }
+}
+
+// No date is negative, so neither is a placeholder.
+fn has_only_digit(format: Format, bytes: [u8], digit: u8) -> Bool {
+  var digits = [u8(0); max_digits]
+  sign = format.decode(bytes, edit digits[..format.digits]) else return false
+  sign is not :minus and digits[..format.digits].all(each => each == digit)
+}
 
 // The bytes that are written for the placeholder. A signed field gets a plus, as from a MOVE.
 pub fn Placeholder.bytes(self, format: Format) -> List<u8> {
