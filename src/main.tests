@@ -535,3 +535,142 @@ test "layout shows a date's placeholders, and refuses them on a number" with sce
       == failure("bad.cpy:3: NULL WHEN needs a field with a DATE FORMAT")
   })
 }
+
+const single_placeholders = """
+  01 R.
+  05 OPENED PIC 9(8) DATE FORMAT YYYYMMDD NULL WHEN SPACES.
+  05 CLOSES PIC 9(7) COMP-3 NULL WHEN NINES DATE FORMAT YYYYDDD.
+  05 PAID PIC X(6) DATE FORMAT YYMMDD NULL WHEN ZEROS OCCURS 2.
+  05 SEEN PIC S9(7) COMP-3 DATE FORMAT YYYYDDD NULL WHEN HIGH-VALUES.
+  """
+
+const no_placeholders = """
+  01 R.
+  05 OPENED PIC 9(8) DATE FORMAT YYYYMMDD.
+  05 CLOSES PIC 9(7) COMP-3 DATE FORMAT YYYYDDD.
+  05 PAID PIC X(6) DATE FORMAT YYMMDD OCCURS 2.
+  05 SEEN PIC S9(7) COMP-3 DATE FORMAT YYYYDDD.
+  """
+
+const date_lines: List<Text> = [
+  `{"OPENED":"1987-11-01","CLOSES":"1999-365","PAID":["87-11-01","88-02-29"],"SEEN":"+1990-001"}`,
+  `{"OPENED":null,"CLOSES":null,"PAID":[null,"88-02-29"],"SEEN":null}`,
+  `{"OPENED":{"hex":"f1f9f8f740404040"},"CLOSES":{"hex":"9999999c"},`
+    + `"PAID":[{"hex":"404040404040"},{"hex":"f9f9f9f9f9f9"}],"SEEN":{"hex":"ffffff0c"}}`,
+  `{"OPENED":"0000-00-00","CLOSES":"0000-000","PAID":[null,null],"SEEN":{"hex":"00000000"}}`,
+]
+
+test "null is encoded as the first placeholder, and exported only where that's listed"
+    with scenarios {
+  with_tool(() => {
+    write_file("many.cpy", many_placeholders)
+    write_file("d.jsonl", date_lines.join("\n") + "\n")
+    expect run_command("encode many.cpy d.jsonl -o d.dat") == CommandResult {}
+
+    write_file("single.cpy", single_placeholders)
+    single = run_command("export single.cpy d.dat")
+    expect single.exit_code == 1 and single.stdout == read_file("d.jsonl")
+
+    write_file("plain.cpy", no_placeholders)
+    plain = run_command("export plain.cpy d.dat")
+    expect plain.exit_code == 1
+    expect plain.stdout.lines() == [
+      date_lines[0][..],
+      `{"OPENED":{"hex":"4040404040404040"},"CLOSES":{"hex":"9999999f"},`
+        + `"PAID":["00-00-00","88-02-29"],"SEEN":{"hex":"ffffffff"}}`,
+      date_lines[2][..],
+      `{"OPENED":"0000-00-00","CLOSES":"0000-000","PAID":["00-00-00","00-00-00"],`
+        + `"SEEN":{"hex":"00000000"}}`,
+    ]
+  })
+}
+
+// In o.dat, code A has ten addresses and a blank, and code D has mostly placeholders.
+fn with_placeholders_among_dates(scene: fn()) {
+  with_tool(() => {
+    write_file(
+      "o.cpy",
+      "01 R.\n05 KIND PIC X.\n05 ADDR PIC X(8).\n"
+        + "05 DUE REDEFINES ADDR PIC 9(8) DATE FORMAT YYYYMMDD NULL WHEN SPACES NINES.\n",
+    )
+
+    others = "AMILL RD,A,D19871101,D,D99999999,D19880229,D,D99999999".split(',')
+      .map(text => "\{\"KIND\":\"{text[..1]}\",\"ADDR\":\"{text[1..]}\"}")
+    write_file("o.jsonl", (address_lines + others).join("\n"))
+    expect run_command("encode o.cpy o.jsonl -o o.dat") == CommandResult {}
+    scene()
+  })
+}
+
+test "a code whose dates are mostly placeholders gets its rule, and is restored" with scenarios {
+  with_placeholders_among_dates(() => {
+    proposed = run_command("analyze o.cpy o.dat")
+    expect proposed == CommandResult {
+      stdout: """
+        # ADDR: 8 bytes at offset 1, seen 17 times
+        #    17  valid as ADDR
+        #     7  valid as DUE
+        #     7  with several valid readings
+        #     0  with none
+        # Fields that predict the valid reading, best first:
+        #    KIND  has 2 codes, and cuts wrong guesses from 7 to 1
+        overlay ADDR by KIND
+          'A'  ADDR unless DUE  # 11 records: 11 ADDR, 1 DUE
+          'D'  DUE              # 6 records: 6 ADDR, 6 DUE
+
+        """,
+    }
+
+    write_file("rules", proposed.stdout)
+    expect run_command("export o.cpy o.dat -t rules -o lines").exit_code == 1
+    expect read_file("lines")?.lines().last_items(7) == [
+      `{"KIND":"A","ADDR?":{"doubt":"ambiguous","hex":"4040404040404040"}}`,
+      `{"KIND":"D","DUE":"1987-11-01"}`,
+      `{"KIND":"D","DUE":null}`,
+      `{"KIND":"D","DUE":null,"DUE~NULL":{"hex":"f9f9f9f9f9f9f9f9"}}`,
+      `{"KIND":"D","DUE":"1988-02-29"}`,
+      `{"KIND":"D","DUE":null}`,
+      `{"KIND":"D","DUE":null,"DUE~NULL":{"hex":"f9f9f9f9f9f9f9f9"}}`,
+    ]
+
+    expect run_command("encode o.cpy lines -o again") == CommandResult {}
+    expect read_file_bytes("again") == read_file_bytes("o.dat")
+  })
+}
+
+test "any placeholder is a plain null in the list of doubts" with scenarios {
+  with_placeholders_among_dates(() => {
+    expect run_command("export o.cpy o.dat --doubts doubts").exit_code == 1
+    expect read_file("doubts")?.lines().last_items(2) == [
+      `{"record":16,"offset":1,"item":"ADDR","doubt":"ambiguous",`
+        + `"valid":{"ADDR":"","DUE":null},"hex":"4040404040404040"}`,
+      `{"record":17,"offset":1,"item":"ADDR","doubt":"ambiguous",`
+        + `"valid":{"ADDR":"99999999","DUE":null},"hex":"f9f9f9f9f9f9f9f9"}`,
+    ]
+  })
+}
+
+test "a blank date is chosen or doubted like any valid reading" with scenarios {
+  with_tool(() => {
+    write_file(
+      "s.cpy",
+      """
+        01 R.
+        05 KIND PIC X.
+        05 ADDR PIC X(8).
+        05 DUE REDEFINES ADDR PIC 9(8) DATE FORMAT YYYYMMDD NULL WHEN SPACES.
+        """,
+    )
+    write_file("s.dat", "K@@@@@@@@N@@@@@@@@P@@@@@@@@KKKKK@@@@PKKKK@@@@")
+    write_file("s.table", "overlay ADDR by KIND\n'.' DUE\n'+' ADDR unless DUE\n")
+    result = run_command("export s.cpy s.dat -t s.table")
+    expect result.exit_code == 1
+    expect result.stdout.lines() == [
+      `{"KIND":".","DUE":null}`,
+      `{"KIND":"+","ADDR?":{"doubt":"ambiguous","hex":"4040404040404040"}}`,
+      `{"KIND":"&","ADDR?":{"doubt":"ambiguous","hex":"4040404040404040"}}`,
+      `{"KIND":".","ADDR?":{"doubt":"conflict","hex":"4b4b4b4b40404040"}}`,
+      `{"KIND":"&","ADDR":"...."}`,
+    ]
+  })
+}
