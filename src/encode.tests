@@ -40,6 +40,7 @@ const clauses: List<Text> = [
   "PIC 99 COMP-3",
   "PIC S9(4) COMP",
   "PIC 9(5) COMP-3 DATE FORMAT YYDDD",
+  "PIC 9(5) COMP-3 DATE FORMAT YYDDD NULL WHEN NINES SPACES LOW-VALUES",
   "PIC Z9-",
   "PIC 9 BLANK WHEN ZERO",
   "COMP-1",

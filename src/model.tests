@@ -23,6 +23,28 @@ table Leaf | clauses: Str              | size: Int | samples: Str {
   halfword | "PIC S9(4) COMP"          | 2         | "0001 fffe"
   edited   | "PIC Z9"                  | 2         | "40f1 f1f2"
   or_blank | "PIC 9 BLANK WHEN ZERO"   | 1         | "40 f2"
+  due      | "PIC S9(5) COMP-3"        | 3         | "87001c 99999c 99999f 404040 00000c"
+  seen     | "PIC 9(5) COMP-3"         | 3         | "88366f 00000f 000000 ffffff"
+}
+
+table date_clauses(leaf: Leaf?) -> Str {
+  some(:due)  => " DATE FORMAT YYDDD NULL WHEN NINES SPACES ZEROS"
+  some(:seen) => " NULL WHEN LOW-VALUES HIGH-VALUES DATE FORMAT YYDDD"
+  else        => ""
+}
+
+// The bytes that are null in a date. Only the first needs no note.
+fn Leaf.placeholders(self) -> List<Text> {
+  match self {
+    :due => ["99999c", "99999f", "404040", "00000c", "00000f"]
+    :seen => ["000000", "ffffff"]
+    else => []
+  }
+}
+
+fn is_day(digits: Str) -> Bool {
+  number = digits.parse_digits(10) else return false
+  number == 0 or 1 <= number % 1000 <= (if number / 1000 % 4 == 0 { 366 } else { 365 })
 }
 
 // Returns the JSON for a field, or none if it's invalid.
@@ -45,6 +67,9 @@ fn Leaf.value(self, hex: Str) -> Text? {
       if word < 32768 { "+{word.zero_pad(4)}" } else { "-{(65536 - word).zero_pad(4)}" }
     }
     :edited if shape == "f9f9" or (hex[..2] == "40" and shape.ends_with("f9")) => text
+    :due | :seen if @placeholders().has(hex) => return "null"
+    :due | :seen if is_day(hex[..5]) and (hex[5] == 'f' or (hex[5] == 'c' and self is :due)) =>
+      "{sign(hex[5..])}{hex[..2]}-{hex[2..5]}"
     else => return none
   })
 }
@@ -103,7 +128,7 @@ fn copybook_of(stretches: [Stretch], level: Int) -> Text {
   var text = ""
   for stretch in stretches {
     for i, each in stretch.declared {
-      text.add("{level} {each.name} {each.leaf?.clauses else ""}")
+      text.add("{level} {each.name} {each.leaf?.clauses else ""}{date_clauses(each.leaf)}")
       if i > 0 { text.add(" REDEFINES {stretch.declared[0].name}") }
       if each.occurs is some(count) { text.add(" OCCURS {count}") }
       text.add(".\n" + copybook_of(each.inner, level + 1))
@@ -176,6 +201,11 @@ fn draw_rules(edit rng: random.Rng, edit stretches: [Stretch], outer_codes: [Tex
   text
 }
 
+// Each is a placeholder for just one of the dates, or is nearly one.
+const near_misses: List<Text> = [
+  "99999f", "99999d", "99990c", "00000d", "404040", "40404c", "000000", "ffffff", "ffff0f",
+]
+
 // Returns the hex of a record that follows one declaration of each stretch, with some damage.
 fn draw_hex(edit rng: random.Rng, stretches: [Stretch]) -> Text {
   var hex = ""
@@ -185,7 +215,8 @@ fn draw_hex(edit rng: random.Rng, stretches: [Stretch]) -> Text {
     for _ in 0..(meant.occurs else 1) {
       hex.add(match meant.leaf {
         none => draw_hex(edit rng, meant.inner)
-        some(leaf) if rng.below(8) == 0 => rng.below(65536).hex(4).last_bytes(2 * leaf.size)
+        some(:due | :seen) if rng.below(4) == 0 => near_misses[rng.below(near_misses.size)]
+        some(leaf) if rng.below(8) == 0 => rng.below(1 << 24).hex(6).last_bytes(2 * leaf.size)
         some(leaf) => {
           samples = leaf.samples.words().list()
           samples[rng.below(samples.size)]
@@ -200,7 +231,13 @@ fn draw_hex(edit rng: random.Rng, stretches: [Stretch]) -> Text {
 }
 
 // `codes` has the hex of each code field, in the entries that are being read.
-data Model { hex: Text, codes: Map<Text, Text> = Map(), doubts: Text = "", tally: Tally = Tally {} }
+data Model {
+  hex: Text,
+  codes: Map<Text, Text> = Map(),
+  doubts: Text = "",
+  tally: Tally = Tally {},
+  is_in_doubt: Bool = false,
+}
 
 fn Model.hex_at(self, at: Int, size: Int) -> Text { "{@hex[2 * at..2 * (at + size)]}" }
 
@@ -274,7 +311,7 @@ fn Model.members(edit self, stretch: Stretch, at: Int) -> Text {
     @tally.unreadable += 1
   }
 
-  var scratch = Model { hex: @hex, codes: @codes }
+  var scratch = Model { hex: @hex, codes: @codes, is_in_doubt: true }
   details.add(",\"valid\":\{{valid.map(each => scratch.reading(each, at, size)).join(",")}}")
   @add_doubt(stretch.declared[0].path, at, size, doubt, details)
   "\"{stretch.declared[0].name}?\":\{\"doubt\":\"{doubt}\",\"hex\":\"{@hex_at(at, size)}\"}"
@@ -284,10 +321,25 @@ fn Model.members(edit self, stretch: Stretch, at: Int) -> Text {
 fn Model.reading(edit self, declared: Declared, at: Int, size: Int) -> Text {
   count = declared.occurs else 1
   values = List.filled_by(count, i => @value(declared, at + i * declared.entry_size())).join(",")
-  member = "\"{declared.name}\":" + if declared.occurs is none { values } else { "[{values}]" }
+  member = declared.member("", values) + @notes(declared, at)
   rest = @hex_at(at + declared.size(), size - declared.size())
   if rest == "40".repeat(rest.size / 2) { return member }
   "{member},\"{declared.name}~REST\":{Leaf.letters.value(rest) else hex_object(rest)}"
+}
+
+fn Declared.member(self, suffix: Str, values: Str) -> Text {
+  "\"{@name}{suffix}\":" + if @occurs is none { "{values}" } else { "[{values}]" }
+}
+
+fn Model.notes(self, declared: Declared, at: Int) -> Text {
+  leaf = declared.leaf else return ""
+  notes = List.filled_by(declared.occurs else 1, i => {
+    hex = @hex_at(at + i * leaf.size, leaf.size)
+    if leaf.placeholders().find(hex) is some(rank) and rank > 0 { hex_object(hex) } else { "null" }
+  })
+
+  if @is_in_doubt or notes.all(note => note == "null") { return "" }
+  "," + declared.member("~NULL", notes.join(","))
 }
 
 fn Model.value(edit self, declared: Declared, at: Int) -> Text {
