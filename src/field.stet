@@ -27,7 +27,9 @@ pub type Kind =
 
 pub spec fn has_bad_digit_or_sign(kind: Kind, bytes: [u8]) -> Bool {
   match kind {
-    :decimal(format, _) | :date(format, _, _) => not decimal.is_numeric(format, bytes)
+    :decimal(format, _) => not decimal.is_numeric(format, bytes)
+    :date(format, _, _) =>
+      not decimal.is_numeric(format, bytes) and not holds_placeholder(kind, bytes)
     :edited(mask, _) => not edited.is_edited_number(mask, bytes)
     :text | :binary(_) | :opaque | :filler => false
   }
@@ -49,12 +51,23 @@ pub spec fn holds_value(kind: Kind, bytes: [u8]) -> Bool {
   match kind {
     :text => (every byte in bytes { 0x40 <= byte <= 0xFE }) or every byte in bytes { byte == 0 }
     :decimal(format, _) => decimal.is_numeric(format, bytes)
-    :date(format, pattern, _) => decimal.is_numeric(format, bytes)
-      and not decimal.has_sign(format, bytes, :minus)
-      and numerals.is_in_calendar(pattern, decimal.digits_of(format, bytes))
+    :date(format, pattern, _) =>
+      holds_date(format, pattern, bytes) or holds_placeholder(kind, bytes)
     :edited(mask, _) => edited.is_edited_number(mask, bytes)
     :binary(_) | :opaque | :filler => true
   }
+}
+
+spec fn holds_date(format: Format, pattern: DatePattern, bytes: [u8]) -> Bool {
+  decimal.is_numeric(format, bytes)
+    and not decimal.has_sign(format, bytes, :minus)
+    and numerals.is_in_calendar(pattern, decimal.digits_of(format, bytes))
+}
+
+// The whole field is a placeholder that its own clause lists.
+spec fn holds_placeholder(kind: Kind, bytes: [u8]) -> Bool {
+  kind is :date(format, _, null_when)
+    and any each in null_when { placeholder.holds(each, format, bytes) }
 }
 
 pub fn Kind.is_valid(self, bytes: [u8]) -> Bool {
@@ -74,6 +87,8 @@ pub fn Kind.is_valid(self, bytes: [u8]) -> Bool {
 fn is_low_values(bytes: [u8]) -> Bool { bytes.all(byte => byte == 0) }
 
 fn is_date(format: Format, pattern: DatePattern, bytes: [u8]) -> Bool {
+  claim result == holds_date(format, pattern, bytes)
+
   var digits = [u8(0); max_digits]
   sign = format.decode(bytes, edit digits[..format.digits]) else return false
   pattern.is_date(sign, digits[..format.digits])
@@ -82,6 +97,8 @@ fn is_date(format: Format, pattern: DatePattern, bytes: [u8]) -> Bool {
 pub fn Kind.has_placeholders(self) -> Bool { self is :date(_, _, [_, ..]) }
 
 fn Kind.is_null_date(self, bytes: [u8]) -> Bool {
+  claim result == holds_placeholder(self, bytes)
+
   self is :date(format, _, null_when) and null_when.any(each => each.fills(format, bytes))
 }
 
@@ -97,6 +114,11 @@ pub fn Kind.add_json(self, edit out: Text, bytes: [u8]) -> Bool {
   claim (old out).bytes.is_prefix_of(out.bytes)
   claim is_written(self, bytes, out.bytes[old out.size..])
   claim out.size <= old out.size + 5 * bytes.size + 50
+
+  // A date is null exactly when it holds a placeholder that it lists.
+  claim if self is :date(_, _, _) {
+    (out.bytes[old out.size..] == "null".bytes) == holds_placeholder(self, bytes)
+  }
 
   var digits = [u8(0); max_digits]
   match self {
@@ -144,6 +166,8 @@ pub fn Kind.add_json(self, edit out: Text, bytes: [u8]) -> Bool {
 }
 
 pub fn add_hex(edit out: Text, bytes: [u8]) {
+  claim out.bytes == (old out).bytes + hex_object(bytes)
+
   out.add(`{"hex":"`)
   codec.add_hex(edit out, bytes)
   out.add(`"}`)
@@ -179,6 +203,15 @@ pub fn Kind.encode(self, value: json.Node, edit bytes: [u8]) {
   // Only hex can put invalid bytes in a field.
   claim if succeeds and value.value() is not :object(_) { holds_value(self, bytes) }
 
+  // A date takes null exactly when it lists a placeholder, and then holds the first.
+  claim if value.value() is :null and self is :date(format, _, null_when) {
+    if null_when.is_empty() {
+      fails
+    } else {
+      succeeds and placeholder.holds(null_when[0], format, bytes)
+    }
+  }
+
   match value.value() {
     :text(text) => @encode_text(text, edit bytes)
     :number(text) if self is :decimal(_, _) | :binary(_) => @encode_text(text, edit bytes)
@@ -192,6 +225,8 @@ pub fn Kind.encode(self, value: json.Node, edit bytes: [u8]) {
 // Follows `encode`, for a field that has a note. That only says which placeholder a null stands
 // for, so it never replaces a date that someone has filled in since.
 pub fn Kind.encode_note(self, value: json.Node, note: json.Node, edit bytes: [u8]) {
+  claim bytes == old bytes or (value.value() is :null and holds_placeholder(self, bytes))
+
   if note.value() is :null { return }
   var noted = List.filled(bytes.size, u8(0))
   @encode(note, edit noted)
@@ -282,14 +317,29 @@ pub fn round_trip_restores(kind: Kind, bytes: [u8]) -> Bool {
     var note = ""
     add_hex(edit note, bytes)
     note_doc = json.parse(note)
+    spec noted = note_doc.root()
+    prove noted.is_parsed() and noted.document_text() == note.bytes and noted.offset() == 0
     kind.encode_note(doc.root(), note_doc.root(), edit restored)
+    prove restored == bytes
   }
 
+  prove if holds_placeholder(kind, bytes) { restored == bytes }
   proof one_meaning(kind, bytes, restored, string_in(value) else [])
   restored == bytes
 }
 
 // The rest says what a value means, for the proofs.
+
+// No clause can hide a day of the calendar. The only date that's ever null is the one of all zeros.
+pub proof fn real_date_is_never_null(kind: Kind, bytes: [u8]) {
+  require has_size(kind, bytes.size)
+
+  claim if kind is :date(format, pattern, _)
+      and holds_date(format, pattern, bytes)
+      and holds_placeholder(kind, bytes) {
+    every digit in decimal.digits_of(format, bytes) { digit == 0 }
+  }
+}
 
 // The JSON that's written for a field. What's invalid is always hex, so it can't pass as a value.
 pub spec fn is_written(kind: Kind, bytes: [u8], value: [u8]) -> Bool {
@@ -299,7 +349,7 @@ pub spec fn is_written(kind: Kind, bytes: [u8], value: [u8]) -> Bool {
       or kind is :opaque
       or (kind is :filler and not is_text and not is_blank) {
     value == hex_object(bytes)
-  } else if kind is :text | :filler and not is_text {
+  } else if (kind is :text | :filler and not is_text) or holds_placeholder(kind, bytes) {
     value == "null".bytes
   } else {
     string_in(value) is some(text) and says(kind, bytes, text)
@@ -331,7 +381,7 @@ spec fn says(kind: Kind, bytes: [u8], text: [u8]) -> Bool {
     :date(format, pattern, _) => {
       date = text[numerals.first_digit_at(text)..]
       bytes.size == format.size()
-        and holds_value(kind, bytes)
+        and holds_date(format, pattern, bytes)
         and decimal.has_sign(format, bytes, sign)
         and numerals.has_date_shape(pattern, date)
         and numerals.date_digits(pattern, date) == decimal.digits_of(format, bytes)

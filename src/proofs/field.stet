@@ -21,6 +21,7 @@ proof fn plain_is_not_escaped(text: [u8]) {
 
 proof fn plain_value(kind: Kind, bytes: [u8], before: [u8], text: [u8], after: [u8]) {
   require kind is :decimal(_, _) | :date(_, _, _) | :binary(_), says(kind, bytes, text)
+  require not holds_placeholder(kind, bytes)
   require after == before + ['"'] + text + ['"']
 
   claim is_written(kind, bytes, after[before.size..])
@@ -44,7 +45,8 @@ proof fn date_value(
     and its_format == format
     and its_pattern == pattern
   require format.digits == pattern.letters.size, bytes.size == format.size()
-  require holds_value(kind, bytes), decimal.has_sign(format, bytes, sign)
+  require holds_date(format, pattern, bytes), not holds_placeholder(kind, bytes)
+  require decimal.has_sign(format, bytes, sign)
   require after == before + ['"'] + numerals.sign_text(sign) + date + ['"']
 
   claim is_written(kind, bytes, after[before.size..])
