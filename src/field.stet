@@ -313,19 +313,26 @@ pub fn round_trip_restores(kind: Kind, bytes: [u8]) -> Bool {
 
   proof codec.hex_digits_match_bytes(bytes)
   kind.encode(doc.root(), edit restored)
-  if kind.needs_note(bytes) {
-    var note = ""
-    add_hex(edit note, bytes)
-    note_doc = json.parse(note)
-    spec noted = note_doc.root()
-    prove noted.is_parsed() and noted.document_text() == note.bytes and noted.offset() == 0
-    kind.encode_note(doc.root(), note_doc.root(), edit restored)
-    prove restored == bytes
-  }
-
-  prove if holds_placeholder(kind, bytes) { restored == bytes }
+  if kind.needs_note(bytes) { restore_from_note(kind, bytes, doc.root(), edit restored) }
   proof one_meaning(kind, bytes, restored, string_in(value) else [])
   restored == bytes
+}
+
+fn restore_from_note(kind: Kind, bytes: [u8], value: json.Node, edit restored: [u8]) {
+  require bytes.size <= picture.max_size, restored.size == bytes.size
+  proved require holds_placeholder(kind, bytes), value.value() is :null
+
+  claim succeeds and restored == bytes
+
+  var note = ""
+  add_hex(edit note, bytes)
+  proof hex_object_reads_back(bytes)
+  doc = json.parse(note)
+  spec root = doc.root()
+  prove root.is_parsed() and root.document_text() == note.bytes and root.offset() == 0
+
+  proof codec.hex_digits_match_bytes(bytes)
+  kind.encode_note(value, doc.root(), edit restored)
 }
 
 // The rest says what a value means, for the proofs.
