@@ -128,6 +128,33 @@ def largest_table():
         assert all(line.endswith(b',"D":"1"}\n') for line in file)
 
 
+def dates_with_placeholders():
+    """A fifth of the dates are blank or all nines, and none may pass as an address."""
+    with open("due.cpy", "w") as file:
+        file.write("05 KIND PIC X. 05 ADDR PIC X(8).\n")
+        file.write("05 DUE REDEFINES ADDR PIC 9(8) DATE FORMAT YYYYMMDD NULL WHEN SPACES NINES.")
+    meanings = {
+        "A1 OAK ST": {"KIND": "A", "ADDR": "1 OAK ST"},
+        "D19871101": {"KIND": "D", "DUE": "1987-11-01"},
+        "D        ": {"KIND": "D", "DUE": None},
+        "D99999999": {"KIND": "D", "DUE": None, "DUE~NULL": {"hex": "f9" * 8}},
+    }
+    records = random.Random(5).choices(list(meanings), weights=[10, 8, 1, 1], k=100_000)
+    lines = round_trip("due.cpy", "".join(records).encode("cp037"), 0)
+    assert [json.loads(line) for line in lines] == [meanings[record] for record in records]
+
+
+def most_placeholders():
+    """The largest record is all dates, and two in three need a note."""
+    with open("null.cpy", "w") as file:
+        file.write("01 D PIC S9(5) COMP-3 DATE FORMAT YYDDD NULL WHEN NINES SPACES OCCURS 5592405.")
+    times = 5592405 // 3
+    [line] = round_trip("null.cpy", bytes.fromhex("99999c 99999f 404040") * times, 0)
+    values = ",".join(["null,null,null"] * times)
+    notes = ",".join(['null,{"hex":"99999f"},{"hex":"404040"}'] * times)
+    assert line == f'{{"D":[{values}],"D~NULL":[{notes}]}}\n'
+
+
 shutil.copy(os.path.join(os.path.dirname(__file__), "../examples/accounts.cpy"), ".")
 many_records()
 garbage()
@@ -137,3 +164,5 @@ many_fields()
 damaged_codes()
 kind_and_subkind()
 largest_table()
+dates_with_placeholders()
+most_placeholders()
