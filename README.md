@@ -91,6 +91,21 @@ They may be in card or free format, with text, zoned, packed, binary and edited 
 `OCCURS`, nested `REDEFINES` and several records at level 01. To have a field checked against the
 calendar, add a clause such as `DATE FORMAT YYYYMMDD`. NOTES.md has the finer rules.
 
+A date may list the placeholders that say there's no date, from `SPACES`, `LOW-VALUES`,
+`HIGH-VALUES`, `ZEROS` and `NINES`:
+
+    05 DUE PIC 9(8) DATE FORMAT YYYYMMDD NULL WHEN SPACES NINES.
+
+A date that's wholly one of those is valid, and is exported as `null`. `encode` writes `null` as the
+first one listed, with a plus for `ZEROS` or `NINES` in a signed field. Where that isn't what the
+file held, the export adds a *note* with the bytes, so that they're still restored:
+
+    {"DUE":null}
+    {"DUE":null,"DUE~NULL":{"hex":"f9f9f9f9f9f9f9f9"}}
+
+A loader can pass over any member that ends in `~NULL`. If you replace the `null` with a date,
+`encode` writes that date.
+
 Beware of two things, since neither gets a message:
 - **A numeric FILLER isn't checked.** A reading with letters in a `FILLER PIC 999` is still valid.
 - **An indented copybook whose code ends within columns 73 to 80 is read as cards,** without those
@@ -101,10 +116,10 @@ Each proof is for every input, in calls that return. That the command never cras
 The first six items are about the rules in NOTES.md.
 
 1. **Bad digits.** A reading that has an invalid digit or sign in a named packed, zoned, date,
-   edited or `BLANK WHEN ZERO` field is never chosen. In an edited number, each 9 holds a digit
-   and there's at least one digit, unless the whole field is a hidden zero, and there's no letter
-   but its CR or DB. The rest of what an edited picture allows, and that whatever COBOL prints is
-   accepted, is only tested.
+   edited or `BLANK WHEN ZERO` field is never chosen. A date's listed placeholder doesn't count as
+   one. In an edited number, each 9 holds a digit and there's at least one digit, unless the whole
+   field is a hidden zero, and there's no letter but its CR or DB. The rest of what an edited
+   picture allows, and that whatever COBOL prints is accepted, is only tested.
 2. **Doubts.** A reading is called valid exactly when its text, digits, signs and dates are, in
    every occurrence. A rule is followed exactly when its reading is valid and none after its
    `unless` is. Otherwise the record is in doubt, and gets no other reading. With no rule, a reading
@@ -116,11 +131,12 @@ The first six items are about the rules in NOTES.md.
    the counts into a summary and an exit code are only tested.
 3. **Amounts.** The JSON for a valid packed, zoned or binary amount has its sign and each digit in
    the right column. Encoding a text stores exactly that amount or is refused, and is never refused
-   if the field has bytes that say it. The same goes for dates and text. An invalid field is always
-   written as hex, and only hex can encode one. An edited amount that isn't blank is shown with a
-   point before as many places as its picture has after a V.
+   if the field has bytes that say it. The same goes for text, and for dates that aren't null. An
+   invalid field is always written as hex, and only hex can encode one. An edited amount that isn't
+   blank is shown with a point before as many places as its picture has after a V.
 4. **Restoring.** Whatever bytes a field has, writing its JSON, parsing that and encoding it gives
-   them back. Restoring a whole record, with its names, lists and doubtful overlays, is only tested.
+   them back, with its note if it needs one. Restoring a whole record, with its names, lists, notes
+   and doubtful overlays, is only tested.
 5. **Proposals.** Only the records that have some valid reading are counted here. A code gets a rule
    only if it has enough records, and nine in ten are valid in that reading. If nine in ten are
    valid in another reading too, some code with enough records tells the two apart. The verdict on a
@@ -141,9 +157,15 @@ The first six items are about the rules in NOTES.md.
    leave new doubts beside an old export.
 7. **Layouts.** Given a field's picture, usage and sign, its size is that of COBOL for z/OS, and a
    number that isn't binary gets a kind whose digits are checked. It keeps its places, the side of
-   its sign, and its `DATE FORMAT` or `BLANK WHEN ZERO`. Whichever readings are chosen, the fields
-   cover the record with no gap or overlap. Reading the copybook's words and pictures, what a field
-   inherits from its group, and which entries nest, repeat or share bytes are only tested.
+   its sign, and its `DATE FORMAT` with its `NULL WHEN`, or `BLANK WHEN ZERO`. Whichever readings
+   are chosen, the fields cover the record with no gap or overlap. Reading the copybook's words and
+   pictures, what a field inherits from its group, and which entries nest, repeat or share bytes are
+   only tested.
+8. **Placeholders.** A date is written as `null` exactly when the whole field holds a placeholder
+   that it lists, and is then valid. No day of the calendar is ever `null`. A date can be encoded
+   from `null` exactly when it lists a placeholder, and gets the first unless it has a note. A note
+   only ever changes a `null`, and only into a listed placeholder. Reading the clause, the plus that
+   `encode` writes, and leaving out the notes that aren't needed are only tested.
 
 ## What's tested
 - Drawn copybooks, tables and records are exported and compared with a separate model, line for line
@@ -157,6 +179,8 @@ The first six items are about the rules in NOTES.md.
 - Standard error is sent into each input of each command, which has to leave every file as it was.
 - Edited numbers are printed by a separate version of COBOL's editing, and have to be valid.
 - An export of 100,000 records is compared with what a generator in Python meant.
+- A file in which a fifth of the dates are placeholders is analyzed, exported and restored, and so
+  is the largest record of them.
 - Saving is tried under kills, power cuts and disk failures, and the built command under signals.
 - Records with up to 900 overlays are analyzed in 100 MB.
 
