@@ -104,7 +104,8 @@ file held, the export adds a *note* with the bytes, so that they're still restor
     {"DUE":null,"DUE~NULL":{"hex":"f9f9f9f9f9f9f9f9"}}
 
 A loader can pass over any member that ends in `~NULL`. If you replace the `null` with a date,
-`encode` writes that date.
+`encode` writes that date. A blank address is valid as such a date too, so if over a tenth of a
+code's addresses are blank, `analyze` may leave `?` for you to replace, in the date's row as well.
 
 Beware of two things, since neither gets a message:
 - **A numeric FILLER isn't checked.** A reading with letters in a `FILLER PIC 999` is still valid.
