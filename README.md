@@ -114,59 +114,61 @@ Beware of two things, since neither gets a message:
 
 ## What's proved
 Each proof is for every input, in calls that return. That the command never crashes is only tested.
-The first six items are about the rules in NOTES.md.
 
-1. **Bad digits.** A reading that has an invalid digit or sign in a named packed, zoned, date,
-   edited or `BLANK WHEN ZERO` field is never chosen. A date's listed placeholder doesn't count as
-   one. In an edited number, each 9 holds a digit and there's at least one digit, unless the whole
-   field is a hidden zero, and there's no letter but its CR or DB. The rest of what an edited
-   picture allows, and that whatever COBOL prints is accepted, is only tested.
-2. **Doubts.** A reading is called valid exactly when its text, digits, signs and dates are, in
-   every occurrence. A rule is followed exactly when its reading is valid and none after its
-   `unless` is. Otherwise the record is in doubt, and gets no other reading. With no rule, a reading
-   is chosen exactly when it's the only valid one, and several are ambiguous. Export counts each
-   doubtful case of a record once, as what it is, by the table's rules. A table that's accepted has
-   no rows that cross without a row for their combination. A record's rule is then just what its
-   narrowest matching row says, in whatever order the rows are held. Reading the rows from the
-   table's text, locating its code fields, putting readings and doubts on their lines, and turning
-   the counts into a summary and an exit code are only tested.
-3. **Amounts.** The JSON for a valid packed, zoned or binary amount has its sign and each digit in
-   the right column. Encoding a text stores exactly that amount or is refused, and is never refused
-   if the field has bytes that say it. The same goes for text, and for dates that aren't null. An
-   invalid field is always written as hex, and only hex can encode one. An edited amount that isn't
-   blank is shown with a point before as many places as its picture has after a V.
-4. **Restoring.** Whatever bytes a field has, writing its JSON, parsing that and encoding it gives
-   them back, with its note if it needs one. Restoring a whole record, with its names, lists, notes
-   and doubtful overlays, is only tested.
-5. **Proposals.** Only the records that have some valid reading are counted here. A code gets a rule
-   only if it has enough records, and nine in ten are valid in that reading. If nine in ten are
-   valid in another reading too, some code with enough records tells the two apart. The verdict on a
-   code with enough records, all valid in just one reading, is that reading. The readings found for
-   its `unless` are exactly the stricter ones that are valid in any of its records. An `any` row,
-   and a row that's filled in, needs the same support from its own counts, and no row's `unless`
-   leaves out such a reading. Counting the records, finding a field's common values, picking the
-   field or pair, deciding which rows `any` replaces and writing each rule in the table are only
-   tested. So is the result: that under a proposed rule, a record of the same file that's also valid
-   in a stricter reading is always in doubt.
-6. **Files.** Files are only written by the library's save, which is all or nothing for a regular
-   file. None is saved until the system has said that it isn't one of the command's inputs. That's
-   asked once, as the run starts. Once its arguments are parsed, a command reports no failure and
-   gives no summary until each input has passed a check that it isn't standard error. That check
-   itself is only tested, and has the limit that's given above. Refusing two outputs that are one
-   file, or printed output that's redirected into an input, is only tested, and so is cleaning up
-   after a signal. Export's two outputs are saved one after the other, so a failure between them can
-   leave new doubts beside an old export.
-7. **Layouts.** Given a field's picture, usage and sign, its size is that of COBOL for z/OS, and a
-   number that isn't binary gets a kind whose digits are checked. It keeps its places, the side of
-   its sign, and its `DATE FORMAT` with its `NULL WHEN`, or `BLANK WHEN ZERO`. Whichever readings
-   are chosen, the fields cover the record with no gap or overlap. Reading the copybook's words and
-   pictures, what a field inherits from its group, and which entries nest, repeat or share bytes are
-   only tested.
-8. **Placeholders.** A date is written as `null` exactly when the whole field holds a placeholder
-   that it lists, and is then valid. No day of the calendar is ever `null`. A date can be encoded
-   from `null` exactly when it lists a placeholder, and gets the first unless it has a note. A note
-   only ever changes a `null`, and only into a listed placeholder. Reading the clause, the plus that
-   `encode` writes, and leaving out the notes that aren't needed are only tested.
+The proofs start from fields and table rows that have already been read, and stop at each field's
+value and each overlay's choice. So these jobs are **only tested**, for every item below:
+- Reading a copybook: its columns, words, pictures and clauses, what a field inherits from its
+  group, and which entries are FILLER, nest, repeat or share bytes.
+- Reading and writing a table's text, and locating the code fields that it names.
+- Putting values, notes and doubts together into lines, and lines back into whole records.
+- That the table of characters is really code page 037.
+
+1. **Bad digits.** A reading is never chosen if a named packed, zoned, date, edited or
+   `BLANK WHEN ZERO` field in it has an invalid digit or sign. A date's listed placeholder doesn't
+   count as one, and an overlay inside the reading needs just one clean reading of its own. A valid
+   edited number has no letter but its CR or DB. Unless it's a zero that's shown as spaces or
+   asterisks, it has at least one digit, and one under each 9. The rest of what an edited picture
+   allows, and that whatever COBOL prints is accepted, is only tested.
+2. **Doubts.** A reading is valid exactly when its text, digits, signs and dates are, in every
+   occurrence. A rule is followed exactly when its reading is valid and none after its `unless` is.
+   Otherwise the record is in doubt, and gets no other reading. With no rule, a reading is chosen
+   exactly when it's the only valid one, and several are ambiguous. A record's rule is what its
+   narrowest matching row says, whatever the rows' order. A table is refused if two rows cross and
+   their combination has no row. Export counts each doubtful case once, as the right kind. Turning
+   the counts into a summary and an exit code is only tested.
+3. **Amounts.** A valid packed, zoned or binary amount is exported with its sign, and each digit in
+   the right column. `encode` stores exactly the amount, text or date that it's given, or refuses
+   it. It never refuses one that fits the field and is written as `export` would write it. An invalid
+   field is always exported as hex, and only hex can encode one. An edited amount that isn't blank
+   gets a point, or a comma, where its picture has a V.
+4. **Restoring.** Whatever bytes a field has, exporting it and encoding that JSON, with its note if
+   it needs one, gives them back. Restoring a whole record is only tested.
+5. **Proposals.** These are proved from the counts of valid readings, which leave out records that
+   have none. A row gets a rule only if it has enough records, and nine in ten are valid in that
+   reading. If nine in ten are valid in another reading too, some code with enough records tells the
+   two apart. The rule's `unless` lists every stricter reading that's valid in any of the row's
+   records. All of that holds for `any` rows and filled-in rows too. If a code has enough records,
+   and all are valid in just one reading, that's the reading found for it. Counting the records,
+   finding a field's common values, picking the field or pair and deciding which rows `any` replaces
+   are only tested. So is the result: that under a proposed rule, a record of the same file that's
+   also valid in a stricter reading is always in doubt.
+6. **Files.** A regular file that's named as an output is saved whole or not at all. Nothing is saved
+   until the system has said, once at the start of the run, that it isn't one of the inputs. Export's
+   two outputs are saved one after the other, so a failure between them can leave new doubts beside
+   an old export. Once its arguments are parsed, a command reports no failure and gives no summary
+   until it has checked that no input is standard error. That check itself is only tested, and has
+   the limit that's given above. Refusing two outputs that are one file, refusing to print into an
+   input, and cleaning up after a signal are only tested.
+7. **Layouts.** A field with a picture has the size that COBOL for z/OS gives it. The sizes of floats
+   and pointers aren't proved. A named number has its digits checked, unless it's binary. A field
+   keeps its decimal places, the side of its sign, and any `DATE FORMAT`, `NULL WHEN` or
+   `BLANK WHEN ZERO`. Whichever readings are chosen, the fields cover the record with no gap or
+   overlap.
+8. **Placeholders.** A date is exported as `null` exactly when the whole field holds a placeholder
+   that it lists, and is then valid. No day of the calendar is ever `null`. `encode` takes `null` for
+   a date exactly when it lists a placeholder, and writes the first unless there's a note. A note
+   only ever changes a `null`, and only into a listed placeholder. The plus that `encode` writes,
+   and leaving out the notes that aren't needed, are only tested.
 
 ## What's tested
 - Drawn copybooks, tables and records are exported and compared with a separate model, line for line
