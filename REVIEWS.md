@@ -101,3 +101,99 @@ Each of these follows README.md or NOTES.md, but could hurt a user. All were run
 6. **Is `analyze` fast enough on wide records?** With 200 flags and 40 overlays that vary, 20,000
    records (10 MB) took 18 s, where `export` took 0.4 s. At that rate a million take 15 minutes.
 7. **May a failed export replace the list of doubts?** On a full disk it did.
+
+## 2027-01-07, second review, at 8c46cbd
+
+Four more bugs, all seen in the built command. None loses a record's bytes. The code hasn't changed
+since the review above, whose findings aren't repeated here.
+
+### Tried
+- 2,000 drawn files with known readings, one or two code fields, damaged codes and tables of
+  entries. Each chosen reading and each doubt agreed with a separate check in Python.
+- Those files again with their records sorted and shuffled, their tables' rows shuffled, kept or
+  filled in by `analyze -t`, and their exports rewritten with sorted keys, escapes and CRLF. No
+  answer changed, and each was the same as from the build before `NULL WHEN`.
+- About 40 copybooks with odd line ends, change tags, continued literals and stray periods, and
+  about 15 odd code fields and hand-written tables.
+- A real terminal, a pager, named pipes, `nohup`, closed streams, a pipe that stalls for 75 s, two
+  exports to one file at once, and `export` piped into `encode`.
+
+### Bugs
+
+#### 1. Cards with no line feeds lose every field but the first
+This is what a copybook of 80-byte cards looks like after a binary transfer and `iconv`:
+
+    printf '%-80s' '000100 05 ACCT PIC X(8).' '000200 05 BRANCH PIC X(4).' \
+      '000300 05 NAME PIC X(12).' > r.cpy
+    printf '12345678WESTJOHN SMITH  ' | iconv -t IBM037 > r.dat
+    overlay export r.cpy r.dat
+
+- **Right:** `{"ACCT":"12345678","BRANCH":"WEST","NAME":"JOHN SMITH"}`, as after `fold -w80`, or
+  else a refusal. A line of 240 columns isn't a card, and no owner would want its code dropped.
+- **Did:** three records, with the accounts `12345678`, `WESTJOHN` and ` SMITH`, no doubt and
+  exit 0. `layout` says `A record has 8 bytes.`, as it does if the cards end in CR or NEL.
+
+It goes unnoticed only if the first card is a whole field, and that field's size divides the file's.
+
+#### 2. `analyze` takes over three minutes on 10,000 records
+Each number is also declared as text, which is COBOL's usual way to allow a blank one.
+
+    import random
+    random.seed(1)
+    open("w.cpy", "w").write("01 R.\n" + "".join(
+        f"05 X{i} PIC X(4). 05 N{i} REDEFINES X{i} PIC 9(4).\n" for i in range(300)))
+    cell = lambda: "    " if random.random() < 0.2 else f"{random.randrange(50):04}"
+    open("w.dat", "wb").write("".join(cell() for _ in range(300 * 10000)).encode("cp037"))
+
+- **Right:** seconds, or tens of them. The record has 1,200 bytes and the file 12 MB, which `export`
+  checks in 0.2 s.
+- **Did:** 204 s, with no output until the end, to say `No field predicts` 300 times. With 100 such
+  numbers it took 20 s, so the time grows with the square of the width. This is the sixth gap above,
+  at ten times the cost for a file of about that size.
+
+#### 3. Ctrl-C leaves a temporary file if an output is waiting for its reader
+With 200 copies of examples/accounts.dat in many.dat, run this and press Ctrl-C:
+
+    overlay export accounts.cpy many.dat --doubts out/d | less
+
+- **Right:** NOTES.md says that Ctrl-C, SIGTERM or SIGHUP "ends a run quietly, with its temporary
+  files removed", and that it takes SIGKILL to leave one.
+- **Did:** after 5 s it printed `stopped: the grace period after a signal ran out` and `waits: cores
+  not shown, because they're blocked: 1`, and left an empty `out/.d.….saving~`. SIGTERM and SIGHUP do
+  the same. So does Ctrl-C with `-o FILE` and `--doubts` naming a pipe that nobody has opened.
+
+#### 4. Both outputs can't be named as one terminal or pipe
+
+    overlay export accounts.cpy accounts.dat -o /dev/stdout --doubts /dev/stderr
+
+- **Right:** the records and the doubts, with exit 1. NOTES.md says "Both outputs may go to one pipe
+  or terminal", and that works if `-o` is left out.
+- **Did:** in a terminal, `writing /dev/stdout would overwrite /dev/stderr`, with exit 2. It also
+  refuses /dev/tty for both, /dev/stdout for both into a pipe, and /dev/null for both.
+
+### For the owner to decide
+Each of these follows README.md or NOTES.md, but could hurt a user. All were run.
+
+1. **Should a short reading win when there's data after it?** ADDR is CARE-OF and STREET, each
+   `X(8)`, and DUE is a date over the first 8 bytes with `NULL WHEN SPACES`. Code A has 100 addresses
+   with a blank CARE-OF, B has 100 full ones, and D has 100 dates. `analyze` proposes `'A' DUE`, and
+   **each of A's addresses is exported as `"DUE":null,"DUE~REST":"1 OAK ST"`, with no doubt and
+   exit 0.** README.md says only that blank addresses may leave a `?`.
+2. **Should a proposed table be safe for the next delivery?** If code A had no dates in the analyzed
+   file, it gets `'A' ADDR` with no `unless`. In a second file, 30 dates under A were exported as
+   addresses, with no doubt and exit 0. README.md says "of the same file" only among its proofs.
+3. **Should a code that its field can't validly hold get a message?** `'1' DUE` is accepted for a
+   `PIC 99`, where it means `1` and a space, and for a `PIC 9 COMP-3`, which the export shows as
+   `"1"`. It never matches, so with `any ADDR` below it, 100 dates became addresses, with exit 0.
+4. **Should `encode` be able to tell that an export is incomplete?** A printed export that was
+   stopped by SIGTERM ended with a whole line, and encoded to 24 MB of 192, with exit 0. In
+   `export r.cpy r.dat -t typo | encode r.cpy /dev/stdin -o r.dat`, the export failed, and `encode`
+   **replaced r.dat with an empty file.** Each run by itself keeps rule 8.
+5. **Should more fields count as code fields?** None of these is tried, though it decides every
+   record: a header that's `PIC X` in one record type and `PIC 9` in the other, one that's `XX` in
+   one and two `X` in the other, and a flag in a `PIC X OCCURS 2` outside the overlay. The dates stay
+   ambiguous, and the message is just `No field predicts`. A hand-written heading for the first was
+   refused.
+6. **Should a row's comment count its unreadable records?** A code with 990 unreadable records and 10
+   of LOW-VALUES got `'Z' ADDR  # 10 records: 10 ADDR`, which looks unanimous to whoever reviews it.
+   The 990 were then listed as conflicts.
