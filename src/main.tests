@@ -674,3 +674,49 @@ test "a blank date is chosen or doubted like any valid reading" with scenarios {
     ]
   })
 }
+
+// In u.dat, code A has nine addresses and then a date. Code D has eight dates, and then two
+// placeholders that aren't text.
+fn with_high_values_among_dates(scene: fn()) {
+  with_tool(() => {
+    write_file(
+      "u.cpy",
+      "01 R.\n05 KIND PIC X.\n05 ADDR PIC X(8).\n"
+        + "05 DUE REDEFINES ADDR PIC 9(8) DATE FORMAT YYYYMMDD NULL WHEN HIGH-VALUES.\n",
+    )
+
+    date: List<Text> = [`{"KIND":"A","DUE":"1987-11-30"}`]
+    write_file("u.jsonl", (address_lines + date + due_lines).join("\n"))
+    expect run_command("encode u.cpy u.jsonl -o u.dat") == CommandResult {}
+    scene()
+  })
+}
+
+const due_lines = List.filled_by(10, i => {
+  "\{\"KIND\":\"D\",\"DUE\":{if i < 8 { "\"1987-11-0{i + 1}\"" } else { "null" }}}"
+})
+
+test "HIGH-VALUES among one code's dates don't pass another's off as addresses" with scenarios {
+  with_high_values_among_dates(() => {
+    proposed = run_command("analyze u.cpy u.dat")
+    write_file("rules", proposed.stdout)
+    exported = run_command("export u.cpy u.dat -t rules")
+    expect exported.exit_code == 1
+    expect exported.stdout == (address_lines + ambiguous_date + due_lines).join("\n") + "\n"
+    expect proposed == CommandResult {
+      stdout: """
+        # ADDR: 8 bytes at offset 1, seen 20 times
+        #    18  valid as ADDR
+        #    11  valid as DUE
+        #     9  with several valid readings
+        #     0  with none
+        # Fields that predict the valid reading, best first:
+        #    KIND  has 2 codes, and cuts wrong guesses from 11 to 3
+        overlay ADDR by KIND
+          'A'  ADDR unless DUE  # 10 records: 10 ADDR, 1 DUE
+          'D'  DUE              # 10 records: 8 ADDR, 10 DUE
+
+        """,
+    }
+  })
+}

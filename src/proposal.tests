@@ -3,6 +3,11 @@ import tasks
 import ./ebcdic
 import ./export { Exporter }
 
+// In the text, ^ stands for X'FF' and _ for X'00'.
+fn bytes_of(text: Str) -> List<u8> {
+  (ebcdic.encode(text) else panic("not EBCDIC")).replace([0xB0], [0xFF]).replace([0x6D], [0x00])
+}
+
 // Returns the proposal, once it has checked that it parses.
 fn proposal_for(
   copybook: Str,
@@ -12,12 +17,9 @@ fn proposal_for(
 ) -> Text {
   described = layout.parse(copybook)
   table = selection.parse(settled, sites.of(described))
-  text = propose(
-    described,
-    table,
-    min_records,
-    visit => for record in records { visit(ebcdic.encode(record) else panic("not EBCDIC")) },
-  )
+  text = propose(described, table, min_records, visit => {
+    for record in records { visit(bytes_of(record)) }
+  })
 
   _ = selection.parse(text, sites.of(described))
   text
@@ -518,4 +520,20 @@ test "with no codes to list, a heading stays bare and says why" {
   expect proposal_for(copybook, records, settled: heading).ends_with(
     "# Filled in for the given heading:\n{heading}\n# There are no codes to list: {reason}.\n"
   )
+}
+
+fn address_or_date(null_when: Str) -> Text {
+  "05 KIND PIC X. 05 ADDR PIC X(8).\n"
+    + "05 DUE REDEFINES ADDR PIC 9(8) DATE FORMAT YYYYMMDD NULL WHEN {null_when}."
+}
+
+test "a code that's three tenths dates gets no rule, though the placeholder isn't text" {
+  (null_when, no_date) = each(("HIGH-VALUES", "^^^^^^^^"), ("NINES", "99999999"))
+  records = repeated(["A1 OAK ST"], 700)
+    + repeated(["A19871130"], 300)
+    + repeated(["B2 OAK ST"], 2000)
+    + repeated(["D19871101"], 1600)
+    + repeated(["D{no_date}"], 400)
+  expect rules_for(address_or_date(null_when), records)
+    == "overlay ADDR by KIND 'A' ? 'B' ADDR 'D' DUE"
 }
