@@ -537,3 +537,59 @@ test "a code that's three tenths dates gets no rule, though the placeholder isn'
   expect rules_for(address_or_date(null_when), records)
     == "overlay ADDR by KIND 'A' ? 'B' ADDR 'D' DUE"
 }
+
+// Each fills the eight bytes of a zoned date.
+table NoDate  | word: Str     | text: Str {
+  spaces      | "SPACES"      | "        "
+  low_values  | "LOW-VALUES"  | "________"
+  high_values | "HIGH-VALUES" | "^^^^^^^^"
+  zeros       | "ZEROS"       | "00000000"
+  nines       | "NINES"       | "99999999"
+}
+
+// Returns the lines that the records are exported as, under the table that's proposed for them.
+fn export_as_proposed(copybook: Str, records: [Text]) -> List<Text> {
+  described = layout.parse(copybook)
+  table = selection.parse(proposal_for(copybook, records), sites.of(described))
+  var exporter = Exporter { table, lists_doubts: false }
+  for record in records { exporter.add_record(described, bytes_of(record)) }
+  exporter.lines.lines().map(line => "{line}")
+}
+
+// LOW-VALUES is valid as a whole text, so it takes a number in the address to make that invalid.
+const address_shapes: List<Text> = ["PIC X(8).", ". 10 NO PIC 9. 10 STREET PIC X(7)."]
+
+// Draws a file whose codes mix addresses, dates and placeholders in any shares. Returns how many
+// records were exported as addresses, and how many were left in doubt.
+fn check_dates_are_kept(seed: u64, no_date: NoDate) -> (Int, Int) {
+  var rng = random.new(seed), records = List<Text>()
+  for code in "ABCD".chars {
+    usual = ["1 OAK ST", "19871130"][rng.below(2)]
+    records += repeated(["{code}{usual}"], 5 + rng.below(40))
+    for odd in ["1 OAK ST", "19871130", no_date.text] {
+      records += repeated(["{code}{odd}"], [0, 0, 0, 1, 3, 12][rng.below(6)])
+    }
+  }
+
+  // The date may be a reading by itself, in a group, in a table or in another overlay.
+  date = "PIC 9(8) DATE FORMAT YYYYMMDD NULL WHEN {no_date.word}"
+  due = [date, ". 10 D {date}", "OCCURS 1. 10 D {date}", ". 10 D {date}. 10 P REDEFINES D PIC 9(8)"]
+  copybook = "05 KIND PIC X. 05 ADDR {address_shapes[rng.below(2)]}\n"
+    + "05 DUE REDEFINES ADDR {due[rng.below(due.size)]}."
+  lines = export_as_proposed(copybook, records)
+  for i, line in lines {
+    if not records[i].ends_with("OAK ST") { expect not line.contains(`"ADDR":`) }
+  }
+
+  (lines.count(line => line.contains(`"ADDR":`)), lines.count(line => line.contains(`"ADDR?":`)))
+}
+
+test "whatever the placeholder, no date is exported as an address" (seed: u64, no_date: NoDate) {
+  _ = check_dates_are_kept(seed, no_date)
+}
+
+test "the same on fixed seeds, most of which have both addresses and doubts" {
+  no_date = each(NoDate.all)
+  counts = List.filled_by(200, seed => check_dates_are_kept(u64(seed), no_date))
+  expect counts.count(each => each.0 > 0 and each.1 > 0) >= 100
+}
