@@ -1,7 +1,7 @@
 # Notes
 
 ## Open questions
-- **Can the loader pass over a member named `NAME~NULL`?** `null` alone is encoded as a date's first placeholder, so it can't restore any other, as rule 4 requires. Such a date is still `null`, and we keep its bytes in that member, just after it. If the loader can't take it, either the date has to be exported as hex, or rule 4 has to give way.
+None.
 
 ## Rules that must always hold
 1. A reading with an invalid digit or sign is never chosen, whatever the table says. A placeholder that a date's `NULL WHEN` lists isn't an invalid digit or sign.
@@ -10,7 +10,7 @@
 4. Encoding an exported record restores its original bytes, even if it was damaged or doubtful.
 5. A rule is proposed only where the file supports it, and never between readings that the file can't tell apart.
 6. `unless` never picks another reading. It only turns a choice into a doubt.
-7. Under a rule that `analyze` proposed for the same file, a record that's also valid in a stricter reading is never exported without a doubt.
+7. Under a rule that `analyze` proposed for the same file, a record that's also valid in a stricter reading is never exported without a doubt, whatever the placeholder.
 8. A run never changes its own input, and one that fails leaves no half-written file. There's one limit: if standard error is an input, and the run is denied a look at one of its inputs, the denial is written there.
 9. The order of a table's rows never changes an export.
 10. Only a record's narrowest matching row ever gives it a rule.
@@ -60,6 +60,7 @@ Proposals:
 - A pair's rows are sorted by first code, then second. Each code of the first field is also judged on all of its records, with the pair's codes to break ties and to say what's stricter. If that gives a rule, and each of its combinations that's a code and has enough records has a rule for the same reading, one `any` row replaces them all, with the whole's `unless` and counts. A combination that's too rare to be a code never holds that row back, though its records count toward the row's support and its `unless`.
 - `analyze -t` keeps rows in their order. It fills in a heading that has none, by just those fields in that order, even if they predict nothing, and the new rules open the way to nested overlays. With no codes to list, as when the common values cover fewer than 99 records in 100, the heading stays bare and a comment says why.
 - Records with no valid reading don't count as evidence, and nor do their values.
+- In asking which reading is stricter, a record holds a placeholder if any date does, in any occurrence, in any of its valid readings. Of an overlay inside a reading, only the valid readings count.
 - A code gets no rule if a stricter reading is valid in more than a tenth of its records, but too few to win.
 - A proposed `unless` is in copybook order, and a kept one stays in its own. A record that it leaves in doubt isn't evidence for the overlays inside the rule's reading.
 - `analyze` needs a regular file, since it reads it more than once.

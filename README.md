@@ -43,7 +43,9 @@ A rule may end with `unless` and other readings, as in `'A' ADDR unless DUE PAY`
 valid as ADDR and also as one of those is then ambiguous. `unless` never picks another reading.
 `analyze` lists there each *stricter* reading that's valid in any of the code's records. DUE is
 stricter than ADDR if each code that has enough records and fits DUE (nine in ten valid) also fits
-ADDR, or if no such code fits DUE. `analyze -t` keeps your `unless`, and adds none to your rules.
+ADDR, or if no such code fits DUE. Here a record also counts as ADDR if any of its valid readings
+holds a listed placeholder, such as `HIGH-VALUES`. That can add an `unless` or leave a `?`, but never
+wins a tie or changes a printed count. `analyze -t` keeps your `unless`, and adds none to your rules.
 
 A few damaged codes don't hide a code field. If it has more than 256 values, only the common ones
 get rows, and a comment after the rows counts the other records, which may be up to one in 100.

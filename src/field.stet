@@ -96,7 +96,7 @@ fn is_date(format: Format, pattern: DatePattern, bytes: [u8]) -> Bool {
 
 pub fn Kind.has_placeholders(self) -> Bool { self is :date(_, _, [_, ..]) }
 
-fn Kind.is_null_date(self, bytes: [u8]) -> Bool {
+pub fn Kind.is_null_date(self, bytes: [u8]) -> Bool {
   claim result == holds_placeholder(self, bytes)
 
   self is :date(format, _, null_when) and null_when.any(each => each.fills(format, bytes))

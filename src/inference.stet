@@ -7,11 +7,11 @@ import ./survey { Counts, Evidence, FieldCounts }
 // The fewest records that a code needs before anything is concluded from it.
 pub type MinRecords = Int where it >= 1
 
-// Old files have damaged records, and bytes can be valid by chance, so both of these tolerate one
+// Old files have damaged records, and bytes can be valid by chance, so each of these tolerates one
 // record in ten.
-fn fits(code: Counts, reading: Int) -> Bool {
-  code.records - code.valid[reading] <= code.records / 10
-}
+fn fits(code: Counts, reading: Int) -> Bool { is_nearly_all(code.valid[reading], code) }
+
+fn is_nearly_all(count: Int, code: Counts) -> Bool { code.records - count <= code.records / 10 }
 
 fn rules_out(code: Counts, reading: Int) -> Bool { code.valid[reading] <= code.records / 10 }
 
@@ -153,6 +153,28 @@ pub fn verdict(code: Counts, common: [Counts], min_records: MinRecords) -> Verdi
     }
   }
 
+  // Placeholders never win a tie: wherever the winner fits, its rival is really valid.
+  claim if result is :reading(chosen) {
+    every rival in 0..code.valid.size {
+      if rival != chosen and 10 * code.valid[rival] >= 9 * code.records {
+        every other in common {
+          if 10 * other.valid[chosen] >= 9 * other.records {
+            10 * other.valid[rival] >= 9 * other.records
+          }
+        }
+      }
+    }
+  }
+
+  // There's no rule if a stricter reading is valid in over a tenth of the records.
+  claim if result is :reading(chosen) {
+    every rival in 0..code.valid.size {
+      if rival != chosen and 10 * code.valid[rival] > code.records {
+        not is_stricter(rival, chosen, common)
+      }
+    }
+  }
+
   // A code whose records are all valid in just one reading does get its rule.
   claim every only in 0..code.valid.size {
     if code.records >= min_records
@@ -178,7 +200,7 @@ fn beats_every_rival(reading: Int, code: Counts, common: [Counts]) -> Bool {
     if rival == reading or rules_out(code, rival) { continue }
 
     // A stricter rival that's valid in a good part of the records may be the truth about those.
-    if implies(rival, reading, common) { return false }
+    if implies_or_null(rival, reading, common) { return false }
     if fits(code, rival) and not wins_tie(reading, rival, common) { return false }
   }
 
@@ -202,7 +224,9 @@ pub fn stricter_rivals(reading: Int, code: Counts, common: [Counts]) -> List<Int
 
   var rivals = List<Int>()
   for rival, valid in code.valid {
-    if rival != reading and valid > 0 and implies(rival, reading, common) { rivals.push(rival) }
+    if rival != reading and valid > 0 and implies_or_null(rival, reading, common) {
+      rivals.push(rival)
+    }
   }
 
   rivals
@@ -211,7 +235,7 @@ pub fn stricter_rivals(reading: Int, code: Counts, common: [Counts]) -> List<Int
 spec fn is_stricter(rival: Int, reading: Int, common: [Counts]) -> Bool {
   every code in common {
     if 10 * Int(code.valid.get(rival) else 0) >= 9 * code.records {
-      10 * Int(code.valid.get(reading) else 0) >= 9 * code.records
+      10 * (Int(code.valid.get(reading) else 0) + code.excused(reading)) >= 9 * code.records
     }
   }
 }
@@ -219,4 +243,12 @@ spec fn is_stricter(rival: Int, reading: Int, common: [Counts]) -> Bool {
 // Whether each code that fits the first reading also fits the second.
 fn implies(first: Int, second: Int, common: [Counts]) -> Bool {
   common.all(code => not fits(code, first) or fits(code, second))
+}
+
+// Like `implies`, but a placeholder isn't held against the second reading. HIGH-VALUES among a
+// code's dates don't show that a real date can't pass as text.
+fn implies_or_null(first: Int, second: Int, common: [Counts]) -> Bool {
+  common.all(code => {
+    not fits(code, first) or is_nearly_all(code.valid[second] + code.excused(second), code)
+  })
 }

@@ -28,7 +28,7 @@ pub type Body = field(Kind) | group(List<Item>) | overlay(Overlay)
 pub data Overlay { id: Size, readings: List<Reading> }
 
 // The items are the declaration, and then a filler if that's shorter than the overlay.
-pub data Reading { name: Text, items: List<Item> }
+pub data Reading { name: Text, items: List<Item>, lists_placeholders: Bool }
 
 pub fn Item.count(self) -> Int { @occurs else 1 }
 
@@ -36,6 +36,14 @@ pub fn Item.end(self) -> Int { @offset + @size * @count() }
 
 pub fn Item.bytes(self, record: [u8], shift: Int) -> [u8] {
   record[@offset + shift..@offset + shift + @size]
+}
+
+fn Item.lists_placeholders(self) -> Bool {
+  match @body {
+    :field(kind) => kind.has_placeholders()
+    :group(inner) => inner.any(item => item.lists_placeholders())
+    :overlay(overlay) => overlay.readings.any(reading => reading.lists_placeholders)
+  }
 }
 
 pub fn parse(text: [u8]) -> Layout {
@@ -197,7 +205,7 @@ fn padded_reading(item: Item, end: Int) -> Reading {
     })
   }
 
-  Reading { name: item.name, items }
+  Reading { name: item.name, items, lists_placeholders: item.lists_placeholders() }
 }
 
 fn place(node: Node, name: Str, offset: Size, outer: Context, edit overlay_count: Size) -> Item {

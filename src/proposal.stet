@@ -204,7 +204,7 @@ spec fn is_supported(row: Row, field: FieldCounts, evidence: Evidence, min_recor
 }
 
 // A reading that's valid in any of a rule's records is after its `unless`, or else isn't stricter:
-// some code with enough records fits it, and doesn't fit the rule's own.
+// some code with enough records fits it, and doesn't fit the rule's own even with its placeholders.
 spec fn hides_nothing(row: Row, field: FieldCounts, min_records: Int) -> Bool {
   if row.verdict is :reading(chosen) {
     every rival in 0..row.counts.valid.size {
@@ -212,7 +212,7 @@ spec fn hides_nothing(row: Row, field: FieldCounts, min_records: Int) -> Bool {
         any other in field.by_code.values() {
           other.records >= min_records
             and ten_times_valid(other, rival) >= 9 * other.records
-            and ten_times_valid(other, chosen) < 9 * other.records
+            and ten_times_valid(other, chosen) + 10 * other.excused(chosen) < 9 * other.records
         }
       }
     }

@@ -593,3 +593,9 @@ test "the same on fixed seeds, most of which have both addresses and doubts" {
   counts = List.filled_by(200, seed => check_dates_are_kept(u64(seed), no_date))
   expect counts.count(each => each.0 > 0 and each.1 > 0) >= 100
 }
+
+test "placeholders that aren't text never win a tie for the date" {
+  records = repeated(["A1 OAK ST", "C19871101", "D19871101", "D^^^^^^^^"], 10)
+  expect rules_for(address_or_date("HIGH-VALUES"), records)
+    == "overlay ADDR by KIND 'A' ADDR 'C' ? 'D' DUE"
+}

@@ -3,18 +3,52 @@
 
 import ./choice
 import ./layout { Item, Layout, Overlay }
+import ./nulls
 import ./selection { Table }
 import ./sieve { Sieve }
 import ./sites { Heading, Site, Value }
 
+// What one record has in an overlay. Each number is a position among the overlay's readings. An
+// invalid reading is *excused* if any valid one holds a listed placeholder.
+data Sighting { valid: List<Int> = [], excused: List<Int> = [] }
+
+fn Sighting.look_at(edit self, overlay: Overlay, record: [u8], shift: Int) {
+  @valid.clear()
+  @excused.clear()
+  var has_null = false
+  for index, reading in overlay.readings {
+    if not choice.is_valid(reading, record, shift) { continue }
+    @valid.push(index)
+    if nulls.has_any(reading, record, shift) { has_null = true }
+  }
+
+  if not has_null { return }
+  for index in 0..overlay.readings.size {
+    if not @valid.has(index) { @excused.push(index) }
+  }
+}
+
 // A record with no valid reading says nothing about which is right, so it isn't counted here.
-pub data Counts { records: Size, valid: List<Size> }
+// Each list is indexed by reading. Few codes need `nulls`, and a wide record's analysis slows down
+// with the size of this type, so that's boxed and only made when there's something to count.
+pub data Counts { records: Size, valid: List<Size>, nulls: Box<List<NullCounts>>? = none }
+
+pub data NullCounts { excused: Size = 0 }
+
+pub fn Counts.excused(self, reading: Int) -> Int { @nulls?.value.get(reading)?.excused else 0 }
 
 fn Counts.new(readings: Int) -> Counts { Counts { records: 0, valid: List.filled(readings, 0) } }
 
-fn Counts.add(edit self, valid_readings: [Int]) {
+inline fn Counts.add(edit self, seen: Sighting) {
   @records += 1
-  for reading in valid_readings { @valid[reading] += 1 }
+  for reading in seen.valid { @valid[reading] += 1 }
+  if not seen.excused.is_empty() { @add_nulls(seen) }
+}
+
+fn Counts.add_nulls(edit self, seen: Sighting) {
+  var counted = @nulls.take() else Box.of(List.filled(@valid.size, NullCounts {}))
+  for reading in seen.excused { counted.value[reading].excused += 1 }
+  @nulls = counted
 }
 
 // A field with too many values to count is sifted for the rest of that pass. The next pass counts
@@ -23,14 +57,14 @@ pub type Stage = counting_all | sifting(Sieve) | counting_shortlist
 
 pub data FieldCounts { heading: Heading, by_code: Map<Value, Counts>, stage: Stage = :counting_all }
 
-fn FieldCounts.add(edit self, code: Value, valid_readings: [Int], readings: Int) {
+fn FieldCounts.add(edit self, code: Value, seen: Sighting, readings: Int) {
   match edit @stage {
     :counting_all => {
-      @by_code.get_or_insert_by(code, () => Counts.new(readings)).add(valid_readings)
+      @by_code.get_or_insert_by(code, () => Counts.new(readings)).add(seen)
       if @by_code.size > sieve.max_codes { @start_sifting() }
     }
     :sifting(values) => values.add(code)
-    :counting_shortlist => if edit @by_code.get(code) is some(counts) { counts.add(valid_readings) }
+    :counting_shortlist => if edit @by_code.get(code) is some(counts) { counts.add(seen) }
   }
 }
 
@@ -41,8 +75,9 @@ fn FieldCounts.start_sifting(edit self) {
 }
 
 // Returns the counts of the *strays*, which are the records whose value isn't one of the codes.
+// They get no row, so their nulls are left out.
 pub fn FieldCounts.strays(self, totals: Counts) -> Counts {
-  var rest = totals
+  var rest = Counts { records: totals.records, valid: totals.valid }
   for _, counts in @by_code {
     rest.records -= counts.records
     for reading, valid in counts.valid { rest.valid[reading] -= valid }
@@ -82,18 +117,18 @@ pub fn Evidence.counts_for(self, heading: Heading) -> read FieldCounts? {
   @fields.first_where(each => each.heading == heading)
 }
 
-fn Evidence.add(edit self, valid_readings: [Int], record: [u8], shift: Int) {
-  if valid_readings.is_empty() {
+fn Evidence.add(edit self, seen: Sighting, record: [u8], shift: Int) {
+  if seen.valid.is_empty() {
     @unreadable += 1
     return
   }
 
-  @totals.add(valid_readings)
-  @ambiguous += Int(valid_readings.size > 1)
+  @totals.add(seen)
+  @ambiguous += Int(seen.valid.size > 1)
   readings = @totals.valid.size
   var has_too_many = false
   for edit each in @fields {
-    each.add(each.heading.value(record, shift), valid_readings, readings)
+    each.add(each.heading.value(record, shift), seen, readings)
     if each.fewest_strays() > @max_strays { has_too_many = true }
   }
 
@@ -127,7 +162,7 @@ fn Evidence.start_again(edit self) {
 }
 
 // `evidence` is indexed by an overlay's id, and is none for those that aren't being surveyed.
-pub type Survey { evidence: List<Evidence?>, valid_readings: List<Int> }
+pub type Survey { evidence: List<Evidence?>, seen: Sighting = Sighting {} }
 
 // This survey counts no codes.
 pub fn Survey.new(all_sites: [Site], ids: [Int]) -> Survey {
@@ -136,7 +171,7 @@ pub fn Survey.new(all_sites: [Site], ids: [Int]) -> Survey {
     evidence[id] = Evidence.new(all_sites[id].readings.size, [], 0)
   }
 
-  Survey { evidence, valid_readings: [] }
+  Survey { evidence }
 }
 
 // Returns a survey that counts the codes of each overlay's `headings`. That depends on how many
@@ -148,7 +183,7 @@ pub fn Survey.follow_up(self, ids: [Int], headings: fn(Int) -> List<Heading>) ->
     evidence[id] = Evidence.new(totals.valid.size, headings(id), totals.records)
   }
 
-  Survey { evidence, valid_readings: [] }
+  Survey { evidence }
 }
 
 pub fn Survey.evidence_for(self, id: Int) -> read Evidence {
@@ -218,10 +253,6 @@ fn Survey.add_items(edit self, items: [Item], table: Table, depth: Int, record: 
 
 fn Survey.add_overlay(edit self, overlay: Overlay, record: [u8], shift: Int) {
   edit evidence = @evidence[overlay.id] else return
-  @valid_readings.clear()
-  for index, reading in overlay.readings {
-    if choice.is_valid(reading, record, shift) { @valid_readings.push(index) }
-  }
-
-  evidence.add(@valid_readings, record, shift)
+  @seen.look_at(overlay, record, shift)
+  evidence.add(@seen, record, shift)
 }

@@ -1,0 +1,30 @@
+import ./ebcdic
+import ./layout
+
+// Each DAY becomes the clauses of a date that may be blank.
+fn first_reading(declaration: Str) -> Reading {
+  clauses = "PIC 9(5) DATE FORMAT YYDDD NULL WHEN SPACES"
+  described = layout.parse("01 R. {declaration.replace("DAY", clauses)} 01 WHOLE PIC X(12).")
+  :overlay(overlay) = described.items[0].body else panic("the copybook has no overlay")
+  overlay.readings[0]
+}
+
+fn bytes_of(text: Str) -> List<u8> { ebcdic.encode(text.pad_end(12)) else panic("not EBCDIC") }
+
+test "a placeholder is found in any field or occurrence, but not in an invalid inner reading" {
+  inner = "05 T PIC X(6). 05 G REDEFINES T. 10 D DAY. 10 N PIC 9."
+  (declaration, text, is_found) = each(
+    ("05 D DAY.", "     ", true),
+    ("05 D DAY.", "87001", false),
+    ("05 D DAY.", "00000", false),
+    ("05 D DAY. 05 T PIC X(5).", "87001", false),
+    ("05 T PIC X(5). 05 D DAY.", "87001", true),
+    ("05 D DAY OCCURS 2.", "87001", true),
+    ("05 G OCCURS 2. 10 D DAY.", "87001", true),
+    ("05 G OCCURS 2. 10 D DAY.", "8700187002", false),
+    (inner, "     1", true),
+    (inner, "     A", false),
+  )
+
+  expect has_any(first_reading(declaration), bytes_of(text), 0) == is_found
+}
