@@ -720,3 +720,41 @@ test "HIGH-VALUES among one code's dates don't pass another's off as addresses" 
     }
   })
 }
+
+test "addresses that begin with a blank field aren't proposed as blank dates" with scenarios {
+  with_tool(() => {
+    write_file(
+      "s.cpy",
+      "01 R.\n05 KIND PIC X.\n05 ADDR.\n10 CARE-OF PIC X(8).\n10 STREET PIC X(8).\n"
+        + "05 DUE REDEFINES ADDR PIC 9(8) DATE FORMAT YYYYMMDD NULL WHEN SPACES.\n",
+    )
+
+    // In EBCDIC, @ is a space. The last code has a street in only half of its records.
+    (blank, filled) = ("@@@@@@@@", "KKKK@@@@")
+    write_file(
+      "s.dat",
+      "K{blank}{filled}".repeat(4)
+        + "K{blank}{blank}".repeat(2)
+        + "N{filled}{filled}".repeat(6)
+        + "P{blank}{filled}".repeat(3)
+        + "P{blank}{blank}".repeat(3),
+    )
+
+    expect run_command("analyze s.cpy s.dat") == CommandResult {
+      stdout: """
+        # ADDR: 16 bytes at offset 1, seen 18 times
+        #    18  valid as ADDR
+        #    12  valid as DUE
+        #    12  with several valid readings
+        #     0  with none
+        # Fields that predict the valid reading, best first:
+        #    KIND  has 3 codes, and cuts wrong guesses from 6 to 0
+        overlay ADDR by KIND
+          '.'  ?     # 6 records: 6 ADDR, 6 DUE; the file can't tell these apart
+          '+'  ADDR  # 6 records: 6 ADDR
+          '&'  DUE   # 6 records: 6 ADDR, 6 DUE
+
+        """,
+    }
+  })
+}
