@@ -548,9 +548,9 @@ table NoDate  | word: Str     | text: Str {
 }
 
 // Returns the lines that the records are exported as, under the table that's proposed for them.
-fn export_as_proposed(copybook: Str, records: [Text]) -> List<Text> {
+fn export_as_proposed(copybook: Str, records: [Text], settled: Str = "") -> List<Text> {
   described = layout.parse(copybook)
-  table = selection.parse(proposal_for(copybook, records), sites.of(described))
+  table = selection.parse(proposal_for(copybook, records, settled: settled), sites.of(described))
   var exporter = Exporter { table, lists_doubts: false }
   for record in records { exporter.add_record(described, bytes_of(record)) }
   exporter.lines.lines().map(line => "{line}")
@@ -598,4 +598,38 @@ test "placeholders that aren't text never win a tie for the date" {
   records = repeated(["A1 OAK ST", "C19871101", "D19871101", "D^^^^^^^^"], 10)
   expect rules_for(address_or_date("HIGH-VALUES"), records)
     == "overlay ADDR by KIND 'A' ADDR 'C' ? 'D' DUE"
+}
+
+// Each declares dates in the first 8 of 16 bytes, and leaves the rest unnamed.
+const short_dates: List<Text> = [
+  "PIC 9(8) DATE FORMAT YYYYMMDD CLAUSE",
+  ". 10 D PIC X(8) DATE FORMAT YYYYMMDD CLAUSE. 10 FILLER PIC X(8)",
+  ". 10 D PIC 9(8) DATE FORMAT YYYYMMDD CLAUSE. 10 FILLER OCCURS 4. 15 FILLER PIC XX",
+  ". 10 D PIC 9(8) DATE FORMAT YYYYMMDD CLAUSE. 10 P REDEFINES D PIC 9(8)",
+  "OCCURS 1. 10 D PIC 9(8) DATE FORMAT YYYYMMDD CLAUSE",
+]
+
+// Code A's addresses mostly begin with what a date would take for a placeholder.
+test "whatever the layout, a code's addresses aren't exported as no date" (seed: u64) {
+  var rng = random.new(seed)
+  no_date = [NoDate.spaces, :zeros, :nines][rng.below(3)]
+  due = short_dates[rng.below(short_dates.size)].replace("CLAUSE", "NULL WHEN {no_date.word}")
+  copybook = "05 KIND PIC X. 05 SUB PIC X. 05 ADDR. 10 CARE-OF PIC X(8). 10 STREET PIC X(8).\n"
+    + "05 DUE REDEFINES ADDR {due}."
+
+  streets = 5 + rng.below(40)
+  street = " ".repeat(rng.below(8)).pad_end(8, 'W')
+  addresses = List.filled_by(streets, i => "A{i % 3}{no_date.text}{street}")
+    + repeated(["A0{no_date.text}        "], rng.below(3))
+    + repeated(["A0C/O DOE {street}"], rng.below(3))
+  dates = repeated(["D019871101        "], 5 + rng.below(40))
+    + repeated(["D1{no_date.text}{["        ", "________"][rng.below(2)]}"], rng.below(90))
+  others = repeated(["B0C/O DOE 2 OAK ST"], 100)
+
+  settled = "overlay ADDR by {["KIND", "KIND SUB"][rng.below(2)]}"
+  lines = export_as_proposed(copybook, addresses + dates + others, settled)
+  expect lines[..streets].all(line => not line.contains(`"DUE":`))
+
+  // Dates still get their rule, however many are placeholders.
+  expect lines[addresses.size..][..dates.size].all(line => line.contains(`"DUE":`))
 }
