@@ -109,6 +109,13 @@ A loader can pass over any member that ends in `~NULL`. If you replace the `null
 `encode` writes that date. A blank address is valid as such a date too, so if over a tenth of a
 code's addresses are blank, `analyze` may leave `?` for you to replace, in the date's row as well.
 
+An address that only begins with a blank field can be valid as a shorter date. So where two readings
+fit a row, `analyze` doesn't propose one if, in over half of the row's records, each of its named
+fields holds a placeholder, and some byte after it or in its fillers is neither X'40' nor X'00'. The
+row gets `?`. **A blank address can still pass as a date in other ways:** if it's wholly blank, if
+half or fewer of the row's records are like that, or if the date's reading has another named field
+that takes in the rest. Check each row for a date that may be blank.
+
 Beware of two things, since neither gets a message:
 - **A numeric FILLER isn't checked.** A reading with letters in a `FILLER PIC 999` is still valid.
 - **An indented copybook whose code ends within columns 73 to 80 is read as cards,** without those

@@ -166,6 +166,13 @@ pub fn verdict(code: Counts, common: [Counts], min_records: MinRecords) -> Verdi
     }
   }
 
+  // A reading that's hollow in over half of the records only wins if no other fits.
+  claim if result is :reading(chosen) and 2 * code.hollow(chosen) > code.records {
+    every rival in 0..code.valid.size {
+      rival == chosen or 10 * code.valid[rival] < 9 * code.records
+    }
+  }
+
   // There's no rule if a stricter reading is valid in over a tenth of the records.
   claim if result is :reading(chosen) {
     every rival in 0..code.valid.size {
@@ -201,17 +208,19 @@ fn beats_every_rival(reading: Int, code: Counts, common: [Counts]) -> Bool {
 
     // A stricter rival that's valid in a good part of the records may be the truth about those.
     if implies_or_null(rival, reading, common) { return false }
-    if fits(code, rival) and not wins_tie(reading, rival, common) { return false }
+    if fits(code, rival) and not wins_tie(reading, rival, code, common) { return false }
   }
 
   true
 }
 
 // A date is also valid as text, so a code for dates fits both. The date wins if other codes show
-// that text doesn't pass as a date by chance.
-fn wins_tie(reading: Int, rival: Int, common: [Counts]) -> Bool {
-  implies(reading, rival, common)
-    and common.any(code => fits(code, rival) and rules_out(code, reading))
+// that text doesn't pass as a date by chance. They don't show that of text that begins with a
+// blank.
+fn wins_tie(reading: Int, rival: Int, code: Counts, common: [Counts]) -> Bool {
+  code.hollow(reading) <= code.records / 2
+    and implies(reading, rival, common)
+    and common.any(other => fits(other, rival) and rules_out(other, reading))
 }
 
 // Returns the readings that may be the truth about a few of this code's records, though its

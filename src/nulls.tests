@@ -28,3 +28,30 @@ test "a placeholder is found in any field or occurrence, but not in an invalid i
 
   expect has_any(first_reading(declaration), bytes_of(text), 0) == is_found
 }
+
+test "a reading is hollow if it's all placeholders, and leaves some data unnamed" {
+  parts = "05 D DAY. 05 P REDEFINES D PIC 9(5)."
+  (declaration, text, is_found) = each(
+    ("05 D DAY.", "           X", true),
+    ("05 D DAY.", "", false),
+    ("05 D DAY.", "87001X", false),
+    ("05 FILLER PIC X. 05 D DAY.", "X", true),
+    ("05 D DAY. 05 FILLER PIC 9(7).", "     0000000", true),
+    ("05 D DAY. 05 T PIC X.", "      X", false),
+    ("05 D DAY OCCURS 2.", "          X", true),
+    ("05 D DAY OCCURS 2.", "     87001X", false),
+    ("05 G OCCURS 2. 10 D DAY. 10 FILLER PIC X.", "           X", true),
+    (parts, "     X", true),
+    (parts, "87001X", false),
+    ("05 T PIC X(6). 05 D REDEFINES T DAY.", "     X", true),
+  )
+
+  expect is_hollow(first_reading(declaration), bytes_of(text), 0) == is_found
+}
+
+test "any byte is data but a space or LOW-VALUES" {
+  byte = u8(each(0..256))
+  var record = bytes_of("")
+  record[8] = byte
+  expect is_hollow(first_reading("05 D DAY."), record, 0) == (byte is not 0x40 | 0x00)
+}

@@ -193,11 +193,12 @@ spec fn is_supported(row: Row, field: FieldCounts, evidence: Evidence, min_recor
         and ten_times_valid(row.counts, chosen) >= 9 * row.counts.records
         and every rival in 0..row.counts.valid.size {
           if rival != chosen and ten_times_valid(row.counts, rival) >= 9 * row.counts.records {
-            any other in field.by_code.values() {
-              other.records >= min_records
-                and ten_times_valid(other, rival) >= 9 * other.records
-                and ten_times_valid(other, chosen) <= other.records
-            }
+            2 * row.counts.hollow(chosen) <= row.counts.records
+              and any other in field.by_code.values() {
+                other.records >= min_records
+                  and ten_times_valid(other, rival) >= 9 * other.records
+                  and ten_times_valid(other, chosen) <= other.records
+              }
           }
         }
     }

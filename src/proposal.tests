@@ -633,3 +633,10 @@ test "whatever the layout, a code's addresses aren't exported as no date" (seed:
   // Dates still get their rule, however many are placeholders.
   expect lines[addresses.size..][..dates.size].all(line => line.contains(`"DUE":`))
 }
+
+test "a reading that's all placeholders keeps its rule where no other fits" {
+  copybook = "05 KIND PIC X. 05 ADDR PIC X(9). "
+    + "05 DUE REDEFINES ADDR PIC 9(8) DATE FORMAT YYYYMMDD NULL WHEN HIGH-VALUES."
+  expect rules_for(copybook, repeated(["A10 OAK ST", "D^^^^^^^^X"], 5))
+    == "overlay ADDR by KIND 'A' ADDR 'D' DUE"
+}

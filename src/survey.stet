@@ -10,16 +10,19 @@ import ./sites { Heading, Site, Value }
 
 // What one record has in an overlay. Each number is a position among the overlay's readings. An
 // invalid reading is *excused* if any valid one holds a listed placeholder.
-data Sighting { valid: List<Int> = [], excused: List<Int> = [] }
+data Sighting { valid: List<Int> = [], excused: List<Int> = [], hollow: List<Int> = [] }
 
 fn Sighting.look_at(edit self, overlay: Overlay, record: [u8], shift: Int) {
   @valid.clear()
   @excused.clear()
+  @hollow.clear()
   var has_null = false
   for index, reading in overlay.readings {
     if not choice.is_valid(reading, record, shift) { continue }
     @valid.push(index)
-    if nulls.has_any(reading, record, shift) { has_null = true }
+    if not nulls.has_any(reading, record, shift) { continue }
+    has_null = true
+    if nulls.is_hollow(reading, record, shift) { @hollow.push(index) }
   }
 
   if not has_null { return }
@@ -33,21 +36,23 @@ fn Sighting.look_at(edit self, overlay: Overlay, record: [u8], shift: Int) {
 // with the size of this type, so that's boxed and only made when there's something to count.
 pub data Counts { records: Size, valid: List<Size>, nulls: Box<List<NullCounts>>? = none }
 
-pub data NullCounts { excused: Size = 0 }
+pub data NullCounts { excused: Size = 0, hollow: Size = 0 }
 
 pub fn Counts.excused(self, reading: Int) -> Int { @nulls?.value.get(reading)?.excused else 0 }
+pub fn Counts.hollow(self, reading: Int) -> Int { @nulls?.value.get(reading)?.hollow else 0 }
 
 fn Counts.new(readings: Int) -> Counts { Counts { records: 0, valid: List.filled(readings, 0) } }
 
 inline fn Counts.add(edit self, seen: Sighting) {
   @records += 1
   for reading in seen.valid { @valid[reading] += 1 }
-  if not seen.excused.is_empty() { @add_nulls(seen) }
+  if not (seen.excused.is_empty() and seen.hollow.is_empty()) { @add_nulls(seen) }
 }
 
 fn Counts.add_nulls(edit self, seen: Sighting) {
   var counted = @nulls.take() else Box.of(List.filled(@valid.size, NullCounts {}))
   for reading in seen.excused { counted.value[reading].excused += 1 }
+  for reading in seen.hollow { counted.value[reading].hollow += 1 }
   @nulls = counted
 }
 
