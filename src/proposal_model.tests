@@ -1,6 +1,7 @@
 // A slow, plain model of a proposal for one overlay. It keeps every record, tries each pair that it
 // should, and recounts the records for each question. No field here has over 256 values.
 
+import codec
 import random
 import ./export { Exporter }
 import ./layout
@@ -8,23 +9,32 @@ import ./proposal
 import ./selection
 import ./sites
 
-// What the overlay holds, and whether that's valid as text, a zoned number or a packed one.
-table Body       | word: u16 | valid_as: Str {
-  letters        | 0xC1C2    | "L"
-  digits         | 0xF1F2    | "LD"
-  packed         | 0x012C    | "P"
-  packed_or_text | 0x404C    | "LP"
-  damaged        | 0x0123    | ""
+// What the overlay holds, and whether that's valid as text, a zoned number, a packed one or a date
+// that's a byte shorter. `is_null` says that the date is a placeholder.
+table Body        | hex: Str       | valid_as: Str | is_null: Bool {
+  letters         | "c1c2c3c4c5c6" | "L"           | false
+  digits          | "f1f2f7f8f9f0" | "LD"          | false
+  packed          | "00000000012c" | "P"           | false
+  packed_or_text  | "41414141414c" | "LP"          | false
+  damaged         | "000000000123" | ""            | false
+  day             | "f8f7f0f0f140" | "LT"          | false
+  blank           | "404040404040" | "LT"          | true
+  high            | "ffffffffff00" | "T"           | true
+  blank_then_data | "4040404040c1" | "LT"          | true
+  high_then_data  | "ffffffffffc1" | "T"           | true
 }
 
-const readings: [u8] = "LDP".bytes
+const undated: List<Body> = [:letters, :digits, :packed, :packed_or_text]
+const dated: List<Body> = [:letters, :letters, :day, :day, :blank, :high, :blank_then_data]
+
+const readings: [u8] = "LDPT".bytes
 const enough = 5
 
 // Field number i is named Gi, and holds the digit `codes[i]`.
 data Record { codes: List<Int>, body: Body }
 
 fn Record.bytes(self) -> List<u8> {
-  concat([@codes.map(code => u8(0xF0 + code)), @body.word.be_bytes()])
+  concat([@codes.map(code => u8(0xF0 + code)), codec.from_hex(@body.hex) else panic("bad hex")])
 }
 
 fn Record.value(self, fields: [Int]) -> List<Int> { fields.map(field => @codes[field]) }
@@ -60,7 +70,9 @@ fn score(records: [Record], fields: [Int]) -> Score {
 fn Score.sum(self) -> Int { @misses.sum() + @codes }
 
 fn Score.improves_on(self, others: [Score]) -> Bool {
-  [0, 1, 2].any(i => others.all(other => other.misses[i] > 0 and 4 * @misses[i] <= other.misses[i]))
+  [0, 1, 2, 3].any(
+    i => others.all(other => other.misses[i] > 0 and 4 * @misses[i] <= other.misses[i])
+  )
 }
 
 fn predictors(records: [Record], field_count: Int) -> List<Score> {
@@ -85,8 +97,17 @@ fn predictors(records: [Record], field_count: Int) -> List<Score> {
 }
 
 // `common` has the records of each code that has enough.
-fn is_stricter(rival: u8, reading: u8, common: [List<Record>]) -> Bool {
-  rival != reading and not common.any(group => fits(group, rival) and not fits(group, reading))
+fn is_stricter(rival: u8, reading: u8, common: [List<Record>], counts_nulls: Bool = true) -> Bool {
+  rival != reading and not common.any(group => {
+    passed =
+      group.count(each => each.body.valid_as.has(reading) or (counts_nulls and each.body.is_null))
+    fits(group, rival) and 10 * passed < 9 * group.size
+  })
+}
+
+fn is_mostly_hollow(group: [Record], reading: u8) -> Bool {
+  reading == 'T'
+    and 2 * group.count(each => each.body is :blank_then_data | :high_then_data) > group.size
 }
 
 fn chosen(group: [Record], common: [List<Record>]) -> u8? {
@@ -96,7 +117,8 @@ fn chosen(group: [Record], common: [List<Record>]) -> u8? {
       if rival == reading or is_rare(group, rival) { return true }
       if is_stricter(rival, reading, common) { return false }
       not fits(group, rival)
-        or (is_stricter(reading, rival, common)
+        or (is_stricter(reading, rival, common, counts_nulls: false)
+          and not is_mostly_hollow(group, reading)
           and common.any(other => fits(other, rival) and is_rare(other, reading)))
     })
   )
@@ -138,19 +160,24 @@ fn table_lines(records: [Record], fields: [Int]) -> List<Text> {
 }
 
 // Two of the fields decide the body, apart from a few odd records. Another may copy one of them.
-fn draw_records(edit rng: random.Rng, field_count: Int) -> List<Record> {
+fn draw_records(edit rng: random.Rng, field_count: Int, usual: [Body]) -> List<Record> {
   sizes = List.filled_by(field_count, _ => 1 + rng.below(4))
   (kind, subkind, twin) = (rng.below(field_count), rng.below(field_count), rng.below(field_count))
   bodies = List.filled_by(4, _ => {
     if rng.below(2) == 0 {
-      List.filled(4, Body.all[rng.below(4)])
+      List.filled(4, usual[rng.below(usual.size)])
     } else {
-      List.filled_by(4, _ => Body.all[rng.below(4)])
+      List.filled_by(4, _ => usual[rng.below(usual.size)])
     }
   })
 
-  // Digits are the stricter reading that an `any` row for text could hide.
-  odd_bodies = List.filled(5, Body.digits) + Body.all
+  // Digits and days are the stricter readings that an `any` row for text could hide.
+  odd_bodies = if usual.has(:day) {
+    List.filled(5, Body.day) + Body.all
+  } else {
+    List.filled(5, Body.digits) + undated + [Body.damaged]
+  }
+
   odd_percent = [0, 2, 5][rng.below(3)]
   List.filled_by(20 + rng.below(200), _ => {
     // The higher codes are rarer.
@@ -169,14 +196,15 @@ fn draw_records(edit rng: random.Rng, field_count: Int) -> List<Record> {
 }
 
 // Compares the proposal for a drawn file with the model's, and returns its lines.
-fn compare(seed: u64) -> List<Text> {
+fn compare(seed: u64, usual: [Body]) -> List<Text> {
   var rng = random.new(seed)
   field_count = [2, 3, 5, 11][rng.below(4)]
-  records = draw_records(edit rng, field_count)
+  records = draw_records(edit rng, field_count, usual)
   readable = records.filter(record => record.body is not :damaged)
   described = layout.parse(
     List.filled_by(field_count, field => "05 G{field} PIC X. ").join("")
-      + "05 L PIC XX. 05 D REDEFINES L PIC 99. 05 P REDEFINES L PIC S999 COMP-3."
+      + "05 L PIC X(6). 05 D REDEFINES L PIC 9(6). 05 P REDEFINES L PIC S9(11) COMP-3. "
+      + "05 T REDEFINES L PIC 9(5) DATE FORMAT YYDDD NULL WHEN SPACES HIGH-VALUES."
   )
 
   // One time in four, a heading is given.
@@ -219,13 +247,24 @@ fn compare(seed: u64) -> List<Text> {
   lines
 }
 
-test "a proposal agrees with the model" (seed: u64) { _ = compare(seed) }
+test "a proposal agrees with the model" (seed: u64) { _ = compare(seed, undated) }
 
 test "the same on fixed seeds, many of which have pairs, `any` rows and `unless`" {
   set_time_limit(120s)
-  proposals = List.filled_by(600, seed => compare(u64(seed)))
+  proposals = List.filled_by(600, seed => compare(u64(seed), undated))
   pairs = proposals.filter(lines => lines.any(line => line.words().get(3) == "has"))
   expect pairs.size >= 50
   expect pairs.count(lines => lines.any(line => line.contains(" any "))) >= 30
   expect pairs.count(lines => lines.any(line => line.contains(" any L unless"))) >= 3
+}
+
+test "a proposal for dates and placeholders agrees with the model" (seed: u64) {
+  _ = compare(seed, dated)
+}
+
+test "the same on fixed seeds, many of which choose the date or name it after `unless`" {
+  set_time_limit(120s)
+  proposals = List.filled_by(600, seed => compare(u64(seed), dated))
+  expect proposals.count(lines => lines.any(line => line.contains("' T #"))) >= 100
+  expect proposals.count(lines => lines.any(line => line.contains(" L unless T"))) >= 50
 }
