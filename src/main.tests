@@ -758,3 +758,13 @@ test "addresses that begin with a blank field aren't proposed as blank dates" wi
     }
   })
 }
+
+test "an input with no records doesn't empty the records file" with scenarios {
+  with_high_values_among_dates(() => {
+    before = read_file_bytes("u.dat")
+    write_file("none.jsonl", "\n")
+    result = run_command("encode u.cpy none.jsonl -o u.dat")
+    expect read_file_bytes("u.dat") == before
+    expect result == failure("none.jsonl has no records, so u.dat is left as it is")
+  })
+}

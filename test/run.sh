@@ -70,3 +70,9 @@ for _ in $(seq 100); do cat accounts.dat; done > many.dat
 { "$PROGRAM" export accounts.cpy many.dat --doubts early/doubts || echo $? >&2; } 2> err | head > out
 [ "$(cat err)" = 141 ]
 [ -z "$(ls -A early)" ]
+
+# An export that fails gives encode nothing, which mustn't replace the records.
+"$PROGRAM" export accounts.cpy accounts.dat -t typo 2> /dev/null |
+  expect_exit 2 "$PROGRAM" encode accounts.cpy /dev/stdin -o accounts.dat
+grep -q 'no records' err
+cmp accounts.dat "$examples"/accounts.dat
