@@ -768,3 +768,29 @@ test "an input with no records doesn't empty the records file" with scenarios {
     expect result == failure("none.jsonl has no records, so u.dat is left as it is")
   })
 }
+
+test "whatever encode is given, a file that had bytes is left with some" with scenarios {
+  (lines, has_record) = each(
+    ("", false),
+    ("\n \t\r\n\n", false),
+    ("\u{FEFF}", false),
+    (`{"B":"1"}`, true),
+    ("\n" + `{"B":"1"}` + "\n\n", true),
+  )
+
+  // The old file needn't be a whole record.
+  had: Text? = each(none, "", "x", "old records")
+  with_tool(() => {
+    write_small_inputs()
+    write_file("lines", lines)
+    if had is some(text) { write_file("out", text) }
+    result = run_command("encode one.cpy lines -o out")
+    if not has_record and had is some(text) and not text.is_empty() {
+      expect read_file("out") == text
+      expect result == failure("lines has no records, so out is left as it is")
+    } else {
+      expect result == CommandResult {}
+      expect read_file_bytes("out") == List.filled(Int(has_record), u8(0xF1))
+    }
+  })
+}

@@ -76,3 +76,23 @@ for _ in $(seq 100); do cat accounts.dat; done > many.dat
   expect_exit 2 "$PROGRAM" encode accounts.cpy /dev/stdin -o accounts.dat
 grep -q 'no records' err
 cmp accounts.dat "$examples"/accounts.dat
+
+# Nor may it through a link. Any output that isn't a regular file still gets an empty result.
+ln -s accounts.dat soft
+for name in soft hard; do
+  expect_exit 2 "$PROGRAM" encode accounts.cpy /dev/null -o $name
+  cmp $name "$examples"/accounts.dat
+done
+
+: > none.jsonl
+for options in '' '-o /dev/stdout' '-o /dev/null' '-o dangling'; do
+  expect_exit 0 "$PROGRAM" encode accounts.cpy none.jsonl $options
+  [ ! -s out ]
+done
+
+cmp new none.jsonl
+mkfifo pipe
+timeout 30 cat pipe > piped &
+expect_exit 0 "$PROGRAM" encode accounts.cpy none.jsonl -o pipe
+wait $!
+cmp piped none.jsonl
