@@ -1,7 +1,7 @@
 # Notes
 
 ## Open questions
-None.
+- **Should `export` also refuse to replace a file when it has no records?** We took rule 14 to be about `encode`, whose output may be the only copy of the records. `export` of an empty file still replaces an old export with an empty one, as an empty delivery needs, and `analyze` still replaces an old table.
 
 ## Rules that must always hold
 1. A reading with an invalid digit or sign is never chosen, whatever the table says. A placeholder that a date's `NULL WHEN` lists isn't an invalid digit or sign.
@@ -17,6 +17,7 @@ None.
 11. A proposed `any` row needs the same support as other rules, and never hides a stricter reading.
 12. A date is `null` only if the whole field holds a placeholder that its own clause lists.
 13. `NULL WHEN` changes no answer for a copybook that doesn't use it.
+14. For `encode`, an input with no records never replaces a file that holds some.
 
 ## Other rules
 Copybooks:
@@ -79,4 +80,5 @@ Exporting and encoding:
 - Where `null` alone would be encoded as other bytes, the export adds the member `NAME~NULL`, with the field's bytes as hex. Under `OCCURS` that's a list, with `null` for each occurrence that needs nothing. The list of doubts leaves it out, since each doubt has its own hex.
 - `encode` refuses a `NAME~NULL` that isn't a listed placeholder. It uses one only where the date is `null`, so a date that's filled in by hand wins.
 - In the list of doubts, records count from 1, and an offset counts from 0 within its record.
+- An input of only blank lines has no records. `encode` then keeps any regular file with a byte in it that `-o` leads to, even through a link such as /dev/stdout.
 - `encode` pads a short value, and refuses one that it would have to round or cut. An edited number has to be written as `export` would write it. It also refuses a missing or unknown member. It skips blank lines, takes hex for any field, and doesn't look at the table.

@@ -88,6 +88,11 @@ hex, an overlay under `"NAME?"`, and `--doubts` lists it with what each valid re
 | `unreadable` | No reading is valid. |
 | `invalid` | A field outside any overlay is invalid. |
 
+If `encode`'s input has no records, and `-o` names a regular file that isn't empty, it leaves that
+file as it is, says `no records` and exits with 2. Any other output gets an empty result. **`encode`
+can't tell an export that was cut short after a whole line,** and writes just the records that it
+got. So don't pipe an export into your only copy of the records.
+
 ### Copybooks
 They may be in card or free format, with text, zoned, packed, binary and edited fields, `SIGN`,
 `OCCURS`, nested `REDEFINES` and several records at level 01. To have a field checked against the

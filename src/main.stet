@@ -162,6 +162,14 @@ fn is_redirected(stream: Path, file: cli.File) -> Bool {
   io.stat(file.path())?.kind == :file and io.is_same_file(file.path(), stream)
 }
 
+// An export that failed upstream in a pipe looks just like one of no records.
+fn refuse_emptying(out: cli.File?, exported: cli.File) {
+  file = out else return
+  if io.stat(file.path()) is some(stat) and stat.kind == :file and stat.size > 0 {
+    fail Stop { message: "{exported} has no records, so {file} is left as it is" }
+  }
+}
+
 // Like `io.save_or_print`, but drops the bytes if there's no file.
 fn save_if_named<E>(file: cli.File?, fill: fn(fn([u8]) fails io.Error) fails E | io.Error) {
   if file is some(named) {
@@ -232,6 +240,14 @@ fn run_encode(copybook: cli.File, exported: cli.File, options: Encode) {
   described = read_layout(copybook)
   var record = List.filled(described.record_size, u8(0)), line_number = 0
   io.save_or_print(options.out?.path(), add_record => {
+    // With no record to save, the save only goes ahead if the output has nothing to lose.
+    claim if succeeds and options.out is some(out) {
+      encode.encode_record returned _ or any io.stat(path) returned found {
+        path == out.path() and (found is not some(stat) or stat.kind != :file or stat.size <= 0)
+      }
+    }
+
+    var has_records = false
     io.reader(exported.path()).each_line(line => {
       line_number += 1
       if line.trim().is_empty() { return }
@@ -240,7 +256,10 @@ fn run_encode(copybook: cli.File, exported: cli.File, options: Encode) {
       }
 
       add_record(record)
+      has_records = true
     })
+
+    if not has_records { refuse_emptying(options.out, exported) }
   })
 }
 
