@@ -794,3 +794,40 @@ test "whatever encode is given, a file that had bytes is left with some" with sc
     }
   })
 }
+
+const three_cards = [
+  "000100 05 ACCT PIC X(8).",
+  "000200 05 BRANCH PIC X(4).",
+  "000300 05 NAME PIC X(12).",
+].map(card => card.pad_end(80))
+
+test "cards that run together in one line are refused" with scenarios {
+  with_tool(() => {
+    write_file("flat.cpy", three_cards.join(each("", "\u{85}")))
+    expect run_command("layout flat.cpy") == failure(
+      "flat.cpy:1: there's code after column 80, so the cards may have lost their line ends"
+    )
+  })
+}
+
+test "a carriage return ends a card, or a comment in free format" with scenarios {
+  copybook = each(
+    three_cards.join("\r") + "\r",
+    "05 ACCT PIC X(8). *> the key\r05 BRANCH PIC X(4).\r05 NAME PIC X(12).",
+  )
+
+  with_tool(() => {
+    write_file("cr.cpy", copybook)
+    expect run_command("layout cr.cpy") == CommandResult {
+      stdout: """
+        offset  bytes  name    meaning
+             0      8  ACCT    text
+             8      4  BRANCH  text
+            12     12  NAME    text
+
+        A record has 24 bytes.
+
+        """,
+    }
+  })
+}
