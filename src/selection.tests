@@ -229,3 +229,10 @@ test "in any order, each set of rows is refused at its first tie, or gives the n
     }
   }
 }
+
+test "any line ends give the same rules, and the same line for a mistake" {
+  ending = each("\n", "\r\n", "\r")
+  text = ["# A comment.", "overlay L by K", "'A' D  # Another.", "'B' L", ""].join(ending)
+  expect rule_for(parsed(text), 0xC140) == 1 and rule_for(parsed(text), 0xC240) == 0
+  expect parsed(text + "'C' K") fails Mistake { line: 5, .. }
+}

@@ -68,3 +68,62 @@ test "a line may be broken between any two words, with or without a comment" {
   between = each("", "      * NOTE", "      *NOTE.", "      *******", "        *> NOTE")
   expect joined([indent + all[..at].join(" "), between, "{indent}{all[at..].join(" ")}."]) == entry
 }
+
+// A line's code, in columns 7 to 72, and how many entries end in it.
+table Line  | code: Str                     | entries: Int {
+  entry     | " 05 A PIC X."                | 1
+  two       | " 05 A PIC X. 05 B PIC X."    | 2
+  quoting   | " 05 A PIC XX VALUE '*>'."    | 1
+  annotated | " 05 A PIC X. *> 05 B PIC X." | 1
+  comment   | "*05 A PIC X."                | 0
+  remark    | "   * 05 A PIC X."            | 0
+  debugging | "D05 A PIC X."                | 0
+  listing   | " EJECT"                      | 0
+  blank     | ""                            | 0
+}
+
+type Style = numbered | tagged | unnumbered | free
+
+fn Line.written(self, style: Style) -> Text {
+  match style {
+    :numbered => "000100{@code}".pad_end(80)
+    :tagged => "000100{@code}".pad_end(72) + "ACCT0001"
+    :unnumbered => "      {@code}".pad_end(80)
+    :free => if self is :debugging { "" } else { "{@code.trim()}" }
+  }
+}
+
+test "any line ends give the same words, at the same lines" (lines: List<Line>, style: Style) {
+  written = lines.map(line => line.written(style))
+  expected = sentences(written.join("\n"))
+  expect expected.size == lines.sum(line => line.entries)
+  expect sentences(written.join(each("\r\n", "\r"))) == expected
+}
+
+test "cards that run together lose no entry without a refusal" (lines: List<Line>, style: Style) {
+  if style is :free { return }
+
+  // A comment may be of any length, so nothing can tell that it has swallowed a card.
+  cards = lines.filter(line => line is not :annotated | :comment | :remark)
+  text = cards.map(line => line.written(style)).join(each("", "\u{85}"))
+  read = sentences(text) catch _ { return }
+  expect read.size >= cards.sum(line => line.entries)
+}
+
+test "a card may have only blanks or a comment after column 80" {
+  (line, style) = (each(Line.all), each(Style.numbered, :tagged))
+  (beyond, is_code) = each(
+    (" \t ", false),
+    ("*> X", false),
+    ("  *>", false),
+    ("X", true),
+    ("  * X", true),
+    (" X *> X", true),
+  )
+  text = ["000100 01 R.", line.written(style) + beyond].join(each("\n", "\r\n", "\r"))
+  if is_code and line is not :annotated | :comment | :remark {
+    expect sentences(text) fails Mistake { line: 2, .. }
+  } else {
+    expect sentences(text).size == 1 + line.entries
+  }
+}
