@@ -18,10 +18,12 @@
 12. A date is `null` only if the whole field holds a placeholder that its own clause lists.
 13. `NULL WHEN` changes no answer for a copybook that doesn't use it.
 14. For `encode`, an input with no records never replaces a file that holds some.
+15. A layout is the same with LF, CRLF or CR.
 
 ## Other rules
 Copybooks:
 - A file is read as cards, in columns 8 to 72, only if every line looks like a card. Code that has no sequence number and runs past column 80 doesn't.
+- What may run past a card's column 80 is a line with `*` or `/` in column 7, one whose code begins with `*`, and a `*>` comment, wherever it begins outside a literal. A debugging line, with D in column 7, may not. NEL doesn't end a line, and isn't a blank.
 - `OCCURS DEPENDING ON`, `SYNC`, `COPY`, level 77 and the picture symbols P, N, G and E are refused. So are other dialects' usages, such as `COMP-6` and `NATIONAL`, even as names. Levels 66 and 88 are ignored, but one that runs on into the next entry is refused.
 - A picture may end with a period or a comma, as in `PIC ZZ9..`, unless it has an X or an A.
 - A record has at most 16,777,215 bytes, an edited number 249, a decimal number 38 digits and a binary one 18.
@@ -44,6 +46,7 @@ Validity:
 - A reading is valid if all its fields are, in every occurrence, and each overlay inside it has a valid reading.
 
 Tables:
+- A line ends with LF, CRLF or CR, as in a copybook.
 - A heading names one code field, or two different ones. A row has a code or `any` for each, and then a rule or `?`. A third or repeated field, a repeated row and the wrong number of codes are refused.
 - `any` may be in either case, like the table's other words. After a row's codes, ANY is a reading's name.
 - Of two rows that cross, the later is refused, unless the combination that they share has a row anywhere under that heading, even a `?`. Any other mistake in the table is reported first.

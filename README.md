@@ -98,6 +98,9 @@ They may be in card or free format, with text, zoned, packed, binary and edited 
 `OCCURS`, nested `REDEFINES` and several records at level 01. To have a field checked against the
 calendar, add a clause such as `DATE FORMAT YYYYMMDD`. NOTES.md has the finer rules.
 
+A line ends with LF, CRLF or CR. A card that has anything but blanks or a comment after column 80 is
+refused, as when cards have lost their line ends. `fold -w80` puts those back.
+
 A date may list the placeholders that say there's no date, from `SPACES`, `LOW-VALUES`,
 `HIGH-VALUES`, `ZEROS` and `NINES`:
 
@@ -121,10 +124,12 @@ row gets `?`. **A blank address can still pass as a date in other ways:** if it'
 half or fewer of the row's records are like that, or if the date's reading has another named field
 that takes in the rest. Check each row for a date that may be blank.
 
-Beware of two things, since neither gets a message:
+Beware of three things, since none gets a message:
 - **A numeric FILLER isn't checked.** A reading with letters in a `FILLER PIC 999` is still valid.
 - **An indented copybook whose code ends within columns 73 to 80 is read as cards,** without those
   columns. A `COMP-3` there is lost, so keep code within column 72, and check what `layout` prints.
+- **A comment runs to the end of its line.** If lines have lost their ends, or end in NEL, a comment
+  can still swallow the entries after it.
 
 ## What's proved
 Each proof is for every input, in calls that return. That the command never crashes is only tested.

@@ -163,7 +163,8 @@ pub fn parse(text: Str, all_sites: [Site]) -> Table fails Mistake {
   }
 
   var table = Table {}, current: Int? = none, row_lines = Map<(Int, Pattern), Int>()
-  for index, line in text.lines() {
+  normalized = text.replace("\r\n", "\n").replace("\r", "\n")
+  for index, line in normalized.lines() {
     added = table.add_line(line.trim(), all_sites, edit current) catch problem {
       fail Mistake { line: index + 1, message: problem.message }
     }

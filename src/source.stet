@@ -2,17 +2,18 @@
 //
 // A file is in card format if every line looks like a card: six columns that are blank or hold a
 // sequence number, and then an indicator. Code with no sequence number also has to fit on a card.
-// Only columns 8 to 72 of a card count. Any other file is in free format.
+// Only columns 8 to 72 of a card count, and only a comment may run past column 80. Any other file
+// is in free format.
 
 import ./mistake { Mistake }
 
 const indicator_column = 6
 const last_column = 72
 const card_width = 80
-const blanks = ascii_set(" \t\r")
+const blanks = ascii_set(" \t")
 const quotes = ascii_set("'\"")
 const separators = ascii_set(".,;")
-const word_ends = ascii_set(" \t\r'\"")
+const word_ends = ascii_set(" \t'\"")
 const in_starred_picture = ascii_set("*0123456789().,;/+-BCDRVbcdrv")
 
 // The text is in capitals. No literal affects a layout, so each is just `literal`.
@@ -20,13 +21,23 @@ pub data Word { text: Text, line: Int }
 pub const literal = "'…'"
 
 pub fn sentences(source: [u8]) -> List<List<Word>> {
-  lines = (source.strip_prefix([0xEF, 0xBB, 0xBF]) else source).lines()
+  unmarked = source.strip_prefix([0xEF, 0xBB, 0xBF]) else source
+  normalized = unmarked.replace("\r\n", "\n").replace("\r", "\n")
+  lines = normalized.lines()
   is_cards = lines.all(line => looks_like_card(line))
   var sentences = List<List<Word>>(), sentence = List<Word>()
   for index, line in lines {
     code = if is_cards { card_code(line, index + 1) } else { line }
-    if is_remark(code.trim(), sentence) { continue }
-    for text in words(code) {
+    if is_comment(code.trim(), sentence) { continue }
+    if is_cards and overflows(line) {
+      fail Mistake {
+        line: index + 1,
+        message: "there's code after column 80, so the cards may have lost their line ends",
+      }
+    }
+
+    if controls_listing(code.trim()) { continue }
+    for text in scan(code).words {
       word = without_separator(text, sentence)
       if not word.is_empty() { sentence.push(Word { text: word, line: index + 1 }) }
       if text.ends_with(".") and not sentence.is_empty() {
@@ -60,9 +71,18 @@ fn looks_like_card(line: [u8]) -> Bool {
   sequence = line.first_items(indicator_column)
   indicator = line.get(indicator_column) else ' '
   is_numbered = sequence.size == indicator_column and sequence.find_in(blanks) is none
-  width = line.cut_bytes("*>").0.trim_end().utf8_lossy().char_count()
-  is_unnumbered = sequence.all(byte => byte == ' ') and width <= card_width
+  is_unnumbered = sequence.all(byte => byte == ' ') and not overflows(line)
   indicator is '*' | '/' or (indicator is ' ' | '-' | 'D' and (is_numbered or is_unnumbered))
+}
+
+// Whether there's anything after column 80 but blanks, a comment card's text or a `*>` comment.
+fn overflows(card: [u8]) -> Bool {
+  if card.size <= card_width or card[indicator_column] is '*' | '/' { return false }
+
+  // A `*>` that begins by column 72 may be inside a literal, and so not be a comment.
+  if scan(card[indicator_column + 1..last_column + 1]).has_comment { return false }
+  end = last_column + card[last_column..].cut_bytes("*>").0.size
+  card[..end].trim_end().utf8_lossy().char_count() > card_width
 }
 
 fn card_code(card: [u8], line: Int) -> [u8] {
@@ -76,20 +96,22 @@ fn card_code(card: [u8], line: Int) -> [u8] {
   code
 }
 
-// Whether the line is a comment, or only controls the compiler's listing. After PIC, a word such as
-// **9.99 is the picture, but a bare row of asterisks is still a comment.
-fn is_remark(code: [u8], earlier: [Word]) -> Bool {
-  if code.starts_with("*") {
-    word = code[..code.find_in_or_end(blanks)]
-    is_picture = word.skip(0, in_starred_picture) == word.size and word.any(byte => byte != '*')
-    return not (is_picture and awaits_picture(earlier))
-  }
+// After PIC, a word such as **9.99 is the picture, but a bare row of asterisks is still a comment.
+fn is_comment(code: [u8], earlier: [Word]) -> Bool {
+  if not code.starts_with("*") { return false }
+  word = code[..code.find_in_or_end(blanks)]
+  is_picture = word.skip(0, in_starred_picture) == word.size and word.any(byte => byte != '*')
+  not (is_picture and awaits_picture(earlier))
+}
 
+fn controls_listing(code: [u8]) -> Bool {
   code.trim_end_chars(".") is "EJECT" | "SKIP1" | "SKIP2" | "SKIP3"
 }
 
 // A word keeps any punctuation that follows it.
-fn words(code: [u8]) -> List<Text> {
+data Scanned { words: List<Text>, has_comment: Bool }
+
+fn scan(code: [u8]) -> Scanned {
   var words = List<Text>(), rest = code.trim()
   while not rest.is_empty() and not rest.starts_with("*>") {
     end = rest.find_in_or_end(word_ends)
@@ -104,5 +126,5 @@ fn words(code: [u8]) -> List<Text> {
     }
   }
 
-  words
+  Scanned { words, has_comment: not rest.is_empty() }
 }

@@ -51,7 +51,7 @@ test "a card may be padded, have a long comment or have accents" {
     "       05 A VALUE 'é'.".pad_end(72) + "ACCT0001",
     "       05 A VALUE 'e'.".pad_end(72) + "ACCT0001   ",
     "       05 A VALUE 'e'. *> ".pad_end(99, '-'),
-    "000100 05 A VALUE 'e'.".pad_end(72) + "CHANGED IN 1987",
+    "000100 05 A VALUE 'e'.".pad_end(72) + "*> CHANGED IN 1987",
   )
 
   expect joined([card, "      *".pad_end(99, '*'), "000200 05 B."]) == "05 A VALUE '…' | 05 B"
