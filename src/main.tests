@@ -831,3 +831,32 @@ test "a carriage return ends a card, or a comment in free format" with scenarios
     }
   })
 }
+
+test "an accent doesn't cut off the end of a card" with scenarios {
+  with_tool(() => {
+    write_file(
+      "accent.cpy",
+      """
+        000100 01  R.
+        000200     05 A PIC X(4) VALUE 'CAFÉ'                          OCCURS 12CHG00001
+        000300        TIMES.
+        000350*{" A comment may run on.".repeat(5)}
+        000400     05 B PIC X(3)                                    VALUE 'ÉTÉ'.CHG00002
+        000500     05 C PIC XX.
+
+        """,
+    )
+
+    expect run_command("layout accent.cpy") == CommandResult {
+      stdout: """
+        offset  bytes  name  meaning
+             0      4  A     text, 12 times
+            48      3  B     text
+            51      2  C     text
+
+        A record has 53 bytes.
+
+        """,
+    }
+  })
+}
