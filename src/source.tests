@@ -127,3 +127,31 @@ test "a card may have only blanks or a comment after column 80" {
     expect sentences(text).size == 1 + line.entries
   }
 }
+
+// Each % stands for a letter. The code ends in column `end`.
+fn card_with_letters(sequence: Str, letters: Int, end: Int, tail: Str) -> Text {
+  start = "{sequence} 05 A PIC X(9) VALUE '{"%".repeat(letters)}'"
+  (start.pad_end(end - 10) + "OCCURS 12.").pad_end(72) + tail
+}
+
+test "any one character takes the same column as an E" {
+  sequence = each("000100", "      ", "%00100")
+  tail = each("", "CHG00001", "CHG%%%%1", "CHG00001*> %", "CHG000012")
+  card = card_with_letters(sequence, each(0, 1, 2, 9), each(71, 72, 73), tail)
+
+  // É in Latin-1, and then characters of two, three and four bytes in UTF-8.
+  letter = each(concat([[u8(0xC9)]]), concat(["É"]), concat(["€"]), concat(["𝄞"]))
+  expect outcome(card.bytes.replace("%", letter)) == outcome(card.replace("%", "E"))
+}
+
+// Returns the words, or why there are none.
+fn outcome(text: [u8]) -> Text {
+  read = sentences(text) catch mistake { return mistake.message }
+  read.map(sentence => sentence.map(word => word.text).join(" ")).join(" | ")
+}
+
+test "where any of a copybook isn't UTF-8, each byte of it is a column" {
+  card = card_with_letters(each("000100", "      "), 2, 72, "CHG00001")
+  mixed = concat([card.replace("%%", "É"), "\n      * CAF", [u8(0xC9)]])
+  expect sentences(mixed) == sentences(card.replace("%", "E"))
+}
