@@ -18,7 +18,7 @@
 12. A date is `null` only if the whole field holds a placeholder that its own clause lists.
 13. `NULL WHEN` changes no answer for a copybook that doesn't use it.
 14. For `encode`, an input with no records never replaces a file that holds some.
-15. A layout is the same with LF, CRLF or CR.
+15. A layout is the same with LF, CRLF or CR, and with É for E in a literal.
 
 ## Other rules
 Copybooks:

@@ -99,7 +99,8 @@ They may be in card or free format, with text, zoned, packed, binary and edited 
 calendar, add a clause such as `DATE FORMAT YYYYMMDD`. NOTES.md has the finer rules.
 
 A line ends with LF, CRLF or CR. A card that has anything but blanks or a comment after column 80 is
-refused, as when cards have lost their line ends. `fold -w80` puts those back.
+refused, as when cards have lost their line ends. `fold -w80` puts those back. In a copybook
+that's wholly valid UTF-8, each character (code point) is a column. In any other, each byte is.
 
 A date may list the placeholders that say there's no date, from `SPACES`, `LOW-VALUES`,
 `HIGH-VALUES`, `ZEROS` and `NINES`:

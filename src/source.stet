@@ -23,13 +23,14 @@ pub const literal = "'…'"
 pub fn sentences(source: [u8]) -> List<List<Word>> {
   unmarked = source.strip_prefix([0xEF, 0xBB, 0xBF]) else source
   normalized = unmarked.replace("\r\n", "\n").replace("\r", "\n")
-  lines = normalized.lines()
-  is_cards = lines.all(line => looks_like_card(line))
+  is_utf8 = normalized.utf8() is not none
+  lines = normalized.lines().map(bytes => Line { bytes, is_utf8 })
+  is_cards = lines.all(line => looks_like_card(line.columns()))
   var sentences = List<List<Word>>(), sentence = List<Word>()
   for index, line in lines {
-    code = if is_cards { card_code(line, index + 1) } else { line }
+    code = if is_cards { card_code(line, index + 1) } else { line.bytes }
     if is_comment(code.trim(), sentence) { continue }
-    if is_cards and overflows(line) {
+    if is_cards and overflows(line.columns()) {
       fail Mistake {
         line: index + 1,
         message: "there's code after column 80, so the cards may have lost their line ends",
@@ -67,28 +68,44 @@ fn awaits_picture(earlier: [Word]) -> Bool {
   keywords.first() is some(word) and word.text is "PIC" | "PICTURE"
 }
 
-fn looks_like_card(line: [u8]) -> Bool {
-  sequence = line.first_items(indicator_column)
-  indicator = line.get(indicator_column) else ' '
+// A column is a character if the whole copybook is valid UTF-8, and otherwise a byte.
+data Line { bytes: [u8], is_utf8: Bool }
+
+// Returns the first byte of each column.
+fn Line.columns(self) -> List<u8> {
+  @bytes.filter(byte => not (@is_utf8 and byte is 0x80..=0xBF))
+}
+
+fn Line.first_columns(self, count: Int) -> [u8] {
+  if @is_utf8 and @bytes.utf8() is some(text) {
+    text.first_chars(count).bytes
+  } else {
+    @bytes.first_items(count)
+  }
+}
+
+fn looks_like_card(columns: [u8]) -> Bool {
+  sequence = columns.first_items(indicator_column)
+  indicator = columns.get(indicator_column) else ' '
   is_numbered = sequence.size == indicator_column and sequence.find_in(blanks) is none
-  is_unnumbered = sequence.all(byte => byte == ' ') and not overflows(line)
+  is_unnumbered = sequence.all(byte => byte == ' ') and not overflows(columns)
   indicator is '*' | '/' or (indicator is ' ' | '-' | 'D' and (is_numbered or is_unnumbered))
 }
 
 // Whether there's anything after column 80 but blanks, a comment card's text or a `*>` comment.
-fn overflows(card: [u8]) -> Bool {
-  if card.size <= card_width or card[indicator_column] is '*' | '/' { return false }
+fn overflows(columns: [u8]) -> Bool {
+  if columns.size <= card_width or columns[indicator_column] is '*' | '/' { return false }
 
   // A `*>` that begins by column 72 may be inside a literal, and so not be a comment.
-  if scan(card[indicator_column + 1..last_column + 1]).has_comment { return false }
-  end = last_column + card[last_column..].cut_bytes("*>").0.size
-  card[..end].trim_end().utf8_lossy().char_count() > card_width
+  if scan(columns[indicator_column + 1..last_column + 1]).has_comment { return false }
+  end = last_column + columns[last_column..].cut_bytes("*>").0.size
+  columns[..end].trim_end().size > card_width
 }
 
-fn card_code(card: [u8], line: Int) -> [u8] {
-  indicator = card.get(indicator_column) else return []
+fn card_code(card: Line, line: Int) -> [u8] {
+  indicator = card.columns().get(indicator_column) else return []
   if indicator is '*' | '/' | 'D' { return [] }
-  code = card.first_items(last_column)[indicator_column + 1..]
+  code = card.first_columns(last_column)[card.first_columns(indicator_column + 1).size..]
   if indicator == '-' and code.trim().find_in(quotes) != 0 {
     fail Mistake { line, message: "only a literal can be continued on the next line" }
   }

@@ -70,21 +70,21 @@ test "a line may be broken between any two words, with or without a comment" {
 }
 
 // A line's code, in columns 7 to 72, and how many entries end in it.
-table Line  | code: Str                     | entries: Int {
-  entry     | " 05 A PIC X."                | 1
-  two       | " 05 A PIC X. 05 B PIC X."    | 2
-  quoting   | " 05 A PIC XX VALUE '*>'."    | 1
-  annotated | " 05 A PIC X. *> 05 B PIC X." | 1
-  comment   | "*05 A PIC X."                | 0
-  remark    | "   * 05 A PIC X."            | 0
-  debugging | "D05 A PIC X."                | 0
-  listing   | " EJECT"                      | 0
-  blank     | ""                            | 0
+table Sample | code: Str                     | entries: Int {
+  entry      | " 05 A PIC X."                | 1
+  two        | " 05 A PIC X. 05 B PIC X."    | 2
+  quoting    | " 05 A PIC XX VALUE '*>'."    | 1
+  annotated  | " 05 A PIC X. *> 05 B PIC X." | 1
+  comment    | "*05 A PIC X."                | 0
+  remark     | "   * 05 A PIC X."            | 0
+  debugging  | "D05 A PIC X."                | 0
+  listing    | " EJECT"                      | 0
+  blank      | ""                            | 0
 }
 
 type Style = numbered | tagged | unnumbered | free
 
-fn Line.written(self, style: Style) -> Text {
+fn Sample.written(self, style: Style) -> Text {
   match style {
     :numbered => "000100{@code}".pad_end(80)
     :tagged => "000100{@code}".pad_end(72) + "ACCT0001"
@@ -93,14 +93,14 @@ fn Line.written(self, style: Style) -> Text {
   }
 }
 
-test "any line ends give the same words, at the same lines" (lines: List<Line>, style: Style) {
+test "any line ends give the same words, at the same lines" (lines: List<Sample>, style: Style) {
   written = lines.map(line => line.written(style))
   expected = sentences(written.join("\n"))
   expect expected.size == lines.sum(line => line.entries)
   expect sentences(written.join(each("\r\n", "\r"))) == expected
 }
 
-test "cards that run together lose no entry without a refusal" (lines: List<Line>, style: Style) {
+test "cards that run together lose no entry without a refusal" (lines: List<Sample>, style: Style) {
   if style is :free { return }
 
   // A comment may be of any length, so nothing can tell that it has swallowed a card.
@@ -111,7 +111,7 @@ test "cards that run together lose no entry without a refusal" (lines: List<Line
 }
 
 test "a card may have only blanks or a comment after column 80" {
-  (line, style) = (each(Line.all), each(Style.numbered, :tagged))
+  (line, style) = (each(Sample.all), each(Style.numbered, :tagged))
   (beyond, is_code) = each(
     (" \t ", false),
     ("*> X", false),
