@@ -215,8 +215,8 @@ fn beats_every_rival(reading: Int, code: Counts, common: [Counts]) -> Bool {
 }
 
 // A date is also valid as text, so a code for dates fits both. The date wins if other codes show
-// that text doesn't pass as a date by chance. They don't show that of text that begins with a
-// blank.
+// that text doesn't pass as a date by chance. A date that's mostly hollow never wins, since this
+// code's text may just begin with a blank field.
 fn wins_tie(reading: Int, rival: Int, code: Counts, common: [Counts]) -> Bool {
   code.hollow(reading) <= code.records / 2
     and implies(reading, rival, common)

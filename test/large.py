@@ -155,6 +155,34 @@ def most_placeholders():
     assert line == f'{{"D":[{values}],"D~NULL":[{notes}]}}\n'
 
 
+def placeholders_that_mislead():
+    """The largest record has dates among addresses, and addresses that begin like a placeholder."""
+    with open("mixed.cpy", "w") as file:
+        file.write("01 R. 03 T OCCURS 986895. 05 KIND PIC X. 05 ADDR PIC X(16).\n")
+        file.write("05 DUE REDEFINES ADDR PIC 9(8) DATE FORMAT YYYYMMDD NULL WHEN SPACES HIGH-VALUES.")
+    weights = {"A1 OAK ST": 7, "A19871130": 3, "B2 OAK ST": 20, "D19871101": 16, "D" + "\x9f" * 8: 4}
+    entries = random.Random(6).choices(list(weights), weights.values(), k=986895)
+    data = "".join(entry.ljust(17) for entry in entries).encode("cp037")
+    assert len(data) == 16_777_215 and b"\xff" * 8 in data
+    [line] = round_trip("mixed.cpy", data, 1)
+    assert line.count('"ADDR?"') == entries.count("A19871130")
+
+    entries = ["A        1 OAK ST", "BC/O DOE 2 OAK ST", "D19871101        "] * (986895 // 3)
+    [line] = round_trip("mixed.cpy", "".join(entries).encode("cp037"), 1)
+    assert line.count('"ADDR?"') == line.count('"ADDR"') == line.count('"DUE"') == 986895 // 3
+
+
+def many_cards():
+    """Each card is full, has an accent and ends in a carriage return. Run together, they're refused."""
+    cards = [f"{i:06} 05 F{i} PIC X VALUE 'É'".ljust(62) + "OCCURS 12.CHG00001" for i in range(100_000)]
+    with open("cards.cpy", "wb") as file:
+        file.write("\r".join(cards).encode())
+    assert len(round_trip("cards.cpy", b"\xc1" * 1_200_000, 0)) == 1
+    with open("cards.cpy", "wb") as file:
+        file.write("".join(cards).encode())
+    run(2, "layout", "cards.cpy")
+
+
 shutil.copy(os.path.join(os.path.dirname(__file__), "../examples/accounts.cpy"), ".")
 many_records()
 garbage()
@@ -166,3 +194,5 @@ kind_and_subkind()
 largest_table()
 dates_with_placeholders()
 most_placeholders()
+placeholders_that_mislead()
+many_cards()
