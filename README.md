@@ -166,19 +166,24 @@ value and each overlay's choice. So these jobs are **only tested**, for every it
 5. **Proposals.** These are proved from the counts of valid readings, which leave out records that
    have none. A row gets a rule only if it has enough records, and nine in ten are valid in that
    reading. If nine in ten are valid in another reading too, some code with enough records tells the
-   two apart. The rule's `unless` lists every stricter reading that's valid in any of the row's
-   records. All of that holds for `any` rows and filled-in rows too. If a code has enough records,
-   and all are valid in just one reading, that's the reading found for it. Counting the records,
-   finding a field's common values, picking the field or pair and deciding which rows `any` replaces
-   are only tested. So is the result: that under a proposed rule, a record of the same file that's
-   also valid in a stricter reading is always in doubt.
+   two apart, and at most half of the row's records have only placeholders in the rule's reading,
+   with data beside them. The rule's `unless` lists every stricter reading that's valid in any of the
+   row's records, with placeholders counted as above. All of that holds for `any` rows and filled-in
+   rows too. If a code has enough records, and all are valid in just one reading, that's the reading
+   found for it. None is found if a stricter one is valid in over a tenth of them, and counting
+   placeholders never wins a tie. Counting the records and their placeholders, finding a field's
+   common values, picking the field or pair and deciding which rows `any` replaces are only tested.
+   So is the result: that under a proposed rule, a record of the same file that's also valid in a
+   stricter reading is always in doubt.
 6. **Files.** A regular file that's named as an output is saved whole or not at all. Nothing is saved
    until the system has said, once at the start of the run, that it isn't one of the inputs. Export's
    two outputs are saved one after the other, so a failure between them can leave new doubts beside
    an old export. Once its arguments are parsed, a command reports no failure and gives no summary
    until it has checked that no input is standard error. That check itself is only tested, and has
-   the limit that's given above. Refusing two outputs that are one file, refusing to print into an
-   input, and cleaning up after a signal are only tested.
+   the limit that's given above. If `encode` has encoded no record, it only saves once the system has
+   said that the output is missing, empty or not a regular file. That such outputs do get an empty
+   result is only tested. So are refusing two outputs that are one file, refusing to print into an
+   input, and cleaning up after a signal.
 7. **Layouts.** A field with a picture has the size that COBOL for z/OS gives it. The sizes of floats
    and pointers aren't proved. A named number has its digits checked, unless it's binary. A field
    keeps its decimal places, the side of its sign, and any `DATE FORMAT`, `NULL WHEN` or
@@ -195,8 +200,13 @@ value and each overlay's choice. So these jobs are **only tested**, for every it
   and doubt for doubt, and then encoded again. Others are restored from random bytes.
 - Each rule that's proposed for a drawn file is checked against a recount of that file, and so is
   whether it leaves each record in doubt.
-- Proposals for drawn files of up to 11 fields, with pairs and bare headings, are compared with a
-  separate model. Each set of rows over two codes and `any` is parsed in several orders.
+- Proposals for drawn files of up to 11 fields, with pairs, bare headings and placeholders, are
+  compared with a separate model. Each set of rows over two codes and `any` is parsed in several
+  orders.
+- Under each placeholder, no date of a drawn file is exported as an address. Nor are a code's
+  addresses exported as `null` when most of them only begin like a placeholder.
+- Drawn copybooks read the same with each line end. Cards are tried run together, with text after
+  column 80, and with characters of one to four bytes.
 - A field's codes are compared with a plain count, on both sides of each limit and in several
   orders. The built command finds a code that's damaged in 300 of 300,000 records.
 - Standard error is sent into each input of each command, which has to leave every file as it was.
