@@ -1,24 +1,16 @@
 # Notes
 
-## Open questions
-- **Should `export` also refuse to replace a file when it has no records?** We took rule 14 to be about `encode`, whose output may be the only copy of the records. `export` of an empty file still replaces an old export with an empty one, as an empty delivery needs, and `analyze` still replaces an old table.
-
 ## Rules that must always hold
-1. A reading with an invalid digit or sign is never chosen, whatever the table says. A placeholder that a date's `NULL WHEN` lists isn't an invalid digit or sign.
-2. A record with several valid readings and no deciding rule is reported as ambiguous. Nothing is guessed.
+1. A reading with an invalid digit or sign in a named field is never chosen, whatever the table says. A placeholder that a date lists isn't an invalid digit or sign.
+2. Nothing is guessed. A record with several valid readings and no deciding rule is reported as ambiguous, and `unless` only turns a choice into a doubt, never into another reading.
 3. An amount keeps every digit and its sign, on the way out and on the way back.
 4. Encoding an exported record restores its original bytes, even if it was damaged or doubtful.
-5. A rule is proposed only where the file supports it, and never between readings that the file can't tell apart.
-6. `unless` never picks another reading. It only turns a choice into a doubt.
-7. Under a rule that `analyze` proposed for the same file, a record that's also valid in a stricter reading is never exported without a doubt, whatever the placeholder.
-8. A run never changes its own input, and one that fails leaves no half-written file. There's one limit: if standard error is an input, and the run is denied a look at one of its inputs, the denial is written there.
-9. The order of a table's rows never changes an export.
-10. Only a record's narrowest matching row ever gives it a rule.
-11. A proposed `any` row needs the same support as other rules, and never hides a stricter reading.
-12. A date is `null` only if the whole field holds a placeholder that its own clause lists.
-13. `NULL WHEN` changes no answer for a copybook that doesn't use it.
-14. For `encode`, an input with no records never replaces a file that holds some.
-15. A layout is the same with LF, CRLF or CR, and with É for E in a literal.
+5. A rule is proposed only where the file supports it, and never between readings that the file can't tell apart. Under it, a record of that file that's also valid in a stricter reading is never exported without a doubt, whatever the placeholder. An `any` row is no exception.
+6. Only a record's narrowest matching row ever gives it a rule, so the order of a table's rows never changes an export.
+7. A date is `null` only if the whole field holds a placeholder that its own clause lists.
+8. A run never changes its own input, and one that fails leaves no half-written output. There's one limit: if standard error is an input, and the run is denied a look at one of its inputs, the denial is written there.
+9. `encode` never replaces a file that holds some records with none. Only `encode` refuses this: given an empty file, `export` still replaces an old export, and `analyze` an old table.
+10. A layout is the same with LF, CRLF or CR, and with É for E in a literal.
 
 ## Other rules
 Copybooks:
@@ -28,10 +20,9 @@ Copybooks:
 - A picture may end with a period or a comma, as in `PIC ZZ9..`, unless it has an X or an A.
 - A record has at most 16,777,215 bytes, an edited number 249, a decimal number 38 digits and a binary one 18.
 - An overlay is as long as its longest declaration, and has the name of its first. A declaration that's all filler isn't a reading.
-- A field is checked against the calendar only if it has a `DATE FORMAT` clause, whatever its name.
 - `DATE FORMAT` goes on a text, zoned or packed field. It takes YYYYMMDD, DDMMYYYY, MMDDYYYY or YYYYDDD, or any of them with YY.
 - `BLANK WHEN ZERO` goes on an edited number, or a zoned one with no S, and never on a date. Either clause is refused anywhere else.
-- `NULL WHEN` goes among a date's other clauses, in any order. It lists one or more of `SPACES`, `LOW-VALUES`, `HIGH-VALUES`, `ZEROS` and `NINES`, in just those spellings. It's refused on anything else, even at level 66 or 88, and so is a second one or a repeated placeholder. NULL may still be a name or a value.
+- `NULL WHEN` goes among a date's other clauses, in any order. It lists one or more placeholders, in just the spellings that README.md gives. It's refused on anything but a date, even at level 66 or 88, and so is a second one or a repeated placeholder. NULL may still be a name or a value.
 
 Validity:
 - The code page is EBCDIC 037. A file in another EBCDIC page is still restored exactly, but some of its punctuation and accents are shown wrongly.
@@ -39,30 +30,28 @@ Validity:
 - Text is valid if it has no control codes, or is all LOW-VALUES, which is exported as null.
 - An edited number, such as `ZZ9.99CR`, is valid if its digits, signs and insertions stand where its picture puts them. Leading zeros may be left in, and the point may be a comma, so `    05` is valid as `ZZZ.99`. A `BLANK WHEN ZERO` field may also be all spaces. Both are exported as that text, with a point where the picture has a V, or a comma if it has periods of its own.
 - An edited number that was never filled in is invalid, like a zoned one: `ZZ9` can't be spaces or LOW-VALUES. It can be blank if its picture has no 9, or if it's `BLANK WHEN ZERO`.
-- Binary fields, floats and pointers are always valid. Floats and pointers are exported as hex.
-- A filler is always valid, even a numeric one. So a reading with letters in a `FILLER PIC 9(3)` can be chosen.
+- Binary fields, floats, pointers and fillers are always valid. Floats and pointers are exported as hex.
 - A date of all zeros is valid, a negative one isn't, and the year 00 is a leap year.
-- A date is also valid if it holds a placeholder that it lists, and each occurrence is judged by itself. `SPACES`, `LOW-VALUES` and `HIGH-VALUES` fill every byte, even of a packed date or a separate sign. `ZEROS` and `NINES` fill every digit, with any sign that a real date could have in that field, so never a minus.
+- The placeholders `SPACES`, `LOW-VALUES` and `HIGH-VALUES` fill every byte, even of a packed date or a separate sign. `ZEROS` and `NINES` fill every digit, with any sign that a real date could have in that field, so never a minus. Each occurrence of a date is judged by itself.
 - A reading is valid if all its fields are, in every occurrence, and each overlay inside it has a valid reading.
 
 Tables:
 - A line ends with LF, CRLF or CR, as in a copybook.
-- A heading names one code field, or two different ones. A row has a code or `any` for each, and then a rule or `?`. A third or repeated field, a repeated row and the wrong number of codes are refused.
+- A third or repeated field in a heading is refused, and so are a repeated row and a row with the wrong number of codes.
 - `any` may be in either case, like the table's other words. After a row's codes, ANY is a reading's name.
 - Of two rows that cross, the later is refused, unless the combination that they share has a row anywhere under that heading, even a `?`. Any other mistake in the table is reported first.
-- If a rule's own reading is invalid, that's a conflict. No other reading is chosen, even if it's valid.
 - An `unless` is refused if it follows `?`, or names nothing, an unknown reading, the rule's own, or one twice.
 
 Proposals:
-- A code field is text, an edited number or a whole number, of at most 8 bytes. It's outside the overlay, in any reading of another one too, or is a header that two of its readings share. A reading that begins the record with FILLER shares all that the filler covers.
+- A code field is text, an edited number or a whole number, of at most 8 bytes. It's outside the overlay, in any reading of another one too, or is a header that two of its readings share. A reading that begins the record with FILLER shares all that the filler covers, but only for choosing among those readings. A header under that filler can't select an overlay inside that record type.
 - If a field has at most 256 values, each is a code. If it has more, its codes are the values that at least one record in 256 has, and it's a code field only if those cover at least 99 records in 100. The records' order makes no difference, and memory doesn't grow with the file.
-- Records whose value isn't a code get no row, and a comment after the rows counts those that no row matches. For wrong guesses they're like a code with too few records, which gets the guess for the whole file.
+- For wrong guesses, the records whose value isn't a code are like a code with too few records, which gets the guess for the whole file. The comment after the rows counts just those that no row matches.
 - A field is proposed only if, for some reading, it removes three quarters of the wrong guesses at whether that's valid. The fewest wrong guesses plus codes wins, and then the first in the record, except that a shared header comes last, and a field of an enclosing reading or table entry comes after those outside it. So a flag with 2 codes and 20 wrong guesses beats a field with 40 codes and none.
 - A pair counts as one field whose value is both together, so the rules for codes, rare values, wrong guesses, readings and `unless` are the same.
 - For pairing, the fields with two or more codes are ranked by wrong guesses plus codes, and then by offset. The best is paired with every other, and the best eight with one another. A pair names its better field first.
 - A pair qualifies if, for some reading, each of its fields alone leaves wrong guesses, and the pair leaves at most a quarter of the smaller number. The best has the fewest wrong guesses plus codes, then the better first field, then the better second. It has to beat the best single field's sum, if there's one to propose. It then heads the five predictors at most that are listed, and no other pair is listed.
 - A pair's rows are sorted by first code, then second. Each code of the first field is also judged on all of its records, with the pair's codes to break ties and to say what's stricter. If that gives a rule, and each of its combinations that's a code and has enough records has a rule for the same reading, one `any` row replaces them all, with the whole's `unless` and counts. A combination that's too rare to be a code never holds that row back, though its records count toward the row's support and its `unless`.
-- `analyze -t` keeps rows in their order. It fills in a heading that has none, by just those fields in that order, even if they predict nothing, and the new rules open the way to nested overlays. With no codes to list, as when the common values cover fewer than 99 records in 100, the heading stays bare and a comment says why.
+- `analyze -t` keeps rows in their order. It fills in a bare heading by just those fields, in that order, and the new rules open the way to nested overlays. With no codes to list, the heading stays bare.
 - Records with no valid reading don't count as evidence, and nor do their values.
 - In asking which reading is stricter, a record holds a placeholder if any date does, in any occurrence, in any of its valid readings. Of an overlay inside a reading, only the valid readings count.
 - In asking whether a reading is all placeholders with data beside them, each occurrence counts, and a filler that mixes X'40' and X'00' has no data. An overlay inside the reading needs just one reading that's all placeholders, and has data only if each such reading does. A row whose other reading wins the tie keeps that rule.
@@ -72,16 +61,14 @@ Proposals:
 
 Exporting and encoding:
 - A file that isn't a whole number of records is refused.
-- So is a run whose output, named or redirected, is one of its inputs or its other output. Both outputs may go to one pipe or terminal.
+- So is a run whose output, named or redirected, is one of its inputs or its other output. Naming one pipe or device as both outputs is refused too, but `--doubts` may name the pipe or terminal that the export is printed to.
 - If standard error is a regular file that's one of its inputs, any command exits with 2 and writes nothing anywhere. Arguments that can't be parsed are still reported there.
-- Export's two outputs don't change together. If the export can't be saved, as on a full disk, the new doubts may already have been.
-- Ctrl-C, SIGTERM, SIGHUP or a closed pipe ends a run quietly, with its temporary files removed. SIGKILL can leave a hidden `.NAME.….saving~` file, which the next save of NAME removes.
+- Ctrl-C, SIGTERM, SIGHUP or a closed pipe ends a run quietly, with its temporary files removed, unless a signal comes while an output waits for its reader. The run then ends after five seconds and prints a message. That, or SIGKILL, can leave a hidden `.NAME.….saving~` file, which the next save of NAME removes.
 - `export` refuses a record whose line would take 1 GiB, since `encode` couldn't read that back.
 - `export` uses no rules unless it's given a table. So without one, a damaged date that's still valid text is exported as text.
 - Text loses its trailing spaces, and a blank filler is left out. The bytes after a short reading are the filler `NAME~REST`, and a repeated name becomes `NAME~2`.
-- A date that holds a listed placeholder is `null`, in the export and in the list of doubts. `encode` writes `null` as the first placeholder listed, with a plus for `ZEROS` or `NINES` in a signed field, and refuses it for a date that lists none. It still takes a date of all zeros as text.
-- Where `null` alone would be encoded as other bytes, the export adds the member `NAME~NULL`, with the field's bytes as hex. Under `OCCURS` that's a list, with `null` for each occurrence that needs nothing. The list of doubts leaves it out, since each doubt has its own hex.
-- `encode` refuses a `NAME~NULL` that isn't a listed placeholder. It uses one only where the date is `null`, so a date that's filled in by hand wins.
+- Under `OCCURS`, the note `NAME~NULL` is a list, with `null` for each occurrence that needs no note. The list of doubts shows a placeholder as `null` with no note, since each doubt has its own hex.
+- `encode` refuses `null` for a date that lists no placeholder, and a note that isn't a listed placeholder. It takes a date of all zeros as text, whatever the date lists.
 - In the list of doubts, records count from 1, and an offset counts from 0 within its record.
 - An input of only blank lines has no records. `encode` then keeps any regular file with a byte in it that `-o` leads to, even through a link such as /dev/stdout.
 - `encode` pads a short value, and refuses one that it would have to round or cut. An edited number has to be written as `export` would write it. It also refuses a missing or unknown member. It skips blank lines, takes hex for any field, and doesn't look at the table.
