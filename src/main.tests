@@ -6,12 +6,12 @@ import server/scenarios {
 const accounts_copybook: [u8] = embed "../examples/accounts.cpy"
 const accounts: [u8] = embed "../examples/accounts.dat"
 
-fn with_tool(scene: fn()) {
+pub fn with_tool(scene: fn()) {
   files = [("accounts.cpy", accounts_copybook), ("accounts.dat", accounts)]
   scenarios.run(main, autostart: false, files: files, scene)
 }
 
-fn failure(message: Str) -> CommandResult {
+pub fn failure(message: Str) -> CommandResult {
   CommandResult { exit_code: 2, stderr: "overlay: {message}\n" }
 }
 
