@@ -2,6 +2,8 @@ import random
 import tasks
 import ./ebcdic
 import ./export { Exporter }
+import ./selection { Pattern }
+import ./sieve
 
 // In the text, ^ stands for X'FF' and _ for X'00'.
 fn bytes_of(text: Str) -> List<u8> {
