@@ -107,12 +107,6 @@ spec fn value_in(heading: Heading, record: [u8], shift: Int) -> Value? {
   Value { first, second: try u64.of(sites.code_in(field, record, shift)) }
 }
 
-// Returns the overlay's heading, if it has one with no rows.
-pub fn Table.bare_heading(self, overlay_id: Int) -> Heading? {
-  :by_code(heading, rules) = try @by_overlay.get(overlay_id) else return none
-  if rules.is_empty() { heading } else { none }
-}
-
 // Writes a code as COBOL writes a literal.
 pub fn literal(code: Code, size: Int) -> Text {
   word = code.be_bytes()
