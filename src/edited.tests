@@ -1,5 +1,7 @@
+import ./helpers { bytes_of }
+
 fn is_valid_text(picture: Str, text: Str, is_blank_when_zero: Bool = false) -> Bool {
-  Mask.of(picture, is_blank_when_zero).is_valid(ebcdic.encode(text) else panic("not EBCDIC"))
+  Mask.of(picture, is_blank_when_zero).is_valid(bytes_of(text))
 }
 
 test "numbers as COBOL prints them are valid" {

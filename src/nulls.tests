@@ -1,4 +1,4 @@
-import ./ebcdic
+import ./helpers { bytes_of }
 import ./layout
 
 // Each DAY becomes the clauses of a date that may be blank.
@@ -8,8 +8,6 @@ fn first_reading(declaration: Str) -> Reading {
   :overlay(overlay) = described.items[0].body else panic("the copybook has no overlay")
   overlay.readings[0]
 }
-
-fn bytes_of(text: Str) -> List<u8> { ebcdic.encode(text.pad_end(12)) else panic("not EBCDIC") }
 
 test "a placeholder is found in any field or occurrence, but not in an invalid inner reading" {
   inner = "05 T PIC X(6). 05 G REDEFINES T. 10 D DAY. 10 N PIC 9."
@@ -26,7 +24,7 @@ test "a placeholder is found in any field or occurrence, but not in an invalid i
     (inner, "     A", false),
   )
 
-  expect has_any(first_reading(declaration), bytes_of(text), 0) == is_found
+  expect has_any(first_reading(declaration), bytes_of(text.pad_end(12)), 0) == is_found
 }
 
 test "a reading is hollow if it's all placeholders, and leaves some data unnamed" {
@@ -46,12 +44,12 @@ test "a reading is hollow if it's all placeholders, and leaves some data unnamed
     ("05 T PIC X(6). 05 D REDEFINES T DAY.", "     X", true),
   )
 
-  expect is_hollow(first_reading(declaration), bytes_of(text), 0) == is_found
+  expect is_hollow(first_reading(declaration), bytes_of(text.pad_end(12)), 0) == is_found
 }
 
 test "any byte is data but a space or LOW-VALUES" {
   byte = u8(each(0..256))
-  var record = bytes_of("")
+  var record = bytes_of(" ".repeat(12))
   record[8] = byte
   expect is_hollow(first_reading("05 D DAY."), record, 0) == (byte is not 0x40 | 0x00)
 }

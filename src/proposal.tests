@@ -1,26 +1,21 @@
 import random
 import tasks
-import ./ebcdic
 import ./export { Exporter }
+import ./helpers { bytes_of }
 import ./selection { Pattern }
 import ./sieve
-
-// In the text, ^ stands for X'FF' and _ for X'00'.
-fn bytes_of(text: Str) -> List<u8> {
-  (ebcdic.encode(text) else panic("not EBCDIC")).replace([0xB0], [0xFF]).replace([0x6D], [0x00])
-}
 
 // Returns the proposal, once it has checked that it parses.
 fn proposal_for(
   copybook: Str,
-  records: [Text],
+  records: [List<u8>],
   min_records: MinRecords = 5,
   settled: Str = "",
 ) -> Text {
   described = layout.parse(copybook)
   table = selection.parse(settled, sites.of(described))
   text = propose(described, table, min_records, visit => {
-    for record in records { visit(bytes_of(record)) }
+    for record in records { visit(record) }
   })
 
   _ = selection.parse(text, sites.of(described))
@@ -34,7 +29,7 @@ fn rules_for(
   min_records: MinRecords = 5,
   settled: Str = "",
 ) -> Text {
-  text = proposal_for(copybook, records, min_records, settled)
+  text = proposal_for(copybook, records.map(bytes_of), min_records, settled)
   text.lines().flat_map(line => line.cut('#').0.words().list()).join(" ")
 }
 
@@ -102,19 +97,14 @@ fn count_valid(bodies: [Body], reading: u8) -> Int {
   bodies.count(body => body.valid_as.has(reading))
 }
 
-fn record_of(code: Int, body: Body) -> [u8; 3] {
+fn record_of(code: Int, body: Body) -> List<u8> {
   [u8(0xC1 + code), u8(body.word / 256), u8(body.word % 256)]
 }
 
-fn propose_for(by_code: [List<Body>]) -> Text {
-  propose(
-    layout.parse(three_readings),
-    Table {},
-    5,
-    visit => for code, bodies in by_code {
-      for body in bodies { visit(record_of(code, body)) }
-    },
-  )
+fn file_of(by_code: [List<Body>]) -> List<List<u8>> {
+  var records = List<List<u8>>()
+  for code, bodies in by_code { records += bodies.map(body => record_of(code, body)) }
+  records
 }
 
 // Draws a file with four codes, and recounts the evidence for each rule that's proposed for it.
@@ -127,7 +117,7 @@ fn check_proposal(seed: u64) -> (Int, Int) {
     by_code.push(usual + List.filled([0, 0, 1, 2, 9][rng.below(5)], Body.all[rng.below(5)]))
   }
 
-  text = propose_for(by_code)
+  text = proposal_for(three_readings, file_of(by_code))
   table = selection.parse(text, sites.of(layout.parse(three_readings)))
   readable = by_code.map(bodies => bodies.filter(body => body is not :damaged))
   var rules = 0, ties = 0
@@ -174,7 +164,8 @@ fn check_doubts(seed: u64) -> (Int, Int) {
   }
 
   described = layout.parse(three_readings)
-  table = selection.parse(propose_for(by_code), sites.of(described))
+  text = proposal_for(three_readings, file_of(by_code))
+  table = selection.parse(text, sites.of(described))
   readable = by_code.map(bodies => bodies.filter(body => body is not :damaged))
   var held_back = 0, let_through = 0
   for code, bodies in readable {
@@ -214,17 +205,8 @@ test "the same on fixed seeds, many of which have a stricter or a looser reading
 }
 
 test "a code that gets no rule says why" {
-  described = layout.parse(two_flags)
-  records = repeated(["YAab", "YB12", "YCab", "YC12"], 5)
-  text = propose(
-    described,
-    Table {},
-    5,
-    visit => for record in records + repeated(["YAab", "YB12"], 20) {
-      visit(ebcdic.encode(record) else panic("not EBCDIC"))
-    },
-  )
-
+  records = repeated(["YAab", "YB12", "YCab", "YC12"], 5) + repeated(["YAab", "YB12"], 20)
+  text = proposal_for(two_flags, records.map(bytes_of))
   expect text.contains("'C'  ?  # 10 records: 10 L, 5 D; no reading clearly fits\n")
 }
 
@@ -281,22 +263,15 @@ fn coded_records(total: Int, codes: Int, strays: Int, borderline: Int) -> List<C
 
 // Checks the proposal against a plain count of every value. Returns how many rows it has.
 fn check_codes(records: [Coded]) -> Int {
-  described = layout.parse("05 K PIC XX. 05 L PIC XX. 05 D REDEFINES L PIC 99.")
-  text = propose(
-    described,
-    Table {},
-    5,
-    visit => for record in records {
-      visit((u32(record.code) * 65536 + record.body.word).be_bytes())
-    },
-  )
-
+  copybook = "05 K PIC XX. 05 L PIC XX. 05 D REDEFINES L PIC 99."
+  file = records.map(record => concat([record.code.be_bytes(), record.body.word.be_bytes()]))
+  text = proposal_for(copybook, file)
   readable = records.filter(record => record.body is not :damaged)
   var seen = Map<u16, Int>()
   for record in readable { seen.increment(record.code) }
   if seen.size > 256 { seen.retain((_, count) => 256 * count >= readable.size) }
   others = readable.count(record => not seen.has(record.code))
-  selector = selection.parse(text, sites.of(described)).by_overlay.get(0)
+  selector = selection.parse(text, sites.of(layout.parse(copybook))).by_overlay.get(0)
   expect (selector is not none) == (100 * (readable.size - others) >= 99 * readable.size)
   some(:by_code(_, rules)) = selector else return 0
   expect rules.keys() == seen.keys().sorted().map(code => Pattern { first: u64(code) })
@@ -373,7 +348,7 @@ const crossed_rows = "'A' 'A' L 'A' 'B' D 'B' 'A' D 'B' 'B' L"
 
 // Returns what's listed as predicting the valid reading, best first.
 fn listed(copybook: Str, records: [Text]) -> List<Text> {
-  proposal_for(copybook, records)
+  proposal_for(copybook, records.map(bytes_of))
     .lines()
     .filter(line => line.contains("cuts wrong guesses"))
     .map(line => "{line[1..].cut_text(" has ").0.trim()}")
@@ -458,7 +433,8 @@ test "an `any` row takes in the combinations that are too rare to be codes" {
   copybook = "05 F PIC X. 05 K PIC XXX. 05 L PIC XX. 05 D REDEFINES L PIC 99."
   usual = repeated(["AONEab", "ATWO12", "BONE12", "BTWO12", "BSIX12", "CONEab", "CTWOab"], 5000)
   rare = List.filled_by(300, i => "{["A", "C", "Z"][i % 3]}{(i / 3).zero_pad(3)}ab")
-  expect proposal_for(copybook, usual + rare + ["C99912"]).lines().last_items(7) == [
+  records = usual + rare + ["C99912"]
+  expect proposal_for(copybook, records.map(bytes_of)).lines().last_items(7) == [
     "overlay L by F K",
     "  'A' 'ONE'  L           # 5,000 records: 5,000 L",
     "  'A' 'TWO'  D           # 5,000 records: 5,000 L, 5,000 D",
@@ -469,13 +445,12 @@ test "an `any` row takes in the combinations that are too rare to be codes" {
   ]
 }
 
+// This calls `propose` itself, since `proposal_for` gives each pass the same records.
 test "a file that grows between passes still gets counts that add up" {
   var times = 5
   text = propose(layout.parse(two_flags), Table {}, 5, visit => {
     times += 1
-    for record in repeated(crossed_records, times) {
-      visit(ebcdic.encode(record) else panic("not EBCDIC"))
-    }
+    for record in repeated(crossed_records, times) { visit(bytes_of(record)) }
   })
 
   expect text.ends_with("'B' 'B'  L  # {times} records: {times} L\n")
@@ -519,7 +494,7 @@ test "with no codes to list, a heading stays bare and says why" {
   )
 
   records = List.filled_by(count, i => "{i.zero_pad(3)}{["Aab", "B12"][i % 2]}")
-  expect proposal_for(copybook, records, settled: heading).ends_with(
+  expect proposal_for(copybook, records.map(bytes_of), settled: heading).ends_with(
     "# Filled in for the given heading:\n{heading}\n# There are no codes to list: {reason}.\n"
   )
 }
@@ -552,9 +527,10 @@ table NoDate  | word: Str     | text: Str {
 // Returns the lines that the records are exported as, under the table that's proposed for them.
 fn export_as_proposed(copybook: Str, records: [Text], settled: Str = "") -> List<Text> {
   described = layout.parse(copybook)
-  table = selection.parse(proposal_for(copybook, records, settled: settled), sites.of(described))
+  file = records.map(bytes_of)
+  table = selection.parse(proposal_for(copybook, file, settled: settled), sites.of(described))
   var exporter = Exporter { table, lists_doubts: false }
-  for record in records { exporter.add_record(described, bytes_of(record)) }
+  for record in file { exporter.add_record(described, record) }
   exporter.lines.lines().map(line => "{line}")
 }
 

@@ -1,4 +1,5 @@
 import random
+import ./helpers { bytes_of }
 import ./layout
 
 fn parsed(text: Str) -> Table {
@@ -107,8 +108,7 @@ fn pair_sites() -> List<Site> {
 }
 
 fn reading_for(rows: Str, record: Str) -> Int? {
-  bytes = ebcdic.encode(record) else panic("not EBCDIC")
-  parse(rows, pair_sites()).rule(0, bytes, 0)?.reading
+  parse(rows, pair_sites()).rule(0, bytes_of(record), 0)?.reading
 }
 
 test "a pair's codes are in the heading's order, and both have to match" {

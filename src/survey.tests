@@ -1,4 +1,4 @@
-import ./ebcdic
+import ./helpers { bytes_of }
 
 // With `is_paired`, an overlay's first two code fields are counted together, and none alone.
 fn surveyed(
@@ -12,7 +12,7 @@ fn surveyed(
   all_sites = sites.of(described)
   table = selection.parse(rules, all_sites)
   ids = List.filled_by(all_sites.size, id => id)
-  encoded = records.map(text => ebcdic.encode(text) else panic("not EBCDIC"))
+  encoded = records.map(bytes_of)
   var totals = Survey.new(all_sites, ids)
   for record in encoded { totals.add_record(described, table, depth, record) }
   var survey = totals.follow_up(ids, id => if is_paired {
