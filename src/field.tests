@@ -169,7 +169,7 @@ test "what's only nearly a placeholder is invalid" {
   expect judged(date_kind(storage, is_signed, all_placeholders), hex) == "invalid"
 }
 
-test "text is encoded as before, whatever a date lists" {
+test "a date that's given as text has to be in the calendar or all zeros, whatever it lists" {
   kind = date_kind(:packed, false, all_placeholders)
   expect encoded(kind, 4, `"00-00-00"`) == [0x00, 0x00, 0x00, 0x0F]
   expect encoded(kind, 4, each(`"99-99-99"`, `""`)) fails Unfit.not_a_date

@@ -386,7 +386,7 @@ fn compare(seed: u64) -> Tally {
 
 test "an export and its doubts agree with the model" (seed: u64) { _ = compare(seed) }
 
-test "the same on fixed seeds, which reach every kind of case" {
+test "100 fixed exports agree with the model, and reach every kind of case" {
   tallies = List.filled_by(100, seed => compare(u64(seed)))
   expect tallies.count(each => each.by_rule > 0 and each.only_valid > 0) >= 20
   expect tallies.count(each => each.ambiguous > 0 and each.conflicts > 0) >= 20

@@ -145,7 +145,7 @@ test "each proposed rule is borne out by a recount of the file" (seed: u64) {
   _ = check_proposal(seed)
 }
 
-test "the same on fixed seeds, many of which get rules and break ties" {
+test "a recount bears out the rules for 300 fixed files, many of which break ties" {
   counts = List.filled_by(300, seed => check_proposal(u64(seed)))
   expect counts.count(each => each.0 > 0) >= 100 and counts.count(each => each.1 > 0) >= 20
 }
@@ -199,7 +199,7 @@ test "a proposed rule leaves in doubt just the records with a stricter reading" 
   _ = check_doubts(seed)
 }
 
-test "the same on fixed seeds, many of which have a stricter or a looser reading" {
+test "in 300 fixed files, stricter readings raise doubts and looser ones don't" {
   counts = List.filled_by(300, seed => check_doubts(u64(seed)))
   expect counts.count(each => each.0 > 0) >= 30 and counts.count(each => each.1 > 0) >= 30
 }
@@ -243,7 +243,7 @@ fn analyze_wide_record(overlays: Int, values: Int) {
 
 test "a record with 80 overlays is analyzed in 100 MB" { analyze_wide_record(80, 300) }
 
-test "so is a wide record whose fields have the most codes, or one with far more overlays" {
+test "a record whose fields have the most codes, or with 900 overlays, is analyzed in 100 MB" {
   set_time_limit(120s)
   (overlays, values) = each((100, sieve.max_codes), (900, 1))
   analyze_wide_record(overlays, values)
@@ -331,7 +331,7 @@ test "a field's codes depend on how many records have each value, and not on the
   expect check_codes(records) == rows
 }
 
-test "the same for drawn files that are near each limit" {
+test "a field's codes match a plain count in drawn files that are near each limit" {
   set_time_limit(120s)
   var rng = random.new(u64(each(0..60)))
   total = 20_000 + rng.below(60_000)
@@ -468,7 +468,7 @@ test "a bare heading is filled in by just its fields, in its order" {
     == "overlay L by {heading} {rows}"
 }
 
-test "it's filled in even if nothing varies, but a lone `?` is a row and is kept" {
+test "a bare heading is filled in even if nothing varies, but a lone `?` is a row and is kept" {
   records = repeated(["YAab"], 5)
   expect rules_for(two_flags, records, settled: "overlay L by K") == "overlay L by K 'A' L"
   expect rules_for(two_flags, records, settled: "overlay L by F K") == "overlay L by F K 'Y' any L"
@@ -566,7 +566,7 @@ test "whatever the placeholder, no date is exported as an address" (seed: u64, n
   _ = check_dates_are_kept(seed, no_date)
 }
 
-test "the same on fixed seeds, most of which have both addresses and doubts" {
+test "no date is exported as an address in 200 fixed files, most of which have doubts" {
   no_date = each(NoDate.all)
   counts = List.filled_by(200, seed => check_dates_are_kept(u64(seed), no_date))
   expect counts.count(each => each.0 > 0 and each.1 > 0) >= 100

@@ -249,7 +249,7 @@ fn compare(seed: u64, usual: [Body]) -> List<Text> {
 
 test "a proposal agrees with the model" (seed: u64) { _ = compare(seed, undated) }
 
-test "the same on fixed seeds, many of which have pairs, `any` rows and `unless`" {
+test "600 fixed proposals agree with the model, and many have pairs, `any` rows and `unless`" {
   set_time_limit(120s)
   proposals = List.filled_by(600, seed => compare(u64(seed), undated))
   pairs = proposals.filter(lines => lines.any(line => line.words().get(3) == "has"))
@@ -262,7 +262,7 @@ test "a proposal for dates and placeholders agrees with the model" (seed: u64) {
   _ = compare(seed, dated)
 }
 
-test "the same on fixed seeds, many of which choose the date or name it after `unless`" {
+test "600 fixed proposals for dates agree with the model, and many choose or name the date" {
   set_time_limit(120s)
   proposals = List.filled_by(600, seed => compare(u64(seed), dated))
   expect proposals.count(lines => lines.any(line => line.contains("' T #"))) >= 100

@@ -53,7 +53,7 @@ test "an inner overlay is counted only where its reading is chosen" {
   expect evidence[1].totals == Counts { records: 2, valid: [2, 1] }
 }
 
-test "nor is it counted where `unless` leaves the outer one in doubt" {
+test "an inner overlay isn't counted where `unless` leaves the outer one in doubt" {
   copybook = "02 A PIC 99. 02 B REDEFINES A. 03 M PIC X. 03 L PIC X. 03 D REDEFINES L PIC 9."
   evidence = surveyed(copybook, ["11", "X1", "1X"], "overlay A always B unless A", 1)
   expect evidence[1].totals == Counts { records: 2, valid: [2, 1] }
