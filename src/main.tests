@@ -2,6 +2,11 @@
 import server/scenarios {
   CommandResult, check_all_or_nothing, read_file, read_file_bytes, run_command, write_file,
 }
+import ./end_to_end/samples {
+  Sample, address_or_date, addresses, date_among_addresses, hand_table, kind, kind_and_sub,
+  last_subkind_lines, line, lines, mark_or_payment, odd_date, odd_date_in_doubt, payments,
+  placeholders_among_dates, printed, subkinds, with_sample,
+}
 
 const accounts_copybook: [u8] = embed "../examples/accounts.cpy"
 const accounts: [u8] = embed "../examples/accounts.dat"
@@ -164,7 +169,7 @@ test "analyze finds the lost code, and its table leaves only the real doubts" wi
     ]
 
     expect run_command("export accounts.cpy accounts.dat -t rules --doubts doubts").exit_code == 1
-    expect read_file("doubts")?.lines().map(line => line.cut(',').0)
+    expect read_file("doubts")?.lines().map(doubt => doubt.cut(',').0)
       == [`{"record":57`, `{"record":101`, `{"record":160`]
   })
 }
@@ -198,39 +203,13 @@ test "a run that can't save its doubts leaves the old export" with scenarios {
   })
 }
 
-const address_lines = List.filled_by(9, i => "\{\"KIND\":\"A\",\"ADDR\":\"{i + 1} OAK ST\"}")
-
-const payment_lines =
-  List.filled_by(5, i => "\{\"KIND\":\"P\",\"PAY\":\"+000000000000{i + 1}.50\"}")
-
-const ambiguous_date: List<Text> = [
-  `{"KIND":"A","ADDR?":{"doubt":"ambiguous","hex":"f1f9f8f7f1f1f3f0"}}`,
-]
-
-const three_readings = """
-  05 ADDR PIC X(8).
-  05 DUE REDEFINES ADDR PIC 9(8) DATE FORMAT YYYYMMDD.
-  05 PAY REDEFINES ADDR PIC S9(13)V99 COMP-3.
-  """
-
-// In r.dat, code A has nine addresses and then a date, and code P has five payments.
-fn with_a_date_among_addresses(scene: fn()) {
-  with_tool(() => {
-    write_file("r.cpy", "01 R.\n05 KIND PIC X.\n{three_readings}")
-    date: List<Text> = [`{"KIND":"A","DUE":"1987-11-30"}`]
-    write_file("r.jsonl", (address_lines + date + payment_lines).join("\n"))
-    expect run_command("encode r.cpy r.jsonl -o r.dat") == CommandResult {}
-    scene()
-  })
-}
-
 test "a record that `unless` holds back is exported, listed and counted as ambiguous"
     with scenarios {
-  with_a_date_among_addresses(() => {
+  with_sample(date_among_addresses, () => {
     write_file("rules", "overlay ADDR by KIND\n  'A'  ADDR unless DUE  # as proposed\n  'P'  PAY\n")
     result = run_command("export r.cpy r.dat -t rules --doubts doubts")
     expect result.exit_code == 1
-    expect result.stdout == (address_lines + ambiguous_date + payment_lines).join("\n") + "\n"
+    expect result.stdout == printed(addresses + odd_date_in_doubt + payments)
     expect result.stderr.contains("14 by a rule, 0 as")
       and result.stderr.contains(" 1 ambiguous, 0 against")
 
@@ -240,15 +219,12 @@ test "a record that `unless` holds back is exported, listed and counted as ambig
 }
 
 test "under `unless`, an invalid reading is still a conflict" with scenarios {
-  with_a_date_among_addresses(() => {
+  with_sample(date_among_addresses, () => {
     write_file("rules", "overlay ADDR always ADDR unless DUE PAY\n")
-    conflicts = List.filled_by(5, i => {
-      `{"KIND":"P","ADDR?":{"doubt":"conflict","hex":"000000000000` + "{i + 1}50c\"}}"
-    })
-
+    conflicts = lines(5, "P", `"ADDR?":{"doubt":"conflict","hex":"000000000000#50c"}`)
     result = run_command("export r.cpy r.dat -t rules")
     expect result.exit_code == 1
-    expect result.stdout == (address_lines + ambiguous_date + conflicts).join("\n") + "\n"
+    expect result.stdout == printed(addresses + odd_date_in_doubt + conflicts)
   })
 }
 
@@ -262,7 +238,7 @@ const address_evidence = """
   """
 
 test "analyze keeps a given rule's `unless`, and adds none" with scenarios {
-  with_a_date_among_addresses(() => {
+  with_sample(date_among_addresses, () => {
     write_file("rules", "overlay ADDR by KIND\n'A' ADDR\n'P' PAY unless ADDR DUE\n")
     expect run_command("analyze r.cpy r.dat -t rules") == CommandResult {
       stdout: """
@@ -283,18 +259,18 @@ test "a wrong `unless` is refused with its line" with scenarios {
     ("? unless DUE", "nothing can follow `?`, since it isn't a rule"),
   )
 
-  with_a_date_among_addresses(() => {
+  with_sample(date_among_addresses, () => {
     write_file("rules", "overlay ADDR by KIND\n'A' ADDR unless DUE\n'P' {rule}\n")
     expect run_command("export r.cpy r.dat -t rules") == failure("rules:3: {message}")
   })
 }
 
 test "a proposed rule doesn't pass a date off as an address" with scenarios {
-  with_a_date_among_addresses(() => {
+  with_sample(date_among_addresses, () => {
     proposed = run_command("analyze r.cpy r.dat")
     write_file("rules", proposed.stdout)
     exported = run_command("export r.cpy r.dat -t rules")
-    expect exported.stdout.lines()[9] == ambiguous_date[0] and exported.exit_code == 1
+    expect exported.stdout.lines()[9] == odd_date_in_doubt[0] and exported.exit_code == 1
     expect proposed == CommandResult {
       stdout: """
         {address_evidence}
@@ -310,13 +286,9 @@ test "a proposed rule doesn't pass a date off as an address" with scenarios {
 }
 
 test "a looser reading that's valid by chance raises no doubt" with scenarios {
-  with_tool(() => {
-    write_file(
-      "s.cpy",
-      "01 R.\n05 KIND PIC X.\n05 MARK PIC X.\n05 PAY REDEFINES MARK PIC S9 COMP-3.\n",
-    )
-    write_file("s.dat", "KK".repeat(10) + "N,".repeat(9) + "NL")
-    expect run_command("analyze s.cpy s.dat") == CommandResult {
+  records = lines(10, ".", `"MARK":"."`) + lines(9, "+", `"PAY":"+2"`) + lines(1, "+", `"PAY":"+4"`)
+  with_sample(Sample { copybook: kind + mark_or_payment, lines: records }, () => {
+    expect run_command("analyze r.cpy r.dat") == CommandResult {
       stdout: """
         # MARK: 1 byte at offset 1, seen 20 times
         #    11  valid as MARK
@@ -334,61 +306,20 @@ test "a looser reading that's valid by chance raises no doubt" with scenarios {
   })
 }
 
-// `member` is the overlay's, as JSON.
-fn subkind_line(codes: Str, member: Str) -> Text {
-  "\{\"KIND\":\"{codes[..1]}\",\"SUB\":\"{codes[1..]}\",{member}}\n"
-}
-
-// The member may have a # for the line's number, from 1.
-fn subkind_lines(count: Int, codes: Str, member: Str) -> Text {
-  List.filled_by(count, i => subkind_line(codes, member.replace("#", "{i + 1}"))).join("")
-}
-
-const last_subkind_lines = subkind_lines(7, "A1", `"ADDR":"# OAK ST"`)
-  + subkind_lines(5, "P1", `"PAY":"+000000000000#.50"`)
-  + subkind_line("P3", `"PAY":"-0000000000009.75"`)
-
-const hand_table = """
-  overlay ADDR by KIND SUB
-  'A' any ADDR unless DUE
-  ANY ANY DUE  # all the rest
-  any '3' ?
-  X'D7' '1' PAY
-  'A' '3' DUE
-  """
-
-// In r.dat, kind P has payments, and kind A has dates or addresses according to its subkind.
-fn with_subkinds(scene: fn()) {
-  with_tool(() => {
-    write_file("r.cpy", "01 R.\n05 KIND PIC X.\n05 SUB PIC X.\n{three_readings}")
-    write_file(
-      "r.jsonl",
-      subkind_lines(5, "P2", `"PAY":"+000000000000#.25"`)
-        + subkind_lines(7, "A2", `"DUE":"1987-11-0#"`)
-        + subkind_line("A3", `"ADDR":"8 ELM ST"`)
-        + last_subkind_lines,
-    )
-
-    expect run_command("encode r.cpy r.jsonl -o r.dat") == CommandResult {}
-    scene()
-  })
-}
-
 test "export gives each record its narrowest row" with scenarios {
-  with_subkinds(() => {
+  with_sample(subkinds, () => {
     write_file("rules", hand_table)
     result = run_command("export r.cpy r.dat -t rules")
     expect result.exit_code == 1
-    expect result.stdout
-      == subkind_lines(5, "P2", `"ADDR?":{"doubt":"conflict","hex":"000000000000#25c"}`)
-        + subkind_lines(7, "A2", `"ADDR?":{"doubt":"ambiguous","hex":"f1f9f8f7f1f1f0f#"}`)
-        + subkind_line("A3", `"ADDR?":{"doubt":"conflict","hex":"f840c5d3d440e2e3"}`)
-        + last_subkind_lines
+    doubts = lines(5, "P2", `"ADDR?":{"doubt":"conflict","hex":"000000000000#25c"}`)
+      + lines(7, "A2", `"ADDR?":{"doubt":"ambiguous","hex":"f1f9f8f7f1f1f0f#"}`)
+      + lines(1, "A3", `"ADDR?":{"doubt":"conflict","hex":"f840c5d3d440e2e3"}`)
+    expect result.stdout == printed(doubts + last_subkind_lines)
   })
 }
 
 test "rows that cross are refused with the later one's line" with scenarios {
-  with_subkinds(() => {
+  with_sample(subkinds, () => {
     write_file("rules", "overlay ADDR by KIND SUB\n'A' any ADDR\nany '2' DUE\n'P' '2' PAY\n")
     expect run_command("{each("export", "analyze")} r.cpy r.dat -t rules")
       == failure("rules:3: any '2' crosses 'A' any, so 'A' '2' needs a row of its own")
@@ -405,7 +336,7 @@ const subkind_evidence = """
   """
 
 test "analyze keeps a pair's rows in their order" with scenarios {
-  with_subkinds(() => {
+  with_sample(subkinds, () => {
     write_file("rules", hand_table)
     expect run_command("analyze r.cpy r.dat -t rules") == CommandResult {
       stdout: """
@@ -423,30 +354,34 @@ test "analyze keeps a pair's rows in their order" with scenarios {
   })
 }
 
-const mark_copybook =
-  "01 R.\n05 KIND PIC X.\n05 SUB PIC X.\n05 MARK PIC X.\n05 PAY REDEFINES MARK PIC S9 COMP-3.\n"
-
 test "under one field, `any` is for the codes that have no row" with scenarios {
-  with_tool(() => {
-    write_file("s.cpy", mark_copybook)
-    write_file("s.dat", "KPLNPLaPLPPLaPK")
+  records =
+    [".&", "+&", "/&", "&&"].map(codes => line(codes, `"MARK":"<"`)) + lines(1, "/&", `"MARK":"."`)
+  with_sample(Sample { copybook: kind_and_sub + mark_or_payment, lines: records }, () => {
     write_file("rules", "overlay MARK by KIND\nany PAY\n'.' MARK\n'+' ?\n")
-    result = run_command("export s.cpy s.dat -t rules")
+    result = run_command("export r.cpy r.dat -t rules")
     expect result.exit_code == 1
-    expect result.stdout
-      == subkind_line(".&", `"MARK":"<"`)
-        + subkind_line("+&", `"MARK?":{"doubt":"ambiguous","hex":"4c"}`)
-        + subkind_line("/&", `"PAY":"+4"`)
-        + subkind_line("&&", `"PAY":"+4"`)
-        + subkind_line("/&", `"MARK?":{"doubt":"conflict","hex":"4b"}`)
+    expect result.stdout == printed([
+      line(".&", `"MARK":"<"`),
+      line("+&", `"MARK?":{"doubt":"ambiguous","hex":"4c"}`),
+      line("/&", `"PAY":"+4"`),
+      line("&&", `"PAY":"+4"`),
+      line("/&", `"MARK?":{"doubt":"conflict","hex":"4b"}`),
+    ])
   })
 }
 
 test "analyze finds two fields that predict nothing alone" with scenarios {
-  with_tool(() => {
-    write_file("s.cpy", mark_copybook)
-    write_file("s.dat", "NaKKPKNP,Ka,".repeat(5))
-    expect run_command("analyze s.cpy s.dat") == CommandResult {
+  crossed = [
+    line("+/", `"MARK":"."`),
+    line(".&", `"MARK":"."`),
+    line("+&", `"PAY":"+2"`),
+    line("./", `"PAY":"+2"`),
+  ]
+
+  records = List.filled_by(20, i => crossed[i % 4])
+  with_sample(Sample { copybook: kind_and_sub + mark_or_payment, lines: records }, () => {
+    expect run_command("analyze r.cpy r.dat") == CommandResult {
       stdout: """
         # MARK: 1 byte at offset 2, seen 20 times
         #    10  valid as MARK
@@ -467,7 +402,7 @@ test "analyze finds two fields that predict nothing alone" with scenarios {
 }
 
 test "analyze proposes a pair, with `any` for a kind whose subkinds agree" with scenarios {
-  with_subkinds(() => {
+  with_sample(subkinds, () => {
     expect run_command("analyze r.cpy r.dat") == CommandResult {
       stdout: """
         {subkind_evidence}
@@ -486,7 +421,7 @@ test "analyze proposes a pair, with `any` for a kind whose subkinds agree" with 
 }
 
 test "analyze fills in a bare heading, though its field predicts nothing" with scenarios {
-  with_subkinds(() => {
+  with_sample(subkinds, () => {
     write_file("rules", "overlay ADDR by SUB\n")
     expect run_command("analyze r.cpy r.dat -t rules") == CommandResult {
       stdout: """
@@ -585,26 +520,9 @@ test "null is encoded as the first placeholder, and exported only where that's l
   })
 }
 
-// In o.dat, code A has ten addresses and a blank, and code D has mostly placeholders.
-fn with_placeholders_among_dates(scene: fn()) {
-  with_tool(() => {
-    write_file(
-      "o.cpy",
-      "01 R.\n05 KIND PIC X.\n05 ADDR PIC X(8).\n"
-        + "05 DUE REDEFINES ADDR PIC 9(8) DATE FORMAT YYYYMMDD NULL WHEN SPACES NINES.\n",
-    )
-
-    others = "AMILL RD,A,D19871101,D,D99999999,D19880229,D,D99999999".split(',')
-      .map(text => "\{\"KIND\":\"{text[..1]}\",\"ADDR\":\"{text[1..]}\"}")
-    write_file("o.jsonl", (address_lines + others).join("\n"))
-    expect run_command("encode o.cpy o.jsonl -o o.dat") == CommandResult {}
-    scene()
-  })
-}
-
 test "a code whose dates are mostly placeholders gets its rule, and is restored" with scenarios {
-  with_placeholders_among_dates(() => {
-    proposed = run_command("analyze o.cpy o.dat")
+  with_sample(placeholders_among_dates, () => {
+    proposed = run_command("analyze r.cpy r.dat")
     expect proposed == CommandResult {
       stdout: """
         # ADDR: 8 bytes at offset 1, seen 17 times
@@ -622,7 +540,7 @@ test "a code whose dates are mostly placeholders gets its rule, and is restored"
     }
 
     write_file("rules", proposed.stdout)
-    expect run_command("export o.cpy o.dat -t rules -o lines").exit_code == 1
+    expect run_command("export r.cpy r.dat -t rules -o lines").exit_code == 1
     expect read_file("lines")?.lines().last_items(7) == [
       `{"KIND":"A","ADDR?":{"doubt":"ambiguous","hex":"4040404040404040"}}`,
       `{"KIND":"D","DUE":"1987-11-01"}`,
@@ -633,14 +551,14 @@ test "a code whose dates are mostly placeholders gets its rule, and is restored"
       `{"KIND":"D","DUE":null,"DUE~NULL":{"hex":"f9f9f9f9f9f9f9f9"}}`,
     ]
 
-    expect run_command("encode o.cpy lines -o again") == CommandResult {}
-    expect read_file_bytes("again") == read_file_bytes("o.dat")
+    expect run_command("encode r.cpy lines -o again") == CommandResult {}
+    expect read_file_bytes("again") == read_file_bytes("r.dat")
   })
 }
 
 test "any placeholder is a plain null in the list of doubts" with scenarios {
-  with_placeholders_among_dates(() => {
-    expect run_command("export o.cpy o.dat --doubts doubts").exit_code == 1
+  with_sample(placeholders_among_dates, () => {
+    expect run_command("export r.cpy r.dat --doubts doubts").exit_code == 1
     expect read_file("doubts")?.lines().last_items(2) == [
       `{"record":16,"offset":1,"item":"ADDR","doubt":"ambiguous",`
         + `"valid":{"ADDR":"","DUE":null},"hex":"4040404040404040"}`,
@@ -651,58 +569,34 @@ test "any placeholder is a plain null in the list of doubts" with scenarios {
 }
 
 test "a blank date is chosen or doubted like any valid reading" with scenarios {
-  with_tool(() => {
-    write_file(
-      "s.cpy",
-      """
-        01 R.
-        05 KIND PIC X.
-        05 ADDR PIC X(8).
-        05 DUE REDEFINES ADDR PIC 9(8) DATE FORMAT YYYYMMDD NULL WHEN SPACES.
-        """,
-    )
-    write_file("s.dat", "K@@@@@@@@N@@@@@@@@P@@@@@@@@KKKKK@@@@PKKKK@@@@")
-    write_file("s.table", "overlay ADDR by KIND\n'.' DUE\n'+' ADDR unless DUE\n")
-    result = run_command("export s.cpy s.dat -t s.table")
-    expect result.exit_code == 1
-    expect result.stdout.lines() == [
-      `{"KIND":".","DUE":null}`,
-      `{"KIND":"+","ADDR?":{"doubt":"ambiguous","hex":"4040404040404040"}}`,
-      `{"KIND":"&","ADDR?":{"doubt":"ambiguous","hex":"4040404040404040"}}`,
-      `{"KIND":".","ADDR?":{"doubt":"conflict","hex":"4b4b4b4b40404040"}}`,
-      `{"KIND":"&","ADDR":"...."}`,
-    ]
-  })
+  records = [".", "+", "&"].map(code => line(code, `"ADDR":""`))
+    + [".", "&"].map(code => line(code, `"ADDR":"...."`))
+  with_sample(
+    Sample { copybook: kind + address_or_date("NULL WHEN SPACES"), lines: records },
+    () => {
+      write_file("rules", "overlay ADDR by KIND\n'.' DUE\n'+' ADDR unless DUE\n")
+      result = run_command("export r.cpy r.dat -t rules")
+      expect result.exit_code == 1
+      expect result.stdout.lines() == [
+        `{"KIND":".","DUE":null}`,
+        `{"KIND":"+","ADDR?":{"doubt":"ambiguous","hex":"4040404040404040"}}`,
+        `{"KIND":"&","ADDR?":{"doubt":"ambiguous","hex":"4040404040404040"}}`,
+        `{"KIND":".","ADDR?":{"doubt":"conflict","hex":"4b4b4b4b40404040"}}`,
+        `{"KIND":"&","ADDR":"...."}`,
+      ]
+    },
+  )
 }
-
-// In u.dat, code A has nine addresses and then a date. Code D has eight dates, and then two
-// placeholders that aren't text.
-fn with_high_values_among_dates(scene: fn()) {
-  with_tool(() => {
-    write_file(
-      "u.cpy",
-      "01 R.\n05 KIND PIC X.\n05 ADDR PIC X(8).\n"
-        + "05 DUE REDEFINES ADDR PIC 9(8) DATE FORMAT YYYYMMDD NULL WHEN HIGH-VALUES.\n",
-    )
-
-    date: List<Text> = [`{"KIND":"A","DUE":"1987-11-30"}`]
-    write_file("u.jsonl", (address_lines + date + due_lines).join("\n"))
-    expect run_command("encode u.cpy u.jsonl -o u.dat") == CommandResult {}
-    scene()
-  })
-}
-
-const due_lines = List.filled_by(10, i => {
-  "\{\"KIND\":\"D\",\"DUE\":{if i < 8 { "\"1987-11-0{i + 1}\"" } else { "null" }}}"
-})
 
 test "HIGH-VALUES among one code's dates don't pass another's off as addresses" with scenarios {
-  with_high_values_among_dates(() => {
-    proposed = run_command("analyze u.cpy u.dat")
+  copybook = kind + address_or_date("NULL WHEN HIGH-VALUES")
+  dates = lines(8, "D", `"DUE":"1987-11-0#"`) + lines(2, "D", `"DUE":null`)
+  with_sample(Sample { copybook, lines: addresses + odd_date + dates }, () => {
+    proposed = run_command("analyze r.cpy r.dat")
     write_file("rules", proposed.stdout)
-    exported = run_command("export u.cpy u.dat -t rules")
+    exported = run_command("export r.cpy r.dat -t rules")
     expect exported.exit_code == 1
-    expect exported.stdout == (address_lines + ambiguous_date + due_lines).join("\n") + "\n"
+    expect exported.stdout == printed(addresses + odd_date_in_doubt + dates)
     expect proposed == CommandResult {
       stdout: """
         # ADDR: 8 bytes at offset 1, seen 20 times
@@ -722,25 +616,21 @@ test "HIGH-VALUES among one code's dates don't pass another's off as addresses" 
 }
 
 test "addresses that begin with a blank field aren't proposed as blank dates" with scenarios {
-  with_tool(() => {
-    write_file(
-      "s.cpy",
-      "01 R.\n05 KIND PIC X.\n05 ADDR.\n10 CARE-OF PIC X(8).\n10 STREET PIC X(8).\n"
-        + "05 DUE REDEFINES ADDR PIC 9(8) DATE FORMAT YYYYMMDD NULL WHEN SPACES.\n",
-    )
+  copybook = kind
+    + "05 ADDR.\n10 CARE-OF PIC X(8).\n10 STREET PIC X(8).\n"
+    + "05 DUE REDEFINES ADDR PIC 9(8) DATE FORMAT YYYYMMDD NULL WHEN SPACES.\n"
+  full = `"ADDR":{"CARE-OF":"....","STREET":"...."}`
+  only_street = `"ADDR":{"CARE-OF":"","STREET":"...."}`
+  blank = `"ADDR":{"CARE-OF":"","STREET":""}`
 
-    // In EBCDIC, @ is a space. The last code has a street in only half of its records.
-    (blank, filled) = ("@@@@@@@@", "KKKK@@@@")
-    write_file(
-      "s.dat",
-      "K{blank}{filled}".repeat(4)
-        + "K{blank}{blank}".repeat(2)
-        + "N{filled}{filled}".repeat(6)
-        + "P{blank}{filled}".repeat(3)
-        + "P{blank}{blank}".repeat(3),
-    )
-
-    expect run_command("analyze s.cpy s.dat") == CommandResult {
+  // The last code has a street in only half of its records.
+  records = lines(4, ".", only_street)
+    + lines(2, ".", blank)
+    + lines(6, "+", full)
+    + lines(3, "&", only_street)
+    + lines(3, "&", blank)
+  with_sample(Sample { copybook, lines: records }, () => {
+    expect run_command("analyze r.cpy r.dat") == CommandResult {
       stdout: """
         # ADDR: 16 bytes at offset 1, seen 18 times
         #    18  valid as ADDR
@@ -760,17 +650,16 @@ test "addresses that begin with a blank field aren't proposed as blank dates" wi
 }
 
 test "an input with no records doesn't empty the records file" with scenarios {
-  with_high_values_among_dates(() => {
-    before = read_file_bytes("u.dat")
+  with_tool(() => {
     write_file("none.jsonl", "\n")
-    result = run_command("encode u.cpy none.jsonl -o u.dat")
-    expect read_file_bytes("u.dat") == before
-    expect result == failure("none.jsonl has no records, so u.dat is left as it is")
+    result = run_command("encode accounts.cpy none.jsonl -o accounts.dat")
+    expect read_file_bytes("accounts.dat") == accounts
+    expect result == failure("none.jsonl has no records, so accounts.dat is left as it is")
   })
 }
 
 test "whatever encode is given, a file that had bytes is left with some" with scenarios {
-  (lines, has_record) = each(
+  (given, has_record) = each(
     ("", false),
     ("\n \t\r\n\n", false),
     ("\u{FEFF}", false),
@@ -782,7 +671,7 @@ test "whatever encode is given, a file that had bytes is left with some" with sc
   had: Text? = each(none, "", "x", "old records")
   with_tool(() => {
     write_small_inputs()
-    write_file("lines", lines)
+    write_file("lines", given)
     if had is some(text) { write_file("out", text) }
     result = run_command("encode one.cpy lines -o out")
     if not has_record and had is some(text) and not text.is_empty() {

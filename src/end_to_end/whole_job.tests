@@ -2,40 +2,33 @@
 
 import server/scenarios { CommandResult, read_file, run_command, write_file }
 import ../main { failure, with_tool }
+import ./samples { Sample, printed, with_sample }
 
-const record_types = """
-  01 HEAD.
-  05 KIND PIC X.
-  05 TOTAL PIC S9(15)V99 COMP-3.
-  01 ACCT.
-  05 KIND PIC X.
-  05 SUB PIC X.
-  05 ADDR PIC X(8).
-  05 DUE REDEFINES ADDR PIC 9(8) DATE FORMAT YYYYMMDD NULL WHEN SPACES NINES.
-  """
-
-const typed_records = [
-  `{"HEAD":{"KIND":"H","TOTAL":"+12.5"}}`,
-  `{"ACCT":{"KIND":"A","SUB":"1","ADDR":"1 OAK ST"}}`,
-  `{"ACCT":{"KIND":"A","SUB":"1","ADDR":"2 ELM ST"}}`,
-  `{"ACCT":{"KIND":"A","SUB":"2","DUE":"1987-11-01"}}`,
-  `{"ACCT":{"KIND":"A","SUB":"2","DUE":null}}`,
-  `{"ACCT":{"KIND":"A","SUB":"2","DUE":null,"DUE~NULL":{"hex":"f9f9f9f9f9f9f9f9"}}}`,
-  `{"HEAD":{"KIND":"H","TOTAL":-3}}`,
-]
-
-fn with_record_types(scene: fn()) {
-  with_tool(() => {
-    write_file("r.cpy", record_types)
-    write_file("r.jsonl", typed_records.join("\n") + "\n")
-    expect run_command("encode r.cpy r.jsonl -o r.dat") == CommandResult {}
-    scene()
-  })
+const record_types = Sample {
+  copybook: """
+    01 HEAD.
+    05 KIND PIC X.
+    05 TOTAL PIC S9(15)V99 COMP-3.
+    01 ACCT.
+    05 KIND PIC X.
+    05 SUB PIC X.
+    05 ADDR PIC X(8).
+    05 DUE REDEFINES ADDR PIC 9(8) DATE FORMAT YYYYMMDD NULL WHEN SPACES NINES.
+    """,
+  lines: [
+    `{"HEAD":{"KIND":"H","TOTAL":"+12.5"}}`,
+    `{"ACCT":{"KIND":"A","SUB":"1","ADDR":"1 OAK ST"}}`,
+    `{"ACCT":{"KIND":"A","SUB":"1","ADDR":"2 ELM ST"}}`,
+    `{"ACCT":{"KIND":"A","SUB":"2","DUE":"1987-11-01"}}`,
+    `{"ACCT":{"KIND":"A","SUB":"2","DUE":null}}`,
+    `{"ACCT":{"KIND":"A","SUB":"2","DUE":null,"DUE~NULL":{"hex":"f9f9f9f9f9f9f9f9"}}}`,
+    `{"HEAD":{"KIND":"H","TOTAL":-3}}`,
+  ],
 }
 
 test "with a lower --min-records, a small file gets rules for its types and inside one"
     with scenarios {
-  with_record_types(() => {
+  with_sample(record_types, () => {
     expect run_command("analyze r.cpy r.dat --min-records 2") == CommandResult {
       stdout: """
         # HEAD: 10 bytes at offset 0, seen 7 times
@@ -66,7 +59,7 @@ test "with a lower --min-records, a small file gets rules for its types and insi
 }
 
 test "where no field predicts, analyze shows how to name a reading by hand" with scenarios {
-  with_record_types(() => {
+  with_sample(record_types, () => {
     expect run_command("analyze r.cpy r.dat") == CommandResult {
       stdout: """
         # HEAD: 10 bytes at offset 0, seen 7 times
@@ -94,21 +87,20 @@ test "where no field predicts, analyze shows how to name a reading by hand" with
 
 test "a table for just the inner overlay exports each record, and isn't overwritten"
     with scenarios {
-  with_record_types(() => {
+  with_sample(record_types, () => {
     rules = "overlay ACCT.ADDR by ACCT.SUB\n'1' ADDR\n'2' DUE\n"
     write_file("rules", rules)
     result = run_command("export r.cpy r.dat -t rules")
     expect result.exit_code == 0
-    expect result.stdout
-      == [
-        `{"HEAD":{"KIND":"H","TOTAL":"+000000000000012.50"}}`,
-        `{"ACCT":{"KIND":"A","SUB":"1","ADDR":"1 OAK ST"}}`,
-        `{"ACCT":{"KIND":"A","SUB":"1","ADDR":"2 ELM ST"}}`,
-        `{"ACCT":{"KIND":"A","SUB":"2","DUE":"1987-11-01"}}`,
-        `{"ACCT":{"KIND":"A","SUB":"2","DUE":null}}`,
-        `{"ACCT":{"KIND":"A","SUB":"2","DUE":null,"DUE~NULL":{"hex":"f9f9f9f9f9f9f9f9"}}}`,
-        `{"HEAD":{"KIND":"H","TOTAL":"-000000000000003.00"}}`,
-      ].join("\n") + "\n"
+    expect result.stdout == printed([
+      `{"HEAD":{"KIND":"H","TOTAL":"+000000000000012.50"}}`,
+      `{"ACCT":{"KIND":"A","SUB":"1","ADDR":"1 OAK ST"}}`,
+      `{"ACCT":{"KIND":"A","SUB":"1","ADDR":"2 ELM ST"}}`,
+      `{"ACCT":{"KIND":"A","SUB":"2","DUE":"1987-11-01"}}`,
+      `{"ACCT":{"KIND":"A","SUB":"2","DUE":null}}`,
+      `{"ACCT":{"KIND":"A","SUB":"2","DUE":null,"DUE~NULL":{"hex":"f9f9f9f9f9f9f9f9"}}}`,
+      `{"HEAD":{"KIND":"H","TOTAL":"-000000000000003.00"}}`,
+    ])
 
     expect run_command("export r.cpy r.dat -t rules --doubts ./rules")
       == failure("writing ./rules would overwrite rules")
@@ -160,16 +152,15 @@ test "cards of every kind are listed, encoded and exported" with scenarios {
         + `{"RATE":{"hex":"40404040"},"DAYS":30}],"SHOWN":"**0.00"}`,
     ]
 
-    write_file("r.jsonl", lines.join("\n") + "\n")
+    write_file("r.jsonl", printed(lines))
     expect run_command("encode r.cpy r.jsonl -o r.dat") == CommandResult {}
     result = run_command("export r.cpy r.dat")
     expect result.exit_code == 1
-    expect result.stdout
-      == [
-        `{"TAG":"é","MEMO":null,"TERM":[{"RATE":"-1.50","DAYS":"-0002"},`
-          + `{"RATE":"+0.07","DAYS":"+32767"}],"SHOWN":"*12.50CR","FILLER~2":{"hex":"0001"}}`,
-        `{"TAG":"AB","FILLER":"*","MEMO":"OK","TERM":[{"RATE":"+9.99","DAYS":"+0000"},`
-          + `{"RATE":{"hex":"40404040"},"DAYS":"+0030"}],"SHOWN":"**0.00"}`,
-      ].join("\n") + "\n"
+    expect result.stdout == printed([
+      `{"TAG":"é","MEMO":null,"TERM":[{"RATE":"-1.50","DAYS":"-0002"},`
+        + `{"RATE":"+0.07","DAYS":"+32767"}],"SHOWN":"*12.50CR","FILLER~2":{"hex":"0001"}}`,
+      `{"TAG":"AB","FILLER":"*","MEMO":"OK","TERM":[{"RATE":"+9.99","DAYS":"+0000"},`
+        + `{"RATE":{"hex":"40404040"},"DAYS":"+0030"}],"SHOWN":"**0.00"}`,
+    ])
   })
 }
