@@ -54,7 +54,7 @@ Proposals:
 - `analyze -t` keeps rows in their order. It fills in a bare heading by just those fields, in that order, and the new rules open the way to nested overlays. With no codes to list, the heading stays bare.
 - Records with no valid reading don't count as evidence, and nor do their values.
 - In asking which reading is stricter, a record holds a placeholder if any date does, in any occurrence, in any of its valid readings. Of an overlay inside a reading, only the valid readings count.
-- In asking whether a reading is all placeholders with data beside them, each occurrence counts, and a filler that mixes X'40' and X'00' has no data. An overlay inside the reading needs just one reading that's all placeholders, and has data only if each such reading does. A row whose other reading wins the tie keeps that rule.
+- In asking whether a reading is placeholders beside data, each occurrence counts, and a filler that mixes X'40' and X'00' has no data. An overlay inside the reading needs just one reading that's all placeholders, and has data only if each such reading does. A row whose other reading wins the tie keeps that rule.
 - A code gets no rule if a stricter reading is valid in more than a tenth of its records, but too few to win.
 - A proposed `unless` is in copybook order, and a kept one stays in its own. A record that it leaves in doubt isn't evidence for the overlays inside the rule's reading.
 - `analyze` needs a regular file, since it reads it more than once.

@@ -19,7 +19,7 @@ pub data Entry {
   sign: SignClause? = none,
   occurs: ByteCount? = none,
   date: DatePattern? = none,
-  null_when: List<Placeholder> = [],
+  placeholders: List<Placeholder> = [],
   is_blank_when_zero: Bool = false,
 }
 
@@ -223,7 +223,7 @@ fn Sentence.parse_clause(edit self, clause: Clause, first_word: Str, edit entry:
         fail @mistake("a date's format is one of {known}")
       }
     }
-    :null_when => entry.null_when = @parse_placeholders()
+    :null_when => entry.placeholders = @parse_placeholders()
     :blank => {
       @skip(["WHEN", "ZERO", "ZEROS", "ZEROES"])
       entry.is_blank_when_zero = true

@@ -124,7 +124,7 @@ test "NULL WHEN goes anywhere among a date's clauses" {
       usage: :packed,
       occurs: 2,
       date: :yyddd,
-      null_when: [:nines, :low_values, :zeros, :high_values, :spaces],
+      placeholders: [:nines, :low_values, :zeros, :high_values, :spaces],
     },
   ]
 }

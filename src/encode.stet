@@ -41,7 +41,7 @@ fn encode_members(items: [Item], edit members: Members, shift: Int, edit record:
     } else if members.swap_remove(item.name) is some(value) {
       encode_occurrences(item, value, shift, edit record)
       if item.body is :field(kind)
-          and kind.has_placeholders()
+          and kind.lists_placeholders()
           and members.swap_remove(export.note_key(item)) is some(notes) {
         encode_notes(item, kind, value, notes, shift, edit record)
       }

@@ -113,7 +113,7 @@ fn Exporter.add_members(edit self, items: [Item], record: [u8], shift: Int) {
       }
 
       if item.occurs is not none { @lines.push(']') }
-      if item.body is :field(kind) and kind.has_placeholders() and @writes_notes {
+      if item.body is :field(kind) and kind.lists_placeholders() and @writes_notes {
         @add_notes(item, kind, record, shift)
       }
     }

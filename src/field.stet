@@ -19,7 +19,7 @@ import ./placeholder { Placeholder }
 pub type Kind =
   | text
   | decimal(format: Format, places: Int)
-  | date(format: Format, pattern: DatePattern, null_when: List<Placeholder>)
+  | date(format: Format, pattern: DatePattern, placeholders: List<Placeholder>)
   | edited(mask: Mask, places: Int)  // a number as it's printed, which is exported as that text
   | binary(Binary)
   | opaque  // a float or a pointer
@@ -66,8 +66,8 @@ spec fn holds_date(format: Format, pattern: DatePattern, bytes: [u8]) -> Bool {
 
 // The whole field is a placeholder that its own clause lists.
 spec fn holds_placeholder(kind: Kind, bytes: [u8]) -> Bool {
-  kind is :date(format, _, null_when)
-    and any each in null_when { placeholder.holds(each, format, bytes) }
+  kind is :date(format, _, placeholders)
+    and any each in placeholders { placeholder.holds(each, format, bytes) }
 }
 
 pub fn Kind.is_valid(self, bytes: [u8]) -> Bool {
@@ -78,7 +78,7 @@ pub fn Kind.is_valid(self, bytes: [u8]) -> Bool {
   match self {
     :text => ebcdic.is_text(bytes) or is_low_values(bytes)
     :decimal(format, _) => format.is_valid(bytes)
-    :date(format, pattern, _) => is_date(format, pattern, bytes) or @is_null_date(bytes)
+    :date(format, pattern, _) => is_date(format, pattern, bytes) or @is_placeholder(bytes)
     :edited(mask, _) => mask.is_valid(bytes)
     :binary(_) | :opaque | :filler => true
   }
@@ -94,18 +94,18 @@ fn is_date(format: Format, pattern: DatePattern, bytes: [u8]) -> Bool {
   pattern.is_date(sign, digits[..format.digits])
 }
 
-pub fn Kind.has_placeholders(self) -> Bool { self is :date(_, _, [_, ..]) }
+pub fn Kind.lists_placeholders(self) -> Bool { self is :date(_, _, [_, ..]) }
 
-pub fn Kind.is_null_date(self, bytes: [u8]) -> Bool {
+pub fn Kind.is_placeholder(self, bytes: [u8]) -> Bool {
   claim result == holds_placeholder(self, bytes)
 
-  self is :date(format, _, null_when) and null_when.any(each => each.fills(format, bytes))
+  self is :date(format, _, placeholders) and placeholders.any(each => each.fills(format, bytes))
 }
 
 // Whether the value is null, but null alone would be encoded as other bytes. The field's hex is
 // then exported too, as a note.
 pub fn Kind.needs_note(self, bytes: [u8]) -> Bool {
-  self is :date(format, _, [first, ..]) and @is_null_date(bytes) and bytes != first.bytes(format)
+  self is :date(format, _, [first, ..]) and @is_placeholder(bytes) and bytes != first.bytes(format)
 }
 
 // Appends the field's value, and returns whether it's valid.
@@ -138,7 +138,7 @@ pub fn Kind.add_json(self, edit out: Text, bytes: [u8]) -> Bool {
         out.bytes,
       )
     }
-    :date(_, _, _) if @is_null_date(bytes) => out.add("null")
+    :date(_, _, _) if @is_placeholder(bytes) => out.add("null")
     :date(format, pattern, _)
         if format.decode(bytes, edit digits[..format.digits]) is some(sign)
           and pattern.is_date(sign, digits[..format.digits]) => {
@@ -204,11 +204,11 @@ pub fn Kind.encode(self, value: json.Node, edit bytes: [u8]) {
   claim if succeeds and value.value() is not :object(_) { holds_value(self, bytes) }
 
   // A date takes null exactly when it lists a placeholder, and then holds the first.
-  claim if value.value() is :null and self is :date(format, _, null_when) {
-    if null_when.is_empty() {
+  claim if value.value() is :null and self is :date(format, _, placeholders) {
+    if placeholders.is_empty() {
       fails
     } else {
-      succeeds and placeholder.holds(null_when[0], format, bytes)
+      succeeds and placeholder.holds(placeholders[0], format, bytes)
     }
   }
 
@@ -230,7 +230,7 @@ pub fn Kind.encode_note(self, value: json.Node, note: json.Node, edit bytes: [u8
   if note.value() is :null { return }
   var noted = List.filled(bytes.size, u8(0))
   @encode(note, edit noted)
-  if not @is_null_date(noted) { fail Unfit.not_listed }
+  if not @is_placeholder(noted) { fail Unfit.not_listed }
   if value.value() is :null { bytes.copy_from(noted) }
 }
 

@@ -93,8 +93,8 @@ test "an implied point is written, and has to be there to be encoded" {
   expect encoded(kind, 3, each(`"123"`, `"12.3"`, `"1023"`, `" ."`)) fails Unfit.not_edited
 }
 
-fn date_kind(storage: decimal.Storage, is_signed: Bool, null_when: [Placeholder]) -> Kind {
-  :date(Format { storage, digits: 6, is_signed }, :yymmdd, copy null_when)
+fn date_kind(storage: decimal.Storage, is_signed: Bool, placeholders: [Placeholder]) -> Kind {
+  :date(Format { storage, digits: 6, is_signed }, :yymmdd, copy placeholders)
 }
 
 test "null is encoded as a date's first placeholder, in the field's own way" {

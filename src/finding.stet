@@ -127,7 +127,7 @@ spec fn is_supported(row: Row, field: FieldCounts, evidence: Evidence, min_recor
         and ten_times_valid(row.counts, chosen) >= 9 * row.counts.records
         and every rival in 0..row.counts.valid.size {
           if rival != chosen and ten_times_valid(row.counts, rival) >= 9 * row.counts.records {
-            2 * row.counts.hollow(chosen) <= row.counts.records
+            2 * row.counts.placeholders_beside_data(chosen) <= row.counts.records
               and any other in field.by_code.values() {
                 other.records >= min_records
                   and ten_times_valid(other, rival) >= 9 * other.records
@@ -147,7 +147,8 @@ spec fn hides_nothing(row: Row, field: FieldCounts, min_records: Int) -> Bool {
         any other in field.by_code.values() {
           other.records >= min_records
             and ten_times_valid(other, rival) >= 9 * other.records
-            and ten_times_valid(other, chosen) + 10 * other.excused(chosen) < 9 * other.records
+            and ten_times_valid(other, chosen) + 10 * other.invalid_with_placeholder(chosen)
+              < 9 * other.records
         }
       }
     }

@@ -166,8 +166,9 @@ pub fn verdict(code: Counts, common: [Counts], min_records: MinRecords) -> Verdi
     }
   }
 
-  // A reading that's hollow in over half of the records only wins if no other fits.
-  claim if result is :reading(chosen) and 2 * code.hollow(chosen) > code.records {
+  // A reading that's placeholders beside data in over half of the records only wins if no other
+  // fits.
+  claim if result is :reading(chosen) and 2 * code.placeholders_beside_data(chosen) > code.records {
     every rival in 0..code.valid.size {
       rival == chosen or 10 * code.valid[rival] < 9 * code.records
     }
@@ -215,10 +216,10 @@ fn beats_every_rival(reading: Int, code: Counts, common: [Counts]) -> Bool {
 }
 
 // A date is also valid as text, so a code for dates fits both. The date wins if other codes show
-// that text doesn't pass as a date by chance. A date that's mostly hollow never wins, since this
-// code's text may just begin with a blank field.
+// that text doesn't pass as a date by chance. A date that's mostly placeholders beside data
+// never wins, since this code's text may just begin with a blank field.
 fn wins_tie(reading: Int, rival: Int, code: Counts, common: [Counts]) -> Bool {
-  code.hollow(reading) <= code.records / 2
+  code.placeholders_beside_data(reading) <= code.records / 2
     and implies(reading, rival, common)
     and common.any(other => fits(other, rival) and rules_out(other, reading))
 }
@@ -244,7 +245,8 @@ pub fn stricter_rivals(reading: Int, code: Counts, common: [Counts]) -> List<Int
 spec fn is_stricter(rival: Int, reading: Int, common: [Counts]) -> Bool {
   every code in common {
     if 10 * Int(code.valid.get(rival) else 0) >= 9 * code.records {
-      10 * (Int(code.valid.get(reading) else 0) + code.excused(reading)) >= 9 * code.records
+      10 * (Int(code.valid.get(reading) else 0) + code.invalid_with_placeholder(reading))
+        >= 9 * code.records
     }
   }
 }
@@ -258,6 +260,7 @@ fn implies(first: Int, second: Int, common: [Counts]) -> Bool {
 // code's dates don't show that a real date can't pass as text.
 fn implies_or_null(first: Int, second: Int, common: [Counts]) -> Bool {
   common.all(code => {
-    not fits(code, first) or is_nearly_all(code.valid[second] + code.excused(second), code)
+    not fits(code, first)
+      or is_nearly_all(code.valid[second] + code.invalid_with_placeholder(second), code)
   })
 }

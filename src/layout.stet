@@ -40,7 +40,7 @@ pub fn Item.bytes(self, record: [u8], shift: Int) -> [u8] {
 
 fn Item.lists_placeholders(self) -> Bool {
   match @body {
-    :field(kind) => kind.has_placeholders()
+    :field(kind) => kind.lists_placeholders()
     :group(inner) => inner.any(item => item.lists_placeholders())
     :overlay(overlay) => overlay.readings.any(reading => reading.lists_placeholders)
   }
@@ -277,7 +277,7 @@ fn describe_field(entry: Entry, context: Context) -> (Int, Kind) {
 
   claim if succeeds and entry.picture is some(:edited(_, _)) { result.1 is :edited(_, _) }
   claim if succeeds and entry.date is some(declared) {
-    result.1 is :date(_, kept, listed) and kept == declared and listed == entry.null_when
+    result.1 is :date(_, kept, listed) and kept == declared and listed == entry.placeholders
   }
 
   (size, kind) = match (entry.picture, context.usage) {
@@ -309,10 +309,12 @@ fn describe_field(entry: Entry, context: Context) -> (Int, Kind) {
   digits = pattern.letters.size
   match kind {
     :decimal(format, 0) if format.digits == digits =>
-      (size, :date(format, pattern, entry.null_when))
+      (size, :date(format, pattern, entry.placeholders))
     :edited(_, _) => fail entry.mistake("a date can't be edited or BLANK WHEN ZERO")
-    :text if size == digits =>
-      (size, :date(Format { storage: :zoned, digits, is_signed: false }, pattern, entry.null_when))
+    :text if size == digits => (
+      size,
+      :date(Format { storage: :zoned, digits, is_signed: false }, pattern, entry.placeholders),
+    )
     else => fail entry.mistake("{pattern.letters} needs {digits} characters or decimal digits")
   }
 }

@@ -38,8 +38,8 @@ fn describe_kind(kind: Kind) -> Text {
     :text => "text"
     :decimal(format, places) =>
       "{storage_name(format.storage)} {picture_of(format.is_signed, format.digits, places)}"
-    :date(format, pattern, null_when) => "{storage_name(format.storage)} date {pattern.letters}"
-      + null_when.map(each => " or {each.word}").join("")
+    :date(format, pattern, placeholders) => "{storage_name(format.storage)} date {pattern.letters}"
+      + placeholders.map(each => " or {each.word}").join("")
     :edited(_, _) => "edited number"
     :binary(binary) => "binary {picture_of(binary.is_signed, binary.digits, binary.places)}"
     :opaque => "float or pointer"

@@ -1,4 +1,5 @@
-// What a date's field may hold to say that there's no date.
+// A *placeholder* is what a date's field may hold to say that there's no date. A copybook lists
+// them after `NULL WHEN`, and an export shows one as `null`.
 
 import ./decimal { Format, Sign, max_digits }
 import ./ebcdic

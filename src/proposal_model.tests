@@ -10,8 +10,8 @@ import ./selection
 import ./sites
 
 // What the overlay holds, and whether that's valid as text, a zoned number, a packed one or a date
-// that's a byte shorter. `is_null` says that the date is a placeholder.
-table Body        | hex: Str       | valid_as: Str | is_null: Bool {
+// that's a byte shorter. `is_placeholder` says that the date holds one.
+table Body        | hex: Str       | valid_as: Str | is_placeholder: Bool {
   letters         | "c1c2c3c4c5c6" | "L"           | false
   digits          | "f1f2f7f8f9f0" | "LD"          | false
   packed          | "00000000012c" | "P"           | false
@@ -97,15 +97,21 @@ fn predictors(records: [Record], field_count: Int) -> List<Score> {
 }
 
 // `common` has the records of each code that has enough.
-fn is_stricter(rival: u8, reading: u8, common: [List<Record>], counts_nulls: Bool = true) -> Bool {
+fn is_stricter(
+  rival: u8,
+  reading: u8,
+  common: [List<Record>],
+  counts_placeholders: Bool = true,
+) -> Bool {
   rival != reading and not common.any(group => {
-    passed =
-      group.count(each => each.body.valid_as.has(reading) or (counts_nulls and each.body.is_null))
+    passed = group.count(
+      each => each.body.valid_as.has(reading) or (counts_placeholders and each.body.is_placeholder)
+    )
     fits(group, rival) and 10 * passed < 9 * group.size
   })
 }
 
-fn is_mostly_hollow(group: [Record], reading: u8) -> Bool {
+fn is_mostly_placeholders_beside_data(group: [Record], reading: u8) -> Bool {
   reading == 'T'
     and 2 * group.count(each => each.body is :blank_then_data | :high_then_data) > group.size
 }
@@ -117,8 +123,8 @@ fn chosen(group: [Record], common: [List<Record>]) -> u8? {
       if rival == reading or is_rare(group, rival) { return true }
       if is_stricter(rival, reading, common) { return false }
       not fits(group, rival)
-        or (is_stricter(reading, rival, common, counts_nulls: false)
-          and not is_mostly_hollow(group, reading)
+        or (is_stricter(reading, rival, common, counts_placeholders: false)
+          and not is_mostly_placeholders_beside_data(group, reading)
           and common.any(other => fits(other, rival) and is_rare(other, reading)))
     })
   )

@@ -14,23 +14,23 @@ fn address_or_date(null_when: Str) -> Text {
 }
 
 test "a code that's three tenths dates gets no rule, though the placeholder isn't text" {
-  (null_when, no_date) = each(("HIGH-VALUES", "^^^^^^^^"), ("NINES", "99999999"))
+  (null_when, placeholder) = each(("HIGH-VALUES", "^^^^^^^^"), ("NINES", "99999999"))
   records = repeated(["A1 OAK ST"], 700)
     + repeated(["A19871130"], 300)
     + repeated(["B2 OAK ST"], 2000)
     + repeated(["D19871101"], 1600)
-    + repeated(["D{no_date}"], 400)
+    + repeated(["D{placeholder}"], 400)
   expect rules_for(address_or_date(null_when), records)
     == "overlay ADDR by KIND 'A' ? 'B' ADDR 'D' DUE"
 }
 
 // Each fills the eight bytes of a zoned date.
-table NoDate  | word: Str     | text: Str {
-  spaces      | "SPACES"      | "        "
-  low_values  | "LOW-VALUES"  | "________"
-  high_values | "HIGH-VALUES" | "^^^^^^^^"
-  zeros       | "ZEROS"       | "00000000"
-  nines       | "NINES"       | "99999999"
+table ZonedPlaceholder | word: Str     | text: Str {
+  spaces               | "SPACES"      | "        "
+  low_values           | "LOW-VALUES"  | "________"
+  high_values          | "HIGH-VALUES" | "^^^^^^^^"
+  zeros                | "ZEROS"       | "00000000"
+  nines                | "NINES"       | "99999999"
 }
 
 // Returns the lines that the records are exported as, under the table that's proposed for them.
@@ -48,18 +48,18 @@ const address_shapes: List<Text> = ["PIC X(8).", ". 10 NO PIC 9. 10 STREET PIC X
 
 // Draws a file whose codes mix addresses, dates and placeholders in any shares. Returns how many
 // records were exported as addresses, and how many were left in doubt.
-fn check_dates_are_kept(seed: u64, no_date: NoDate) -> (Int, Int) {
+fn check_dates_are_kept(seed: u64, placeholder: ZonedPlaceholder) -> (Int, Int) {
   var rng = random.new(seed), records = List<Text>()
   for code in "ABCD".chars {
     usual = ["1 OAK ST", "19871130"][rng.below(2)]
     records += repeated(["{code}{usual}"], 5 + rng.below(40))
-    for odd in ["1 OAK ST", "19871130", no_date.text] {
+    for odd in ["1 OAK ST", "19871130", placeholder.text] {
       records += repeated(["{code}{odd}"], [0, 0, 0, 1, 3, 12][rng.below(6)])
     }
   }
 
   // The date may be a reading by itself, in a group, in a table or in another overlay.
-  date = "PIC 9(8) DATE FORMAT YYYYMMDD NULL WHEN {no_date.word}"
+  date = "PIC 9(8) DATE FORMAT YYYYMMDD NULL WHEN {placeholder.word}"
   due = [date, ". 10 D {date}", "OCCURS 1. 10 D {date}", ". 10 D {date}. 10 P REDEFINES D PIC 9(8)"]
   copybook = "05 KIND PIC X. 05 ADDR {address_shapes[rng.below(2)]}\n"
     + "05 DUE REDEFINES ADDR {due[rng.below(due.size)]}."
@@ -71,13 +71,16 @@ fn check_dates_are_kept(seed: u64, no_date: NoDate) -> (Int, Int) {
   (lines.count(line => line.contains(`"ADDR":`)), lines.count(line => line.contains(`"ADDR?":`)))
 }
 
-test "whatever the placeholder, no date is exported as an address" (seed: u64, no_date: NoDate) {
-  _ = check_dates_are_kept(seed, no_date)
+test "whatever the placeholder, no date is exported as an address" (
+  seed: u64,
+  placeholder: ZonedPlaceholder,
+) {
+  _ = check_dates_are_kept(seed, placeholder)
 }
 
 test "no date is exported as an address in 200 fixed files, most of which have doubts" {
-  no_date = each(NoDate.all)
-  counts = List.filled_by(200, seed => check_dates_are_kept(u64(seed), no_date))
+  placeholder = each(ZonedPlaceholder.all)
+  counts = List.filled_by(200, seed => check_dates_are_kept(u64(seed), placeholder))
   expect counts.count(each => each.0 > 0 and each.1 > 0) >= 100
 }
 
@@ -99,18 +102,18 @@ const short_dates: List<Text> = [
 // Code A's addresses mostly begin with what a date would take for a placeholder.
 test "whatever the layout, a code's addresses aren't exported as no date" (seed: u64) {
   var rng = random.new(seed)
-  no_date = [NoDate.spaces, :zeros, :nines][rng.below(3)]
-  due = short_dates[rng.below(short_dates.size)].replace("CLAUSE", "NULL WHEN {no_date.word}")
+  placeholder = [ZonedPlaceholder.spaces, :zeros, :nines][rng.below(3)]
+  due = short_dates[rng.below(short_dates.size)].replace("CLAUSE", "NULL WHEN {placeholder.word}")
   copybook = "05 KIND PIC X. 05 SUB PIC X. 05 ADDR. 10 CARE-OF PIC X(8). 10 STREET PIC X(8).\n"
     + "05 DUE REDEFINES ADDR {due}."
 
   streets = 5 + rng.below(40)
   street = " ".repeat(rng.below(8)).pad_end(8, 'W')
-  addresses = List.filled_by(streets, i => "A{i % 3}{no_date.text}{street}")
-    + repeated(["A0{no_date.text}        "], rng.below(3))
+  addresses = List.filled_by(streets, i => "A{i % 3}{placeholder.text}{street}")
+    + repeated(["A0{placeholder.text}        "], rng.below(3))
     + repeated(["A0C/O DOE {street}"], rng.below(3))
   dates = repeated(["D019871101        "], 5 + rng.below(40))
-    + repeated(["D1{no_date.text}{["        ", "________"][rng.below(2)]}"], rng.below(90))
+    + repeated(["D1{placeholder.text}{["        ", "________"][rng.below(2)]}"], rng.below(90))
   others = repeated(["B0C/O DOE 2 OAK ST"], 100)
 
   settled = "overlay ADDR by {["KIND", "KIND SUB"][rng.below(2)]}"

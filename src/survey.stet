@@ -3,57 +3,77 @@
 
 import ./choice
 import ./layout { Item, Layout, Overlay }
-import ./nulls
+import ./reading_placeholders { has_placeholder, is_placeholders_beside_data }
 import ./selection { Table }
 import ./sieve { Sieve }
 import ./sites { Heading, Site, Value }
 
-// What one record has in an overlay. Each number is a position among the overlay's readings. An
-// invalid reading is *excused* if any valid one holds a listed placeholder.
-data Sighting { valid: List<Int> = [], excused: List<Int> = [], hollow: List<Int> = [] }
+// What one record has in an overlay. Each number is a position among the overlay's readings, and
+// the last two lists have the readings that `PlaceholderCounts` counts the record for.
+data Sighting {
+  valid: List<Int> = [],
+  invalid_with_placeholder: List<Int> = [],
+  placeholders_beside_data: List<Int> = [],
+}
 
 fn Sighting.look_at(edit self, overlay: Overlay, record: [u8], shift: Int) {
   @valid.clear()
-  @excused.clear()
-  @hollow.clear()
-  var has_null = false
+  @invalid_with_placeholder.clear()
+  @placeholders_beside_data.clear()
+  var is_placeholder_seen = false
   for index, reading in overlay.readings {
     if not choice.is_valid(reading, record, shift) { continue }
     @valid.push(index)
-    if not nulls.has_any(reading, record, shift) { continue }
-    has_null = true
-    if nulls.is_hollow(reading, record, shift) { @hollow.push(index) }
+    if not has_placeholder(reading, record, shift) { continue }
+    is_placeholder_seen = true
+    if is_placeholders_beside_data(reading, record, shift) { @placeholders_beside_data.push(index) }
   }
 
-  if not has_null { return }
+  if not is_placeholder_seen { return }
   for index in 0..overlay.readings.size {
-    if not @valid.has(index) { @excused.push(index) }
+    if not @valid.has(index) { @invalid_with_placeholder.push(index) }
   }
 }
 
 // A record with no valid reading says nothing about which is right, so it isn't counted here.
-// Each list is indexed by reading. Few codes need `nulls`, and a wide record's analysis slows down
-// with the size of this type, so that's boxed and only made when there's something to count.
-pub data Counts { records: Size, valid: List<Size>, nulls: Box<List<NullCounts>>? = none }
+// Each list is indexed by reading. Few codes need `placeholders`, and a wide record's analysis
+// slows down with the size of this type, so that's boxed and only made when there's something to
+// count.
+pub data Counts {
+  records: Size,
+  valid: List<Size>,
+  placeholders: Box<List<PlaceholderCounts>>? = none,
+}
 
-pub data NullCounts { excused: Size = 0, hollow: Size = 0 }
+// For one reading, the numbers of records in which placeholders could mislead a proposal.
+pub data PlaceholderCounts {
+  invalid_with_placeholder: Size = 0,  // It's invalid, and a valid reading has a placeholder.
+  placeholders_beside_data: Size = 0,  // It's valid, but as placeholders with data beside them.
+}
 
-pub fn Counts.excused(self, reading: Int) -> Int { @nulls?.value.get(reading)?.excused else 0 }
-pub fn Counts.hollow(self, reading: Int) -> Int { @nulls?.value.get(reading)?.hollow else 0 }
+pub fn Counts.invalid_with_placeholder(self, reading: Int) -> Int {
+  @placeholders?.value.get(reading)?.invalid_with_placeholder else 0
+}
+
+pub fn Counts.placeholders_beside_data(self, reading: Int) -> Int {
+  @placeholders?.value.get(reading)?.placeholders_beside_data else 0
+}
 
 fn Counts.new(readings: Int) -> Counts { Counts { records: 0, valid: List.filled(readings, 0) } }
 
 inline fn Counts.add(edit self, seen: Sighting) {
   @records += 1
   for reading in seen.valid { @valid[reading] += 1 }
-  if not (seen.excused.is_empty() and seen.hollow.is_empty()) { @add_nulls(seen) }
+  if not (seen.invalid_with_placeholder.is_empty() and seen.placeholders_beside_data.is_empty()) {
+    @add_placeholders(seen)
+  }
 }
 
-fn Counts.add_nulls(edit self, seen: Sighting) {
-  var counted = @nulls.take() else Box.of(List.filled(@valid.size, NullCounts {}))
-  for reading in seen.excused { counted.value[reading].excused += 1 }
-  for reading in seen.hollow { counted.value[reading].hollow += 1 }
-  @nulls = counted
+fn Counts.add_placeholders(edit self, seen: Sighting) {
+  var counted = @placeholders.take() else Box.of(List.filled(@valid.size, PlaceholderCounts {}))
+  for index in seen.invalid_with_placeholder { counted.value[index].invalid_with_placeholder += 1 }
+  for index in seen.placeholders_beside_data { counted.value[index].placeholders_beside_data += 1 }
+  @placeholders = counted
 }
 
 // A field with too many values to count is sifted for the rest of that pass. The next pass counts
@@ -80,7 +100,7 @@ fn FieldCounts.start_sifting(edit self) {
 }
 
 // Returns the counts of the *strays*, which are the records whose value isn't one of the codes.
-// They get no row, so their nulls are left out.
+// They get no row, so their placeholders are left out.
 pub fn FieldCounts.strays(self, totals: Counts) -> Counts {
   var rest = Counts { records: totals.records, valid: totals.valid }
   for _, counts in @by_code {

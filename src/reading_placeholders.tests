@@ -24,10 +24,10 @@ test "a placeholder is found in any field or occurrence, but not in an invalid i
     (inner, "     A", false),
   )
 
-  expect has_any(first_reading(declaration), bytes_of(text.pad_end(12)), 0) == is_found
+  expect has_placeholder(first_reading(declaration), bytes_of(text.pad_end(12)), 0) == is_found
 }
 
-test "a reading is hollow if it's all placeholders, and leaves some data unnamed" {
+test "placeholders are beside data if each named field is one, and some filler isn't blank" {
   parts = "05 D DAY. 05 P REDEFINES D PIC 9(5)."
   (declaration, text, is_found) = each(
     ("05 D DAY.", "           X", true),
@@ -44,12 +44,22 @@ test "a reading is hollow if it's all placeholders, and leaves some data unnamed
     ("05 T PIC X(6). 05 D REDEFINES T DAY.", "     X", true),
   )
 
-  expect is_hollow(first_reading(declaration), bytes_of(text.pad_end(12)), 0) == is_found
+  expect is_placeholders_beside_data(first_reading(declaration), bytes_of(text.pad_end(12)), 0)
+    == is_found
+}
+
+test "an inner overlay has no data if any of its readings is only placeholders" {
+  nines = "PIC 9(5) DATE FORMAT YYDDD NULL WHEN NINES"
+  (first, second) = each((nines, "{nines} OCCURS 2"), ("{nines} OCCURS 2", nines))
+  reading = first_reading("05 A {first}. 05 B REDEFINES A {second}.")
+  expect not is_placeholders_beside_data(reading, bytes_of("9999999999  "), 0)
+  expect is_placeholders_beside_data(reading, bytes_of("9999987001  "), 0)
 }
 
 test "any byte is data but a space or LOW-VALUES" {
   byte = u8(each(0..256))
   var record = bytes_of(" ".repeat(12))
   record[8] = byte
-  expect is_hollow(first_reading("05 D DAY."), record, 0) == (byte is not 0x40 | 0x00)
+  expect is_placeholders_beside_data(first_reading("05 D DAY."), record, 0)
+    == (byte is not 0x40 | 0x00)
 }
