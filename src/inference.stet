@@ -178,7 +178,7 @@ pub fn verdict(code: Counts, common: [Counts], min_records: MinRecords) -> Verdi
   claim if result is :reading(chosen) {
     every rival in 0..code.valid.size {
       if rival != chosen and 10 * code.valid[rival] > code.records {
-        not is_stricter(rival, chosen, common)
+        not counts_as_stricter(rival, chosen, common)
       }
     }
   }
@@ -208,7 +208,7 @@ fn beats_every_rival(reading: Int, code: Counts, common: [Counts]) -> Bool {
     if rival == reading or rules_out(code, rival) { continue }
 
     // A stricter rival that's valid in a good part of the records may be the truth about those.
-    if implies_or_null(rival, reading, common) { return false }
+    if is_stricter(rival, reading, common) { return false }
     if fits(code, rival) and not wins_tie(reading, rival, code, common) { return false }
   }
 
@@ -220,7 +220,7 @@ fn beats_every_rival(reading: Int, code: Counts, common: [Counts]) -> Bool {
 // never wins, since this code's text may just begin with a blank field.
 fn wins_tie(reading: Int, rival: Int, code: Counts, common: [Counts]) -> Bool {
   code.placeholders_beside_data(reading) <= code.records / 2
-    and implies(reading, rival, common)
+    and is_stricter_for_tie(reading, rival, common)
     and common.any(other => fits(other, rival) and rules_out(other, reading))
 }
 
@@ -229,38 +229,38 @@ fn wins_tie(reading: Int, rival: Int, code: Counts, common: [Counts]) -> Bool {
 pub fn stricter_rivals(reading: Int, code: Counts, common: [Counts]) -> List<Int> {
   claim every rival in 0..code.valid.size {
     result.has(rival)
-      == (rival != reading and code.valid[rival] > 0 and is_stricter(rival, reading, common))
+      == (rival != reading and code.valid[rival] > 0 and counts_as_stricter(rival, reading, common))
   }
 
   var rivals = List<Int>()
   for rival, valid in code.valid {
-    if rival != reading and valid > 0 and implies_or_null(rival, reading, common) {
-      rivals.push(rival)
-    }
+    if rival != reading and valid > 0 and is_stricter(rival, reading, common) { rivals.push(rival) }
   }
 
   rivals
 }
 
-spec fn is_stricter(rival: Int, reading: Int, common: [Counts]) -> Bool {
+// A rival is *stricter* than a reading if each code that fits the rival also fits the reading. A
+// placeholder isn't held against the reading, since HIGH-VALUES among a code's dates don't show
+// that a real date can't pass as text.
+fn is_stricter(rival: Int, reading: Int, common: [Counts]) -> Bool {
+  common.all(code => {
+    not fits(code, rival)
+      or is_nearly_all(code.valid[reading] + code.invalid_with_placeholder(reading), code)
+  })
+}
+
+// To win a tie, a reading has to be stricter than its rival with no allowance for placeholders.
+fn is_stricter_for_tie(reading: Int, rival: Int, common: [Counts]) -> Bool {
+  common.all(code => not fits(code, reading) or fits(code, rival))
+}
+
+// This defines `is_stricter` again, for the proofs.
+spec fn counts_as_stricter(rival: Int, reading: Int, common: [Counts]) -> Bool {
   every code in common {
     if 10 * Int(code.valid.get(rival) else 0) >= 9 * code.records {
       10 * (Int(code.valid.get(reading) else 0) + code.invalid_with_placeholder(reading))
         >= 9 * code.records
     }
   }
-}
-
-// Whether each code that fits the first reading also fits the second.
-fn implies(first: Int, second: Int, common: [Counts]) -> Bool {
-  common.all(code => not fits(code, first) or fits(code, second))
-}
-
-// Like `implies`, but a placeholder isn't held against the second reading. HIGH-VALUES among a
-// code's dates don't show that a real date can't pass as text.
-fn implies_or_null(first: Int, second: Int, common: [Counts]) -> Bool {
-  common.all(code => {
-    not fits(code, first)
-      or is_nearly_all(code.valid[second] + code.invalid_with_placeholder(second), code)
-  })
 }
