@@ -12,6 +12,7 @@
 import codec
 import ./choice { Rule }
 import ./ebcdic
+import ./line_ends
 import ./mistake { Mistake }
 import ./sites { Code, CodeField, Heading, Site, Value }
 
@@ -157,8 +158,8 @@ pub fn parse(text: Str, all_sites: [Site]) -> Table fails Mistake {
   }
 
   var table = Table {}, current: Int? = none, row_lines = Map<(Int, Pattern), Int>()
-  normalized = text.replace("\r\n", "\n").replace("\r", "\n")
-  for index, line in normalized.lines() {
+  for index, bytes in line_ends.split(text) {
+    line = bytes.utf8() else panic("a line end is never inside a character")
     added = table.add_line(line.trim(), all_sites, edit current) catch problem {
       fail Mistake { line: index + 1, message: problem.message }
     }

@@ -5,6 +5,7 @@
 // Only columns 8 to 72 of a card count, and only a comment may run past column 80. Any other file
 // is in free format.
 
+import ./line_ends
 import ./mistake { Mistake }
 
 const indicator_column = 6
@@ -21,10 +22,8 @@ pub data Word { text: Text, line: Int }
 pub const literal = "'…'"
 
 pub fn sentences(source: [u8]) -> List<List<Word>> {
-  unmarked = source.strip_prefix([0xEF, 0xBB, 0xBF]) else source
-  normalized = unmarked.replace("\r\n", "\n").replace("\r", "\n")
-  is_utf8 = normalized.utf8() is not none
-  lines = normalized.lines().map(bytes => Line { bytes, is_utf8 })
+  is_utf8 = source.utf8() is not none
+  lines = line_ends.split(source).map(bytes => Line { bytes, is_utf8 })
   is_cards = lines.all(line => looks_like_card(line.columns()))
   var sentences = List<List<Word>>(), sentence = List<Word>()
   for index, line in lines {
