@@ -1,5 +1,6 @@
 // Parses a copybook's data description entries, such as `05 FEE PIC S9(3)V99 COMP-3.`
 
+import ./code_line
 import ./mistake { Mistake }
 import ./numerals { DatePattern }
 import ./picture { ByteCount, Picture }
@@ -107,7 +108,7 @@ const figurative_constants: List<Text> = [
 
 fn is_value(word: Str) -> Bool {
   is_number = word.skip(0, number_characters) == word.size and not is_name(word)
-  is_number or word == source.literal or figurative_constants.has(word)
+  is_number or word == code_line.literal or figurative_constants.has(word)
 }
 
 type Sentence { words: [Word], done: Size = 0 }
@@ -235,7 +236,7 @@ fn Sentence.parse_clause(edit self, clause: Clause, first_word: Str, edit entry:
         fail @mistake("expected a value, but found {word}")
       }
 
-      while @eat(source.literal) {}
+      while @eat(code_line.literal) {}
     }
     :justified => @skip(["RIGHT"])
     :sync => fail @mistake("{first_word} can't be read: remove it, and add any slack as FILLER")

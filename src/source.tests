@@ -128,6 +128,13 @@ test "a card may have only blanks or a comment after column 80" {
   }
 }
 
+test "a comment may begin in column 72, but not inside a word or a literal there" {
+  wide = "*> THIS RUNS PAST COLUMN 80"
+  expect joined(["000100 05 A PIC".pad_end(71) + wide, "000200 ."]) == "05 A PIC *"
+  code = "000100 05 A VALUE".pad_end(69) + each(" X", "' ", "**")
+  expect joined([code + wide, "000200 ."]) fails Mistake { line: 1, .. }
+}
+
 // Each % stands for a letter. The code ends in column `end`.
 fn card_with_letters(sequence: Str, letters: Int, end: Int, tail: Str) -> Text {
   start = "{sequence} 05 A PIC X(9) VALUE '{"%".repeat(letters)}'"
