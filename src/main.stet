@@ -1,5 +1,7 @@
 // The command line. Only this module reads or writes files.
 
+part file_checks
+
 import cli
 import file_details
 import io
@@ -63,6 +65,151 @@ data Stop { message: Text }
 // Ends the run with no message, since that would be written into an input.
 data SilentStop {}
 
+fn main() -> u8 {
+  options = cli.read<Options>("overlay") catch e { return cli.report(e) }
+
+  // A signal or a closed pipe cancels the run, so that each save removes its temporary file.
+  (exit_code, received) =
+    sockets.until_signal([:int, :term, :hup], 5s, () => run_and_report(options.command))
+  if received is some(signal) { Signals.exit_with_signal(signal) }
+  exit_code
+}
+
+fn run_and_report(command: Command) -> u8 {
+  // There's no message or summary until each input has been found not to be standard error.
+  claim before io.report(_, _) {
+    every input in inputs(command) {
+      if input is some(file) { is_standard_error(file) returned false }
+    }
+  }
+
+  claim before io.print_error(_) {
+    every input in inputs(command) {
+      if input is some(file) { is_standard_error(file) returned false }
+    }
+  }
+
+  run(command) catch e {
+    message = match e {
+      Stop(stop) => stop.message
+      SilentStop(_) => return exit_failed
+      io.Error(error) if error.reason is :canceled => return exit_failed
+      io.Error(error) if error.reason is :closed => return exit_closed_pipe
+      io.Error(error) => "{error.unquoted()}"
+    }
+
+    io.report(exit_failed, "overlay: {system.unquoted_line(message)}")
+  }
+}
+
+fn run(command: Command) -> u8 {
+  // No file is saved until the system has said that it's none of the command's inputs.
+  claim before io.save_or_print(out, _) {
+    every input in inputs(command) {
+      if out is some(written) and input is some(file) {
+        io.is_same_file(file.path(), written) returned false
+      }
+    }
+  }
+
+  command.files().check()
+  match command {
+    :layout(copybook) => run_layout(copybook)
+    :analyze(copybook, records, options) => run_analyze(copybook, records, options)
+    :export(copybook, records, options) => return run_export(copybook, records, options)
+    :encode(copybook, exported, options) => run_encode(copybook, exported, options)
+  }
+
+  0
+}
+
+fn Command.files(self) -> Files {
+  match self {
+    :layout(copybook) => Files { inputs: [copybook] }
+    :analyze(copybook, records, options) => Files {
+      inputs: [copybook, records, options.table],
+      out: options.out,
+    }
+    :export(copybook, records, options) => Files {
+      inputs: [copybook, records, options.table],
+      out: options.out,
+      doubts: options.doubts,
+    }
+    :encode(copybook, exported, options) => Files { inputs: [copybook, exported], out: options.out }
+  }
+}
+
+fn run_layout(copybook: cli.File) { io.write_stdout(listing.describe(read_layout(copybook))) }
+
+fn run_analyze(copybook: cli.File, records: cli.File, options: Analyze) {
+  described = read_layout(copybook)
+  settled = read_table(options.table, described)
+  if io.stat(records.path()) is some(stat) and stat.kind != :file {
+    fail Stop { message: "{records} has to be a regular file, since it's read more than once" }
+  }
+
+  text = proposal.propose(described, settled, options.min_records, visit => {
+    each_record(records, described.record_size, visit)
+  })
+
+  io.save_or_print(options.out?.path(), add => add(text))
+}
+
+fn run_export(copybook: cli.File, records: cli.File, options: Export) -> u8 {
+  described = read_layout(copybook)
+  table = read_table(options.table, described)
+  var exporter = Exporter { table, lists_doubts: options.doubts is not none }
+  io.save_or_print(options.out?.path(), add_line => {
+    save_if_named(options.doubts, add_doubts => {
+      each_record(records, described.record_size, record => {
+        exporter.add_record(described, record) catch long {
+          fail Stop {
+            message: "{records}: record {long.record} needs a line of 1 GiB, which couldn't be encoded again",
+          }
+        }
+
+        add_line(exporter.lines)
+        add_doubts(exporter.doubts)
+        exporter.lines.clear()
+        exporter.doubts.clear()
+      })
+    })
+
+    // On a disk that ignores case, two names may only turn out to be one once the file exists.
+    check_named_output_is_none_of(options.out, [options.doubts])
+  })
+
+  io.print_error(exporter.tally.summary())
+  if exporter.tally.doubts() > 0 { exit_doubtful } else { 0 }
+}
+
+fn run_encode(copybook: cli.File, exported: cli.File, options: Encode) {
+  described = read_layout(copybook)
+  var record = List.filled(described.record_size, u8(0)), line_number = 0
+  io.save_or_print(options.out?.path(), add_record => {
+    // With no record to save, the save only goes ahead if the output has nothing to lose.
+    claim if succeeds and options.out is some(out) {
+      encode.encode_record returned _ or any io.stat(path) returned found {
+        path == out.path() and (found is not some(stat) or stat.kind != :file or stat.size <= 0)
+      }
+    }
+
+    var has_records = false
+    io.reader(exported.path()).each_line(line => {
+      line_number += 1
+      if line.trim().is_empty() { return }
+      encode.encode_record(described, line, edit record) catch refusal {
+        fail stop_at("{exported}", Mistake { line: line_number, message: refusal.message })
+      }
+
+      add_record(record)
+      has_records = true
+    })
+
+    if not has_records { check_output_has_nothing_to_lose(options.out, exported) }
+  })
+}
+
 fn stop_at(file: Str, mistake: Mistake) -> Stop {
   Stop { message: "{file}:{mistake.line}: {mistake.message}" }
 }
@@ -98,78 +245,6 @@ fn uneven(records: cli.File, left_over: Int, size: Int) -> Stop {
   }
 }
 
-fn would_overwrite(written: cli.File, file: cli.File) -> Stop {
-  Stop { message: "writing {written} would overwrite {file}" }
-}
-
-fn refuse_overwriting(output: cli.File?, others: [cli.File?]) {
-  claim if succeeds and output is some(written) {
-    every other in others {
-      if other is some(file) { io.is_same_file(file.path(), written.path()) returned false }
-    }
-  }
-
-  written = output else return
-  for other in others {
-    if other is some(file)
-        and ("{file}" == "{written}" or io.is_same_file(file.path(), written.path())) {
-      fail would_overwrite(written, file)
-    }
-  }
-}
-
-// `is_same_file` can't see that two outputs are one file if it doesn't exist yet.
-fn refuse_one_new_file(out: cli.File?, doubts: cli.File?) {
-  (some(first), some(second)) = (out, doubts) else return
-  if io.stat(first.path()) is not none or io.stat(second.path()) is not none { return }
-  created = file_details.resolve_link(first.path())
-  other = file_details.resolve_link(second.path())
-  if io.is_within(created, other) and io.is_within(other, created) {
-    fail would_overwrite(first, second)
-  }
-}
-
-// Without `-o`, the shell may have sent the output to one of the run's files, as `>> FILE` does.
-fn refuse_output_to(out: cli.File?, others: [cli.File?]) {
-  if out is not none { return refuse_overwriting(out, others) }
-  for other in others {
-    if other is some(file) and is_redirected("/dev/stdout", file) {
-      fail Stop { message: "printing would overwrite {file}" }
-    }
-  }
-}
-
-// This comes before any other check, since those may have a message to give.
-fn refuse_messages_to(others: [cli.File?]) {
-  claim if succeeds {
-    every other in others {
-      if other is some(file) { is_standard_error(file) returned false }
-    }
-  }
-
-  for other in others {
-    if other is some(file) and is_standard_error(file) { fail SilentStop {} }
-  }
-}
-
-// Only a regular file counts. This mustn't fail for a file that can't be reached, or the message
-// could go into an input that hasn't been checked yet. The command reports such a file later.
-fn is_standard_error(file: cli.File) -> Bool {
-  is_redirected("/dev/stderr", file) catch _ { false }
-}
-
-fn is_redirected(stream: Path, file: cli.File) -> Bool {
-  io.stat(file.path())?.kind == :file and io.is_same_file(file.path(), stream)
-}
-
-// An export that failed upstream in a pipe looks just like one of no records.
-fn refuse_emptying(out: cli.File?, exported: cli.File) {
-  file = out else return
-  if io.stat(file.path()) is some(stat) and stat.kind == :file and stat.size > 0 {
-    fail Stop { message: "{exported} has no records, so {file} is left as it is" }
-  }
-}
-
 // Like `io.save_or_print`, but drops the bytes if there's no file.
 fn save_if_named<E>(file: cli.File?, fill: fn(fn([u8]) fails io.Error) fails E | io.Error) {
   if file is some(named) {
@@ -179,90 +254,7 @@ fn save_if_named<E>(file: cli.File?, fill: fn(fn([u8]) fails io.Error) fails E |
   }
 }
 
-fn run_layout(copybook: cli.File) {
-  refuse_messages_to([copybook])
-  refuse_output_to(none, [copybook])
-  io.write_stdout(listing.describe(read_layout(copybook)))
-}
-
-fn run_analyze(copybook: cli.File, records: cli.File, options: Analyze) {
-  refuse_messages_to([copybook, records, options.table])
-  refuse_output_to(options.out, [copybook, records, options.table])
-  described = read_layout(copybook)
-  settled = read_table(options.table, described)
-  if io.stat(records.path()) is some(stat) and stat.kind != :file {
-    fail Stop { message: "{records} has to be a regular file, since it's read more than once" }
-  }
-
-  text = proposal.propose(described, settled, options.min_records, visit => {
-    each_record(records, described.record_size, visit)
-  })
-
-  io.save_or_print(options.out?.path(), add => add(text))
-}
-
-fn run_export(copybook: cli.File, records: cli.File, options: Export) -> u8 {
-  refuse_messages_to([copybook, records, options.table])
-  refuse_output_to(options.out, [copybook, records, options.table, options.doubts])
-  refuse_overwriting(options.doubts, [copybook, records, options.table])
-  refuse_one_new_file(options.out, options.doubts)
-
-  described = read_layout(copybook)
-  table = read_table(options.table, described)
-  var exporter = Exporter { table, lists_doubts: options.doubts is not none }
-  io.save_or_print(options.out?.path(), add_line => {
-    save_if_named(options.doubts, add_doubts => {
-      each_record(records, described.record_size, record => {
-        exporter.add_record(described, record) catch long {
-          fail Stop {
-            message: "{records}: record {long.record} needs a line of 1 GiB, which couldn't be encoded again",
-          }
-        }
-
-        add_line(exporter.lines)
-        add_doubts(exporter.doubts)
-        exporter.lines.clear()
-        exporter.doubts.clear()
-      })
-    })
-
-    // On a disk that ignores case, two names may only turn out to be one once the file exists.
-    refuse_overwriting(options.out, [options.doubts])
-  })
-
-  io.print_error(exporter.tally.summary())
-  if exporter.tally.doubts() > 0 { exit_doubtful } else { 0 }
-}
-
-fn run_encode(copybook: cli.File, exported: cli.File, options: Encode) {
-  refuse_messages_to([copybook, exported])
-  refuse_output_to(options.out, [copybook, exported])
-  described = read_layout(copybook)
-  var record = List.filled(described.record_size, u8(0)), line_number = 0
-  io.save_or_print(options.out?.path(), add_record => {
-    // With no record to save, the save only goes ahead if the output has nothing to lose.
-    claim if succeeds and options.out is some(out) {
-      encode.encode_record returned _ or any io.stat(path) returned found {
-        path == out.path() and (found is not some(stat) or stat.kind != :file or stat.size <= 0)
-      }
-    }
-
-    var has_records = false
-    io.reader(exported.path()).each_line(line => {
-      line_number += 1
-      if line.trim().is_empty() { return }
-      encode.encode_record(described, line, edit record) catch refusal {
-        fail stop_at("{exported}", Mistake { line: line_number, message: refusal.message })
-      }
-
-      add_record(record)
-      has_records = true
-    })
-
-    if not has_records { refuse_emptying(options.out, exported) }
-  })
-}
-
+// This lists the inputs again, for the proofs, so that one that `files` leaves out is noticed.
 spec fn inputs(command: Command) -> [cli.File?] {
   match command {
     :layout(copybook) => [copybook]
@@ -270,61 +262,4 @@ spec fn inputs(command: Command) -> [cli.File?] {
     :export(copybook, records, options) => [copybook, records, options.table]
     :encode(copybook, exported, _) => [copybook, exported]
   }
-}
-
-fn run(command: Command) -> u8 {
-  // No file is saved until the system has said that it's none of the command's inputs.
-  claim before io.save_or_print(out, _) {
-    every input in inputs(command) {
-      if out is some(written) and input is some(file) {
-        io.is_same_file(file.path(), written) returned false
-      }
-    }
-  }
-
-  match command {
-    :layout(copybook) => run_layout(copybook)
-    :analyze(copybook, records, options) => run_analyze(copybook, records, options)
-    :export(copybook, records, options) => return run_export(copybook, records, options)
-    :encode(copybook, exported, options) => run_encode(copybook, exported, options)
-  }
-
-  0
-}
-
-fn run_and_report(command: Command) -> u8 {
-  // There's no message or summary until each input has been found not to be standard error.
-  claim before io.report(_, _) {
-    every input in inputs(command) {
-      if input is some(file) { is_standard_error(file) returned false }
-    }
-  }
-
-  claim before io.print_error(_) {
-    every input in inputs(command) {
-      if input is some(file) { is_standard_error(file) returned false }
-    }
-  }
-
-  run(command) catch e {
-    message = match e {
-      Stop(stop) => stop.message
-      SilentStop(_) => return exit_failed
-      io.Error(error) if error.reason is :canceled => return exit_failed
-      io.Error(error) if error.reason is :closed => return exit_closed_pipe
-      io.Error(error) => "{error.unquoted()}"
-    }
-
-    io.report(exit_failed, "overlay: {system.unquoted_line(message)}")
-  }
-}
-
-fn main() -> u8 {
-  options = cli.read<Options>("overlay") catch e { return cli.report(e) }
-
-  // A signal or a closed pipe cancels the run, so that each save removes its temporary file.
-  (exit_code, received) =
-    sockets.until_signal([:int, :term, :hup], 5s, () => run_and_report(options.command))
-  if received is some(signal) { Signals.exit_with_signal(signal) }
-  exit_code
 }
