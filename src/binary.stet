@@ -164,16 +164,3 @@ proof fn columns_make_integer(text: [u8], places: Int, n: Int, count: Int) {
 
   if count > 0 { columns_make_integer(text, places, n, count - 1) }
 }
-
-// Writing any binary amount and encoding that text gives the same bytes.
-pub fn round_trip_restores(format: Binary, bytes: [u8]) -> Bool {
-  require bytes.size == format.size()
-
-  claim succeeds and result
-
-  var text = "", restored = List.filled(bytes.size, u8(0))
-  format.add_amount(edit text, bytes)
-  format.encode(text, edit restored)
-  proof big_endian_order(restored, bytes)
-  restored == bytes
-}

@@ -234,15 +234,3 @@ pub proof fn one_spelling(format: Format, sign: Sign, a: [u8], b: [u8]) {
     prove if 0 < at <= format.digits { digit_at(format, a, at - 1) == digit_at(format, b, at - 1) }
   }
 }
-
-// Decoding any valid number and encoding it again gives the same bytes.
-pub fn round_trip_restores(format: Format, bytes: [u8]) -> Bool {
-  require bytes.size == format.size()
-
-  claim result == is_numeric(format, bytes)
-
-  var digits = List.filled(format.digits, u8(0)), restored = List.filled(bytes.size, u8(0))
-  sign = format.decode(bytes, edit digits) else return false
-  format.encode(sign, digits, edit restored)
-  restored == bytes
-}

@@ -88,7 +88,9 @@ pub proof fn character_gives_its_byte(byte: u8) {
   claim if is_printable(byte) { to_latin1[byte] >= ' ' }
 }
 
-// Decoding any text and encoding it again gives the same bytes.
+// Decoding any text and encoding it again gives the same bytes. Nothing calls this. It covers
+// `decode`, which writes a table's codes with their trailing spaces, and which
+// `field.round_trip_restores` never uses.
 pub proof fn text_reads_back(bytes: [u8], text: Str) {
   require is_text(bytes), utf8_chars(text) == code_points(bytes)
 

@@ -297,7 +297,7 @@ fn encode_decimal(format: Format, sign: Sign, digits: [u8], edit bytes: [u8]) {
 }
 
 // Whatever a field's bytes are, writing them and any note, parsing that JSON and encoding it gives
-// them back.
+// them back. Only tests call this, and it's here for its claim.
 pub fn round_trip_restores(kind: Kind, bytes: [u8]) -> Bool {
   require bytes.size <= picture.max_size
 

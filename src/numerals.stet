@@ -251,7 +251,8 @@ pub proof fn amount_keeps_its_digits(sign: Sign, digits: [u8], places: Int) {
   claim is_amount(text) and says_amount(text, sign, digits, places)
 }
 
-// Parsing an amount as it was written gives the same sign and digits.
+// Parsing an amount as it was written gives the same sign and digits. Nothing calls this. Its claim
+// holds for any number of digits, where `field.round_trip_restores` stops at a field's 38.
 pub fn amount_reads_back(sign: Sign, digits: [u8], places: Int) -> Bool {
   require 0 <= places <= digits.size, digits.all(digit => digit <= 9)
 
@@ -310,19 +311,6 @@ pub proof fn date_keeps_its_digits(pattern: DatePattern, digits: [u8]) {
 
   spec text = date_text(pattern, digits)
   claim has_date_shape(pattern, text) and date_digits(pattern, text) == digits
-}
-
-// Parsing a real date as it was written gives the same sign and digits.
-pub fn date_reads_back(pattern: DatePattern, sign: Sign, digits: [u8]) -> Bool {
-  require digits.size == pattern.letters.size, digits.all(digit => digit <= 9)
-  require pattern.is_date(sign, digits)
-
-  claim succeeds and result
-
-  var text = "", parsed = List.filled(digits.size, u8(0))
-  pattern.add_date(edit text, sign, digits)
-  proof date_keeps_its_digits(pattern, digits)
-  pattern.parse_date(text, edit parsed) == sign and parsed == digits
 }
 
 // All zeros counts as a date.
