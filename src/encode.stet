@@ -42,7 +42,7 @@ fn encode_members(items: [Item], edit members: Members, shift: Int, edit record:
       encode_occurrences(item, value, shift, edit record)
       if item.body is :field(kind)
           and kind.lists_placeholders()
-          and members.swap_remove(export.note_key(item)) is some(notes) {
+          and members.swap_remove(export.note_key(item.name)) is some(notes) {
         encode_notes(item, kind, value, notes, shift, edit record)
       }
     } else if item.body is :field(:filler) {
@@ -78,7 +78,7 @@ fn encode_notes(
   shift: Int,
   edit record: [u8],
 ) {
-  path = "{item.path}~NULL"
+  path = export.note_key(item.path)
   values = by_occurrence(item, item.path, value)
   for occurrence, note in by_occurrence(item, path, notes) {
     start = item.offset + shift + occurrence * item.size
@@ -106,7 +106,7 @@ fn encode_overlay(
   shift: Int,
   edit record: [u8],
 ) {
-  doubt = members.swap_remove(export.doubt_key(item))
+  doubt = members.swap_remove(export.doubt_key(item.name))
   given = overlay.readings.count(reading => members.has(reading.name))
   if given + Int(doubt is not none) > 1 {
     fail Refusal { message: "{item.path} has more than one reading" }
@@ -122,7 +122,7 @@ fn encode_overlay(
 }
 
 fn encode_doubt(item: Item, value: json.Node, shift: Int, edit record: [u8]) {
-  path = "{item.path}?"
+  path = export.doubt_key(item.path)
   for member in value.as_object() else fail Refusal { message: "{path} has to be an object" } {
     if member.name is not "doubt" | "hex" { fail unknown_member(member.name, path) }
   }

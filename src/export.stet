@@ -45,9 +45,9 @@ pub data Exporter {
 // A record whose line couldn't be encoded again.
 pub data TooLong { record: Int }
 
-pub fn doubt_key(overlay: Item) -> Text { "{overlay.name}?" }
-
-pub fn note_key(date: Item) -> Text { "{date.name}~NULL" }
+// Each of these takes an item's name, or its path for a message.
+pub fn doubt_key(overlay: Str) -> Text { "{overlay}?" }
+pub fn note_key(date: Str) -> Text { "{date}~NULL" }
 
 pub fn Exporter.add_record(edit self, layout: Layout, record: [u8]) {
   require record.size == layout.record_size
@@ -124,7 +124,7 @@ fn Exporter.add_members(edit self, items: [Item], record: [u8], shift: Int) {
 fn Exporter.add_notes(edit self, item: Item, kind: Kind, record: [u8], shift: Int) {
   dates = record[item.offset + shift..item.end() + shift]
   if not dates.chunks(item.size).any(bytes => kind.needs_note(bytes)) { return }
-  @add_key(note_key(item))
+  @add_key(note_key(item.name))
   if item.occurs is not none { @lines.push('[') }
   for occurrence in 0..item.count() {
     if occurrence > 0 { @lines.push(',') }
@@ -178,7 +178,7 @@ fn Exporter.add_overlay(edit self, item: Item, overlay: Overlay, record: [u8], s
   }
 
   doubt = doubt_name(decision)
-  @add_key(doubt_key(item))
+  @add_key(doubt_key(item.name))
   @lines.add("\{\"doubt\":\"{doubt}\",\"hex\":\"{codec.hex(item.bytes(record, shift))}\"}")
   if @lists_doubts {
     var details = ""
