@@ -1,7 +1,8 @@
 // Big-endian integers, written as amounts.
 
 import ./decimal { Sign }
-import ./numerals { Unfit, fits_columns, is_amount, written_digit, written_sign }
+import ./numerals { fits_columns, is_amount, written_digit, written_sign }
+import ./unfit { Unfit }
 
 // Every bit pattern is valid, even one that has more digits than declared.
 pub data Binary { digits: BinaryDigits, places: Int, is_signed: Bool } where 0 <= places <= digits

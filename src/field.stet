@@ -12,9 +12,10 @@ import ./binary { Binary }
 import ./decimal { Format, Sign, max_digits }
 import ./ebcdic
 import ./edited { Mask }
-import ./numerals { DatePattern, Unfit }
+import ./numerals { DatePattern }
 import ./picture
 import ./placeholder { Placeholder }
+import ./unfit { Unfit }
 
 pub type Kind =
   | text
