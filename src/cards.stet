@@ -24,20 +24,20 @@ table indicator_of(byte: u8) -> Indicator? {
 // Returns the code of each line, or none unless every line looks like a card.
 pub fn read(lines: [[u8]]) -> List<CodeLine>? {
   unit: Unit = if lines.all(line => line.utf8() is not none) { :character } else { :byte }
-  var read = List<CodeLine>()
-  for line in lines { read.push(try read_card(Columns.of(line, unit))) }
-  read
+  var code = List<CodeLine>()
+  for line in lines { code.push(try read_card(Columns.of(line, unit))) }
+  code
 }
 
 fn read_card(card: Columns) -> CodeLine? {
   indicator = try indicator_of(card.at(indicator_column) else ' ')
   if indicator is :comment { return CodeLine {} }
-  code = code_line.scan(card.between(indicator_column + 1, last_code_column))
-  is_too_wide = not ends_in_comment(card, code) and has_text_past_end(card)
+  is_too_wide = has_text_past_end(card) and not has_comment_in_code(card)
 
   // With no sequence number, a wide line is more likely to be indented free format.
   if not (is_numbered(card) or (is_unnumbered(card) and not is_too_wide)) { return none }
 
+  code = CodeLine { text: card.between(indicator_column + 1, last_code_column).trim() }
   if indicator is :continuation and not code.starts_with_quote() {
     return CodeLine { refusal: "only a literal can be continued on the next line" }
   }
@@ -56,17 +56,15 @@ fn is_numbered(card: Columns) -> Bool {
 
 fn is_unnumbered(card: Columns) -> Bool { card.between(1, sequence_width).all(byte => byte == ' ') }
 
-// Whether a `*>` comment begins in the code, if only by having its `*` in the last column.
-fn ends_in_comment(card: Columns, code: CodeLine) -> Bool {
-  code.has_comment
-    or (card.between(last_code_column, last_code_column + 1) is "*>"
-      and code.words.last() is some("*"))
-}
-
 // Whether there's anything past column 80 but blanks, or a `*>` comment that begins after the code.
 fn has_text_past_end(card: Columns) -> Bool {
   (before_comment, _) = card.line[card.start_of(last_code_column + 1)..].cut_bytes("*>")
   before_comment.trim_end().size > card.between(last_code_column + 1, card_width).size
+}
+
+// Whether a `*>` comment begins by column 72. Only a scan can tell one from part of a literal.
+fn has_comment_in_code(card: Columns) -> Bool {
+  code_line.scan(card.between(indicator_column + 1, last_code_column + 1)).has_comment
 }
 
 // What takes up one column. It's a character only if the whole copybook is valid UTF-8.

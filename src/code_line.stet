@@ -1,4 +1,4 @@
-// Cuts one line of COBOL code into words. In card format, that's columns 8 to 72.
+// One line of COBOL code, and its words. In card format, that's columns 8 to 72.
 
 // No literal affects a layout, so each is just this word.
 pub const literal = "'…'"
@@ -7,18 +7,19 @@ pub const blanks = ascii_set(" \t")
 const quotes = ascii_set("'\"")
 const word_ends = ascii_set(" \t'\"")
 
-// A word keeps any punctuation that follows it. The default is a blank line.
+// The default is a blank line.
 pub data CodeLine {
-  text: [u8] = [],  // without the blanks around it
-  words: List<[u8]> = [],
-  has_comment: Bool = false,  // whether the words end at a `*>`
-  refusal: Str? = none,       // why the card that it's on can't be trusted
+  text: [u8] = [],       // without the blanks around it
+  refusal: Str? = none,  // why the card that it's on can't be trusted
 }
 
-pub fn scan(code: [u8]) -> CodeLine {
-  text = code.trim()
-  if controls_listing(text) { return CodeLine { text } }
-  var words = List<[u8]>(), rest = text
+pub fn CodeLine.starts_with_quote(self) -> Bool { @text.first() is some(byte) and quotes.has(byte) }
+
+// A word keeps any punctuation that follows it. The words end at any `*>` comment.
+pub data Scanned { words: List<[u8]>, has_comment: Bool }
+
+pub fn scan(code: [u8]) -> Scanned {
+  var words = List<[u8]>(), rest = code.trim()
   while not rest.is_empty() and not rest.starts_with("*>") {
     end = rest.find_in_or_end(word_ends)
     if end < rest.size and quotes.has(rest[end]) {
@@ -32,11 +33,5 @@ pub fn scan(code: [u8]) -> CodeLine {
     }
   }
 
-  CodeLine { text, words, has_comment: not rest.is_empty() }
-}
-
-pub fn CodeLine.starts_with_quote(self) -> Bool { @text.first() is some(byte) and quotes.has(byte) }
-
-fn controls_listing(text: [u8]) -> Bool {
-  text.trim_end_chars(".") is "EJECT" | "SKIP1" | "SKIP2" | "SKIP3"
+  Scanned { words, has_comment: not rest.is_empty() }
 }

@@ -16,7 +16,8 @@ pub fn sentences(source: [u8]) -> List<List<Word>> {
   for index, line in code_lines(source) {
     if is_remark(line.text, sentence) { continue }
     if line.refusal is some(message) { fail Mistake { line: index + 1, message } }
-    for bytes in line.words {
+    if controls_listing(line.text) { continue }
+    for bytes in code_line.scan(line.text).words {
       text = bytes.upper_ascii().utf8_lossy()
       word = without_separator(text, sentence)
       if not word.is_empty() { sentence.push(Word { text: word, line: index + 1 }) }
@@ -36,7 +37,7 @@ pub fn sentences(source: [u8]) -> List<List<Word>> {
 // A file that isn't in card format is in free format, where the whole of each line is code.
 fn code_lines(source: [u8]) -> List<CodeLine> {
   lines = line_ends.split(source)
-  cards.read(lines) else lines.map(line => code_line.scan(line))
+  cards.read(lines) else lines.map(line => CodeLine { text: line.trim() })
 }
 
 // A picture may itself end with a period or a comma, as in `PIC ZZ9..`, so it loses only one.
@@ -60,4 +61,8 @@ fn is_remark(code: [u8], earlier: [Word]) -> Bool {
   word = code[..code.find_in_or_end(blanks)]
   is_picture = word.skip(0, in_starred_picture) == word.size and word.any(byte => byte != '*')
   not (is_picture and awaits_picture(earlier))
+}
+
+fn controls_listing(code: [u8]) -> Bool {
+  code.trim_end_chars(".") is "EJECT" | "SKIP1" | "SKIP2" | "SKIP3"
 }
