@@ -8,7 +8,7 @@
 5. A rule is proposed only where the file supports it, and never between readings that the file can't tell apart. Under it, a record of that file that's also valid in a stricter reading is never exported without a doubt, whatever the placeholder. An `any` row is no exception.
 6. Only a record's narrowest matching row ever gives it a rule, so the order of a table's rows never changes an export.
 7. A date is `null` only if the whole field holds a placeholder that its own clause lists.
-8. A run never changes its own input, and one that fails leaves no half-written output. There's one limit: if standard error is an input, and the run is denied a look at one of its inputs, the denial is written there.
+8. A run never changes its own input, and one that fails leaves no half-written file under an output's name. README.md gives the one limit, which is about standard error.
 9. `encode` never replaces a file that holds some records with none. Only `encode` refuses this: given an empty file, `export` still replaces an old export, and `analyze` an old table.
 10. A layout is the same with LF, CRLF or CR, and with É for E in a literal.
 
@@ -25,7 +25,6 @@ Copybooks:
 - `NULL WHEN` goes among a date's other clauses, in any order. It lists one or more placeholders, in just the spellings that README.md gives. It's refused on anything but a date, even at level 66 or 88, and so is a second one or a repeated placeholder. NULL may still be a name or a value.
 
 Validity:
-- The code page is EBCDIC 037. A file in another EBCDIC page is still restored exactly, but some of its punctuation and accents are shown wrongly.
 - A sign is C, D or F in a signed field, and only F in an unsigned one, as in COBOL's NUMERIC test with IBM's defaults. A, B and E are invalid.
 - Text is valid if it has no control codes, or is all LOW-VALUES, which is exported as null.
 - An edited number, such as `ZZ9.99CR`, is valid if its digits, signs and insertions stand where its picture puts them. Leading zeros may be left in, and the point may be a comma, so `    05` is valid as `ZZZ.99`. A `BLANK WHEN ZERO` field may also be all spaces. Both are exported as that text, with a point where the picture has a V, or a comma if it has periods of its own.
@@ -36,7 +35,6 @@ Validity:
 - A reading is valid if all its fields are, in every occurrence, and each overlay inside it has a valid reading.
 
 Tables:
-- A line ends with LF, CRLF or CR, as in a copybook.
 - A third or repeated field in a heading is refused, and so are a repeated row and a row with the wrong number of codes.
 - `any` may be in either case, like the table's other words. After a row's codes, ANY is a reading's name.
 - Of two rows that cross, the later is refused, unless the combination that they share has a row anywhere under that heading, even a `?`. Any other mistake in the table is reported first.
@@ -48,7 +46,7 @@ Proposals:
 - For wrong guesses, the records whose value isn't a code are like a code with too few records, which gets the guess for the whole file. The comment after the rows counts just those that no row matches.
 - A field is proposed only if, for some reading, it removes three quarters of the wrong guesses at whether that's valid. The fewest wrong guesses plus codes wins, and then the first in the record, except that a shared header comes last, and a field of an enclosing reading or table entry comes after those outside it. So a flag with 2 codes and 20 wrong guesses beats a field with 40 codes and none.
 - A pair counts as one field whose value is both together, so the rules for codes, rare values, wrong guesses, readings and `unless` are the same.
-- For pairing, the fields with two or more codes are ranked by wrong guesses plus codes, and then by offset. The best is paired with every other, and the best eight with one another. A pair names its better field first.
+- For pairing, the fields with two or more codes are ranked by wrong guesses plus codes, and then by offset. A pair names its better field first.
 - A pair qualifies if, for some reading, each of its fields alone leaves wrong guesses, and the pair leaves at most a quarter of the smaller number. The best has the fewest wrong guesses plus codes, then the better first field, then the better second. It has to beat the best single field's sum, if there's one to propose. It then heads the five predictors at most that are listed, and no other pair is listed.
 - A pair's rows are sorted by first code, then second. Each code of the first field is also judged on all of its records, with the pair's codes to break ties and to say what's stricter. If that gives a rule, and each of its combinations that's a code and has enough records has a rule for the same reading, one `any` row replaces them all, with the whole's `unless` and counts. A combination that's too rare to be a code never holds that row back, though its records count toward the row's support and its `unless`.
 - `analyze -t` keeps rows in their order. It fills in a bare heading by just those fields, in that order, and the new rules open the way to nested overlays. With no codes to list, the heading stays bare.
@@ -57,15 +55,13 @@ Proposals:
 - In asking whether a reading is placeholders beside data, each occurrence counts, and a filler that mixes X'40' and X'00' has no data. An overlay inside the reading needs just one reading that's all placeholders, and has data only if each such reading does. A row whose other reading wins the tie keeps that rule.
 - A code gets no rule if a stricter reading is valid in more than a tenth of its records, but too few to win.
 - A proposed `unless` is in copybook order, and a kept one stays in its own. A record that it leaves in doubt isn't evidence for the overlays inside the rule's reading.
-- `analyze` needs a regular file, since it reads it more than once.
 
 Exporting and encoding:
 - A file that isn't a whole number of records is refused.
 - So is a run whose output, named or redirected, is one of its inputs or its other output. Naming one pipe or device as both outputs is refused too, but `--doubts` may name the pipe or terminal that the export is printed to.
-- If standard error is a regular file that's one of its inputs, any command exits with 2 and writes nothing anywhere. Arguments that can't be parsed are still reported there.
+- Standard error only counts as an input if it's a regular file. Arguments that can't be parsed are reported there even then.
 - Ctrl-C, SIGTERM, SIGHUP or a closed pipe ends a run quietly, with its temporary files removed, unless a signal comes while an output waits for its reader. The run then ends after five seconds and prints a message. That, or SIGKILL, can leave a hidden `.NAME.….saving~` file, which the next save of NAME removes.
 - `export` refuses a record whose line would take 1 GiB, since `encode` couldn't read that back.
-- `export` uses no rules unless it's given a table. So without one, a damaged date that's still valid text is exported as text.
 - Text loses its trailing spaces, and a blank filler is left out. The bytes after a short reading are the filler `NAME~REST`, and a repeated name becomes `NAME~2`.
 - Under `OCCURS`, the note `NAME~NULL` is a list, with `null` for each occurrence that needs no note. The list of doubts shows a placeholder as `null` with no note, since each doubt has its own hex.
 - `encode` refuses `null` for a date that lists no placeholder, and a note that isn't a listed placeholder. It takes a date of all zeros as text, whatever the date lists.
